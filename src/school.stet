@@ -1,0 +1,11 @@
+// The people and classes of a district, as the classroom service knows them.
+import json { Json }
+
+pub type StudentId = distinct Text
+pub type SectionId = distinct Text
+
+pub data Student is Json { id: StudentId, name: Text }
+pub data Teacher is Json { id: Text, name: Text }
+
+// One class of a course. Sections of the same course have the same `course`.
+pub data Section is Json { id: SectionId, course: Text, name: Text, teacher: Teacher }

@@ -1,0 +1,117 @@
+import ./samples { section, section_ids, student, student_ids }
+import ./school { Seat }
+
+// Each pair is written "ann alg-1".
+fn seat(pair: Str) -> Seat {
+  (student_id, some(section_id)) = pair.cut(' ') else panic("a pair has a space")
+  Seat { student: StudentId(student_id), section: SectionId(section_id) }
+}
+
+fn plan_for(listed: [Text], enrolled: [Text]) -> Plan {
+  district = District {
+    students: Map.of(student_ids, id => (StudentId(id), student(id))),
+    sections: Map.of(section_ids, id => (SectionId(id), section(id))),
+    seats: Set.of(enrolled.map(pair => seat(pair))),
+  }
+
+  var rows = List<Row>()
+  for at, pair in listed {
+    wanted = seat(pair)
+    who = if pair.starts_with("- ") { none } else { some(wanted.student) }
+    rows.push(Row { line: at + 2, student: who, section: wanted.section })
+  }
+
+  make(rows, district)
+}
+
+fn only(who: Str, action: Action) -> Plan {
+  Plan { changes: [Change { student: student(who), action }] }
+}
+
+test "a student who is in the right place is left alone, even if listed twice" {
+  expect plan_for(["ann alg-1", "ann alg-1"], ["ann alg-1"]) == Plan {}
+}
+
+test "another section of the same course is a switch, even if the old one isn't mentioned" {
+  expect plan_for(["ann alg-2"], ["ann alg-1"])
+    == only("ann", :switch(section("alg-1"), section("alg-2")))
+}
+
+test "a switch that was begun is finished" {
+  expect plan_for(["ann alg-2"], ["ann alg-1", "ann alg-2"])
+    == only("ann", :switch(section("alg-1"), section("alg-2")))
+}
+
+test "a section of another course is a join and a drop" {
+  expect plan_for(["ann bio-1", "- alg-1"], ["ann alg-1"]).changes.map(change => change.action)
+    == [Action.join(section("bio-1")), Action.drop(section("alg-1"))]
+}
+
+test "nobody is dropped from a section that the export doesn't mention" {
+  expect plan_for(["bo alg-2"], ["ann alg-1", "bo alg-2"])
+    == Plan { unmentioned: Set.of([SectionId("alg-1")]) }
+}
+
+test "two sections of a course are fine, unless marks would have to go to one of them" {
+  expect plan_for(["ann alg-1", "ann alg-2"], ["ann alg-1"]) == only("ann", :join(section("alg-2")))
+  expect plan_for(["ann alg-2", "ann alg-3"], ["ann alg-1"])
+    == Plan { unclear: [Unclear { student: student("ann"), course: "alg" }] }
+}
+
+test "every unknown id is reported" {
+  expect plan_for(["ann alg-9", "cy alg-1"], []) fails UnknownIds {
+    complaints: [
+      "line 2: the service has no section alg-9",
+      "line 3: the service has no student cy",
+    ],
+  }
+}
+
+type StudentNumber = Int where 0 <= it <= 1
+type SectionNumber = Int where 0 <= it <= 4
+
+fn pairs(numbers: [(StudentNumber, SectionNumber)]) -> List<Text> {
+  numbers.map(((who, at)) => "{student_ids[who]} {section_ids[at]}")
+}
+
+test "following the plan puts each student where the export says" (
+  in_export: List<(StudentNumber, SectionNumber)>,
+  in_service: List<(StudentNumber, SectionNumber)>,
+) {
+  listed = pairs(in_export)
+  enrolled = pairs(in_service)
+  plan = plan_for(listed, enrolled)
+
+  var seats = Set.of(enrolled)
+  for change in plan.changes {
+    who = change.student.id
+    match change.action {
+      :join(to) => { expect seats.add("{who} {to.id}") }
+      :switch(from, to) => {
+        expect from.course == to.course
+        seats.add("{who} {to.id}")
+        expect seats.swap_remove("{who} {from.id}")
+      }
+      :drop(from) => {
+        expect not listed.any(pair => pair.starts_with("{who} {from.course}-"))
+        expect seats.swap_remove("{who} {from.id}")
+      }
+    }
+  }
+
+  for who in student_ids {
+    for id in section_ids {
+      pair = "{who} {id}"
+      course = "{who} {section(id).course}-"
+      wanted = Set.of(listed.filter(other => other.starts_with(course)))
+      is_leaving = enrolled.any(other => other.starts_with(course) and not listed.has(other))
+      is_unclear = is_leaving and wanted.size > 1
+      is_ignored = wanted.is_empty() and not listed.any(other => other.ends_with(id))
+
+      expect plan.unclear.has(Unclear { student: student(who), course: section(id).course })
+        == is_unclear
+      expect seats.has(pair)
+        == if is_unclear or is_ignored { enrolled.has(pair) } else { listed.has(pair) }
+    }
+  }
+}

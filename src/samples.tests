@@ -1,0 +1,17 @@
+// A small district for the tests.
+import ./school { Section, SectionId, Student, StudentId, Teacher }
+
+pub fn student(id: Str) -> Student { Student { id: StudentId(id), name: id.upper_ascii() } }
+
+// The section "alg-1" is a class of the course "alg", and its teacher is "t-alg-1".
+pub fn section(id: Str) -> Section {
+  Section {
+    id: SectionId(id),
+    course: id.cut('-').0,
+    name: id.upper_ascii(),
+    teacher: Teacher { id: "t-{id}", name: "Teacher of {id}" },
+  }
+}
+
+pub const student_ids: List<Text> = ["ann", "bo"]
+pub const section_ids: List<Text> = ["alg-1", "alg-2", "alg-3", "bio-1", "bio-2"]

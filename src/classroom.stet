@@ -1,0 +1,51 @@
+// The classroom service, whose API is in API.md.
+import error
+import json { Json }
+import tasks
+import web
+import ./school { District, Seat, Section, Student }
+
+pub type Service { api: web.Client }
+
+const rosters_at_once = 8
+
+pub fn connect() -> Service {
+  api = web.from_env(url: "CLASSROOM_URL", bearer: "CLASSROOM_TOKEN")
+  retry = web.Retry { first_delay: 500ms, statuses: [429, 500, 502, 503, 504] }
+  Service { api: web.Client { ..api, timeout: 30s, retry } }
+}
+
+data Page<T> { items: List<T>, next: Text? }
+Page<T: Json> is Json
+
+// Fails unless it has read every page, since part of a list would lead to wrong decisions.
+fn Service.list<T: Json + Owned>(self, path: Url) -> List<T> {
+  var items = List<T>(), cursors = Set<Text>()
+  var page = @api.get_json<Page<T>>(path)
+  loop {
+    Page { items: more, next } = take page
+    items.append(more)
+    cursor = next else return items
+    if not cursors.add(cursor) { fail error.other("the service's pages go round in a circle") }
+    page = @api.get_json<Page<T>>("{path}?page={cursor}")
+  }
+}
+
+pub fn Service.district(self) -> District {
+  sections = @list<Section>("/sections")
+  var students = Map.of(@list<Student>("/students"), student => (student.id, student))
+  rosters = tasks.map(sections, max_tasks: rosters_at_once, section => {
+    @list<Student>("/sections/{section.id}/students")
+  })
+
+  var seats = Set<Seat>()
+  for at, roster in rosters {
+    for student in roster {
+      // Someone who has left the district may still be on a roster.
+      if not students.has(student.id) { students[student.id] = student }
+      seats.add(Seat { student: student.id, section: sections[at].id })
+    }
+  }
+
+  District { students, sections: Map.of(sections, section => (section.id, section)), seats }
+}

@@ -1,5 +1,7 @@
 // A small district for the tests.
-import ./school { Section, SectionId, Student, StudentId, Teacher }
+import ./school {
+  Assignment, AssignmentId, Points, Section, SectionId, Student, StudentId, Teacher,
+}
 
 pub fn student(id: Str) -> Student { Student { id: StudentId(id), name: id.upper_ascii() } }
 
@@ -15,3 +17,7 @@ pub fn section(id: Str) -> Section {
 
 pub const student_ids: List<Text> = ["ann", "bo"]
 pub const section_ids: List<Text> = ["alg-1", "alg-2", "alg-3", "bio-1", "bio-2"]
+
+pub fn assignment(id: Str, title: Str, points: Points = 10) -> Assignment {
+  Assignment { id: AssignmentId(id), title, points }
+}

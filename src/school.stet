@@ -22,3 +22,12 @@ pub data District {
   sections: Map<SectionId, Section>,
   seats: Set<Seat>,
 }
+
+pub type AssignmentId = distinct Text
+pub type Points = Decimal(2)
+
+// `points` is what the assignment is marked out of.
+pub data Assignment is Json { id: AssignmentId, title: Text, points: Points }
+
+// The score is text, such as "17.5", "B+" or "excused", and is passed on exactly as it came.
+pub data Mark is Json { assignment: AssignmentId, score: Text, comment: Text = "" }

@@ -11,3 +11,15 @@ A list comes in pages, as `{"items": […], "next": "CURSOR"}`. The following pa
 | `/students` | `{"id": "ann", "name": "Ann Lee"}` |
 | `/sections`, for the current term only | `{"id": "alg-1", "course": "ALG", "name": "Algebra 1", "teacher": {"id": "diaz", "name": "Ms. Diaz"}}` |
 | `/sections/SECTION/students` | as for `/students` |
+| `/sections/SECTION/assignments` | `{"id": "a7", "title": "Quiz 1", "points": 20}`, where points has at most two decimal places |
+
+## A student's place in a section
+`PUT /sections/SECTION/students/STUDENT` enrolls the student. If they're enrolled already, it succeeds and changes nothing.
+
+`GET` of that path gives all their marks in the section, or 404 if they aren't in it:
+
+    {"version": "41", "marks": [{"assignment": "a7", "score": "17.5", "comment": "Good work"}]}
+
+A score is any text, and the comment may be left out. The version changes whenever these marks do, and is never used again for this student and section, even after a removal.
+
+`DELETE` of that path, with `If-Match: "41"`, removes the student and destroys their marks. It responds with 412, and does nothing, if that's no longer the version.

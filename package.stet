@@ -5,3 +5,4 @@ limits src/main.stet
   may run nothing
   may connect to $CLASSROOM_URL with CLASSROOM_TOKEN
   may read args
+  may edit $--report

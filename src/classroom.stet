@@ -3,7 +3,7 @@ import error
 import json { Json }
 import tasks
 import web
-import ./school { District, Seat, Section, Student }
+import ./school { Assignment, District, Mark, Seat, Section, SectionId, Student }
 
 pub type Service { api: web.Client }
 
@@ -48,4 +48,41 @@ pub fn Service.district(self) -> District {
   }
 
   District { students, sections: Map.of(sections, section => (section.id, section)), seats }
+}
+
+pub fn Service.assignments(self, section: SectionId) -> List<Assignment> {
+  @list<Assignment>("/sections/{section}/assignments")
+}
+
+fn seat_path(seat: Seat) -> Url { "/sections/{seat.section}/students/{seat.student}" }
+
+pub fn Service.enroll(self, seat: Seat) {
+  _ = @api.request(seat_path(seat), web.Request { method: "PUT" })
+}
+
+// All of a student's marks in a section, as the service gave them. No other module can make or
+// change one.
+pub type Enrollment { pub readonly seat: Seat, pub readonly marks: List<Mark>, version: Text }
+
+data EnrollmentBody is Json { version: Text, marks: List<Mark> }
+
+// Returns none if the student isn't in the section.
+pub fn Service.enrollment(self, seat: Seat) -> Enrollment? {
+  body = @api.get_json<EnrollmentBody>(seat_path(seat)) catch error.Error { cause: :missing, .. } {
+    return none
+  }
+
+  Enrollment { seat, marks: body.marks, version: body.version }
+}
+
+// Removes the student and destroys their marks, unless the marks have changed since `seen` was
+// read. The service checks that, so it holds even for a request that's delayed or repeated.
+pub fn Service.remove(self, seen: Enrollment) {
+  call = web.Request { method: "DELETE", headers: [("if-match", "\"{seen.version}\"")] }
+  _ = @api.request(seat_path(seen.seat), call) catch e {
+    // An earlier attempt may have worked, and lost its reply.
+    current = @enrollment(seen.seat) else return
+    if current.version == seen.version { fail e }
+    fail error.other("a mark changed just before the removal")
+  }
 }

@@ -1,11 +1,21 @@
 // A classroom service that follows API.md. It knows the students and sections in samples.tests.
 import json
 import server/scenarios { FakeResponse, PeerRequest, Peers }
-import ./samples { section, section_ids, student, student_ids }
+import ./samples { assignment, section, section_ids, student, student_ids }
+import ./school { Assignment, AssignmentId, Mark }
 
-pub data FakeSeat { student: Text, section: Text }
+pub data FakeSeat { student: Text, section: Text, version: Int, marks: List<Mark> = [] }
 
-pub shared type FakeService { seats: List<FakeSeat> = [] }
+// A mark that a teacher enters just before the service handles a request with this method.
+data LateMark { method: Text, student: Text, section: Text, mark: Mark }
+
+pub shared type FakeService {
+  seats: List<FakeSeat> = [],
+  assignments: Map<Text, List<Assignment>> = Map(),
+  last_version: Int = 0,
+  late_mark: LateMark? = none,
+  pub destroyed: List<FakeSeat> = [],  // each seat as it was when it was removed
+}
 
 pub fn new_service() -> FakeService { FakeService {} }
 
@@ -13,12 +23,39 @@ pub FakeService is Peers {
   fn respond(edit self, request: PeerRequest) -> FakeResponse {
     if request.header("authorization") != "Bearer test-token" { return status(401) }
 
+    if @late_mark?.method == request.route[0] and @late_mark.take() is some(late) {
+      @set_mark(late.student, late.section, late.mark)
+    }
+
     match request.route {
       ["GET", "students"] => page(request, student_ids.map(id => json.encode(student(id))))
       ["GET", "sections"] => page(request, section_ids.map(id => json.encode(section(id))))
-      ["GET", "sections", id, "students"] => {
-        roster = @seats.filter(seat => seat.section == id)
+      ["GET", "sections", class, "students"] => {
+        roster = @seats.filter(seat => seat.section == class)
         page(request, roster.map(seat => json.encode(student(seat.student))))
+      }
+      ["GET", "sections", class, "assignments"] => {
+        listed = @assignments.get(class) else return page(request, [])
+        page(request, listed.map(item => json.encode(item)))
+      }
+      ["PUT", "sections", class, "students", who] => {
+        @enroll(who, class)
+        status(204)
+      }
+      ["GET", "sections", class, "students", who] => {
+        seat = @seats[@find(who, class) else return status(404)]
+        FakeResponse {
+          body: json.object().put("version", "{seat.version}").put("marks", seat.marks).finish(),
+        }
+      }
+      ["DELETE", "sections", class, "students", who] => {
+        at = @find(who, class) else return status(404)
+        if request.header("if-match") is some(tag) and tag != "\"{@seats[at].version}\"" {
+          return status(412)
+        }
+
+        @destroyed.push(@seats.remove(at))
+        status(204)
       }
       else => status(404)
     }
@@ -35,6 +72,45 @@ fn page(request: PeerRequest, items: [Text]) -> FakeResponse {
   FakeResponse { body: `{"items":[` + items[min(start, end)..end].join(",") + "]{next}\}" }
 }
 
+fn FakeService.find(self, who: Str, class: Str) -> Size? {
+  @seats.find_where(seat => seat.student == who and seat.section == class)
+}
+
+fn FakeService.set_mark(edit self, who: Str, class: Str, entered: Mark) {
+  @enroll(who, class)
+  @last_version += 1
+  edit seat = @seats[@find(who, class) else panic("they were just enrolled")]
+  seat.version = @last_version
+  seat.marks.retain(other => other.assignment != entered.assignment)
+  seat.marks.push(entered)
+}
+
+// ## What tests can do
+
+pub fn mark(id: Str, score: Str, comment: Str = "") -> Mark {
+  Mark { assignment: AssignmentId(id), score, comment }
+}
+
 pub fn FakeService.enroll(edit self, who: Str, class: Str) {
-  @seats.push(FakeSeat { student: who, section: class })
+  if @find(who, class) is not none { return }
+  @last_version += 1
+  @seats.push(FakeSeat { student: who, section: class, version: @last_version })
+}
+
+pub fn FakeService.assign(edit self, class: Str, id: Str, title: Str) {
+  @assignments.get_or_insert(class, []).push(assignment(id, title))
+}
+
+// This enrolls the student too.
+pub fn FakeService.grade(edit self, who: Str, class: Str, entered: Mark) {
+  @set_mark(who, class, entered)
+}
+
+pub fn FakeService.grade_before(edit self, method: Str, who: Str, class: Str, entered: Mark) {
+  @late_mark = LateMark { method, student: who, section: class, mark: entered }
+}
+
+// Returns none if the student isn't in the section.
+pub fn FakeService.marks(self, who: Str, class: Str) -> List<Mark>? {
+  @seats[try @find(who, class)].marks
 }

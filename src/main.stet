@@ -1,4 +1,5 @@
 // roster-transfer plan EXPORT
+// roster-transfer apply EXPORT --report FOLDER
 //
 // CLASSROOM_URL says where the classroom service is, and CLASSROOM_TOKEN is its token.
 import cli
@@ -7,15 +8,23 @@ import printf
 import ./classroom { Service }
 import ./export
 import ./plan { Plan }
+import ./report
 import ./school { District }
+import ./transfer
 
 // Applies a district's schedule changes to its online classrooms.
 data Options { command: Command }
 
 type Command =
-  | plan(export: cli.File)  // show what would change, and change nothing
+  | plan(export: cli.File)          // show what would change, and change nothing
+  | apply(export: cli.File, Apply)  // make the changes
+
+data Apply {
+  report: cli.File,  // where marks are saved; use the same folder all term
+}
 
 Options is cli.Cli { command as "COMMAND" }
+Apply is cli.Cli { report as "--report FOLDER" }
 
 // The run ended before it changed anything.
 type CannotStart { message: Text }
@@ -69,6 +78,32 @@ fn preview(export_file: Path) -> u8 {
   if planned.unclear.is_empty() { 0 } else { exit_unfinished }
 }
 
+fn apply(export_file: Path, folder: Path) -> u8 {
+  // This comes first, so that no other run on this folder can make the plan stale.
+  var saved = report.open(folder) catch e {
+    fail CannotStart { message: "can't use the report folder: {e}" }
+  }
+
+  (service, _, planned) = compare(export_file)
+  transfer.announce(planned.changes, edit saved) catch e {
+    fail CannotStart { message: "can't write to the report folder: {e}" }
+  }
+
+  var made = 0
+  for change in planned.changes {
+    transfer.make(change, service, edit saved) catch e {
+      warn("not finished: {change.description()}: {e}")
+      continue
+    }
+
+    say(change.description())
+    made += 1
+  }
+
+  say("Made {made} of {planned.changes.size.with_noun("change", "changes")}.")
+  if made == planned.changes.size and planned.unclear.is_empty() { 0 } else { exit_unfinished }
+}
+
 fn main() -> u8 {
   options = cli.read<Options>("roster-transfer") catch e { return cli.report(e) }
   run(options.command) catch e {
@@ -81,5 +116,6 @@ fn main() -> u8 {
 fn run(command: Command) -> u8 {
   match command {
     :plan(export_file) => preview(export_file.path())
+    :apply(export_file, options) => apply(export_file.path(), options.report.path())
   }
 }

@@ -1,9 +1,12 @@
 // These tests run the real main against a fake service, on a simulated disk, network and clock.
+import json
 import server/scenarios {
-  Behavior, CommandResult, Peers, checkpoint, peer_address, run_command, set_peer,
-  set_peer_behavior, write_file,
+  Behavior, CommandResult, Peers, checkpoint, peer_address, read_file, run_command, set_disk_fault,
+  set_peer, set_peer_behavior, write_file,
 }
-import ./fake_service { new_service }
+import ./fake_service { mark, new_service }
+import ./report { Outcome, Record }
+import ./school { Mark }
 
 with scenarios
 with Peers = new_service()
@@ -24,6 +27,21 @@ fn write_export(rows: [Str]) {
 fn lines(parts: [Str]) -> Text { parts.map(part => "{part}\n").join("") }
 
 fn run_plan() -> CommandResult { run_command("plan export.csv") }
+fn run_apply() -> CommandResult { run_command("apply export.csv --report report") }
+
+// Every mark in the report's records, oldest first, with what became of it.
+fn saved_marks() -> List<(Mark, Outcome)> {
+  var marks = List<(Mark, Outcome)>()
+  for number in 1..=20 {
+    text = read_file("report/records/{number.zero_pad(6)}.json") else continue
+    record = json.try_decode<Record>(text) else panic("a record is damaged")
+    if record.event is :departure(departure) {
+      marks.append(departure.marks.map(saved => (saved.mark, saved.outcome)))
+    }
+  }
+
+  marks
+}
 
 // ## Previewing
 
@@ -92,5 +110,61 @@ test "a service that can't be read stops the run" {
 
     set_peer_behavior("classroom", Behavior { body: `{"items": [], "next": "0"}` })
     expect is_refused(run_plan(), "circle")
+  })
+}
+
+// ## Joining and dropping
+
+test "a student joins a class, and a second run has nothing to do" {
+  with_export(["ann,alg-1"], () => {
+    expect run_apply()
+      == CommandResult { stdout: lines(["ANN (ann) joins ALG-1 (alg-1)", "Made 1 of 1 change."]) }
+    expect Peers.marks("ann", "alg-1") == []
+    expect run_apply() == CommandResult { stdout: "Made 0 of 0 changes.\n" }
+  })
+}
+
+test "a dropped course's marks are saved, and not copied to another course" {
+  Peers.assign("alg-1", "a1", "Quiz")
+  Peers.assign("bio-1", "b1", "Quiz")
+  Peers.grade("ann", "alg-1", mark("a1", "7", "Well done"))
+  with_export(["ann,bio-1", "-,alg-1"], () => {
+    expect run_apply().exit_code == 0
+    expect Peers.marks("ann", "alg-1") is none and Peers.marks("ann", "bio-1") == []
+    expect saved_marks() == [(mark("a1", "7", "Well done"), Outcome.dropped)]
+  })
+}
+
+test "a student stays if their marks can't be saved" {
+  Peers.grade("ann", "alg-1", mark("a1", "7"))
+  with_export(["-,alg-1"], () => {
+    // This makes the folder.
+    expect run_command("apply missing.csv --report report").exit_code == 2
+    set_disk_fault(:full)
+    expect run_apply().exit_code == 1
+    expect Peers.marks("ann", "alg-1") == [mark("a1", "7")]
+  })
+}
+
+test "a student stays if the service's reply leaves out their marks" {
+  Peers.grade("ann", "alg-1", mark("a1", "7"))
+  with_export(["-,alg-1"], () => {
+    path = "/sections/alg-1/students/ann"
+    set_peer_behavior("classroom", Behavior { path, body: `{"version": "2"}` })
+    expect run_apply().exit_code == 1 and Peers.destroyed.is_empty()
+  })
+}
+
+test "a mark that's entered at the last moment stops the removal, and the next run saves it" {
+  Peers.enroll("ann", "alg-1")
+  Peers.grade_before("DELETE", "ann", "alg-1", mark("a1", "9"))
+  with_export(["-,alg-1", "bo,bio-1"], () => {
+    run = run_apply()
+    expect run.exit_code == 1 and run.stdout.ends_with("Made 1 of 2 changes.\n")
+    expect run.stderr.contains("drops ALG-1 (alg-1): a mark changed just before the removal")
+    expect Peers.marks("ann", "alg-1") == [mark("a1", "9")]
+
+    expect run_apply().exit_code == 0 and Peers.marks("ann", "alg-1") is none
+    expect saved_marks() == [(mark("a1", "9"), Outcome.dropped)]
   })
 }

@@ -23,3 +23,10 @@ A list comes in pages, as `{"items": […], "next": "CURSOR"}`. The following pa
 A score is any text, and the comment may be left out. The version changes whenever these marks do, and is never used again for this student and section, even after a removal.
 
 `DELETE` of that path, with `If-Match: "41"`, removes the student and destroys their marks. It responds with 412, and does nothing, if that's no longer the version.
+
+## A mark
+`PUT /sections/SECTION/students/STUDENT/marks/ASSIGNMENT`, with `If-None-Match: *`, enters a mark:
+
+    {"assignment": "b2", "score": "17.5", "comment": "Good work"}
+
+It responds with 412, and does nothing, if the student has one for that assignment already. It responds with 409 or 422 if it won't take the mark, as when the assignment is locked.

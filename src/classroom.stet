@@ -86,3 +86,13 @@ pub fn Service.remove(self, seen: Enrollment) {
     fail error.other("a mark changed just before the removal")
   }
 }
+
+// Enters a mark unless there's one already. The service checks that, so it holds even if a teacher
+// enters one at the same moment. Success doesn't mean that it was kept: read it back to find out.
+pub fn Service.offer_mark(self, seat: Seat, mark: Mark) {
+  body = json.encode(mark)
+  call = web.Request { method: "PUT", headers: [("if-none-match", "*")], body: :json(body) }
+  _ = @api.request("{seat_path(seat)}/marks/{mark.assignment}", call) catch e {
+    if e.code is not "409" | "412" | "422" { fail e }
+  }
+}

@@ -6,13 +6,15 @@ import ./school { Assignment, AssignmentId, Mark }
 
 pub data FakeSeat { student: Text, section: Text, version: Int, marks: List<Mark> = [] }
 
-// A mark that a teacher enters just before the service handles a request with this method.
-data LateMark { method: Text, student: Text, section: Text, mark: Mark }
+// A mark that a teacher enters just before the service handles a request, which is named by its
+// method and the last part of its path, as in "DELETE ann".
+data LateMark { trigger: Text, student: Text, section: Text, mark: Mark }
 
 pub shared type FakeService {
   seats: List<FakeSeat> = [],
   assignments: Map<Text, List<Assignment>> = Map(),
   last_version: Int = 0,
+  ignored: Map<Text, Int> = Map(),
   late_mark: LateMark? = none,
   pub destroyed: List<FakeSeat> = [],  // each seat as it was when it was removed
 }
@@ -23,7 +25,8 @@ pub FakeService is Peers {
   fn respond(edit self, request: PeerRequest) -> FakeResponse {
     if request.header("authorization") != "Bearer test-token" { return status(401) }
 
-    if @late_mark?.method == request.route[0] and @late_mark.take() is some(late) {
+    trigger = "{request.route[0]} {request.route[request.route.size - 1]}"
+    if @late_mark?.trigger == trigger and @late_mark.take() is some(late) {
       @set_mark(late.student, late.section, late.mark)
     }
 
@@ -56,6 +59,15 @@ pub FakeService is Peers {
 
         @destroyed.push(@seats.remove(at))
         status(204)
+      }
+      ["PUT", "sections", class, "students", who, "marks", id] => {
+        seat = @seats[@find(who, class) else return status(404)]
+        is_marked = seat.marks.any(other => other.assignment == AssignmentId(id))
+        if is_marked and request.header("if-none-match") == "*" { return status(412) }
+        if @ignored.get(id) is some(code) { return status(code) }
+
+        @set_mark(who, class, mark(id, request.text_at("score"), request.text_at("comment")))
+        status(201)
       }
       else => status(404)
     }
@@ -101,13 +113,16 @@ pub fn FakeService.assign(edit self, class: Str, id: Str, title: Str) {
   @assignments.get_or_insert(class, []).push(assignment(id, title))
 }
 
+// A mark that's sent for this assignment gets this status, and isn't kept.
+pub fn FakeService.ignore_marks(edit self, id: Str, code: Int) { @ignored[id] = code }
+
 // This enrolls the student too.
 pub fn FakeService.grade(edit self, who: Str, class: Str, entered: Mark) {
   @set_mark(who, class, entered)
 }
 
-pub fn FakeService.grade_before(edit self, method: Str, who: Str, class: Str, entered: Mark) {
-  @late_mark = LateMark { method, student: who, section: class, mark: entered }
+pub fn FakeService.grade_before(edit self, trigger: Str, who: Str, class: Str, entered: Mark) {
+  @late_mark = LateMark { trigger, student: who, section: class, mark: entered }
 }
 
 // Returns none if the student isn't in the section.

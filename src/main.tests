@@ -157,7 +157,7 @@ test "a student stays if the service's reply leaves out their marks" {
 
 test "a mark that's entered at the last moment stops the removal, and the next run saves it" {
   Peers.enroll("ann", "alg-1")
-  Peers.grade_before("DELETE", "ann", "alg-1", mark("a1", "9"))
+  Peers.grade_before("DELETE ann", "ann", "alg-1", mark("a1", "9"))
   with_export(["-,alg-1", "bo,bio-1"], () => {
     run = run_apply()
     expect run.exit_code == 1 and run.stdout.ends_with("Made 1 of 2 changes.\n")
@@ -166,5 +166,96 @@ test "a mark that's entered at the last moment stops the removal, and the next r
 
     expect run_apply().exit_code == 0 and Peers.marks("ann", "alg-1") is none
     expect saved_marks() == [(mark("a1", "9"), Outcome.dropped)]
+  })
+}
+
+// ## Switching
+
+// Ann is in alg-1 with a mark for its quiz, and the export puts her in alg-2, which has one too.
+fn with_switch(scene: fn()) {
+  Peers.assign("alg-1", "a1", "Quiz")
+  Peers.assign("alg-2", "b1", "quiz")
+  Peers.grade("ann", "alg-1", mark("a1", "7.50", "Good"))
+  with_export(["ann,alg-2"], scene)
+}
+
+test "a switch enrolls, copies and then removes" {
+  with_switch(() => {
+    expect run_apply() == CommandResult {
+      stdout: lines([
+        "ANN (ann) switches from ALG-1 (alg-1) to ALG-2 (alg-2)",
+        "Made 1 of 1 change.",
+      ]),
+    }
+
+    expect Peers.marks("ann", "alg-2") == [mark("b1", "7.50", "Good")]
+    expect Peers.marks("ann", "alg-1") is none
+    expect saved_marks() == [(mark("a1", "7.50", "Good"), Outcome.copied)]
+  })
+}
+
+test "a mark without exactly one match is saved, and not copied" {
+  with_switch(() => {
+    Peers.assign("alg-2", "b2", "Essay")
+    Peers.assign("alg-2", "b3", "Quiz")  // This one is on the second page.
+    Peers.assign("alg-1", "a2", "Project")
+    Peers.grade("ann", "alg-1", mark("a2", "8"))
+    Peers.grade("ann", "alg-1", mark("deleted", "9"))
+
+    expect run_apply().exit_code == 0 and Peers.marks("ann", "alg-2") == []
+    expect saved_marks() == [
+      (mark("a1", "7.50", "Good"), Outcome.several_matches),
+      (mark("a2", "8"), Outcome.no_match),
+      (mark("deleted", "9"), Outcome.no_match),
+    ]
+  })
+}
+
+test "the new teacher's mark stands, even if it's entered while the copy is on its way" {
+  with_switch(() => {
+    theirs = mark("b1", each("3", "7.50"))
+    if each(true, false) {
+      Peers.grade("ann", "alg-2", theirs)
+    } else {
+      Peers.grade_before("PUT b1", "ann", "alg-2", theirs)
+    }
+
+    expect run_apply().exit_code == 0 and Peers.marks("ann", "alg-2") == [theirs]
+    expect saved_marks() == [(mark("a1", "7.50", "Good"), Outcome.already_marked(theirs))]
+  })
+}
+
+test "a copy that's refused, or acknowledged and not kept, isn't taken as confirmed" {
+  with_switch(() => {
+    Peers.ignore_marks("b1", each(409, 422, 201))
+    expect run_apply().exit_code == 0
+    expect saved_marks() == [(mark("a1", "7.50", "Good"), Outcome.not_accepted)]
+  })
+}
+
+test "a student stays in the old class if a copy fails" {
+  with_switch(() => {
+    Peers.ignore_marks("b1", each(403, 404, 500))
+    expect run_apply().exit_code == 1 and Peers.destroyed.is_empty()
+  })
+}
+
+test "a student stays in the old class if the new one won't have them" {
+  with_switch(() => {
+    path = "/sections/alg-2/students/ann"
+    set_peer_behavior("classroom", Behavior { path, response: :status(each(404, 409, 503)) })
+    expect run_apply().exit_code == 1 and Peers.destroyed.is_empty()
+  })
+}
+
+test "a mark that the old teacher enters during a switch follows the student at the next run" {
+  with_switch(() => {
+    Peers.assign("alg-1", "a2", "Essay")
+    Peers.assign("alg-2", "b2", "Essay")
+    Peers.grade_before("PUT b1", "ann", "alg-1", mark("a2", "9"))
+    expect run_apply().exit_code == 1 and Peers.destroyed.is_empty()
+
+    expect run_apply().exit_code == 0 and Peers.marks("ann", "alg-1") is none
+    expect Peers.marks("ann", "alg-2") == [mark("b1", "7.50", "Good"), mark("b2", "9")]
   })
 }

@@ -1,9 +1,10 @@
 // Makes the planned changes. Each can stop at any point, and be finished by a later run.
 import error
-import ./classroom { Service }
+import ./classroom { Enrollment, Service }
+import ./matching
 import ./plan { Change }
-import ./report { Arrival, Departure, Report, SavedMark }
-import ./school { Assignment, Mark, Seat, Section, Student }
+import ./report { Arrival, Departure, Outcome, Report, SavedMark }
+import ./school { Assignment, AssignmentId, Mark, Seat, Section, Student }
 
 // Saves who is about to arrive. Once a student has joined a class, no later plan mentions them, so
 // saving this afterward could leave their teacher untold.
@@ -20,7 +21,7 @@ pub fn announce(changes: [Change], edit saved: Report) {
 pub fn make(change: Change, service: Service, edit saved: Report) {
   match change.action {
     :join(to) => service.enroll(Seat { student: change.student.id, section: to.id })
-    :switch(_, _) => fail error.other("switches can't be made yet")
+    :switch(from, to) => switch_section(change.student, from, to, service, edit saved)
     :drop(from) => drop_course(change.student, from, service, edit saved)
   }
 }
@@ -34,6 +35,69 @@ fn drop_course(student: Student, from: Section, service: Service, edit saved: Re
 
   saved.save(:departure(Departure { student, from, to: none, marks }))
   service.remove(leaving)
+}
+
+fn switch_section(
+  student: Student,
+  from: Section,
+  to: Section,
+  service: Service,
+  edit saved: Report,
+) {
+  new_seat = Seat { student: student.id, section: to.id }
+  service.enroll(new_seat)
+
+  leaving = service.enrollment(Seat { student: student.id, section: from.id }) else return
+  classes = Classes { from: service.assignments(from.id), to: service.assignments(to.id) }
+  copy_marks(leaving.marks, classes, new_seat, service)
+
+  // Only what's read back counts, whatever the service said about each copy.
+  arrived = read_new_class(new_seat, service)
+  marks = leaving.marks.map(mark => SavedMark {
+    mark,
+    assignment: assignment_of(mark, classes.from),
+    outcome: outcome_of(mark, classes, arrived.marks),
+  })
+
+  saved.save(:departure(Departure { student, from, to, marks }))
+  service.remove(leaving)
+}
+
+// The assignments of a student's old class and new class.
+data Classes { from: List<Assignment>, to: List<Assignment> }
+
+fn Classes.match_for(self, mark: Mark) -> matching.Match {
+  source = assignment_of(mark, @from) else return :nothing
+  matching.find(source, @from, @to)
+}
+
+fn copy_marks(marks: [Mark], classes: Classes, seat: Seat, service: Service) {
+  present = read_new_class(seat, service)
+  for mark in marks {
+    :one(target) = classes.match_for(mark) else continue
+    if mark_for(target, present.marks) is none {
+      service.offer_mark(seat, Mark { ..mark, assignment: target })
+    }
+  }
+}
+
+fn read_new_class(seat: Seat, service: Service) -> Enrollment {
+  service.enrollment(seat) else fail error.other("the new class doesn't have the student")
+}
+
+fn outcome_of(mark: Mark, classes: Classes, new_marks: [Mark]) -> Outcome {
+  match classes.match_for(mark) {
+    :nothing => :no_match
+    :several => :several_matches
+    :one(target) => {
+      found = mark_for(target, new_marks) else return :not_accepted
+      if found == Mark { ..mark, assignment: target } { :copied } else { :already_marked(found) }
+    }
+  }
+}
+
+fn mark_for(assignment: AssignmentId, marks: [Mark]) -> Mark? {
+  marks.first_where(mark => mark.assignment == assignment)
 }
 
 fn assignment_of(mark: Mark, assignments: [Assignment]) -> Assignment? {

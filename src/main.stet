@@ -7,9 +7,10 @@ import io
 import printf
 import ./classroom { Service }
 import ./export
+import ./lists
 import ./plan { Plan }
-import ./report
-import ./school { District }
+import ./report { Report }
+import ./school { District, Seat }
 import ./transfer
 
 // Applies a district's schedule changes to its online classrooms.
@@ -20,7 +21,7 @@ type Command =
   | apply(export: cli.File, Apply)  // make the changes
 
 data Apply {
-  report: cli.File,  // where marks are saved; use the same folder all term
+  report: cli.File,  // for saved marks and teachers' lists; use the same folder all term
 }
 
 Options is cli.Cli { command as "COMMAND" }
@@ -84,14 +85,14 @@ fn apply(export_file: Path, folder: Path) -> u8 {
     fail CannotStart { message: "can't use the report folder: {e}" }
   }
 
-  (service, _, planned) = compare(export_file)
+  (service, district, planned) = compare(export_file)
   transfer.announce(planned.changes, edit saved) catch e {
     fail CannotStart { message: "can't write to the report folder: {e}" }
   }
 
-  var made = 0
+  var seats = district.seats, made = 0
   for change in planned.changes {
-    transfer.make(change, service, edit saved) catch e {
+    transfer.make(change, service, edit saved, edit seats) catch e {
       warn("not finished: {change.description()}: {e}")
       continue
     }
@@ -101,7 +102,22 @@ fn apply(export_file: Path, folder: Path) -> u8 {
   }
 
   say("Made {made} of {planned.changes.size.with_noun("change", "changes")}.")
-  if made == planned.changes.size and planned.unclear.is_empty() { 0 } else { exit_unfinished }
+  are_lists_saved = save_lists(saved, seats)
+  is_finished = made == planned.changes.size and planned.unclear.is_empty() and are_lists_saved
+  if is_finished { 0 } else { exit_unfinished }
+}
+
+// Returns whether every teacher's list was saved.
+fn save_lists(saved: Report, seats: Set<Seat>) -> Bool {
+  var are_all_saved = true
+  for list in lists.make(saved.records, seats) {
+    saved.save_list(list.file_name, list.text) catch e {
+      warn("can't save a teacher's list: {e}")
+      are_all_saved = false
+    }
+  }
+
+  are_all_saved
 }
 
 fn main() -> u8 {

@@ -2,7 +2,7 @@
 import json
 import server/scenarios {
   Behavior, CommandResult, Peers, checkpoint, peer_address, read_file, run_command, set_disk_fault,
-  set_peer, set_peer_behavior, write_file,
+  set_peer, set_peer_behavior, wait, write_file,
 }
 import ./fake_service { mark, new_service }
 import ./report { Outcome, Record }
@@ -257,5 +257,56 @@ test "a mark that the old teacher enters during a switch follows the student at 
 
     expect run_apply().exit_code == 0 and Peers.marks("ann", "alg-1") is none
     expect Peers.marks("ann", "alg-2") == [mark("b1", "7.50", "Good"), mark("b2", "9")]
+  })
+}
+
+// ## Teachers' lists
+
+fn list_for(class: Str) -> Text { read_file("report/teachers/t-{class}.txt") else "" }
+
+test "the new teacher hears of arrivals and unmatched marks, and a later run keeps them" {
+  with_switch(() => {
+    Peers.assign("alg-1", "a2", "Project")
+    Peers.grade("ann", "alg-1", mark("a2", "B+", "Late"))
+    Peers.grade("ann", "alg-1", mark("deleted", "2"))
+    expect run_apply().exit_code == 0
+
+    wait(24h)
+    write_export(["ann,alg-2", "bo,alg-2"])
+    expect run_apply().exit_code == 0
+
+    reason = "from ALG-1 (alg-1). No assignment here has that title and total."
+    expect list_for("alg-2") == lines([
+      "ALG-2 (alg-2), Teacher of alg-2",
+      "",
+      "Arrivals",
+      "  2027-03-02  BO (bo)",
+      "  2027-03-01  ANN (ann), from ALG-1 (alg-1)",
+      "",
+      "Marks that weren't copied",
+      "  2027-03-01  ANN (ann), Project (out of 10): B+ \"Late\", {reason}",
+      "  2027-03-01  ANN (ann), assignment deleted: 2, {reason}",
+    ])
+  })
+}
+
+test "an arrival is listed as soon as the student is in the class, and no sooner" {
+  with_switch(() => {
+    path = "/sections/alg-2/students/ann"
+    set_peer_behavior("classroom", Behavior { path, response: :status(409) })
+    expect run_apply().exit_code == 1 and not list_for("alg-2").contains("ANN")
+
+    set_peer_behavior("classroom", Behavior {})
+    Peers.ignore_marks("b1", 500)
+    expect run_apply().exit_code == 1 and list_for("alg-2").contains("ANN")
+  })
+}
+
+test "a list that can't be saved is reported, and the others are saved" {
+  with_export(["ann,alg-1", "bo,alg-2"], () => {
+    write_file("report/teachers/t-alg-1.txt/in-the-way", "")
+    run = run_apply()
+    expect run.exit_code == 1 and run.stderr.contains("can't save a teacher's list")
+    expect list_for("alg-2").contains("BO")
   })
 }

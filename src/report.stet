@@ -50,6 +50,7 @@ pub fn open(folder: Path) -> Report {
   io.make_private_folders(folder)
   lock = io.lock("{folder}/", 0s) catch io.Error { reason: :busy, .. } { fail Problem.in_use }
   io.make_private_folders("{folder}/records")
+  io.make_private_folders("{folder}/teachers")
 
   var records = List<Record>(), last_number = 0
   for name in io.list_names("{folder}/records").sorted_by(name => record_number(name) else 0) {
@@ -74,4 +75,8 @@ pub fn Report.save(edit self, event: Event) {
   name = "{@last_number.zero_pad(6)}.json"
   io.save_new("{@folder}/records/{name}", json.pretty(json.encode(record)))
   @records.push(record)
+}
+
+pub fn Report.save_list(self, file_name: Str, text: Str) {
+  io.save("{@folder}/teachers/{file_name}", text)
 }

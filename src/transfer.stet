@@ -18,12 +18,26 @@ pub fn announce(changes: [Change], edit saved: Report) {
   if not arrivals.is_empty() { saved.save(:arrivals(arrivals)) }
 }
 
-pub fn make(change: Change, service: Service, edit saved: Report) {
+// Keeps `seats` up to date, even if it only gets partway.
+pub fn make(change: Change, service: Service, edit saved: Report, edit seats: Set<Seat>) {
+  student = change.student
   match change.action {
-    :join(to) => service.enroll(Seat { student: change.student.id, section: to.id })
-    :switch(from, to) => switch_section(change.student, from, to, service, edit saved)
-    :drop(from) => drop_course(change.student, from, service, edit saved)
+    :join(to) => enroll(Seat { student: student.id, section: to.id }, service, edit seats)
+    :switch(from, to) => {
+      enroll(Seat { student: student.id, section: to.id }, service, edit seats)
+      leave_for(student, from, to, service, edit saved)
+      _ = seats.swap_remove(Seat { student: student.id, section: from.id })
+    }
+    :drop(from) => {
+      drop_course(student, from, service, edit saved)
+      _ = seats.swap_remove(Seat { student: student.id, section: from.id })
+    }
   }
+}
+
+fn enroll(seat: Seat, service: Service, edit seats: Set<Seat>) {
+  service.enroll(seat)
+  seats.add(seat)
 }
 
 fn drop_course(student: Student, from: Section, service: Service, edit saved: Report) {
@@ -37,16 +51,8 @@ fn drop_course(student: Student, from: Section, service: Service, edit saved: Re
   service.remove(leaving)
 }
 
-fn switch_section(
-  student: Student,
-  from: Section,
-  to: Section,
-  service: Service,
-  edit saved: Report,
-) {
+fn leave_for(student: Student, from: Section, to: Section, service: Service, edit saved: Report) {
   new_seat = Seat { student: student.id, section: to.id }
-  service.enroll(new_seat)
-
   leaving = service.enrollment(Seat { student: student.id, section: from.id }) else return
   classes = Classes { from: service.assignments(from.id), to: service.assignments(to.id) }
   copy_marks(leaving.marks, classes, new_seat, service)

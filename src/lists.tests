@@ -1,0 +1,81 @@
+import ./report { Event }
+import ./samples { assignment, section, student }
+import ./school { AssignmentId, Teacher }
+
+fn on_day(day: Int, event: Event) -> Record {
+  Record { at: Moment.epoch() + 24h * (day - 1), event }
+}
+
+fn arrives(who: Str, to: Section) -> Event {
+  :arrivals([Arrival { student: student(who), section: to, from: none }])
+}
+
+fn quiz(score: Str, comment: Str = "") -> Mark {
+  Mark { assignment: AssignmentId("a1"), score, comment }
+}
+
+// Ann leaves alg-1 with one mark.
+fn leaves(mark: Mark, outcome: Outcome) -> Event {
+  :departure(Departure {
+    student: student("ann"),
+    from: section("alg-1"),
+    to: if outcome is :dropped { none } else { section("alg-2") },
+    marks: [SavedMark { mark, assignment: assignment("a1", "Quiz"), outcome }],
+  })
+}
+
+fn in_alg_2(names: [Str]) -> Set<Seat> {
+  Set.of(names.map(who => Seat { student: StudentId(who), section: SectionId("alg-2") }))
+}
+
+// The dated lines of all the lists.
+fn entries(records: [Record], seats: Set<Seat> = Set()) -> List<Text> {
+  text = make(records, seats).map(list => list.text).join("")
+  text.lines().filter_map(line => line.strip_prefix("  ")).map(line => "{line}")
+}
+
+test "an arrival is listed once, newest first, and only if the student is in the class" {
+  alg_2 = section("alg-2")
+  records = [
+    on_day(1, arrives("ann", alg_2)),
+    on_day(2, arrives("ann", alg_2)),
+    on_day(3, arrives("bo", alg_2)),
+  ]
+  expect entries(records, in_alg_2(["ann", "bo"]))
+    == ["1970-01-03  BO (bo)", "1970-01-02  ANN (ann)"]
+  expect entries(records, in_alg_2(["ann"])) == ["1970-01-02  ANN (ann)"]
+  expect make(records, Set())[0].text == "ALG-2 (alg-2), Teacher of alg-2\n\nNothing to report.\n"
+}
+
+test "each mark that wasn't copied is listed for the right teacher" (outcome: Outcome) {
+  records = [on_day(1, leaves(quiz("7"), outcome))]
+  expect entries(records).size == if outcome is :copied { 0 } else { 1 }
+  expect make(records, Set()).map(list => list.file_name)
+    == [if outcome is :dropped { "t-alg-1.txt" } else { "t-alg-2.txt" }]
+}
+
+test "a repeated run doesn't list a mark twice, or one that it went on to copy" {
+  first = on_day(1, leaves(quiz("7"), :no_match))
+  expect entries([first, on_day(2, leaves(quiz("7"), :no_match))]).size == 1
+  expect entries([first, on_day(2, leaves(quiz("7"), :copied))]).is_empty()
+}
+
+test "a later score doesn't hide an earlier one" {
+  expect entries([on_day(1, leaves(quiz("7"), :dropped)), on_day(2, leaves(quiz("9"), :dropped))])
+    == ["1970-01-02  ANN (ann), Quiz (out of 10): 9", "1970-01-01  ANN (ann), Quiz (out of 10): 7"]
+}
+
+test "a comment stays on its line" {
+  expect entries([on_day(1, leaves(quiz("7", "Good\r\n  work\u{1b}"), :dropped))])
+    == ["1970-01-01  ANN (ann), Quiz (out of 10): 7 \"Good work\u{fffd}\""]
+}
+
+test "a teacher's sections share a file, whose name is safe" {
+  teacher = Teacher { id: "../x", name: "X" }
+  made = make(
+    ["alg-1", "bio-1"].map(id => on_day(1, arrives("ann", Section { ..section(id), teacher }))),
+    Set(),
+  )
+  expect made.map(list => list.file_name) == ["..%2Fx.txt"]
+  expect made[0].text.contains("ALG-1") and made[0].text.contains("BIO-1")
+}

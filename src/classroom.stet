@@ -50,6 +50,12 @@ pub fn Service.district(self) -> District {
   District { students, sections: Map.of(sections, section => (section.id, section)), seats }
 }
 
+// Tells an outage from trouble with one student or section.
+pub fn Service.is_available(self) -> Bool {
+  _ = @api.get("/sections") catch _ { return false }
+  true
+}
+
 pub fn Service.assignments(self, section: SectionId) -> List<Assignment> {
   @list<Assignment>("/sections/{section}/assignments")
 }

@@ -14,6 +14,8 @@ pub shared type FakeService {
   seats: List<FakeSeat> = [],
   assignments: Map<Text, List<Assignment>> = Map(),
   last_version: Int = 0,
+  last_working_method: Text? = none,
+  is_down: Bool = false,
   ignored: Map<Text, Int> = Map(),
   late_mark: LateMark? = none,
   pub destroyed: List<FakeSeat> = [],  // each seat as it was when it was removed
@@ -24,6 +26,8 @@ pub fn new_service() -> FakeService { FakeService {} }
 pub FakeService is Peers {
   fn respond(edit self, request: PeerRequest) -> FakeResponse {
     if request.header("authorization") != "Bearer test-token" { return status(401) }
+    if @is_down { return status(503) }
+    @is_down = @last_working_method == request.route[0]
 
     trigger = "{request.route[0]} {request.route[request.route.size - 1]}"
     if @late_mark?.trigger == trigger and @late_mark.take() is some(late) {
@@ -115,6 +119,9 @@ pub fn FakeService.assign(edit self, class: Str, id: Str, title: Str) {
 
 // A mark that's sent for this assignment gets this status, and isn't kept.
 pub fn FakeService.ignore_marks(edit self, id: Str, code: Int) { @ignored[id] = code }
+
+// The service goes down once it has handled a request with this method.
+pub fn FakeService.fail_after(edit self, method: Str) { @last_working_method = method }
 
 // This enrolls the student too.
 pub fn FakeService.grade(edit self, who: Str, class: Str, entered: Mark) {

@@ -3,6 +3,7 @@
 //
 // CLASSROOM_URL says where the classroom service is, and CLASSROOM_TOKEN is its token.
 import cli
+import error
 import io
 import printf
 import ./classroom { Service }
@@ -93,8 +94,15 @@ fn apply(export_file: Path, folder: Path) -> u8 {
   var seats = district.seats, made = 0
   for change in planned.changes {
     transfer.make(change, service, edit saved, edit seats) catch e {
-      warn("not finished: {change.description()}: {e}")
-      continue
+      reason = match e {
+        error.Error(from_service) => from_service.operator_message()
+        io.Error(from_disk) => "can't save the marks: {from_disk}"
+      }
+
+      warn("not finished: {change.description()}: {reason}")
+      if service.is_available() { continue }
+      warn("the service isn't available, so the other changes are left for the next run")
+      break
     }
 
     say(change.description())

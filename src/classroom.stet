@@ -74,6 +74,8 @@ data EnrollmentBody is Json { version: Text, marks: List<Mark> }
 
 // Returns none if the student isn't in the section.
 pub fn Service.enrollment(self, seat: Seat) -> Enrollment? {
+  claim if succeeds and result is some(found) { found.seat == seat }
+
   body = @api.get_json<EnrollmentBody>(seat_path(seat)) catch error.Error { cause: :missing, .. } {
     return none
   }
@@ -84,6 +86,10 @@ pub fn Service.enrollment(self, seat: Seat) -> Enrollment? {
 // Removes the student and destroys their marks, unless the marks have changed since `seen` was
 // read. The service checks that, so it holds even for a request that's delayed or repeated.
 pub fn Service.remove(self, seen: Enrollment) {
+  claim before web.Client.request(_, _, call) {
+    if call.method != "GET" { call.headers == [("if-match", "\"{seen.version}\"")] }
+  }
+
   call = web.Request { method: "DELETE", headers: [("if-match", "\"{seen.version}\"")] }
   _ = @api.request(seat_path(seen.seat), call) catch e {
     // An earlier attempt may have worked, and lost its reply.
@@ -96,6 +102,8 @@ pub fn Service.remove(self, seen: Enrollment) {
 // Enters a mark unless there's one already. The service checks that, so it holds even if a teacher
 // enters one at the same moment. Success doesn't mean that it was kept: read it back to find out.
 pub fn Service.offer_mark(self, seat: Seat, mark: Mark) {
+  claim before web.Client.request(_, _, call) { call.headers == [("if-none-match", "*")] }
+
   body = json.encode(mark)
   call = web.Request { method: "PUT", headers: [("if-none-match", "*")], body: :json(body) }
   _ = @api.request("{seat_path(seat)}/marks/{mark.assignment}", call) catch e {

@@ -6,6 +6,7 @@ import cli
 import error
 import io
 import printf
+import web
 import ./classroom { Service }
 import ./export
 import ./lists
@@ -33,6 +34,27 @@ type CannotStart { message: Text }
 
 const exit_unfinished: u8 = 1
 const exit_cannot_start: u8 = 2
+
+// Only transfer.make removes a student or enters a mark, so its claims cover the whole program.
+claim never uses Service.remove except [transfer.make]
+claim never uses Service.offer_mark except [transfer.make]
+
+claim never uses network except [
+  web.Client.get,
+  web.Client.get_json,
+  Service.enroll,
+  Service.offer_mark,
+  Service.remove,
+]
+
+// No file is removed, and none is replaced but a teacher's list.
+claim never uses files except [
+  files.read,
+  io.make_private_folders,
+  io.lock,
+  io.save_new,
+  Report.save_list,
+]
 
 // Names and ids are other people's text, so they mustn't control the terminal.
 fn say(line: Str) { Console.print(printf.replace_control_chars(line)) }
@@ -74,6 +96,10 @@ fn warn_of_exceptions(planned: Plan) {
 }
 
 fn preview(export_file: Path) -> u8 {
+  // A preview only reads.
+  claim never uses network except [web.Client.get_json]
+  claim never uses files except [files.read]
+
   (_, _, planned) = compare(export_file)
   for change in planned.changes { say(change.description()) }
   say("{planned.changes.size.with_noun("change", "changes")} to make.")

@@ -5,11 +5,29 @@ import ./school { Assignment, AssignmentId }
 pub type Match = one(AssignmentId) | nothing | several
 
 // A score means something else out of a different total, so the points have to agree too.
-pub fn are_equivalent(a: Assignment, b: Assignment) -> Bool {
+fn are_equivalent(a: Assignment, b: Assignment) -> Bool {
   a.points == b.points and unicode.name_key(a.title) == unicode.name_key(b.title)
 }
 
+// The claims' own statement of the rule, kept apart from the code's.
+pub spec fn are_alike(a: Assignment, b: Assignment) -> Bool {
+  unicode.name_key(a.title) == unicode.name_key(b.title) and a.points == b.points
+}
+
+pub spec fn count_like(source: Assignment, class: [Assignment]) -> Int {
+  class.count(other => are_alike(source, other))
+}
+
 pub fn find(source: Assignment, old_class: [Assignment], new_class: [Assignment]) -> Match {
+  // There's a match exactly when each class has one assignment like this, and it's that one.
+  claim (result is :one(_))
+    == (count_like(source, old_class) == 1 and count_like(source, new_class) == 1)
+  claim if result is :one(id) {
+    any target in new_class { target.id == id and are_alike(source, target) }
+  }
+
+  claim (result is :nothing) == (count_like(source, new_class) == 0)
+
   candidates = new_class.filter(other => are_equivalent(source, other))
   if candidates.is_empty() { return :nothing }
 

@@ -83,6 +83,20 @@ fn placements(rows: [Row], district: District) -> Map<(StudentId, Text), Placeme
 // go. A student who is in both the old section and the new is still switching, which is how a run
 // finishes what an earlier one began.
 fn decide(listed: [Section], enrolled: [Section]) -> List<Action>? {
+  claim (result is none)
+    == (listed.size > 1 and any section in enrolled { not listed.has(section) })
+
+  // Nobody leaves a section that they're listed in, or drops a course that they still take.
+  claim if result is some(actions) {
+    every action in actions {
+      match action {
+        :join(to) => listed.has(to) and not enrolled.has(to)
+        :switch(from, to) => enrolled.has(from) and not listed.has(from) and listed == [to]
+        :drop(from) => enrolled.has(from) and listed.is_empty()
+      }
+    }
+  }
+
   leaving = enrolled.filter(section => not listed.has(section))
   if leaving.is_empty() {
     return listed.filter(section => not enrolled.has(section)).map(section => Action.join(section))

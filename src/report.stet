@@ -70,6 +70,14 @@ fn record_number(name: Str) -> Int? {
 
 // When this succeeds, the record would survive a power cut.
 pub fn Report.save(edit self, event: Event) {
+  claim if succeeds {
+    any Clock.now() returned at {
+      any io.save_new(_, contents) returned _ {
+        contents == json.pretty(json.encode(Record { at, event })).bytes
+      }
+    }
+  }
+
   record = Record { at: Clock.now(), event }
   @last_number += 1  // Even a save that fails may have used its name.
   name = "{@last_number.zero_pad(6)}.json"

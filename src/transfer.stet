@@ -20,6 +20,27 @@ pub fn announce(changes: [Change], edit saved: Report) {
 
 // Keeps `seats` up to date, even if it only gets partway.
 pub fn make(change: Change, service: Service, edit saved: Report, edit seats: Set<Seat>) {
+  // Every mark that a removal destroys has been saved.
+  claim before Service.remove(_, seen) { has_been_saved(seen) }
+
+  // Only the planned student is removed, from the planned section. In a switch, the service has
+  // first shown them in the new one.
+  claim before Service.remove(_, seen) {
+    seen.seat.student == change.student.id and match change.action {
+      :join(_) => false
+      :switch(from, to) => seen.seat.section == from.id and was_seen_in(change.student, to)
+      :drop(from) => seen.seat.section == from.id
+    }
+  }
+
+  // A mark is only entered in the student's new class, as a true copy of one in the old class, and
+  // for the one assignment that matches.
+  claim before Service.offer_mark(_, seat, offered) {
+    change.action is :switch(from, to)
+      and seat == Seat { student: change.student.id, section: to.id }
+      and copies_a_mark_of(change.student, from, to, offered)
+  }
+
   student = change.student
   match change.action {
     :join(to) => enroll(Seat { student: student.id, section: to.id }, service, edit seats)
@@ -92,6 +113,12 @@ fn read_new_class(seat: Seat, service: Service) -> Enrollment {
 }
 
 fn outcome_of(mark: Mark, classes: Classes, new_marks: [Mark]) -> Outcome {
+  // A mark only counts as copied if the new class has it.
+  claim result is not :dropped
+  claim if result is :copied {
+    any found in new_marks { is_copy(found, mark, classes.from, classes.to) }
+  }
+
   match classes.match_for(mark) {
     :nothing => :no_match
     :several => :several_matches
@@ -108,4 +135,50 @@ fn mark_for(assignment: AssignmentId, marks: [Mark]) -> Mark? {
 
 fn assignment_of(mark: Mark, assignments: [Assignment]) -> Assignment? {
   assignments.first_where(assignment => assignment.id == mark.assignment)
+}
+
+// ## Terms for the claims
+
+spec fn has_been_saved(seen: Enrollment) -> Bool {
+  any Report.save(_, event) returned _ {
+    event is :departure(departure)
+      and departure.student.id == seen.seat.student
+      and departure.from.id == seen.seat.section
+      and departure.marks.map(kept => kept.mark) == seen.marks
+  }
+}
+
+spec fn was_seen_in(student: Student, section: Section) -> Bool {
+  any Service.enrollment(_, seat) returned some(_) {
+    seat == Seat { student: student.id, section: section.id }
+  }
+}
+
+// This goes by the marks and assignments that the service gave.
+spec fn copies_a_mark_of(student: Student, from: Section, to: Section, offered: Mark) -> Bool {
+  any Service.enrollment(_, seat) returned some(leaving) {
+    any Service.assignments(_, old_id) returned old_class {
+      any Service.assignments(_, new_id) returned new_class {
+        seat == Seat { student: student.id, section: from.id }
+          and old_id == from.id
+          and new_id == to.id
+          and any mark in leaving.marks { is_copy(offered, mark, old_class, new_class) }
+      }
+    }
+  }
+}
+
+spec fn is_copy(
+  offered: Mark,
+  mark: Mark,
+  old_class: [Assignment],
+  new_class: [Assignment],
+) -> Bool {
+  offered.score == mark.score and offered.comment == mark.comment and any source in old_class {
+    source.id == mark.assignment
+      and matching.count_like(source, new_class) == 1
+      and any target in new_class {
+        target.id == offered.assignment and matching.are_alike(source, target)
+      }
+  }
 }

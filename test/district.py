@@ -1,0 +1,163 @@
+#!/usr/bin/env python3
+# Runs the built program over a real socket, on a district in which one student in eleven switches a
+# section and another swaps a course. The first run is killed partway, and a second finishes.
+# Set STUDENTS to try a larger district.
+import http.server
+import itertools
+import json
+import os
+import pathlib
+import subprocess
+import threading
+import time
+import urllib.parse
+
+student_count = int(os.environ.get("STUDENTS", 3000))
+courses, class_size, mark_count, page_size = 7, 25, 30, 100
+classes_per_course = student_count // class_size
+
+students = [{"id": f"s{n}", "name": f"Student {n}"} for n in range(student_count)]
+sections = [
+    {"id": f"c{c}-{k}", "course": f"c{c}", "name": f"Course {c}, class {k}",
+     "teacher": {"id": f"t{c}-{k // 5}", "name": f"Teacher {c}-{k // 5}"}}
+    for c in range(courses + 1) for k in range(classes_per_course)
+]
+
+
+# Every class of a course has the same homework, and a project of its own.
+def assignments(section):
+    titles = [f"Homework {n}" for n in range(mark_count - 1)] + [f"Project of {section}"]
+    return [{"id": f"{section}.{n}", "title": title, "points": 20} for n, title in enumerate(titles)]
+
+
+def marks(student, section):
+    return [{"assignment": f"{section}.{n}", "score": f"{student}.{n}", "comment": "Good"} for n in range(mark_count)]
+
+
+# A seat's marks are None until they're first needed.
+versions = itertools.count()
+rosters = {section["id"]: {} for section in sections}
+wanted, switches, drops = set(), [], []
+for n, student in enumerate(s["id"] for s in students):
+    for c in range(courses):
+        old = new = f"c{c}-{n % classes_per_course}"
+        rosters[old][student] = {"version": str(next(versions)), "marks": None}
+        if c == 0 and n % 11 == 0:
+            new = f"c0-{(n + 1) % classes_per_course}"
+            switches.append((student, old, new))
+        if c == 1 and n % 11 == 1:
+            new = f"c{courses}-{n % classes_per_course}"
+            drops.append((student, old))
+        wanted.add((student, new))
+
+lock = threading.Lock()
+removals = itertools.count(1)
+halfway = threading.Event()
+
+
+def page(items, query):
+    start = int(query.get("page", ["0"])[0])
+    end = start + page_size
+    return 200, {"items": items[start:end], "next": str(end) if end < len(items) else None}
+
+
+def respond(method, path, query, headers, body):
+    if headers["Authorization"] != "Bearer test-token":
+        return 401, {}
+    match [method, *path]:
+        case ["GET", "students"]:
+            return page(students, query)
+        case ["GET", "sections"]:
+            return page(sections, query)
+        case ["GET", "sections", section, "students"]:
+            return page([students[int(id[1:])] for id in rosters[section]], query)
+        case ["GET", "sections", section, "assignments"]:
+            return page(assignments(section), query)
+        case ["PUT", "sections", section, "students", student]:
+            rosters[section].setdefault(student, {"version": str(next(versions)), "marks": []})
+            return 200, {}
+        case [_, "sections", section, "students", student, *rest] if student in rosters[section]:
+            seat = rosters[section][student]
+            if seat["marks"] is None:
+                seat["marks"] = marks(student, section)
+            if method == "GET":
+                return 200, seat
+            if method == "DELETE":
+                if headers["If-Match"] != f'"{seat["version"]}"':
+                    return 412, {}
+                del rosters[section][student]
+                if next(removals) == len(switches):
+                    halfway.set()
+                return 200, {}
+            assert headers["If-None-Match"] == "*"
+            if any(mark["assignment"] == rest[1] for mark in seat["marks"]):
+                return 412, {}
+            seat["marks"].append(json.loads(body))
+            seat["version"] = str(next(versions))
+            return 201, {}
+    return 404, {}
+
+
+class Handler(http.server.BaseHTTPRequestHandler):
+    protocol_version = "HTTP/1.1"
+    disable_nagle_algorithm = True
+
+    def handle_any(self):
+        url = urllib.parse.urlsplit(self.path)
+        body = self.rfile.read(int(self.headers["Content-Length"] or 0))
+        with lock:
+            status, value = respond(
+                self.command, url.path.split("/")[2:], urllib.parse.parse_qs(url.query), self.headers, body)
+            reply = json.dumps(value).encode()
+        self.send_response(status)
+        self.send_header("Content-Length", str(len(reply)))
+        self.end_headers()
+        self.wfile.write(reply)
+
+    do_GET = do_PUT = do_DELETE = handle_any
+
+    def log_message(self, *args):
+        pass
+
+
+class Server(http.server.ThreadingHTTPServer):
+    request_queue_size = 64
+
+
+server = Server(("127.0.0.1", int(os.environ["PORT"])), Handler)
+threading.Thread(target=server.serve_forever, daemon=True).start()
+env = {**os.environ, "CLASSROOM_URL": f"http://127.0.0.1:{server.server_port}/api", "CLASSROOM_TOKEN": "test-token"}
+pathlib.Path("export.csv").write_text("student_id,section_id\n" + "".join(f"{a},{b}\n" for a, b in sorted(wanted)))
+
+
+def last_line_of(command):
+    start = time.monotonic()
+    output = subprocess.run(command, env=env, check=True, stdout=subprocess.PIPE, text=True).stdout
+    print(f"{command[1]} took {time.monotonic() - start:.1f} s")
+    return output.splitlines()[-1]
+
+
+plan = [os.environ["PROGRAM"], "plan", "export.csv"]
+apply = [os.environ["PROGRAM"], "apply", "export.csv", "--report", "report"]
+assert last_line_of(plan).replace(",", "") == f"{len(switches) + 2 * len(drops)} changes to make."
+
+first = subprocess.Popen(apply, env=env, stdout=subprocess.DEVNULL)
+while first.poll() is None and not halfway.wait(0.1):
+    pass
+first.kill()
+assert first.wait() == -9, "the first run ended by itself"
+
+last_line_of(apply)
+assert last_line_of(plan) == "0 changes to make."
+assert {(student, section) for section, roster in rosters.items() for student in roster} == wanted
+
+teachers = {section["id"]: section["teacher"]["id"] for section in sections}
+lists = {file.stem: file.read_text() for file in pathlib.Path("report/teachers").iterdir()}
+for student, old, new in switches:
+    assert rosters[new][student]["marks"] == marks(student, new)[:-1]
+    text = lists[teachers[new]]
+    assert text.count(f"({student}), from ") == 1 and text.count(f"({student})") == 2
+    assert f"({student}), Project of {old} (out of 20): {student}.{mark_count - 1} " in text
+for student, old in drops:
+    assert lists[teachers[old]].count(f"({student}), ") == mark_count
+assert pathlib.Path("report").stat().st_mode & 0o077 == 0

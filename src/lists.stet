@@ -102,7 +102,9 @@ fn Page.text(self) -> Text {
   for heading in Heading.all {
     lines = @lines.values().filter(line => line.heading == heading)
     if not lines.is_empty() { text.add("\n{heading.title}\n") }
-    for line in lines.sorted_by(line => -line.at.ms()) {
+
+    // The latest day comes first, and a day's lines stay in the order that they happened.
+    for line in lines.sorted_by(line => -time.date(line.at).start_of_day().ms()) {
       text.add("  {time.date(line.at)}  {printf.replace_control_chars(line.text)}\n")
     }
   }

@@ -65,6 +65,12 @@ test "a later score doesn't hide an earlier one" {
     == ["1970-01-02  ANN (ann), Quiz (out of 10): 9", "1970-01-01  ANN (ann), Quiz (out of 10): 7"]
 }
 
+test "a day's lines are in the order that they happened" {
+  later = Record { at: Moment.epoch() + 1h, event: leaves(quiz("9"), :dropped) }
+  expect entries([on_day(1, leaves(quiz("7"), :dropped)), later])
+    == ["1970-01-01  ANN (ann), Quiz (out of 10): 7", "1970-01-01  ANN (ann), Quiz (out of 10): 9"]
+}
+
 test "a comment stays on its line" {
   expect entries([on_day(1, leaves(quiz("7", "Good\r\n  work\u{1b}"), :dropped))])
     == ["1970-01-01  ANN (ann), Quiz (out of 10): 7 \"Good work\u{fffd}\""]

@@ -3,6 +3,7 @@
 ## Open questions
 - **Which classroom service?** The spec names none, so API.md defines a small one. Rules 1 and 3 need its two conditional requests to hold against a teacher who is marking during a run. Does the real service have them?
 - **What makes two assignments equivalent?** For now, the same title and the same points possible. Scores are never rescaled.
+- **Is a mark just a score and a comment?** That's assumed. Anything else that a removal destroys, such as handed-in work, isn't copied or saved.
 - **Is the export always the whole district?** It isn't assumed to be. Nobody is dropped from a section that the export doesn't mention.
 - **How do teachers get their lists?** For now each list is a file, which the office passes on. Nothing is mailed.
 
@@ -14,3 +15,20 @@
 5. Nobody is removed from a section that the export puts them in, and a switch is never taken for a dropped course.
 6. Teachers hear of every arrival and every mark that wasn't copied, even if a run was cut short and had to be repeated.
 7. A preview changes nothing.
+
+## Other rules
+- An export with no rows, a blank id, or an id that the service doesn't know is refused whole, since a typo would look like a dropped course.
+- A student switches out of a section even if the export doesn't mention it. Anyone who would be dropped from such a section stays, with a warning, and the exit code is still 0.
+- A student may be listed in several sections of a course. But if they're also leaving one, nothing changes for them in that course, and the exit code is 1.
+- A student who leaves two sections of a course for one has marks copied from each in turn. Where they differ, the first stands and the second is listed.
+- Titles match regardless of case, spaces at either end, and how an accent was typed.
+- If the old class has two assignments alike, neither's mark is copied.
+- A mark that's already in the new class is never replaced, even if an earlier run copied it. If the old class's mark differs, it's listed.
+- A copy that the service refuses with 409 or 422, or acknowledges and doesn't keep, is listed, and the student is still removed. After any other failure they stay in both classes until a later run.
+- If the old teacher changes a mark during a student's move, the student stays until a later run.
+- One student's failure doesn't stop the others. If the service then can't list its sections either, the run ends.
+- A request is tried up to four times, for 30 s each.
+- A mark that wasn't copied stays on that teacher's list. It isn't passed on if the student switches again, and saved marks aren't restored if a student comes back.
+- A teacher's list covers all runs on the folder, latest day first, with dates in UTC. It has only arrivals who are still in the class, and goes to whoever taught the section at the time.
+- A new report folder is private to the user. A second run on the same folder is refused while the first is going.
+- A damaged record stops `apply` until it's restored or moved out of records/.

@@ -63,6 +63,9 @@ pub fn Service.assignments(self, section: SectionId) -> List<Assignment> {
 fn seat_path(seat: Seat) -> Url { "/sections/{seat.section}/students/{seat.student}" }
 
 pub fn Service.enroll(self, seat: Seat) {
+  claim before web.Client.request(_, _, call) { call.method == "PUT" and call.body is :empty }
+  claim never uses network except [web.Client.request]
+
   _ = @api.request(seat_path(seat), web.Request { method: "PUT" })
 }
 
@@ -86,6 +89,7 @@ pub fn Service.enrollment(self, seat: Seat) -> Enrollment? {
 // Removes the student and destroys their marks, unless the marks have changed since `seen` was
 // read. The service checks that, so it holds even for a request that's delayed or repeated.
 pub fn Service.remove(self, seen: Enrollment) {
+  claim never uses network except [web.Client.request, web.Client.get_json]
   claim before web.Client.request(_, _, call) {
     if call.method != "GET" { call.headers == [("if-match", "\"{seen.version}\"")] }
   }
@@ -102,6 +106,7 @@ pub fn Service.remove(self, seen: Enrollment) {
 // Enters a mark unless there's one already. The service checks that, so it holds even if a teacher
 // enters one at the same moment. Success doesn't mean that it was kept: read it back to find out.
 pub fn Service.offer_mark(self, seat: Seat, mark: Mark) {
+  claim never uses network except [web.Client.request]
   claim before web.Client.request(_, _, call) { call.headers == [("if-none-match", "*")] }
 
   body = json.encode(mark)

@@ -19,10 +19,28 @@ data Page<T> { items: List<T>, next: Text? }
 Page<T: Json> is Json
 
 // Fails unless it has read every page, since part of a list would lead to wrong decisions.
-fn Service.list<T: Json + Owned>(self, path: Url) -> List<T> {
+fn Service.list<T: Json + Owned + Copy>(self, path: Url) -> List<T> {
+  // It starts at the first page, and follows each page's cursor.
+  claim before web.Client.get_json(_, asked) {
+    if web.Client.get_json called {
+      last web.Client.get_json<Page<T>> returned page
+        and page.next is some(cursor)
+        and asked == api_page_path(path, cursor)
+    } else {
+      asked == path
+    }
+  }
+
+  claim if succeeds {
+    has_all_pages(result) and last web.Client.get_json<Page<T>> returned page and page.next is none
+  }
+
   var items = List<T>(), cursors = Set<Text>()
   var page = @api.get_json<Page<T>>(path)
   loop {
+    invariant has_all_pages(items + page.items)
+    invariant last web.Client.get_json<Page<T>> returned latest and identical(latest, page)
+
     Page { items: more, next } = take page
     items.append(more)
     cursor = next else return items
@@ -57,13 +75,23 @@ pub fn Service.is_available(self) -> Bool {
 }
 
 pub fn Service.assignments(self, section: SectionId) -> List<Assignment> {
+  claim if succeeds {
+    any Service.list<Assignment>(_, path) returned listed {
+      path == api_assignments_path(section) and result == listed
+    }
+  }
+
   @list<Assignment>("/sections/{section}/assignments")
 }
 
 fn seat_path(seat: Seat) -> Url { "/sections/{seat.section}/students/{seat.student}" }
 
 pub fn Service.enroll(self, seat: Seat) {
-  claim before web.Client.request(_, _, call) { call.method == "PUT" and call.body is :empty }
+  claim before web.Client.request(_, path, call) {
+    path == api_seat_path(seat) and call.method == "PUT" and call.body is :empty
+  }
+
+  claim if succeeds { web.Client.request returned _ }
   claim never uses network except [web.Client.request]
 
   _ = @api.request(seat_path(seat), web.Request { method: "PUT" })
@@ -77,7 +105,18 @@ data EnrollmentBody is Json { version: Text, marks: List<Mark> }
 
 // Returns none if the student isn't in the section.
 pub fn Service.enrollment(self, seat: Seat) -> Enrollment? {
-  claim if succeeds and result is some(found) { found.seat == seat }
+  // It has all the marks of one reply about this seat, and that reply's version.
+  claim if succeeds and result is some(found) {
+    found.seat == seat and any web.Client.get_json<EnrollmentBody>(_, path) returned body {
+      path == api_seat_path(seat) and found.marks == body.marks and found.version == body.version
+    }
+  }
+
+  claim if succeeds and result is none {
+    any web.Client.get_json<EnrollmentBody>(_, path) failed e {
+      path == api_seat_path(seat) and e.cause is :missing
+    }
+  }
 
   body = @api.get_json<EnrollmentBody>(seat_path(seat)) catch error.Error { cause: :missing, .. } {
     return none
@@ -90,8 +129,17 @@ pub fn Service.enrollment(self, seat: Seat) -> Enrollment? {
 // read. The service checks that, so it holds even for a request that's delayed or repeated.
 pub fn Service.remove(self, seen: Enrollment) {
   claim never uses network except [web.Client.request, web.Client.get_json]
-  claim before web.Client.request(_, _, call) {
-    if call.method != "GET" { call.headers == [("if-match", "\"{seen.version}\"")] }
+  claim before web.Client.request(_, path, call) {
+    if call.method != "GET" {
+      call.method == "DELETE"
+        and path == api_seat_path(seen.seat)
+        and call.headers == [("if-match", "\"{seen.version}\"")]
+    }
+  }
+
+  claim if succeeds {
+    any web.Client.request(_, _, call) returned _ { call.method == "DELETE" }
+      or Service.enrollment(seat: seen.seat) returned none
   }
 
   call = web.Request { method: "DELETE", headers: [("if-match", "\"{seen.version}\"")] }
@@ -107,11 +155,36 @@ pub fn Service.remove(self, seen: Enrollment) {
 // enters one at the same moment. Success doesn't mean that it was kept: read it back to find out.
 pub fn Service.offer_mark(self, seat: Seat, mark: Mark) {
   claim never uses network except [web.Client.request]
-  claim before web.Client.request(_, _, call) { call.headers == [("if-none-match", "*")] }
+  claim before web.Client.request(_, path, call) {
+    call.method == "PUT"
+      and path == api_mark_path(seat, mark)
+      and call.headers == [("if-none-match", "*")]
+      and call.body is :json(body)
+      and json.spells(body.bytes, mark)
+  }
 
   body = json.encode(mark)
   call = web.Request { method: "PUT", headers: [("if-none-match", "*")], body: :json(body) }
   _ = @api.request("{seat_path(seat)}/marks/{mark.assignment}", call) catch e {
     if e.code is not "409" | "412" | "422" { fail e }
+  }
+}
+
+// ## Terms for the claims
+
+// API.md's paths, kept apart from the code's. They're ordinary functions because a claim can't
+// write out a Url.
+fn api_seat_path(seat: Seat) -> Url { "/sections/{seat.section}/students/{seat.student}" }
+
+fn api_mark_path(seat: Seat, mark: Mark) -> Url { "{api_seat_path(seat)}/marks/{mark.assignment}" }
+
+fn api_assignments_path(section: SectionId) -> Url { "/sections/{section}/assignments" }
+fn api_page_path(list: Url, cursor: Str) -> Url { "{list}?page={cursor}" }
+
+spec fn has_all_pages<T: Json + Owned>(items: [T]) -> Bool {
+  every web.Client.get_json<Page<T>> returned page {
+    every item in page.items {
+      any kept in items { identical(kept, item) }
+    }
   }
 }

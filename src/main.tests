@@ -195,6 +195,29 @@ test "a switch enrolls, copies and then removes" {
   })
 }
 
+test "ids that mean something in a URL reach the right student and assignment" {
+  with_switch(() => {
+    odd = each("ann?x", "ann#x", "ann/marks/b1", "%61nn", "ann é+")
+    Peers.assign("alg-1", "a2", "Essay")
+    Peers.assign("alg-2", odd, "Essay")
+    Peers.grade(odd, "alg-1", mark("a2", "9", `"Good" \ work`))
+    write_export(["ann,alg-1", "{odd},alg-2"])
+
+    expect run_apply().exit_code == 0
+    expect Peers.marks(odd, "alg-1") is none
+    expect Peers.marks(odd, "alg-2") == [mark(odd, "9", `"Good" \ work`)]
+    expect Peers.marks("ann", "alg-1") == [mark("a1", "7.50", "Good")]
+  })
+}
+
+test "an id that would name the whole class is never sent" {
+  Peers.enroll(each("", ".", ".."), "alg-1")
+  with_export(["-,alg-1"], () => {
+    since = checkpoint()
+    expect run_apply().exit_code == 1 and since.outgoing_calls("DELETE").is_empty()
+  })
+}
+
 test "a mark without exactly one match is saved, and not copied" {
   with_switch(() => {
     Peers.assign("alg-2", "b2", "Essay")

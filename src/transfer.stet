@@ -20,8 +20,10 @@ pub fn announce(changes: [Change], edit saved: Report) {
 
 // Keeps `seats` up to date, even if it only gets partway.
 pub fn make(change: Change, service: Service, edit saved: Report, edit seats: Set<Seat>) {
-  // Every mark that a removal destroys has been saved.
-  claim before Service.remove(_, seen) { has_been_saved(seen) }
+  // Every mark that a removal destroys has been read and saved.
+  claim before Service.remove(_, seen) {
+    has_been_saved(seen) and any Service.enrollment returned some(found) { found == seen }
+  }
 
   // Only the planned student is removed, from the planned section. In a switch, the service has
   // first shown them in the new one.

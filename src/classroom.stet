@@ -50,6 +50,8 @@ fn Service.list<T: Json + Owned + Copy>(self, path: Url) -> List<T> {
 }
 
 pub fn Service.district(self) -> District {
+  claim if succeeds { result.is_filed_by_id() }
+
   sections = @list<Section>("/sections")
   var students = Map.of(@list<Student>("/students"), student => (student.id, student))
   rosters = tasks.map(sections, max_tasks: rosters_at_once, section => {

@@ -8,7 +8,7 @@ import io
 import printf
 import web
 import ./classroom { Service }
-import ./export
+import ./export { Row }
 import ./lists
 import ./plan { Plan }
 import ./report { Report }
@@ -39,6 +39,22 @@ const exit_cannot_start: u8 = 2
 claim never uses Service.remove except [transfer.make]
 claim never uses Service.offer_mark except [transfer.make]
 
+// Every change that's made is in the plan, and the plan is for the export that was read.
+claim before transfer.make(change, _, _, _) {
+  any plan.make(rows, district) returned planned {
+    planned.changes.has(change)
+      and is_the_export(rows)
+      and any Service.district returned read_district { identical(read_district, district) }
+  }
+}
+
+// Nobody is removed from a section that the export puts them in.
+claim before Service.remove(_, seen) {
+  any export.parse returned rows {
+    is_the_export(rows) and not plan.is_listed(rows, seen.seat.student, seen.seat.section)
+  }
+}
+
 claim never uses network except [
   web.Client.get,
   web.Client.get_json,
@@ -64,6 +80,12 @@ fn warn(line: Str) {
 }
 
 fn compare(export_file: Path) -> (Service, District, Plan) {
+  claim before export.parse(contents) {
+    any io.read(path, _) returned bytes {
+      path.display() == export_file.display() and bytes == contents
+    }
+  }
+
   service = classroom.connect() catch e { fail CannotStart { message: "{e}" } }
   rows = export.parse(io.read(export_file)) catch e {
     fail CannotStart { message: "can't read the export: {e}" }
@@ -168,4 +190,11 @@ fn run(command: Command) -> u8 {
     :plan(export_file) => preview(export_file.path())
     :apply(export_file, options) => apply(export_file.path(), options.report.path())
   }
+}
+
+// ## Terms for the claims
+
+// The run has read one export, and these are all of its rows.
+spec fn is_the_export(rows: [Row]) -> Bool {
+  export.parse.calls.size == 1 and any export.parse returned parsed { parsed == rows }
 }

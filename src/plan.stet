@@ -1,6 +1,6 @@
 // Compares the export with the classrooms, and decides what has to change.
 import ./export { Row }
-import ./school { District, Section, SectionId, Student, StudentId }
+import ./school { District, Seat, Section, SectionId, Student, StudentId }
 
 pub type Action = join(Section) | switch(from: Section, to: Section) | drop(Section)
 
@@ -23,19 +23,53 @@ pub data UnknownIds { complaints: List<Text> }
 // One student's sections of one course: in the export, and in the service.
 data Placement { listed: List<Section> = [], enrolled: List<Section> = [] }
 
+// By student and course.
+type Placements = Map<(StudentId, Text), Placement>
+
 pub fn make(rows: [Row], district: District) -> Plan {
+  proved require district.is_filed_by_id()
+
+  // An export is refused exactly when it has an id that the service doesn't know.
+  claim succeeds == every row in rows { is_known(row, district) }
+
+  // Nobody leaves a section that the export puts them in, or drops a course that they still take.
+  claim if succeeds {
+    every change in result.changes { is_called_for(change, rows, district) }
+  }
+
+  // Every difference leads to a change, or to an exception that has good reason.
+  claim if succeeds {
+    every row in rows { is_row_handled(row, result, district) }
+      and every seat in district.seats { is_seat_handled(seat, result, rows, district) }
+      and has_true_exceptions(result, rows, district)
+  }
+
   check_ids(rows, district)
   mentioned = Set.of(rows.map(row => row.section))
 
   var plan = Plan {}
-  for (student_id, course), placement in placements(rows, district) {
+  groups = placements(rows, district)
+  for (student_id, course), placement in groups {
+    invariant every change in plan.changes { is_called_for(change, rows, district) }
+    invariant has_true_exceptions(plan, rows, district)
+    invariant every key, done in groups { _rest.has(key) or plan.settles(key.0, key.1, done) }
+
     student = district.students.get(student_id) else panic("every student is known")
     actions = decide(placement.listed, placement.enrolled) else {
+      prove placement.listed[0].id != placement.listed[1].id
       plan.unclear.push(Unclear { student, course })
       continue
     }
 
-    for action in actions {
+    spec earlier = plan
+    for at, action in actions {
+      invariant every change in plan.changes { is_called_for(change, rows, district) }
+      invariant plan.extends(earlier) and has_true_exceptions(plan, rows, district)
+      invariant every done in actions[..at] {
+        plan.changes.has(Change { student, action: done })
+          or done is :drop(from) and plan.unmentioned.has(from.id)
+      }
+
       if action is :drop(section) and not mentioned.has(section.id) {
         plan.unmentioned.add(section.id)
       } else {
@@ -48,6 +82,8 @@ pub fn make(rows: [Row], district: District) -> Plan {
 }
 
 fn check_ids(rows: [Row], district: District) {
+  claim succeeds == every row in rows { is_known(row, district) }
+
   var complaints = List<Text>()
   for row in rows {
     if row.student is some(student) and not district.students.has(student) {
@@ -63,15 +99,29 @@ fn check_ids(rows: [Row], district: District) {
 }
 
 // Groups both sides by student and course.
-fn placements(rows: [Row], district: District) -> Map<(StudentId, Text), Placement> {
-  var groups = Map<(StudentId, Text), Placement>()
-  for row in rows {
+fn placements(rows: [Row], district: District) -> Placements {
+  proved require district.is_filed_by_id()
+  claim has_true_placements(result, rows, district)
+  claim every row in rows { is_row_placed(row, result, district) }
+  claim every seat in district.seats { is_seat_placed(seat, result, district) }
+
+  var groups = Placements()
+  for at, row in rows {
+    invariant has_true_placements(groups, rows, district)
+    invariant every done in rows[..at] { is_row_placed(done, groups, district) }
+
     student = row.student else continue
     section = district.sections.get(row.section) else panic("the ids were checked")
     groups.get_or_insert((student, section.course), Placement {}).listed.push_unique(section)
   }
 
   for seat in district.seats {
+    invariant has_true_placements(groups, rows, district)
+    invariant every row in rows { is_row_placed(row, groups, district) }
+    invariant every done in district.seats {
+      _rest.has(done) or is_seat_placed(done, groups, district)
+    }
+
     section = district.sections.get(seat.section) else panic("every seat's section is known")
     groups.get_or_insert((seat.student, section.course), Placement {}).enrolled.push(section)
   }
@@ -97,6 +147,16 @@ fn decide(listed: [Section], enrolled: [Section]) -> List<Action>? {
     }
   }
 
+  // Every difference has an action.
+  claim if result is some(actions) {
+    every to in listed {
+      enrolled.has(to) or any action in actions { action.enters(to.id) }
+    }
+      and every from in enrolled {
+        listed.has(from) or any action in actions { action.leaves(from.id) }
+      }
+  }
+
   leaving = enrolled.filter(section => not listed.has(section))
   if leaving.is_empty() {
     return listed.filter(section => not enrolled.has(section)).map(section => Action.join(section))
@@ -115,4 +175,141 @@ pub fn Change.description(self) -> Text {
     :switch(from, to) => "{@student.label()} switches from {from.label()} to {to.label()}"
     :drop(from) => "{@student.label()} drops {from.label()}"
   }
+}
+
+// ## Terms for the claims
+
+pub spec fn is_listed(rows: [Row], student: StudentId, section: SectionId) -> Bool {
+  any row in rows { row.student == student and row.section == section }
+}
+
+spec fn is_mentioned(rows: [Row], section: SectionId) -> Bool {
+  any row in rows { row.section == section }
+}
+
+spec fn is_in_course(row: Row, district: District, student: StudentId, course: Str) -> Bool {
+  row.student == student and district.sections.get(row.section)?.course == course
+}
+
+spec fn is_known(row: Row, district: District) -> Bool {
+  district.sections.has(row.section) and if row.student is some(id) { district.students.has(id) }
+}
+
+spec fn is_seated(district: District, student: StudentId, section: Section) -> Bool {
+  district.sections.get(section.id) == section
+    and district.seats.has(Seat { student, section: section.id })
+}
+
+spec fn is_called_for(change: Change, rows: [Row], district: District) -> Bool {
+  student = change.student.id
+  match change.action {
+    :join(to) => is_listed(rows, student, to.id)
+    :switch(from, to) => is_seated(district, student, from)
+      and not is_listed(rows, student, from.id)
+      and is_listed(rows, student, to.id)
+      and to.course == from.course
+    :drop(from) => is_seated(district, student, from)
+      and not is_listed(rows, student, from.id)
+      and is_mentioned(rows, from.id)
+      and every row in rows { not is_in_course(row, district, student, from.course) }
+  }
+}
+
+spec fn is_row_handled(row: Row, plan: Plan, district: District) -> Bool {
+  if row.student is some(student) {
+    district.seats.has(Seat { student, section: row.section })
+      or plan.adds(student, row.section)
+      or district.sections.get(row.section) is some(section) and plan.skips(student, section.course)
+  }
+}
+
+spec fn is_seat_handled(seat: Seat, plan: Plan, rows: [Row], district: District) -> Bool {
+  is_listed(rows, seat.student, seat.section)
+    or plan.removes(seat.student, seat.section)
+    or plan.unmentioned.has(seat.section)
+    or district.sections.get(seat.section) is some(section)
+      and plan.skips(seat.student, section.course)
+}
+
+spec fn has_true_exceptions(plan: Plan, rows: [Row], district: District) -> Bool {
+  every section in plan.unmentioned { not is_mentioned(rows, section) }
+    and every unclear in plan.unclear {
+      is_listed_twice(rows, district, unclear.student.id, unclear.course)
+    }
+}
+
+spec fn is_listed_twice(rows: [Row], district: District, student: StudentId, course: Str) -> Bool {
+  any a in rows {
+    any b in rows {
+      a.section != b.section
+        and is_in_course(a, district, student, course)
+        and is_in_course(b, district, student, course)
+    }
+  }
+}
+
+spec fn Plan.adds(self, student: StudentId, section: SectionId) -> Bool {
+  any change in @changes {
+    change.student.id == student and change.action.enters(section)
+  }
+}
+
+spec fn Plan.removes(self, student: StudentId, section: SectionId) -> Bool {
+  any change in @changes {
+    change.student.id == student and change.action.leaves(section)
+  }
+}
+
+spec fn Plan.skips(self, student: StudentId, course: Str) -> Bool {
+  any unclear in @unclear { unclear.student.id == student and unclear.course == course }
+}
+
+pub spec fn Action.enters(self, section: SectionId) -> Bool {
+  self is :join(to) | :switch(_, to) and to.id == section
+}
+
+pub spec fn Action.leaves(self, section: SectionId) -> Bool {
+  self is :drop(from) | :switch(from, _) and from.id == section
+}
+
+// ## Terms for the proofs
+
+spec fn has_true_placements(groups: Placements, rows: [Row], district: District) -> Bool {
+  every (student, course), placement in groups {
+    placement.listed.all_distinct(section => section.id)
+      and every section in placement.listed {
+        section.course == course
+          and district.sections.get(section.id) == section
+          and is_listed(rows, student, section.id)
+      }
+      and every section in placement.enrolled {
+        section.course == course and is_seated(district, student, section)
+      }
+  }
+}
+
+spec fn is_row_placed(row: Row, groups: Placements, district: District) -> Bool {
+  if row.student is some(student) and district.sections.get(row.section) is some(section) {
+    groups.get((student, section.course)) is some(placement) and placement.listed.has(section)
+  }
+}
+
+spec fn is_seat_placed(seat: Seat, groups: Placements, district: District) -> Bool {
+  district.sections.get(seat.section) is some(section)
+    and groups.get((seat.student, section.course)) is some(placement)
+    and placement.enrolled.has(section)
+}
+
+spec fn Plan.settles(self, student: StudentId, course: Str, placement: Placement) -> Bool {
+  @skips(student, course)
+    or every to in placement.listed { placement.enrolled.has(to) or @adds(student, to.id) }
+      and every from in placement.enrolled {
+        placement.listed.has(from) or @unmentioned.has(from.id) or @removes(student, from.id)
+      }
+}
+
+spec fn Plan.extends(self, earlier: Plan) -> Bool {
+  every change in earlier.changes { @changes.has(change) }
+    and @unclear == earlier.unclear
+    and every section in earlier.unmentioned { @unmentioned.has(section) }
 }

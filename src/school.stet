@@ -23,6 +23,12 @@ pub data District {
   seats: Set<Seat>,
 }
 
+// Each student and section is filed under its own id.
+pub spec fn District.is_filed_by_id(self) -> Bool {
+  every id, student in @students { student.id == id }
+    and every id, section in @sections { section.id == id }
+}
+
 pub type AssignmentId = distinct Text
 pub type Points = Decimal(2)
 

@@ -27,12 +27,18 @@ pub type Event = arrivals(List<Arrival>) | departure(Departure)
 pub data Record { at: Moment, event: Event }
 pub Record is Json { is_saved = true }
 
+// Any record reads back as it was saved.
+claim every record: Record {
+  json.decode_saved<Record>(json.pretty(json.encode(record))) == record
+}
+
 pub type Report {
   pub readonly folder: Path,
   pub readonly records: List<Record>,  // oldest first
   last_number: Int,
   lock: io.Lock,
 }
+  claim @last_number >= 0
 
 pub type Problem = in_use | damaged(name: Text)
 
@@ -47,13 +53,33 @@ pub Problem is Shown {
 
 // Makes the folder if need be, and keeps other runs out of it until the Report is dropped.
 pub fn open(folder: Path) -> Report {
+  // It has read every record in the folder, and none has a number after `last_number`.
+  claim if succeeds {
+    identical(result.folder, folder) and any io.list_names(listed) returned all_names {
+      identical(listed, records_path(folder)) and every name in all_names {
+        if record_number(name) is some(number) {
+          number <= result.last_number and has_been_read(folder, name, result.records)
+        }
+      }
+    }
+  }
+
   io.make_private_folders(folder)
   lock = io.lock("{folder}/", 0s) catch io.Error { reason: :busy, .. } { fail Problem.in_use }
   io.make_private_folders("{folder}/records")
   io.make_private_folders("{folder}/teachers")
 
   var records = List<Record>(), last_number = 0
-  for name in io.list_names("{folder}/records").sorted_by(name => record_number(name) else 0) {
+  names = io.list_names("{folder}/records").sorted_by(name => record_number(name) else 0)
+  for at, name in names {
+    invariant last_number >= 0
+    invariant every later in names[at..] { (record_number(later) else 0) >= last_number }
+    invariant every done in names[..at] {
+      if record_number(done) is some(number) {
+        number <= last_number and has_been_read(folder, done, records)
+      }
+    }
+
     last_number = record_number(name) else continue
     contents = io.read("{folder}/records/{name}")
     records.push(json.decode_saved<Record>(contents) catch _ { fail Problem.damaged(name) })
@@ -62,29 +88,69 @@ pub fn open(folder: Path) -> Report {
   Report { folder, records, last_number, lock }
 }
 
+fn record_name(number: Int) -> Text {
+  claim if number >= 0 { record_number(result) == number }
+
+  "{number.zero_pad(6)}.json"
+}
+
 // Returns none for any other file, such as the temporary one of a save that was cut short.
 fn record_number(name: Str) -> Int? {
   digits = try name.strip_suffix(".json")
-  Int(try u32.of(try digits.parse_digits(10)))
+  digits.parse_digits(10)
 }
 
 // When this succeeds, the record would survive a power cut.
 pub fn Report.save(edit self, event: Event) {
+  // It's saved where `open` reads, with a number after those of all earlier records.
   claim if succeeds {
-    any Clock.now() returned at {
-      any io.save_new(_, contents) returned _ {
-        contents == json.pretty(json.encode(Record { at, event })).bytes
-      }
+    any io.save_new(path, contents) returned _ {
+      @records.last() is some(record)
+        and @records == old @records + [record]
+        and record.event == event
+        and contents == json.pretty(json.encode(record)).bytes
+        and identical(path, record_path(@folder, record_name(@last_number)))
+        and @last_number > old @last_number
     }
   }
 
+  claim if fails {
+    @records == old @records and @last_number >= old @last_number
+  }
+
+  claim identical(@folder, old @folder)
+
   record = Record { at: Clock.now(), event }
-  @last_number += 1  // Even a save that fails may have used its name.
-  name = "{@last_number.zero_pad(6)}.json"
-  io.save_new("{@folder}/records/{name}", json.pretty(json.encode(record)))
+
+  // Even a save that fails may have used its name.
+  @last_number = @last_number.checked_add(1) else fail io.error("{@folder}/records", :full)
+  io.save_new("{@folder}/records/{record_name(@last_number)}", json.pretty(json.encode(record)))
   @records.push(record)
 }
 
 pub fn Report.save_list(self, file_name: Str, text: Str) {
+  // It can't replace a record.
+  claim never uses files except [io.save]
+  claim before io.save(path, _, _) { identical(path, list_path(@folder, file_name)) }
+  claim if succeeds {
+    any io.save(_, contents, _) returned _ { contents == text.bytes }
+  }
+
   io.save("{@folder}/teachers/{file_name}", text)
+}
+
+// ## Terms for the claims
+
+// The folder's layout, kept apart from the code's. They're ordinary functions because a claim can't
+// write out a Path.
+fn records_path(folder: Path) -> Path { "{folder}/records" }
+fn record_path(folder: Path, name: Str) -> Path { "{folder}/records/{name}" }
+fn list_path(folder: Path, name: Str) -> Path { "{folder}/teachers/{name}" }
+
+spec fn has_been_read(folder: Path, name: Str, records: [Record]) -> Bool {
+  any io.read(path, _) returned contents {
+    identical(path, record_path(folder, name))
+      and json.decode_saved<Record>(contents) returns record
+      and records.has(record)
+  }
 }

@@ -36,6 +36,20 @@ test "records stay in order when their numbers grow a digit, and other files are
   expect saved_events() == [arrival("ann"), arrival("bo")]
 }
 
+test "a record is read again, however large the number that it follows" {
+  save_in_new_run(arrival("ann"))
+  io.rename("report/records/000001.json", "report/records/{each(4294967295, 20270107120000)}.json")
+  save_in_new_run(arrival("bo"))
+  expect saved_events() == [arrival("ann"), arrival("bo")]
+}
+
+test "a save fails if there's no number left for it" {
+  save_in_new_run(arrival("ann"))
+  io.rename("report/records/000001.json", "report/records/{Int.max_value()}.json")
+  expect save_in_new_run(arrival("bo")) fails io.Error { reason: :full, .. }
+  expect saved_events() == [arrival("ann")]
+}
+
 test "a damaged record is reported" {
   save_in_new_run(arrival("ann"))
   io.save("report/records/000001.json", "\{")

@@ -43,6 +43,19 @@ pub fn make(change: Change, service: Service, edit saved: Report, edit seats: Se
       and copies_a_mark_of(change.student, from, to, offered)
   }
 
+  // The record says who left which class for which, and is true to what was last read of the new
+  // one. So no mark is left off a teacher's list as copied unless it's there.
+  claim before Report.save(_, event) {
+    event is :departure(departure) and departure.student == change.student and match change.action {
+      :join(_) => false
+      :switch(from, to) =>
+        departure.from == from and departure.to == to and was_read_back(departure, to)
+      :drop(from) => departure.from == from
+        and departure.to is none
+        and every kept in departure.marks { kept.outcome is :dropped }
+    }
+  }
+
   student = change.student
   match change.action {
     :join(to) => enroll(Seat { student: student.id, section: to.id }, service, edit seats)
@@ -115,11 +128,7 @@ fn read_new_class(seat: Seat, service: Service) -> Enrollment {
 }
 
 fn outcome_of(mark: Mark, classes: Classes, new_marks: [Mark]) -> Outcome {
-  // A mark only counts as copied if the new class has it.
-  claim result is not :dropped
-  claim if result is :copied {
-    any found in new_marks { is_copy(found, mark, classes.from, classes.to) }
-  }
+  claim is_true_outcome(result, mark, classes.from, classes.to, new_marks)
 
   match classes.match_for(mark) {
     :nothing => :no_match
@@ -170,17 +179,68 @@ spec fn copies_a_mark_of(student: Student, from: Section, to: Section, offered: 
   }
 }
 
+spec fn was_read_back(departure: Departure, to: Section) -> Bool {
+  last Service.enrollment(_, seat) returned some(arrived)
+    and seat == Seat { student: departure.student.id, section: to.id }
+    and any Service.assignments(_, old_id) returned old_class {
+      any Service.assignments(_, new_id) returned new_class {
+        old_id == departure.from.id and new_id == to.id and every kept in departure.marks {
+          is_true_outcome(kept.outcome, kept.mark, old_class, new_class, arrived.marks)
+        }
+      }
+    }
+}
+
+spec fn is_true_outcome(
+  outcome: Outcome,
+  mark: Mark,
+  old_class: [Assignment],
+  new_class: [Assignment],
+  new_marks: [Mark],
+) -> Bool {
+  match outcome {
+    :copied => any found in new_marks { is_copy(found, mark, old_class, new_class) }
+    :dropped => false
+    :already_marked(theirs) => new_marks.has(theirs)
+      and (theirs.score != mark.score or theirs.comment != mark.comment)
+      and is_match(mark.assignment, theirs.assignment, old_class, new_class)
+    :not_accepted => any target in new_class {
+      is_match(mark.assignment, target.id, old_class, new_class)
+        and every found in new_marks { found.assignment != target.id }
+    }
+    :no_match => (every source in old_class { source.id != mark.assignment })
+      or any source in old_class {
+        source.id == mark.assignment and matching.count_like(source, new_class) == 0
+      }
+    :several_matches => any source in old_class {
+      source.id == mark.assignment
+        and (matching.count_like(source, old_class) > 1
+          or matching.count_like(source, new_class) > 1)
+    }
+  }
+}
+
 spec fn is_copy(
   offered: Mark,
   mark: Mark,
   old_class: [Assignment],
   new_class: [Assignment],
 ) -> Bool {
-  offered.score == mark.score and offered.comment == mark.comment and any source in old_class {
-    source.id == mark.assignment
+  offered.score == mark.score
+    and offered.comment == mark.comment
+    and is_match(mark.assignment, offered.assignment, old_class, new_class)
+}
+
+spec fn is_match(
+  old_id: AssignmentId,
+  new_id: AssignmentId,
+  old_class: [Assignment],
+  new_class: [Assignment],
+) -> Bool {
+  any source in old_class {
+    source.id == old_id
+      and matching.count_like(source, old_class) == 1
       and matching.count_like(source, new_class) == 1
-      and any target in new_class {
-        target.id == offered.assignment and matching.are_alike(source, target)
-      }
+      and any target in new_class { target.id == new_id and matching.are_alike(source, target) }
   }
 }

@@ -10,12 +10,16 @@ pub data FakeSeat { student: Text, section: Text, version: Int, marks: List<Mark
 // method and the last part of its path, as in "DELETE ann".
 data LateMark { trigger: Text, student: Text, section: Text, mark: Mark }
 
+// The service goes down at a request that writes, once `writes_left` others have been handled.
+data Outage { writes_left: Int, does_the_write: Bool }
+
 pub shared type FakeService {
-  seats: List<FakeSeat> = [],
+  pub seats: List<FakeSeat> = [],
   assignments: Map<Text, List<Assignment>> = Map(),
   last_version: Int = 0,
   last_working_method: Text? = none,
-  is_down: Bool = false,
+  outage: Outage? = none,
+  pub is_down: Bool = false,
   ignored: Map<Text, Int> = Map(),
   late_mark: LateMark? = none,
   pub destroyed: List<FakeSeat> = [],  // each seat as it was when it was removed
@@ -29,52 +33,66 @@ pub FakeService is Peers {
     if @is_down { return status(503) }
     @is_down = @last_working_method == request.route[0]
 
-    trigger = "{request.route[0]} {request.route[request.route.size - 1]}"
-    if @late_mark?.trigger == trigger and @late_mark.take() is some(late) {
-      @set_mark(late.student, late.section, late.mark)
+    if request.route[0] != "GET" and @outage.take() is some(outage) {
+      if outage.writes_left == 0 {
+        if outage.does_the_write { _ = @handle(request) }
+        @is_down = true
+        return status(503)
+      }
+
+      @outage = Outage { ..outage, writes_left: outage.writes_left - 1 }
     }
 
-    match request.route {
-      ["GET", "students"] => page(request, student_ids.map(id => json.encode(student(id))))
-      ["GET", "sections"] => page(request, section_ids.map(id => json.encode(section(id))))
-      ["GET", "sections", class, "students"] => {
-        roster = @seats.filter(seat => seat.section == class)
-        page(request, roster.map(seat => json.encode(student(seat.student))))
-      }
-      ["GET", "sections", class, "assignments"] => {
-        listed = @assignments.get(class) else return page(request, [])
-        page(request, listed.map(item => json.encode(item)))
-      }
-      ["PUT", "sections", class, "students", who] => {
-        @enroll(who, class)
-        status(204)
-      }
-      ["GET", "sections", class, "students", who] => {
-        seat = @seats[@find(who, class) else return status(404)]
-        FakeResponse {
-          body: json.object().put("version", "{seat.version}").put("marks", seat.marks).finish(),
-        }
-      }
-      ["DELETE", "sections", class, "students", who] => {
-        at = @find(who, class) else return status(404)
-        if request.header("if-match") is some(tag) and tag != "\"{@seats[at].version}\"" {
-          return status(412)
-        }
+    @handle(request)
+  }
+}
 
-        @destroyed.push(@seats.remove(at))
-        status(204)
-      }
-      ["PUT", "sections", class, "students", who, "marks", id] => {
-        seat = @seats[@find(who, class) else return status(404)]
-        is_marked = seat.marks.any(other => other.assignment == AssignmentId(id))
-        if is_marked and request.header("if-none-match") == "*" { return status(412) }
-        if @ignored.get(id) is some(code) { return status(code) }
+fn FakeService.handle(edit self, request: PeerRequest) -> FakeResponse {
+  trigger = "{request.route[0]} {request.route[request.route.size - 1]}"
+  if @late_mark?.trigger == trigger and @late_mark.take() is some(late) {
+    @set_mark(late.student, late.section, late.mark)
+  }
 
-        @set_mark(who, class, mark(id, request.text_at("score"), request.text_at("comment")))
-        status(201)
-      }
-      else => status(404)
+  match request.route {
+    ["GET", "students"] => page(request, student_ids.map(id => json.encode(student(id))))
+    ["GET", "sections"] => page(request, section_ids.map(id => json.encode(section(id))))
+    ["GET", "sections", class, "students"] => {
+      roster = @seats.filter(seat => seat.section == class)
+      page(request, roster.map(seat => json.encode(student(seat.student))))
     }
+    ["GET", "sections", class, "assignments"] => {
+      listed = @assignments.get(class) else return page(request, [])
+      page(request, listed.map(item => json.encode(item)))
+    }
+    ["PUT", "sections", class, "students", who] => {
+      @enroll(who, class)
+      status(204)
+    }
+    ["GET", "sections", class, "students", who] => {
+      seat = @seats[@find(who, class) else return status(404)]
+      FakeResponse {
+        body: json.object().put("version", "{seat.version}").put("marks", seat.marks).finish(),
+      }
+    }
+    ["DELETE", "sections", class, "students", who] => {
+      at = @find(who, class) else return status(404)
+      if request.header("if-match") is some(tag) and tag != "\"{@seats[at].version}\"" {
+        return status(412)
+      }
+
+      @destroyed.push(@seats.remove(at))
+      status(204)
+    }
+    ["PUT", "sections", class, "students", who, "marks", id] => {
+      seat = @seats[@find(who, class) else return status(404)]
+      is_marked = seat.marks.any(other => other.assignment == AssignmentId(id))
+      if is_marked and request.header("if-none-match") == "*" { return status(412) }
+      if @ignored.get(id) is some(code) { return status(code) }
+
+      @set_mark(who, class, mark(id, request.text_at("score"), request.text_at("comment")))
+      status(201)
+    }
+    else => status(404)
   }
 }
 
@@ -122,6 +140,16 @@ pub fn FakeService.ignore_marks(edit self, id: Str, code: Int) { @ignored[id] = 
 
 // The service goes down once it has handled a request with this method.
 pub fn FakeService.fail_after(edit self, method: Str) { @last_working_method = method }
+
+// The service handles this many more writes, and goes down at the next, before or after doing it.
+pub fn FakeService.fail_at_write(edit self, writes_left: Int, does_the_write: Bool) {
+  @outage = Outage { writes_left, does_the_write }
+}
+
+pub fn FakeService.recover(edit self) {
+  @outage = none
+  @is_down = false
+}
 
 // This enrolls the student too.
 pub fn FakeService.grade(edit self, who: Str, class: Str, entered: Mark) {

@@ -3,11 +3,12 @@ import json
 import tasks
 import server/scenarios {
   Behavior, CommandResult, Peers, checkpoint, peer_address, power_loss, read_file, run_command,
-  set_disk_fault, set_peer, set_peer_behavior, wait, write_file,
+  set_disk_fault, set_peer, set_peer_behavior, start_command, wait, write_file,
 }
 import ./fake_service { mark, new_service }
 import ./report { Outcome, Record }
 import ./school { Mark }
+import ./term_model { Place, Term, assignment_id, is_followed, titles }
 
 with scenarios
 with Peers = new_service()
@@ -33,7 +34,7 @@ fn run_apply() -> CommandResult { run_command("apply export.csv --report report"
 // Every mark in the report's records, oldest first, with what became of it.
 fn saved_marks(folder: Str = "report") -> List<(Mark, Outcome)> {
   var marks = List<(Mark, Outcome)>()
-  for number in 1..=20 {
+  for number in 1..=50 {
     text = read_file("{folder}/records/{number.zero_pad(6)}.json") else continue
     record = json.try_decode<Record>(text) else panic("a record is damaged")
     if record.event is :departure(departure) {
@@ -436,5 +437,137 @@ test "two runs with opposite exports and their own folders lose no mark" {
     saved = (saved_marks() + saved_marks("other")).map(((kept, _)) => kept)
     expect not Peers.destroyed.is_empty()
     expect Peers.destroyed.all(seat => seat.marks.all(destroyed => saved.has(destroyed)))
+  })
+}
+
+// ## Exports that change between runs
+
+type Who = ann | bo
+
+// One student's rows of an export. `alg-3` has two quizzes, so it matches differently.
+table Schedule | classes: Str {
+  first        | "alg-1"
+  second       | "alg-2"
+  third        | "alg-3"
+  other_course | "bio-1"
+  both_courses | "alg-2 bio-1"
+  two_sections | "alg-1 alg-2"
+}
+
+fn export_for(ann: Schedule, bo: Schedule) -> List<Place> {
+  ann.classes.words().map(class => Place { student: "ann", class })
+    + bo.classes.words().map(class => Place { student: "bo", class })
+}
+
+// Ann starts in alg-1 and Bo in alg-2, each with a mark for every assignment.
+fn with_term(scene: fn()) {
+  for class, listed in titles {
+    for at, title in listed { Peers.assign(class, assignment_id(class, at), title) }
+  }
+
+  for at in 0..3 {
+    Peers.grade("ann", "alg-1", mark(assignment_id("alg-1", at), "A{at}"))
+    Peers.grade("bo", "alg-2", mark(assignment_id("alg-2", at), "B{at}"))
+  }
+
+  with_export([], scene)
+}
+
+// Has the model watch while `run` applies this export.
+fn watch_run(edit term: Term, export: [Place], run: fn()) {
+  rows = export.map(row => "{row.student},{row.class}") + titles.keys().map(class => "-,{class}")
+  write_export(rows.map(row => row[..]))
+
+  before = copy Peers.seats
+  removed_earlier = Peers.destroyed.size
+  run()
+  destroyed = copy Peers.destroyed
+  term.watch(export, before, copy Peers.seats, destroyed[removed_earlier..])
+
+  saved = saved_marks().map(((kept, _)) => kept)
+  expect destroyed.all(seat => seat.marks.all(lost => saved.has(lost)))
+}
+
+fn expect_run_to_finish(edit term: Term, export: [Place]) {
+  watch_run(edit term, export, () => {
+    run = run_apply()
+    is_anyone_stuck =
+      Peers.seats.any(seat => not export.has(Place { student: seat.student, class: seat.section }))
+    expect run.exit_code == if is_anyone_stuck { 1 } else { 0 }
+  })
+
+  seats = copy Peers.seats
+  expect is_followed(export, seats)
+  for class, _ in titles { term.expect_told(class, list_for(class), seats) }
+}
+
+type Ending = outage | kill | power_cut
+type WriteCount = Int where 0 <= it <= 9
+data Cut { writes: WriteCount, does_last_write: Bool, ending: Ending }
+
+fn run_until(cut: Cut) {
+  Peers.fail_at_write(cut.writes, cut.does_last_write)
+  process = start_command("apply export.csv --report report")
+  while process.exit_code() is none and (cut.ending is :outage or not Peers.is_down) { wait(100ms) }
+  if process.exit_code() is none { process.signal(:kill) }
+  if cut.ending is :power_cut { power_loss() }
+  Peers.recover()
+}
+
+test "a switch that's killed at any write, and then changed, leaves no teacher untold" {
+  set_time_limit(300s)
+  with_term(() => {
+    var term = Term()
+    cut = Cut { writes: each(0..4), does_last_write: each(false, true), ending: :kill }
+    watch_run(edit term, export_for(:second, :second), () => run_until(cut))
+    expect Peers.marks("ann", "alg-1") is not none or cut.writes == 3 and cut.does_last_write
+    expect list_for("alg-2") == ""
+
+    expect_run_to_finish(edit term, export_for(each(Schedule.all), :second))
+  })
+}
+
+test "whatever fails, a run with another export tells teachers of both" {
+  set_time_limit(300s)
+  with_term(() => {
+    var term = Term()
+    watch_run(edit term, export_for(:second, :second), () => {
+      _ = simulate(() => run_apply())
+      power_loss()
+    })
+
+    expect_run_to_finish(edit term, export_for(each(Schedule.first, :third, :other_course), :first))
+  })
+}
+
+type Position = Int where 0 <= it <= 2
+
+// A teacher may mark an assignment in each of a student's classes, and then an export is applied.
+data Day { marking: (Who, Position)?, ann: Schedule, bo: Schedule, cut: Cut? }
+type Days = List<Day> where it.size <= 5
+
+test "over a term of runs that are cut short, teachers hear of everything" (days: Days) {
+  set_time_limit(300s)
+  with_term(() => {
+    var term = Term()
+    for number, day in days {
+      if day.marking is some((who, at)) {
+        for seat in Peers.seats.filter(seat => seat.student == who.name) {
+          score = "{number}{seat.section}"
+          Peers.grade(who.name, seat.section, mark(assignment_id(seat.section, at), score))
+        }
+      }
+
+      export = export_for(day.ann, day.bo)
+      if day.cut is some(cut) {
+        watch_run(edit term, export, () => run_until(cut))
+      } else {
+        expect_run_to_finish(edit term, export)
+      }
+
+      wait(24h)
+    }
+
+    expect_run_to_finish(edit term, export_for(:second, :third))
   })
 }

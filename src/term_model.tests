@@ -1,0 +1,140 @@
+// Works out what teachers are owed over a term, just by watching the service between runs. It
+// shares no code with the program.
+import ./fake_service { FakeSeat }
+import ./samples { section }
+
+// The titles of each class's assignments. An assignment's id is its class and its position here.
+pub const titles: Map<Text, List<Text>> = Map.of_pairs([
+  ("alg-1", ["Quiz", "Essay", "Project"]),
+  ("alg-2", ["Essay", "Quiz", "Lab"]),
+  ("alg-3", ["Quiz", "Essay", "Quiz"]),
+  ("bio-1", ["Quiz", "Essay", "Lab"]),
+])
+
+pub fn assignment_id(class: Str, at: Int) -> Text { "{class}/{at}" }
+
+// A row of the export.
+pub data Place { student: Text, class: Text }
+
+// A line that the teacher of `place` has to get. Every score that a teacher gives is different.
+data OwedMark { place: Place, score: Text, text: Text }
+
+pub type Term { arrivals: Set<Place> = Set(), marks: List<OwedMark> = [] }
+
+pub fn Term.new() -> Term { Term {} }
+
+fn place_of(seat: FakeSeat) -> Place { Place { student: seat.student, class: seat.section } }
+
+fn is_in(seats: [FakeSeat], place: Place) -> Bool { seats.any(seat => place_of(seat) == place) }
+
+fn has_score(seats: [FakeSeat], place: Place, score: Str) -> Bool {
+  seats.any(seat => place_of(seat) == place and seat.marks.any(mark => mark.score == score))
+}
+
+// Where the export puts the student in this class's course.
+fn places_in_course(export: [Place], place: Place) -> List<Place> {
+  export.filter(row => {
+    row.student == place.student and section(row.class).course == section(place.class).course
+  })
+}
+
+fn title_of(class: Str, id: Str) -> Text {
+  listed = titles.get(class) else panic("every class has titles")
+  listed[id.cut('/').1?.to_int() else panic("an id ends with a position")]
+}
+
+fn is_only_one(class: Str, title: Str) -> Bool {
+  titles.get(class) is some(listed) and listed.count(other => other == title) == 1
+}
+
+// Takes in one run, whether or not it finished, and checks what must hold even so.
+pub fn Term.watch(
+  edit self,
+  export: [Place],
+  before: [FakeSeat],
+  after: [FakeSeat],
+  removed: [FakeSeat],
+) {
+  for seat in after {
+    if not is_in(before, place_of(seat)) {
+      expect export.has(place_of(seat))
+      @arrivals.add(place_of(seat))
+    }
+
+    expect_true_copies(seat, before)
+  }
+
+  for seat in removed { @watch_removal(seat, export, after) }
+}
+
+// Earlier marks stand, and each new one comes from the one assignment that matches.
+fn expect_true_copies(seat: FakeSeat, before: [FakeSeat]) {
+  earlier = before.filter(other => place_of(other) == place_of(seat)).flat_map(other => other.marks)
+  expect earlier.all(mark => seat.marks.has(mark))
+
+  for entered in seat.marks.filter(mark => not earlier.has(mark)) {
+    title = title_of(seat.section, "{entered.assignment}")
+    expect is_only_one(seat.section, title) and before.any(source => {
+      source.student == seat.student
+        and section(source.section).course == section(seat.section).course
+        and is_only_one(source.section, title)
+        and source.marks.any(mark => {
+          mark.score == entered.score and title_of(source.section, "{mark.assignment}") == title
+        })
+    })
+  }
+}
+
+fn Term.watch_removal(edit self, seat: FakeSeat, export: [Place], after: [FakeSeat]) {
+  from = place_of(seat)
+  targets = places_in_course(export, from)
+  expect not targets.has(from) and targets.size <= 1 and targets.all(to => is_in(after, to))
+
+  for mark in seat.marks {
+    title = title_of(from.class, "{mark.assignment}")
+    about = "({from.student}), {title} (out of 10): {mark.score}"
+    [to] = targets else {
+      @marks.push(OwedMark { place: from, score: mark.score, text: "{about}\n" })
+      continue
+    }
+
+    has_match = is_only_one(from.class, title) and is_only_one(to.class, title)
+    if has_match {
+      // The new class has a mark for it, either this one or its own.
+      expect after.any(
+        other => place_of(other) == to
+          and other.marks.any(found => { title_of(to.class, "{found.assignment}") == title })
+      )
+    }
+
+    if has_match and has_score(after, to, mark.score) {
+      @marks.retain(owed => owed.place != to or owed.score != mark.score)
+    } else {
+      text = "{about}, from {section(from.class).label()}."
+      @marks.push(OwedMark { place: to, score: mark.score, text })
+    }
+  }
+}
+
+// Checks a teacher's list, after a run that wasn't cut short.
+pub fn Term.expect_told(self, class: Str, list: Str, seats: [FakeSeat]) {
+  for owed in @marks.filter(owed => owed.place.class == class) { expect list.contains(owed.text) }
+
+  arrived = list.cut_text("Marks ").0
+  for student in ["ann", "bo"] {
+    place = Place { student, class }
+    if not is_in(seats, place) {
+      expect arrived.count("({student})") == 0
+    } else if @arrivals.has(place) {
+      expect arrived.count("({student})") == 1
+    }
+  }
+}
+
+// Whether everyone is where the export says, but for those whose marks have several places to go.
+pub fn is_followed(export: [Place], seats: [FakeSeat]) -> Bool {
+  unlisted = seats.map(seat => place_of(seat)).filter(place => not export.has(place))
+  unlisted.all(place => places_in_course(export, place).size > 1) and export.all(row => {
+    is_in(seats, row) or unlisted.any(place => places_in_course(export, place).has(row))
+  })
+}

@@ -26,20 +26,71 @@ type Pages { by_teacher: Map<Text, Map<SectionId, Page>> = Map() }
 
 // `seats` says who is in each class now.
 pub fn make(records: [Record], seats: Set<Seat>) -> List<TeacherList> {
-  var pages = Pages {}
-  for record in records {
+  // Teachers hear of every arrival who is in their class, and of every mark that wasn't copied,
+  // unless it has been since.
+  claim every at, record in records {
     match record.event {
-      :arrivals(arrivals) => for arrival in arrivals {
+      :arrivals(arrivals) => every arrival in arrivals {
+        if has_arrived(arrival, seats) { is_told(result, arrival_spot(arrival), records) }
+      }
+      :departure(departure) => every saved in departure.marks {
+        is_told(result, mark_spot(departure, saved), records)
+          or is_copied_since(records, at, mark_spot(departure, saved))
+      }
+    }
+  }
+
+  // No list is saved over another.
+  claim result.all_distinct(list => list.file_name)
+
+  gather(records, seats).lists()
+}
+
+fn gather(records: [Record], seats: Set<Seat>) -> Pages {
+  claim result.covers(records, seats)
+  claim result.comes_from(records)
+
+  var pages = Pages {}
+  for done, record in records {
+    invariant pages.covers(records[..done], seats)
+    invariant pages.comes_from(records)
+
+    match record.event {
+      :arrivals(arrivals) => for at, arrival in arrivals {
+        invariant pages.covers(records[..done], seats)
+        invariant pages.comes_from(records)
+        invariant every added in arrivals[..at] { pages.covers_arrival(added, seats) }
+
         pages.add_arrival(arrival, record.at, seats)
       }
       :departure(departure) => pages.add_departure(departure, record.at)
     }
   }
 
-  pages.by_teacher.map((teacher, sections) => TeacherList {
-    file_name: "{teacher.percent_encode()}.txt",
-    text: sections.values().map(page => page.text()).join("\n"),
+  pages
+}
+
+fn Pages.lists(self) -> List<TeacherList> {
+  claim every spot: Spot {
+    if @line_at(spot) is some(line) { shows(result, spot.teacher, line.text) }
+  }
+
+  claim result.all_distinct(list => list.file_name)
+
+  @by_teacher.map((teacher, sections) => TeacherList {
+    file_name: file_name_for(teacher),
+    text: text_of(sections),
   })
+}
+
+fn file_name_for(teacher: Str) -> Text { "{teacher.percent_encode()}.txt" }
+
+fn text_of(sections: Map<SectionId, Page>) -> Text {
+  claim every _, page in sections {
+    every _, line in page.lines { has_line(result, line.text) }
+  }
+
+  sections.values().map(page => page.text()).join("\n")
 }
 
 fn Pages.page(edit self, section: Section) -> edit Page {
@@ -47,29 +98,62 @@ fn Pages.page(edit self, section: Section) -> edit Page {
 }
 
 fn Pages.add_arrival(edit self, arrival: Arrival, at: Moment, seats: Set<Seat>) {
+  claim @covers_arrival(arrival, seats)
+  claim every spot: Spot {
+    @line_at(spot) == (old self).line_at(spot)
+      or spot == arrival_spot(arrival)
+        and @line_at(spot) is some(line)
+        and line.text == arrival_text(arrival)
+  }
+
   // The page is made regardless, so that a list that once had this arrival is rewritten without it.
   edit page = @page(arrival.section)
   if not seats.has(Seat { student: arrival.student.id, section: arrival.section.id }) { return }
 
-  origin = if arrival.from is some(from) { ", from {from.label()}" } else { "" }
-  text = arrival.student.label() + origin
+  text = arrival_text(arrival)
   page.lines[:arrival(arrival.student.id)] = Line { heading: :arrivals, at, text }
 }
 
 fn Pages.add_departure(edit self, departure: Departure, at: Moment) {
-  edit page = @page(departure.to else departure.from)
-  for saved in departure.marks {
-    topic = Topic.mark(departure.student.id, departure.from.id, saved.mark)
-    about = "{departure.student.label()}, {describe(saved)}"
-    if why_not_copied(saved.outcome) is some(reason) {
-      text = "{about}, from {departure.from.label()}. {reason}"
-      page.lines[topic] = Line { heading: :not_copied, at, text }
-    } else if saved.outcome is :dropped {
-      page.lines[topic] = Line { heading: :dropped, at, text: about }
-    } else if page.lines.has(topic) {
-      page.lines.retain((other, _) => other != topic)  // It has been copied after all.
-    }
+  claim @has_added(old self, departure, departure.marks)
+
+  _ = @page(departure.to else departure.from)  // It's made even if there are no marks.
+  for done, saved in departure.marks {
+    invariant @has_added(old self, departure, departure.marks[..done])
+
+    @add_mark(departure, saved, at)
   }
+}
+
+fn Pages.add_mark(edit self, departure: Departure, saved: SavedMark, at: Moment) {
+  spec own = mark_spot(departure, saved)
+  claim if saved.outcome is :copied {
+    @line_at(own) is none
+  } else {
+    @line_at(own) is some(line) and line.text == mark_text(departure, saved)
+  }
+
+  claim every spot: Spot { spot == own or @line_at(spot) == (old self).line_at(spot) }
+
+  edit page = @page(departure.to else departure.from)
+  topic = Topic.mark(departure.student.id, departure.from.id, saved.mark)
+  if saved.outcome is not :copied {
+    heading: Heading = if saved.outcome is :dropped { :dropped } else { :not_copied }
+    page.lines[topic] = Line { heading, at, text: mark_text(departure, saved) }
+  } else if page.lines.has(topic) {
+    page.lines.retain((other, _) => other != topic)  // It has been copied after all.
+  }
+}
+
+fn arrival_text(arrival: Arrival) -> Text {
+  origin = if arrival.from is some(from) { ", from {from.label()}" } else { "" }
+  arrival.student.label() + origin
+}
+
+fn mark_text(departure: Departure, saved: SavedMark) -> Text {
+  about = "{departure.student.label()}, {describe(saved)}"
+  reason = why_not_copied(saved.outcome) else return about
+  "{about}, from {departure.from.label()}. {reason}"
 }
 
 fn describe(saved: SavedMark) -> Text {
@@ -96,18 +180,157 @@ fn why_not_copied(outcome: Outcome) -> Text? {
 }
 
 fn Page.text(self) -> Text {
+  claim every _, line in @lines { has_line(result, line.text) }
+
   var text = printf.replace_control_chars("{@section.label()}, {@section.teacher.name}") + "\n"
   if @lines.is_empty() { text.add("\nNothing to report.\n") }
 
-  for heading in Heading.all {
+  for done, heading in Heading.all {
+    invariant every _, line in @lines {
+      if Int(line.heading) < done { has_line(text, line.text) }
+    }
+
     lines = @lines.values().filter(line => line.heading == heading)
     if not lines.is_empty() { text.add("\n{heading.title}\n") }
 
     // The latest day comes first, and a day's lines stay in the order that they happened.
-    for line in lines.sorted_by(line => -time.date(line.at).start_of_day().ms()) {
-      text.add("  {time.date(line.at)}  {printf.replace_control_chars(line.text)}\n")
+    in_order = lines.sorted_by(line => -time.date(line.at).start_of_day().ms())
+    for at, line in in_order {
+      invariant every _, other in @lines {
+        if Int(other.heading) < done { has_line(text, other.text) }
+      }
+
+      invariant every added in in_order[..at] { has_line(text, added.text) }
+
+      text.add(line.dated())
     }
   }
 
   text
+}
+
+fn Line.dated(self) -> Text {
+  claim has_line(result, @text)
+
+  "  {time.date(@at)}  {printf.replace_control_chars(@text)}\n"
+}
+
+// ## Terms for the claims
+
+// Where a line belongs.
+data Spot { teacher: Text, section: SectionId, topic: Topic }
+
+spec fn arrival_spot(arrival: Arrival) -> Spot {
+  Spot {
+    teacher: arrival.section.teacher.id,
+    section: arrival.section.id,
+    topic: :arrival(arrival.student.id),
+  }
+}
+
+spec fn mark_spot(departure: Departure, saved: SavedMark) -> Spot {
+  class = departure.to else departure.from
+  Spot {
+    teacher: class.teacher.id,
+    section: class.id,
+    topic: :mark(departure.student.id, departure.from.id, saved.mark),
+  }
+}
+
+spec fn has_arrived(arrival: Arrival, seats: Set<Seat>) -> Bool {
+  seats.has(Seat { student: arrival.student.id, section: arrival.section.id })
+}
+
+spec fn says_copied(departure: Departure, marks: [SavedMark], spot: Spot) -> Bool {
+  any saved in marks {
+    saved.outcome is :copied and mark_spot(departure, saved) == spot
+  }
+}
+
+spec fn is_copied_since(records: [Record], start: Int, spot: Spot) -> Bool {
+  any at, record in records {
+    at >= start
+      and record.event is :departure(departure)
+      and says_copied(departure, departure.marks, spot)
+  }
+}
+
+spec fn is_recorded(records: [Record], spot: Spot, text: Str) -> Bool {
+  any record in records {
+    match record.event {
+      :arrivals(arrivals) => any arrival in arrivals {
+        arrival_spot(arrival) == spot and text == arrival_text(arrival)
+      }
+      :departure(departure) => says_not_copied(departure, departure.marks, spot, text)
+    }
+  }
+}
+
+spec fn says_not_copied(departure: Departure, marks: [SavedMark], spot: Spot, text: Str) -> Bool {
+  any saved in marks {
+    saved.outcome is not :copied
+      and mark_spot(departure, saved) == spot
+      and text == mark_text(departure, saved)
+  }
+}
+
+spec fn is_told(lists: [TeacherList], spot: Spot, records: [Record]) -> Bool {
+  any text: Text {
+    is_recorded(records, spot, text) and shows(lists, spot.teacher, text)
+  }
+}
+
+spec fn shows(lists: [TeacherList], teacher: Str, line: Str) -> Bool {
+  any list in lists {
+    list.file_name == file_name_for(teacher) and has_line(list.text, line)
+  }
+}
+
+spec fn has_line(text: [u8], line: Str) -> Bool {
+  text.contains(printf.replace_control_chars(line))
+}
+
+// ## Terms for the proofs
+
+spec fn Pages.line_at(self, spot: Spot) -> Line? {
+  sections = try @by_teacher.get(spot.teacher)
+  page = try sections.get(spot.section)
+  page.lines.get(spot.topic)
+}
+
+spec fn Pages.covers_arrival(self, arrival: Arrival, seats: Set<Seat>) -> Bool {
+  if has_arrived(arrival, seats) { @line_at(arrival_spot(arrival)) is not none }
+}
+
+spec fn Pages.covers(self, records: [Record], seats: Set<Seat>) -> Bool {
+  every at, record in records {
+    match record.event {
+      :arrivals(arrivals) => every arrival in arrivals { @covers_arrival(arrival, seats) }
+      :departure(departure) => every saved in departure.marks {
+        @line_at(mark_spot(departure, saved)) is not none
+          or is_copied_since(records, at, mark_spot(departure, saved))
+      }
+    }
+  }
+}
+
+spec fn Pages.comes_from(self, records: [Record]) -> Bool {
+  every spot: Spot {
+    if @line_at(spot) is some(line) { is_recorded(records, spot, line.text) }
+  }
+}
+
+spec fn Pages.has_added(self, earlier: Pages, departure: Departure, marks: [SavedMark]) -> Bool {
+  every saved in marks {
+    @line_at(mark_spot(departure, saved)) is not none
+      or says_copied(departure, marks, mark_spot(departure, saved))
+  }
+    and every spot: Spot {
+      @line_at(spot) == earlier.line_at(spot)
+        or if @line_at(spot) is some(line) {
+          says_not_copied(departure, marks, spot, line.text)
+        } else {
+          says_copied(departure, marks, spot)
+        }
+    }
 }

@@ -10,8 +10,8 @@ import web
 import ./classroom { Service }
 import ./export { Row }
 import ./lists
-import ./plan { Plan }
-import ./report { Report }
+import ./plan { Change, Plan }
+import ./report { Record, Report }
 import ./school { District, Seat }
 import ./transfer
 
@@ -35,7 +35,8 @@ type CannotStart { message: Text }
 const exit_unfinished: u8 = 1
 const exit_cannot_start: u8 = 2
 
-// Only transfer.make removes a student or enters a mark, so its claims cover the whole program.
+// Only transfer.make changes the classrooms, so its claims cover the whole program.
+claim never uses Service.enroll except [transfer.make]
 claim never uses Service.remove except [transfer.make]
 claim never uses Service.offer_mark except [transfer.make]
 
@@ -53,6 +54,25 @@ claim before Service.remove(_, seen) {
   any export.parse returned rows {
     is_the_export(rows) and not plan.is_listed(rows, seen.seat.student, seen.seat.section)
   }
+}
+
+// Nobody is enrolled until their arrival has been saved, so any later run can tell their teacher.
+claim before Service.enroll(_, seat) {
+  any Report.save(_, event) returned _ {
+    event is :arrivals(arrivals) and any arrival in arrivals {
+      arrival.student.id == seat.student and arrival.section.id == seat.section
+    }
+  }
+}
+
+// The lists are made from the records of this run and all earlier ones. They count as present
+// everyone who was enrolled, now or earlier, unless a change has taken them out.
+claim before lists.make(records, seats) {
+  has_every_record(records)
+    and every Service.enroll(_, seat) returned _ { seats.has(seat) }
+    and any Service.district returned district {
+      every seat in district.seats { seats.has(seat) or was_taken_out(seat) }
+    }
 }
 
 claim never uses network except [
@@ -129,6 +149,17 @@ fn preview(export_file: Path) -> u8 {
 }
 
 fn apply(export_file: Path, folder: Path) -> u8 {
+  // Unless it gives up before any change, it makes the lists last, whatever else has failed.
+  claim if succeeds { lists.make called } else { transfer.make never called }
+  claim before transfer.make(_, _, _, _) { not lists.make called }
+
+  // It only exits with 0 if it has made every change and saved every list.
+  claim if succeeds and result == 0 {
+    has_saved_every_list() and any plan.make returned made_plan {
+      made_plan.unclear.is_empty() and were_all_made(made_plan.changes)
+    }
+  }
+
   // This comes first, so that no other run on this folder can make the plan stale.
   var saved = report.open(folder) catch e {
     fail CannotStart { message: "can't use the report folder: {e}" }
@@ -139,8 +170,16 @@ fn apply(export_file: Path, folder: Path) -> u8 {
     fail CannotStart { message: "can't write to the report folder: {e}" }
   }
 
+  spec first_seats = district.seats
   var seats = district.seats, made = 0
-  for change in planned.changes {
+  for at, change in planned.changes {
+    invariant made <= at and if made == at { were_all_made(planned.changes[..at]) }
+    invariant has_every_record(saved.records)
+    invariant every seat in first_seats { seats.has(seat) or was_taken_out(seat) }
+    invariant every Service.enroll(_, seat) returned _ {
+      seats.has(seat) and any other in planned.changes { other.enters(seat) }
+    }
+
     transfer.make(change, service, edit saved, edit seats) catch e {
       reason = match e {
         error.Error(from_service) => from_service.operator_message()
@@ -165,8 +204,15 @@ fn apply(export_file: Path, folder: Path) -> u8 {
 
 // Returns whether every teacher's list was saved.
 fn save_lists(saved: Report, seats: Set<Seat>) -> Bool {
+  claim if result { has_saved_every_list() }
+
   var are_all_saved = true
-  for list in lists.make(saved.records, seats) {
+  made = lists.make(saved.records, seats)
+  for at, list in made {
+    invariant if are_all_saved {
+      every done in made[..at] { was_saved(done) }
+    }
+
     saved.save_list(list.file_name, list.text) catch e {
       warn("can't save a teacher's list: {e}")
       are_all_saved = false
@@ -197,4 +243,28 @@ fn run(command: Command) -> u8 {
 // The run has read one export, and these are all of its rows.
 spec fn is_the_export(rows: [Row]) -> Bool {
   export.parse.calls.size == 1 and any export.parse returned parsed { parsed == rows }
+}
+
+spec fn were_all_made(changes: [Change]) -> Bool {
+  every change in changes { transfer.make(change) returned _ }
+}
+
+spec fn has_every_record(records: [Record]) -> Bool {
+  any report.open returned opened { transfer.keeps_records(opened.records, records) }
+}
+
+spec fn was_taken_out(seat: Seat) -> Bool {
+  any transfer.make(change, _, _, _) returned _ { change.leaves(seat) }
+}
+
+spec fn has_saved_every_list() -> Bool {
+  any lists.make returned made {
+    every list in made { was_saved(list) }
+  }
+}
+
+spec fn was_saved(list: lists.TeacherList) -> Bool {
+  any Report.save_list(_, file_name, text) returned _ {
+    file_name == list.file_name and text == list.text
+  }
 }

@@ -264,11 +264,19 @@ spec fn Plan.skips(self, student: StudentId, course: Str) -> Bool {
   any unclear in @unclear { unclear.student.id == student and unclear.course == course }
 }
 
-pub spec fn Action.enters(self, section: SectionId) -> Bool {
+pub spec fn Change.enters(self, seat: Seat) -> Bool {
+  @student.id == seat.student and @action.enters(seat.section)
+}
+
+pub spec fn Change.leaves(self, seat: Seat) -> Bool {
+  @student.id == seat.student and @action.leaves(seat.section)
+}
+
+spec fn Action.enters(self, section: SectionId) -> Bool {
   self is :join(to) | :switch(_, to) and to.id == section
 }
 
-pub spec fn Action.leaves(self, section: SectionId) -> Bool {
+spec fn Action.leaves(self, section: SectionId) -> Bool {
   self is :drop(from) | :switch(from, _) and from.id == section
 }
 

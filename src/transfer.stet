@@ -3,12 +3,18 @@ import error
 import ./classroom { Enrollment, Service }
 import ./matching
 import ./plan { Change }
-import ./report { Arrival, Departure, Outcome, Report, SavedMark }
+import ./report { Arrival, Departure, Outcome, Record, Report, SavedMark }
 import ./school { Assignment, AssignmentId, Mark, Seat, Section, Student }
 
 // Saves who is about to arrive. Once a student has joined a class, no later plan mentions them, so
 // saving this afterward could leave their teacher untold.
 pub fn announce(changes: [Change], edit saved: Report) {
+  claim if succeeds {
+    every change in changes { was_announced(change) }
+  }
+
+  claim keeps_records(old saved.records, saved.records)
+
   arrivals = changes.filter_map(change => match change.action {
     :join(section) => some(Arrival { student: change.student, section, from: none })
     :switch(from, section) => some(Arrival { student: change.student, section, from })
@@ -54,6 +60,13 @@ pub fn make(change: Change, service: Service, edit saved: Report, edit seats: Se
         and departure.to is none
         and every kept in departure.marks { kept.outcome is :dropped }
     }
+  }
+
+  // What the teachers' lists are made from stays complete, even if it only gets partway.
+  claim keeps_records(old saved.records, saved.records)
+  claim every seat in old seats { seats.has(seat) or succeeds and change.leaves(seat) }
+  claim every Service.enroll(_, seat) returned _ {
+    change.enters(seat) and (seats.has(seat) or change.leaves(seat))
   }
 
   student = change.student
@@ -157,6 +170,25 @@ spec fn has_been_saved(seen: Enrollment) -> Bool {
       and departure.from.id == seen.seat.section
       and departure.marks.map(kept => kept.mark) == seen.marks
   }
+}
+
+// A saved record has the change's arrival, if there is one.
+spec fn was_announced(change: Change) -> Bool {
+  match change.action {
+    :join(to) | :switch(_, to) => any Report.save(_, event) returned _ {
+      event is :arrivals(arrivals)
+        and any arrival in arrivals { arrival.student == change.student and arrival.section == to }
+    }
+    :drop(_) => true
+  }
+}
+
+// `records` has the earlier ones, and every one that has been saved since.
+pub spec fn keeps_records(earlier: [Record], records: [Record]) -> Bool {
+  earlier.is_prefix_of(records)
+    and every Report.save(_, event) returned _ {
+      any record in records { record.event == event }
+    }
 }
 
 spec fn was_seen_in(student: Student, section: Section) -> Bool {

@@ -75,6 +75,14 @@ claim before lists.make(records, seats) {
     }
 }
 
+// Nothing is written or changed unless the command line says `apply`.
+claim never uses network except [web.Client.get_json, apply]
+claim never uses files except [files.read, apply]
+
+claim before apply(_, _) {
+  any cli.read<Options>(_, _, _, _, _) returned options { options.command is :apply(_, _) }
+}
+
 claim never uses network except [
   web.Client.get,
   web.Client.get_json,

@@ -30,6 +30,30 @@ test "a damaged export is refused" {
   expect parse("student_id,section_id\nann,alg-1\nbo") fails csv.ParseError { line: 3, .. }
 }
 
+fn quoted(cell: Str) -> Text { `"` + cell.replace(`"`, `""`) + `"` }
+
+// A row that went missing would look like a dropped course.
+test "no row is lost or changed, whatever its cells hold" (
+  cells: List<(Text, Text, Text)>,
+  uses_crlf: Bool,
+) {
+  var lines: List<Text> = ["section_id,name,student_id", "alg-1,Ann,ann"]
+  var expected: List<(StudentId?, SectionId)> = [(StudentId("ann"), SectionId("alg-1"))]
+  for (student, section, name) in cells {
+    lines.push([quoted("c{section}."), quoted(name), quoted("s{student}.")].join(","))
+    expected.push((StudentId("s{student}."), SectionId("c{section}.")))
+  }
+
+  rows = parse(lines.join(if uses_crlf { "\r\n" } else { "\n" }))
+  expect rows.map(found => (found.student, found.section)) == expected
+}
+
+test "a quote that's never closed doesn't swallow the rows after it" {
+  expect parse("student_id,section_id,name\nann,alg-1,\"Ann\nbo,alg-1,Bo\n") fails csv.ParseError {
+    ..,
+  }
+}
+
 test "nothing makes it panic" (rest: List<u8>) {
   _ = parse(concat(["student_id,section_id\n", rest])) catch _ { return }
 }

@@ -20,7 +20,9 @@ pub shared type FakeService {
   last_working_method: Text? = none,
   outage: Outage? = none,
   pub is_down: Bool = false,
+  held_write: PeerRequest? = none,
   ignored: Map<Text, Int> = Map(),
+  removal_status: Int? = none,
   late_mark: LateMark? = none,
   pub destroyed: List<FakeSeat> = [],  // each seat as it was when it was removed
 }
@@ -35,7 +37,7 @@ pub FakeService is Peers {
 
     if request.route[0] != "GET" and @outage.take() is some(outage) {
       if outage.writes_left == 0 {
-        if outage.does_the_write { _ = @handle(request) }
+        if outage.does_the_write { _ = @handle(request) } else { @held_write = request }
         @is_down = true
         return status(503)
       }
@@ -80,6 +82,7 @@ fn FakeService.handle(edit self, request: PeerRequest) -> FakeResponse {
         return status(412)
       }
 
+      if @removal_status is some(code) { return status(code) }
       @destroyed.push(@seats.remove(at))
       status(204)
     }
@@ -138,12 +141,20 @@ pub fn FakeService.assign(edit self, class: Str, id: Str, title: Str) {
 // A mark that's sent for this assignment gets this status, and isn't kept.
 pub fn FakeService.ignore_marks(edit self, id: Str, code: Int) { @ignored[id] = code }
 
+// A removal gets this status, and isn't made.
+pub fn FakeService.refuse_removals(edit self, code: Int?) { @removal_status = code }
+
 // The service goes down once it has handled a request with this method.
 pub fn FakeService.fail_after(edit self, method: Str) { @last_working_method = method }
 
 // The service handles this many more writes, and goes down at the next, before or after doing it.
 pub fn FakeService.fail_at_write(edit self, writes_left: Int, does_the_write: Bool) {
   @outage = Outage { writes_left, does_the_write }
+}
+
+// The write that it went down before doing takes effect after all.
+pub fn FakeService.deliver_held_write(edit self) {
+  _ = @handle(@held_write.take() else panic("no write was held"))
 }
 
 pub fn FakeService.recover(edit self) {

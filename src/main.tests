@@ -349,6 +349,27 @@ test "trouble with one student doesn't hold up the others" {
   })
 }
 
+test "a removal that the service won't do is reported, and a later run makes it" {
+  with_switch(() => {
+    Peers.enroll("ann", "alg-2")
+    Peers.refuse_removals(each(403, 404, 500))
+    run = run_apply()
+    expect run.exit_code == 1 and run.stdout == "Made 0 of 1 change.\n"
+    expect not run.stderr.contains("a mark changed")
+
+    Peers.refuse_removals(none)
+    expect run_apply().exit_code == 0 and Peers.marks("ann", "alg-1") is none
+  })
+}
+
+test "a damaged record stops apply before any change" {
+  with_switch(() => {
+    write_file("report/records/000001.json", "\{")
+    expect is_refused(run_apply(), "the record 000001.json is damaged")
+    expect Peers.marks("ann", "alg-2") is none
+  })
+}
+
 test "an outage ends the run, and teachers still hear of what was done" {
   Peers.fail_after("PUT")
   with_export(["ann,alg-1", "bo,alg-1", "bo,bio-1"], () => {
@@ -537,6 +558,20 @@ test "whatever fails, a run with another export tells teachers of both" {
     })
 
     expect_run_to_finish(edit term, export_for(each(Schedule.first, :third, :other_course), :first))
+  })
+}
+
+// No run can call back a request that an earlier one sent. See the open questions in NOTES.md.
+test "a removal that arrives after its switch was undone loses no mark, and the next run re-enrolls" {
+  with_switch(() => {
+    run_until(Cut { writes: 2, does_last_write: false, ending: :kill })
+    write_export(["ann,alg-1"])
+    expect run_apply().exit_code == 0
+    Peers.deliver_held_write()
+    expect Peers.marks("ann", "alg-1") is none and Peers.marks("ann", "alg-2") is none
+
+    expect run_apply().exit_code == 0 and Peers.marks("ann", "alg-1") == []
+    expect saved_marks().has((mark("a1", "7.50", "Good"), Outcome.copied))
   })
 }
 

@@ -38,7 +38,6 @@ fn Service.list<T: Json + Owned + Copy>(self, path: Url) -> List<T> {
   var items = List<T>(), cursors = Set<Text>()
   var page = @api.get_json<Page<T>>(path)
   loop {
-    invariant has_all_pages(items + page.items)
     invariant last web.Client.get_json<Page<T>> returned latest and identical(latest, page)
 
     Page { items: more, next } = take page

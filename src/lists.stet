@@ -52,13 +52,12 @@ fn gather(records: [Record], seats: Set<Seat>) -> Pages {
 
   var pages = Pages {}
   for done, record in records {
+    // A later record may replace a line, but only takes one away if its mark has been copied.
     invariant pages.covers(records[..done], seats)
-    invariant pages.comes_from(records)
 
     match record.event {
       :arrivals(arrivals) => for at, arrival in arrivals {
         invariant pages.covers(records[..done], seats)
-        invariant pages.comes_from(records)
         invariant every added in arrivals[..at] { pages.covers_arrival(added, seats) }
 
         pages.add_arrival(arrival, record.at, seats)
@@ -186,10 +185,6 @@ fn Page.text(self) -> Text {
   if @lines.is_empty() { text.add("\nNothing to report.\n") }
 
   for done, heading in Heading.all {
-    invariant every _, line in @lines {
-      if Int(line.heading) < done { has_line(text, line.text) }
-    }
-
     lines = @lines.values().filter(line => line.heading == heading)
     if not lines.is_empty() { text.add("\n{heading.title}\n") }
 
@@ -274,6 +269,7 @@ spec fn says_not_copied(departure: Departure, marks: [SavedMark], spot: Spot, te
   }
 }
 
+// The teacher's list has a line about this topic, in the words of one of the records that has it.
 spec fn is_told(lists: [TeacherList], spot: Spot, records: [Record]) -> Bool {
   any text: Text {
     is_recorded(records, spot, text) and shows(lists, spot.teacher, text)

@@ -2,10 +2,11 @@
 
 ## Open questions
 - **Which classroom service?** The spec names none, so API.md defines a small one. Rules 1 and 3 need its two conditional requests to hold against a teacher who is marking during a run. Does the real service have them?
+- **How late can the service act on a request?** API.md sets no limit, and no run can call back a removal that an earlier one sent. If one lands after a later run has undone its switch, rule 5 is broken for that later export, though the marks are saved. With a known limit, `apply` could wait it out. For now, README.md tells the user to.
 - **What makes two assignments equivalent?** For now, the same title and the same points possible. Scores are never rescaled.
 - **Is a mark just a score and a comment?** That's assumed. Anything else that a removal destroys, such as handed-in work, isn't copied or saved.
 - **Is the export always the whole district?** It isn't assumed to be. Nobody is dropped from a section that the export doesn't mention.
-- **How do teachers get their lists?** For now each list is a file, which the office passes on. Nothing is mailed.
+- **How do teachers get their lists?** For now each list is a file, which the office passes on. Nothing is mailed. A file is named for the teacher's id, which assumes that no two ids differ only in case, if the disk ignores it.
 
 ## Rules that must always hold
 1. No student is removed from a class until every mark they have there is confirmed in the new class or saved in the report.

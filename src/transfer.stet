@@ -62,6 +62,15 @@ pub fn make(change: Change, service: Service, edit saved: Report, edit seats: Se
     }
   }
 
+  // It only succeeds if the service has said that each part is done.
+  claim if succeeds {
+    match change.action {
+      :join(to) => was_enrolled(change.student, to)
+      :switch(from, to) => was_enrolled(change.student, to) and is_gone(change.student, from)
+      :drop(from) => is_gone(change.student, from)
+    }
+  }
+
   // What the teachers' lists are made from stays complete, even if it only gets partway.
   claim keeps_records(old saved.records, saved.records)
   claim every seat in old seats { seats.has(seat) or succeeds and change.leaves(seat) }
@@ -189,6 +198,16 @@ pub spec fn keeps_records(earlier: [Record], records: [Record]) -> Bool {
     and every Report.save(_, event) returned _ {
       any record in records { record.event == event }
     }
+}
+
+spec fn was_enrolled(student: Student, section: Section) -> Bool {
+  Service.enroll(seat: Seat { student: student.id, section: section.id }) returned _
+}
+
+spec fn is_gone(student: Student, section: Section) -> Bool {
+  seat = Seat { student: student.id, section: section.id }
+  Service.enrollment(seat: seat) returned none
+    or any Service.remove(_, seen) returned _ { seen.seat == seat }
 }
 
 spec fn was_seen_in(student: Student, section: Section) -> Bool {

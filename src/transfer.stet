@@ -123,6 +123,11 @@ fn leave_for(student: Student, from: Section, to: Section, service: Service, edi
     outcome: outcome_of(mark, classes, arrived.marks),
   })
 
+  // This step keeps the proof of `make`'s claim about the record quick.
+  prove every kept in marks {
+    is_true_outcome(kept.outcome, kept.mark, classes.from, classes.to, arrived.marks)
+  }
+
   saved.save(:departure(Departure { student, from, to, marks }))
   service.remove(leaving)
 }

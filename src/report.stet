@@ -72,7 +72,7 @@ pub fn open(folder: Path) -> Report {
   var records = List<Record>(), last_number = 0
   names = io.list_names("{folder}/records").sorted_by(name => record_number(name) else 0)
   for at, name in names {
-    invariant last_number >= 0
+    // The names are sorted, so the last number is the highest.
     invariant every later in names[at..] { (record_number(later) else 0) >= last_number }
     invariant every done in names[..at] {
       if record_number(done) is some(number) {

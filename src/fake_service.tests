@@ -2,7 +2,7 @@
 import json
 import server/scenarios { FakeResponse, PeerRequest, Peers }
 import ./samples { assignment, section, section_ids, student, student_ids }
-import ./school { Assignment, AssignmentId, Mark }
+import ./school { Assignment, AssignmentId, Mark, Section }
 
 pub data FakeSeat { student: Text, section: Text, version: Int, marks: List<Mark> = [] }
 
@@ -16,6 +16,7 @@ data Outage { writes_left: Int, does_the_write: Bool }
 pub shared type FakeService {
   pub seats: List<FakeSeat> = [],
   assignments: Map<Text, List<Assignment>> = Map(),
+  teacher_ids: Map<Text, Text> = Map(),  // by section, in place of the sample's
   last_version: Int = 0,
   last_working_method: Text? = none,
   outage: Outage? = none,
@@ -57,7 +58,7 @@ fn FakeService.handle(edit self, request: PeerRequest) -> FakeResponse {
 
   match request.route {
     ["GET", "students"] => page(request, student_ids.map(id => json.encode(student(id))))
-    ["GET", "sections"] => page(request, section_ids.map(id => json.encode(section(id))))
+    ["GET", "sections"] => page(request, section_ids.map(id => json.encode(@section_named(id))))
     ["GET", "sections", class, "students"] => {
       roster = @seats.filter(seat => seat.section == class)
       page(request, roster.map(seat => json.encode(student(seat.student))))
@@ -109,6 +110,12 @@ fn page(request: PeerRequest, items: [Text]) -> FakeResponse {
   FakeResponse { body: `{"items":[` + items[min(start, end)..end].join(",") + "]{next}\}" }
 }
 
+fn FakeService.section_named(self, class: Str) -> Section {
+  var found = section(class)
+  if @teacher_ids.get(class) is some(id) { found.teacher.id = id }
+  found
+}
+
 fn FakeService.find(self, who: Str, class: Str) -> Size? {
   @seats.find_where(seat => seat.student == who and seat.section == class)
 }
@@ -137,6 +144,8 @@ pub fn FakeService.enroll(edit self, who: Str, class: Str) {
 pub fn FakeService.assign(edit self, class: Str, id: Str, title: Str) {
   @assignments.get_or_insert(class, []).push(assignment(id, title))
 }
+
+pub fn FakeService.set_teacher(edit self, class: Str, id: Str) { @teacher_ids[class] = id }
 
 // A mark that's sent for this assignment gets this status, and isn't kept.
 pub fn FakeService.ignore_marks(edit self, id: Str, code: Int) { @ignored[id] = code }

@@ -2,8 +2,8 @@
 import json
 import tasks
 import server/scenarios {
-  Behavior, CommandResult, Peers, checkpoint, peer_address, power_loss, read_file, run_command,
-  set_disk_fault, set_peer, set_peer_behavior, start_command, wait, write_file,
+  Behavior, CommandResult, Peers, checkpoint, main_host, peer_address, power_loss, read_file,
+  run_command, set_disk_fault, set_peer, set_peer_behavior, start_command, wait, write_file,
 }
 import ./fake_service { mark, new_service }
 import ./report { Outcome, Record }
@@ -333,6 +333,26 @@ test "a list that can't be saved is reported, and the others are saved" {
     run = run_apply()
     expect run.exit_code == 1 and run.stderr.contains("can't save a teacher's list")
     expect list_for("alg-2").contains("BO")
+  })
+}
+
+test "teachers whose ids differ only in case each get a list, on a disk that ignores case" {
+  Peers.set_teacher("alg-1", "Diaz")
+  Peers.set_teacher("alg-2", "diaz")
+  with_export(["ann,alg-1", "bo,alg-2"], () => {
+    main_host().edit_disk(disk => disk.ignores_case = true)
+    expect run_apply().exit_code == 0
+    expect read_file("report/teachers/Diaz.txt") is some(first) and first.contains("ANN")
+    expect read_file("report/teachers/diaz+2.txt") is some(second) and second.contains("BO")
+  })
+}
+
+test "a teacher whose id is too long for a file name gets a list" {
+  Peers.set_teacher("alg-1", "Ж".repeat(45))
+  with_export(["ann,alg-1"], () => {
+    expect run_apply().exit_code == 0
+    name = "%D0%96".repeat(45).first_bytes(251) + ".txt"
+    expect read_file("report/teachers/{name}") is some(list) and list.contains("ANN")
   })
 }
 

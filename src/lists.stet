@@ -40,8 +40,8 @@ pub fn make(records: [Record], seats: Set<Seat>) -> List<TeacherList> {
     }
   }
 
-  // No list is saved over another.
-  claim result.all_distinct(list => list.file_name)
+  // Each list can be saved, and none over another, even on a disk that ignores case.
+  claim have_own_files(result)
 
   gather(records, seats).lists()
 }
@@ -74,7 +74,7 @@ fn Pages.lists(self) -> List<TeacherList> {
     if @line_at(spot) is some(line) { shows(result, spot.teacher, line.text) }
   }
 
-  claim result.all_distinct(list => list.file_name)
+  claim have_own_files(result)
 
   @by_teacher.map((teacher, sections) => TeacherList {
     file_name: file_name_for(teacher),
@@ -280,6 +280,12 @@ spec fn shows(lists: [TeacherList], teacher: Str, line: Str) -> Bool {
   any list in lists {
     list.file_name == file_name_for(teacher) and has_line(list.text, line)
   }
+}
+
+// Disks differ on which other characters are the same, and none takes a name of over 255 bytes.
+spec fn have_own_files(lists: [TeacherList]) -> Bool {
+  every list in lists { list.file_name.is_ascii() and list.file_name.size <= 255 }
+    and lists.all_distinct(list => list.file_name.lower_ascii())
 }
 
 spec fn has_line(text: [u8], line: Str) -> Bool {

@@ -1,3 +1,5 @@
+import io
+import system { FakeDisk }
 import ./report { Event }
 import ./samples { assignment, section, student }
 import ./school { AssignmentId, Teacher }
@@ -84,4 +86,33 @@ test "a teacher's sections share a file, whose name is safe" {
   )
   expect made.map(list => list.file_name) == ["..%2Fx.txt"]
   expect made[0].text.contains("ALG-1") and made[0].text.contains("BIO-1")
+}
+
+type Ids = List<Text> where it.size <= 4
+
+// Each id comes with others that a disk could mistake for it.
+fn with_look_alikes(ids: [Text]) -> List<Text> {
+  long = "x".repeat(300)
+  alike = ids.flat_map(id => ["t{id}", "T{id}", "t{id}+2", "{long}{id}", "{long}{id}é"])
+  Set.of(alike).keys()
+}
+
+test "whatever their ids, each teacher has a file of their own, and keeps it all term" (ids: Ids)
+    with Fs, Disk, FileInfo, FileControl = FakeDisk.new() {
+  Fs.ignores_case = true
+  saved = report.open("report")
+  var records = List<Record>(), names = List<Text>()
+  for id in with_look_alikes(ids) {
+    teacher = Teacher { id, name: "Teacher {records.size}" }
+    records.push(on_day(1, arrives("ann", Section { ..section("alg-1"), teacher })))
+
+    earlier_names = take names
+    names = make(records, Set()).map(list => list.file_name)
+    expect names[..names.size - 1] == earlier_names
+  }
+
+  for list in make(records, Set()) { saved.save_list(list.file_name, list.text) }
+  for at, name in names {
+    expect io.read_text("report/teachers/{name}").starts_with("ALG-1 (alg-1), Teacher {at}\n")
+  }
 }

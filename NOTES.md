@@ -6,7 +6,7 @@
 - **What makes two assignments equivalent?** For now, the same title and the same points possible. Scores are never rescaled.
 - **Is a mark just a score and a comment?** That's assumed. Anything else that a removal destroys, such as handed-in work, isn't copied or saved.
 - **Is the export always the whole district?** It isn't assumed to be. Nobody is dropped from a section that the export doesn't mention.
-- **How do teachers get their lists?** For now each list is a file, which the office passes on. Nothing is mailed. A file is named for the teacher's id, which assumes that no two ids differ only in case, if the disk ignores it.
+- **How do teachers get their lists?** For now each list is a file, which the office passes on. Nothing is mailed.
 
 ## Rules that must always hold
 1. No student is removed from a class until every mark they have there is confirmed in the new class or saved in the report.
@@ -31,5 +31,6 @@
 - A request is tried up to four times, for 30 s each.
 - A mark that wasn't copied stays on that teacher's list. It isn't passed on if the student switches again, and saved marks aren't restored if a student comes back.
 - A teacher's list covers all runs on the folder, latest day first, with dates in UTC. It has only arrivals who are still in the class, and goes to whoever taught the section at the time.
+- A list's file is named for the teacher's id, percent-encoded and cut to fit 255 bytes. If that differs only in case from an earlier teacher's, or not at all, it gets a number, as in `diaz+2.txt`.
 - A new report folder is private to the user. A second run on the same folder is refused while the first is going.
 - A damaged record stops `apply` until it's restored or moved out of records/.

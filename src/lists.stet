@@ -6,6 +6,8 @@ import ./school { Mark, Seat, Section, SectionId, StudentId }
 
 pub data TeacherList { file_name: Text, text: Text }
 
+const max_name_bytes = 255
+
 table Heading | title: Str {
   arrivals    | "Arrivals"
   not_copied  | "Marks that weren't copied"
@@ -76,13 +78,46 @@ fn Pages.lists(self) -> List<TeacherList> {
 
   claim have_own_files(result)
 
-  @by_teacher.map((teacher, sections) => TeacherList {
-    file_name: file_name_for(teacher),
-    text: text_of(sections),
-  })
+  // Teachers are in the order of their first records, so each has the same name in every run.
+  var made = List<TeacherList>(), taken = Set<Text>()
+  for teacher, sections in @by_teacher {
+    invariant have_own_files(made)
+    invariant every list in made { taken.has(list.file_name.lower_ascii()) }
+    invariant every spot: Spot {
+      if @line_at(spot) is some(line) {
+        _rest.has(spot.teacher) or shows(made, spot.teacher, line.text)
+      }
+    }
+
+    file_name = free_file_name(teacher, taken)
+    taken.add(file_name.lower_ascii())
+    made.push(TeacherList { file_name, text: text_of(sections) })
+  }
+
+  made
 }
 
-fn file_name_for(teacher: Str) -> Text { "{teacher.percent_encode()}.txt" }
+// `taken` is in lower case, since a disk may ignore case.
+fn free_file_name(teacher: Str, taken: Set<Text>) -> Text {
+  claim is_named_for(result, teacher)
+    and suits_any_disk(result)
+    and not taken.has(result.lower_ascii())
+
+  var number = 1
+  loop {
+    name = file_name_for(teacher, number)
+    if not taken.has(name.lower_ascii()) { return name }
+    number += 1
+  }
+}
+
+// An encoded id has no +, so a numbered name is never another teacher's plain one.
+fn file_name_for(teacher: Str, number: Int) -> Text {
+  claim suits_any_disk(result)
+
+  ending = if number == 1 { ".txt" } else { "+{number}.txt" }
+  "{teacher.percent_encode().first_bytes(max_name_bytes - ending.size)}{ending}"
+}
 
 fn text_of(sections: Map<SectionId, Page>) -> Text {
   claim every _, page in sections {
@@ -278,15 +313,21 @@ spec fn is_told(lists: [TeacherList], spot: Spot, records: [Record]) -> Bool {
 
 spec fn shows(lists: [TeacherList], teacher: Str, line: Str) -> Bool {
   any list in lists {
-    list.file_name == file_name_for(teacher) and has_line(list.text, line)
+    is_named_for(list.file_name, teacher) and has_line(list.text, line)
   }
 }
 
-// Disks differ on which other characters are the same, and none takes a name of over 255 bytes.
+spec fn is_named_for(file_name: Str, teacher: Str) -> Bool {
+  any number: Int { file_name == file_name_for(teacher, number) }
+}
+
 spec fn have_own_files(lists: [TeacherList]) -> Bool {
-  every list in lists { list.file_name.is_ascii() and list.file_name.size <= 255 }
+  every list in lists { suits_any_disk(list.file_name) }
     and lists.all_distinct(list => list.file_name.lower_ascii())
 }
+
+// Disks differ on which other characters are the same, and on whether a name may be longer.
+spec fn suits_any_disk(file_name: Str) -> Bool { file_name.is_ascii() and file_name.size <= 255 }
 
 spec fn has_line(text: [u8], line: Str) -> Bool {
   text.contains(printf.replace_control_chars(line))

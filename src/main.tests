@@ -327,6 +327,24 @@ test "an arrival is listed as soon as the student is in the class, and no sooner
   })
 }
 
+test "a student who is still in the class isn't listed as having dropped it" {
+  Peers.grade("ann", "alg-1", mark("a1", "7"))
+  with_export(["-,alg-1"], () => {
+    Peers.refuse_removals(403)
+    expect run_apply().exit_code == 1
+
+    // The office sees that her row was missing, and puts it back.
+    write_export(["ann,alg-1"])
+    expect run_apply().exit_code == 0
+    expect list_for("alg-1") == lines([
+      "ALG-1 (alg-1), Teacher of alg-1",
+      "",
+      "Marks saved for a drop that was undone or isn't finished",
+      "  2027-03-01  ANN (ann), assignment a1: 7",
+    ])
+  })
+}
+
 test "a list that can't be saved is reported, and the others are saved" {
   with_export(["ann,alg-1", "bo,alg-2"], () => {
     write_file("report/teachers/t-alg-1.txt/in-the-way", "")

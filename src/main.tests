@@ -586,6 +586,17 @@ test "a switch that's killed at any write, and then changed, leaves no teacher u
   })
 }
 
+test "a drop that's killed at any write, and then changed, is only called one if it stands" {
+  set_time_limit(300s)
+  with_term(() => {
+    var term = Term()
+    cut = Cut { writes: each(0..2), does_last_write: each(false, true), ending: :kill }
+    watch_run(edit term, export_for(:other_course, :second), () => run_until(cut))
+    expect_run_to_finish(edit term, export_for(each(Schedule.all), :second))
+    expect_run_to_finish(edit term, export_for(each(Schedule.second, :other_course), :second))
+  })
+}
+
 test "whatever fails, a run with another export tells teachers of both" {
   set_time_limit(300s)
   with_term(() => {

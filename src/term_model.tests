@@ -19,7 +19,11 @@ pub data Place { student: Text, class: Text }
 // A line that the teacher of `place` has to get. Every score that a teacher gives is different.
 data OwedMark { place: Place, score: Text, text: Text }
 
-pub type Term { arrivals: Set<Place> = Set(), marks: List<OwedMark> = [] }
+pub type Term {
+  arrivals: Set<Place> = Set(),
+  marks: List<OwedMark> = [],
+  dropped: Set<Place> = Set(),  // the student last left this class for no other of its course
+}
 
 pub fn Term.new() -> Term { Term {} }
 
@@ -89,6 +93,7 @@ fn Term.watch_removal(edit self, seat: FakeSeat, export: [Place], after: [FakeSe
   from = place_of(seat)
   targets = places_in_course(export, from)
   expect not targets.has(from) and targets.size <= 1 and targets.all(to => is_in(after, to))
+  if targets.is_empty() { @dropped.add(from) } else { _ = @dropped.swap_remove(from) }
 
   for mark in seat.marks {
     title = title_of(from.class, "{mark.assignment}")
@@ -128,7 +133,15 @@ pub fn Term.expect_told(self, class: Str, list: Str, seats: [FakeSeat]) {
     } else if @arrivals.has(place) {
       expect arrived.count("({student})") == 1
     }
+
+    has_dropped = @dropped.has(place) and not is_in(seats, place)
+    untrue_heading = if has_dropped { "undone or isn't finished" } else { "who dropped the course" }
+    expect not lines_under(untrue_heading, list).contains("({student})")
   }
+}
+
+fn lines_under(heading_end: Str, list: Str) -> Str {
+  (list.cut_text("{heading_end}\n").1 else "").cut_text("\n\n").0
 }
 
 // Whether everyone is where the export says, but for those whose marks have several places to go.

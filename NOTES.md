@@ -31,6 +31,7 @@
 - A request is tried up to four times, for 30 s each.
 - A mark that wasn't copied stays on that teacher's list. It isn't passed on if the student switches again, and saved marks aren't restored if a student comes back.
 - A teacher's list covers all runs on the folder, latest day first, with dates in UTC. It has only arrivals who are still in the class, and goes to whoever taught the section at the time.
+- A student is only listed as having dropped while they're out of the class, and haven't since left it by a switch. Otherwise the marks that were saved for the drop have a heading of their own.
 - A list's file is named for the teacher's id, percent-encoded and cut to fit 255 bytes. If that differs only in case from an earlier teacher's, or not at all, it gets a number, as in `diaz+2.txt`.
 - A new report folder is private to the user. A second run on the same folder is refused while the first is going.
 - A damaged record stops `apply` until it's restored or moved out of records/.

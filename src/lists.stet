@@ -12,6 +12,7 @@ table Heading | title: Str {
   arrivals    | "Arrivals"
   not_copied  | "Marks that weren't copied"
   dropped     | "Marks of students who dropped the course"
+  not_dropped | "Marks saved for a drop that was undone or isn't finished"
 }
 
 // What a line is about. A repeated run records the same things again, and its lines replace the
@@ -53,6 +54,7 @@ fn gather(records: [Record], seats: Set<Seat>) -> Pages {
   claim result.comes_from(records)
 
   var pages = Pages {}
+  drops = standing_drops(records, seats)
   for done, record in records {
     // A later record may replace a line, but only takes one away if its mark has been copied.
     invariant pages.covers(records[..done], seats)
@@ -64,11 +66,34 @@ fn gather(records: [Record], seats: Set<Seat>) -> Pages {
 
         pages.add_arrival(arrival, record.at, seats)
       }
-      :departure(departure) => pages.add_departure(departure, record.at)
+      :departure(departure) =>
+        pages.add_departure(departure, record.at, heading_for(departure, drops))
     }
   }
 
   pages
+}
+
+// A drop is recorded before the removal, which may then fail, and the student may come back. So it
+// only stands if they're out of the class, and haven't since left it by a switch.
+fn standing_drops(records: [Record], seats: Set<Seat>) -> Set<Seat> {
+  var drops = Set<Seat>()
+  for record in records {
+    :departure(departure) = record.event else continue
+    seat = old_seat(departure)
+    if departure.to is none { drops.add(seat) } else { _ = drops.swap_remove(seat) }
+  }
+
+  drops.difference(seats)
+}
+
+fn heading_for(departure: Departure, drops: Set<Seat>) -> Heading {
+  if departure.to is not none { return :not_copied }
+  if drops.has(old_seat(departure)) { :dropped } else { :not_dropped }
+}
+
+fn old_seat(departure: Departure) -> Seat {
+  Seat { student: departure.student.id, section: departure.from.id }
 }
 
 fn Pages.lists(self) -> List<TeacherList> {
@@ -148,18 +173,18 @@ fn Pages.add_arrival(edit self, arrival: Arrival, at: Moment, seats: Set<Seat>) 
   page.lines[:arrival(arrival.student.id)] = Line { heading: :arrivals, at, text }
 }
 
-fn Pages.add_departure(edit self, departure: Departure, at: Moment) {
+fn Pages.add_departure(edit self, departure: Departure, at: Moment, heading: Heading) {
   claim @has_added(old self, departure, departure.marks)
 
   _ = @page(departure.to else departure.from)  // It's made even if there are no marks.
   for done, saved in departure.marks {
     invariant @has_added(old self, departure, departure.marks[..done])
 
-    @add_mark(departure, saved, at)
+    @add_mark(departure, saved, at, heading)
   }
 }
 
-fn Pages.add_mark(edit self, departure: Departure, saved: SavedMark, at: Moment) {
+fn Pages.add_mark(edit self, departure: Departure, saved: SavedMark, at: Moment, heading: Heading) {
   spec own = mark_spot(departure, saved)
   claim if saved.outcome is :copied {
     @line_at(own) is none
@@ -172,7 +197,6 @@ fn Pages.add_mark(edit self, departure: Departure, saved: SavedMark, at: Moment)
   edit page = @page(departure.to else departure.from)
   topic = Topic.mark(departure.student.id, departure.from.id, saved.mark)
   if saved.outcome is not :copied {
-    heading: Heading = if saved.outcome is :dropped { :dropped } else { :not_copied }
     page.lines[topic] = Line { heading, at, text: mark_text(departure, saved) }
   } else if page.lines.has(topic) {
     page.lines.retain((other, _) => other != topic)  // It has been copied after all.

@@ -17,6 +17,11 @@ test "a name that isn't UTF-8 doesn't matter" {
   expect parse(contents) == [row(2, "zoe", "alg-1")]
 }
 
+test "other columns may share a name" {
+  expect parse("student_id,name,section_id,name\nann,Ann Lee,alg-1,Algebra 1\n")
+    == [row(2, "ann", "alg-1")]
+}
+
 test "a dash mentions a section without a student" {
   expect parse("student_id,section_id\n-,alg-1\n")
     == [Row { line: 2, student: none, section: SectionId("alg-1") }]

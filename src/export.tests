@@ -53,6 +53,30 @@ test "no row is lost or changed, whatever its cells hold" (
   expect rows.map(found => (found.student, found.section)) == expected
 }
 
+// Each drawn column is there twice, on either side of an id.
+test "other columns make no difference, whatever they're called" (others: List<(Text, Text)>) {
+  kept = others.filter(((name, _)) => name.trim().lower_ascii() is not "student_id" | "section_id")
+  names = kept.map(((name, _)) => quoted(name) + ",").join("")
+  cells = kept.map(((_, cell)) => quoted(cell) + ",").join("")
+  rows = parse("{names}student_id,{names}section_id\n{cells}ann,{cells}alg-1\n")
+  expect rows.map(found => (found.student, found.section))
+    == [(some(StudentId("ann")), SectionId("alg-1"))]
+}
+
+test "an export is refused if there's any doubt which cell holds an id" {
+  twice = each("student_id", "section_id", " Section_ID")
+  expect parse("student_id,section_id,{twice}\nann,alg-1,bo\n") fails csv.ParseError {
+    kind: :duplicate_column,
+    ..,
+  }
+
+  uneven = each("Lee, Ann,ann,alg-1", "ann,alg-1")
+  expect parse("name,student_id,section_id\n{uneven}\n") fails csv.ParseError {
+    line: 2,
+    kind: :wrong_cell_count,
+  }
+}
+
 test "a quote that's never closed doesn't swallow the rows after it" {
   expect parse("student_id,section_id,name\nann,alg-1,\"Ann\nbo,alg-1,Bo\n") fails csv.ParseError {
     ..,

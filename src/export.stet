@@ -24,13 +24,20 @@ pub fn parse(contents: [u8]) -> List<Row> {
   // A spreadsheet may save names in another encoding, but only the ids are read. One that's garbled
   // is refused later, as unknown to the service.
   text = contents.utf8_lossy()
-  var reader = csv.named_reader(text, ',')
-  reader.rename_columns(name => name.trim().lower_ascii())
-  student_column = column(reader.names, "student_id")
-  section_column = column(reader.names, "section_id")
+
+  // csv.named_reader would refuse any name that's repeated, even in columns that aren't read.
+  var reader = csv.reader(text, ',')
+  if not reader.next() { fail Problem.no_rows }
+  names = reader.row.map(name => name.trim().lower_ascii())
+  student_column = column(names, "student_id", reader.line)
+  section_column = column(names, "section_id", reader.line)
 
   var rows = List<Row>()
   while reader.next() {
+    if reader.row.size != names.size {
+      fail csv.ParseError { line: reader.line, kind: :wrong_cell_count }
+    }
+
     if reader.row.all(cell => cell.is_blank()) { continue }
     student = reader.row[student_column].trim()
     section = reader.row[section_column].trim()
@@ -47,6 +54,10 @@ pub fn parse(contents: [u8]) -> List<Row> {
   rows
 }
 
-fn column(names: [Text], name: Str) -> Size {
+fn column(names: [Text], name: Str, line: Size) -> Size {
+  if names.count(each_name => each_name == name) > 1 {
+    fail csv.ParseError { line, kind: :duplicate_column }
+  }
+
   names.find_where(each_name => each_name == name) else fail Problem.missing_column(name)
 }

@@ -138,7 +138,7 @@ fn free_file_name(teacher: Str, taken: Set<Text>) -> Text {
 
 // An encoded id has no +, so a numbered name is never another teacher's plain one.
 fn file_name_for(teacher: Str, number: Int) -> Text {
-  claim suits_any_disk(result)
+  claim is_named_for(result, teacher) and suits_any_disk(result)
 
   ending = if number == 1 { ".txt" } else { "+{number}.txt" }
   "{teacher.percent_encode().first_bytes(max_name_bytes - ending.size)}{ending}"
@@ -341,8 +341,14 @@ spec fn shows(lists: [TeacherList], teacher: Str, line: Str) -> Bool {
   }
 }
 
+// The name has the teacher's whole id, or at least 200 bytes of it.
 spec fn is_named_for(file_name: Str, teacher: Str) -> Bool {
-  any number: Int { file_name == file_name_for(teacher, number) }
+  id = teacher.percent_encode()
+  if id.size > 200 {
+    file_name.starts_with(id.first_bytes(200))
+  } else {
+    file_name == "{id}.txt" or file_name.starts_with("{id}+")
+  }
 }
 
 spec fn have_own_files(lists: [TeacherList]) -> Bool {

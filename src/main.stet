@@ -231,6 +231,9 @@ fn save_lists(saved: Report, seats: Set<Seat>) -> Bool {
 }
 
 fn main() -> u8 {
+  // The exit code is only 0 if `apply` says so.
+  claim if apply called and result == 0 { apply returned 0 }
+
   options = cli.read<Options>("roster-transfer") catch e { return cli.report(e) }
   run(options.command) catch e {
     warn(e.message)

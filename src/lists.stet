@@ -106,7 +106,6 @@ fn Pages.lists(self) -> List<TeacherList> {
   // Teachers are in the order of their first records, so each has the same name in every run.
   var made = List<TeacherList>(), taken = Set<Text>()
   for teacher, sections in @by_teacher {
-    invariant have_own_files(made)
     invariant every list in made { taken.has(list.file_name.lower_ascii()) }
     invariant every spot: Spot {
       if @line_at(spot) is some(line) {

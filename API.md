@@ -1,7 +1,7 @@
 # The classroom service's API
 This is what the command expects of the service. Only src/classroom.stet knows it.
 
-Every request has `Authorization: Bearer TOKEN`. Bodies are JSON, ids are strings, and fields that aren't listed here are ignored.
+Every request has `Authorization: Bearer TOKEN`. Bodies are JSON with no nulls, ids are strings, and fields that aren't listed here are ignored.
 
 ## Lists
 A list comes in pages, as `{"items": […], "next": "CURSOR"}`. The following page is at `?page=CURSOR`, and the last one has no `next`.

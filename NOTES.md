@@ -1,16 +1,9 @@
 # Notes
 
 ## Open questions
-- **Which classroom service?** The spec names none, so API.md defines a small one. Rules 1 and 3 need its two conditional requests to hold against a teacher who is marking during a run. Does the real service have them? And does it ever send null? A section with no teacher stops the whole run, and a null comment holds up that student.
 - **Should `apply` refuse a great many drops?** An export that's cut short at the end of a row looks whole, so it drops every later student from the sections that it mentions, and exits with 0. Only the preview guards against that. A limit, with an option to pass it, would.
 - **Should saved marks follow a student?** For now only marks that are in the old class are copied or listed. So a wrong drop or switch that's put right leaves the student without the marks that it destroyed. After a switch from A to B to C, or back to A, the last teacher isn't told of those that B had no match for.
 - **How late can the service act on a request?** API.md sets no limit, and no run can call back a removal that an earlier one sent. If one lands after a later run has undone its switch, rule 5 is broken for that later export, though the marks are saved. It can happen after a timeout or a 5xx as well as a kill. With a known limit, `apply` could wait it out. For now, README.md tells the user to.
-- **What makes two assignments equivalent?** For now, the same title and the same points possible. Scores are never rescaled.
-- **Is a mark just a score and a comment?** That's assumed. Anything else that a removal destroys, such as handed-in work, isn't copied or saved.
-- **Is the export always the whole district?** It isn't assumed to be. Nobody is dropped from a section that the export doesn't mention. But if each school has its own export, a switch between schools can be taken for a drop and a join, and no marks are copied.
-- **Can a course have a lecture and a lab?** They'd be taken for alternatives. A student who is in both, and is listed in only one, is switched out of the other, even if the export doesn't mention it. Sections whose `course` is blank count as one course.
-- **What if the old teacher takes back a mark in the middle of a switch?** For now a copy that was already made stays, and the new teacher isn't told. If they correct a mark that has no match, both scores are listed.
-- **How do teachers get their lists?** For now each list is a file, which the office passes on. Nothing is mailed.
 
 ## Rules that must always hold
 1. No student is removed from a class until every mark they have there is confirmed in the new class or saved in the report.
@@ -22,6 +15,13 @@
 7. A preview changes nothing.
 
 ## Other rules
+- API.md is the service, and it sends no nulls.
+- Equivalent assignments have the same title and points.
+- A mark is a score and a comment.
+- One export covers the whole district.
+- Sections of a course are alternatives, so a lab needs a course of its own.
+- A copy stays even if the old teacher then takes the mark back. If they correct a mark that has no match, both scores are listed.
+- Teachers' lists are files.
 - An export with no rows, an id column that's there twice, a row of the wrong length, a blank id, or an id that the service doesn't know is refused whole, since a typo would look like a dropped course.
 - A student switches out of a section even if the export doesn't mention it. Anyone who would be dropped from such a section stays, with a warning, and the exit code is still 0.
 - A student may be listed in several sections of a course. But if they're also leaving one, nothing changes for them in that course, and the exit code is 1.

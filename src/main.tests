@@ -285,6 +285,25 @@ test "a mark that the old teacher enters during a switch follows the student at 
   })
 }
 
+// ## The limit on drops
+
+fn has_records() -> Bool { read_file("report/records/000001.json") is not none }
+
+test "an export that was cut short is refused, and empties no class" {
+  var rows = List<Text>()
+  for number in 0..30 {
+    for class in ["alg-1", "bio-1"] {
+      Peers.grade("s{number}", class, mark("a1", "7"))
+      rows.push("s{number},{class}")
+    }
+  }
+
+  with_export(rows[..30].map(row => row[..]), () => {
+    expect is_refused(run_apply(), "30 drops, and the limit is 25")
+    expect Peers.destroyed.is_empty() and not has_records()
+  })
+}
+
 // ## Teachers' lists
 
 fn list_for(class: Str) -> Text { read_file("report/teachers/t-{class}.txt") else "" }

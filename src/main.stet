@@ -56,6 +56,10 @@ claim before Service.remove(_, seen) {
   }
 }
 
+// A run never drops more than its limit. Above that, it changes no class and saves no record.
+claim before transfer.make(_, _, _, _) { is_within_drop_limit() }
+claim before Report.save(_, _) { is_within_drop_limit() }
+
 // Nobody is enrolled until their arrival has been saved, so any later run can tell their teacher.
 claim before Service.enroll(_, seat) {
   any Report.save(_, event) returned _ {
@@ -254,6 +258,13 @@ fn run(command: Command) -> u8 {
 // The run has read one export, and these are all of its rows.
 spec fn is_the_export(rows: [Row]) -> Bool {
   export.parse.calls.size == 1 and any export.parse returned parsed { parsed == rows }
+}
+
+// The run has made one plan, and it doesn't have too many drops.
+spec fn is_within_drop_limit() -> Bool {
+  plan.make.calls.size == 1 and any plan.make returned planned {
+    planned.changes.count(change => change.action is :drop(_)) <= 25
+  }
 }
 
 spec fn were_all_made(changes: [Change]) -> Bool {

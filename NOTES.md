@@ -1,7 +1,6 @@
 # Notes
 
 ## Open questions
-- **Should `apply` refuse a great many drops?** An export that's cut short at the end of a row looks whole, so it drops every later student from the sections that it mentions, and exits with 0. Only the preview guards against that. A limit, with an option to pass it, would.
 - **Should saved marks follow a student?** For now only marks that are in the old class are copied or listed. So a wrong drop or switch that's put right leaves the student without the marks that it destroyed. After a switch from A to B to C, or back to A, the last teacher isn't told of those that B had no match for.
 - **How late can the service act on a request?** API.md sets no limit, and no run can call back a removal that an earlier one sent. If one lands after a later run has undone its switch, rule 5 is broken for that later export, though the marks are saved. It can happen after a timeout or a 5xx as well as a kill. With a known limit, `apply` could wait it out. For now, README.md tells the user to.
 
@@ -13,6 +12,7 @@
 5. Nobody is removed from a section that the export puts them in, and a switch is never taken for a dropped course.
 6. Teachers hear of every arrival and every mark that wasn't copied, even if a run was cut short and had to be repeated.
 7. A preview changes nothing.
+8. A run never drops more than its limit, and a refused run changes no class and saves no record.
 
 ## Other rules
 - API.md is the service, and it sends no nulls.
@@ -23,6 +23,7 @@
 - A copy stays even if the old teacher then takes the mark back. If they correct a mark that has no match, both scores are listed.
 - Teachers' lists are files.
 - An export with no rows, an id column that's there twice, a row of the wrong length, a blank id, or an id that the service doesn't know is refused whole, since a typo would look like a dropped course.
+- A `--max-drops` above 2^63 - 1 is refused as out of range.
 - A student switches out of a section even if the export doesn't mention it. Anyone who would be dropped from such a section stays, with a warning, and the exit code is still 0.
 - A student may be listed in several sections of a course. But if they're also leaving one, nothing changes for them in that course, and the exit code is 1.
 - A student who leaves two sections of a course for one has marks copied from each in turn. Where they differ, the first stands and the second is listed.

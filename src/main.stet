@@ -1,5 +1,5 @@
 // roster-transfer plan EXPORT
-// roster-transfer apply EXPORT --report FOLDER
+// roster-transfer apply EXPORT --report FOLDER [--max-drops N]
 //
 // CLASSROOM_URL says where the classroom service is, and CLASSROOM_TOKEN is its token.
 import cli
@@ -24,10 +24,16 @@ type Command =
 
 data Apply {
   report: cli.File,  // for saved marks and teachers' lists; use the same folder all term
+  max_drops: DropLimit = usual_max_drops,  // refuse a plan with more drops than this
 }
 
+type DropLimit = Int where it >= 0, "must be a whole number from 0 up"
+
+// An export that was cut short looks like a great many drops.
+const usual_max_drops = 25
+
 Options is cli.Cli { command as "COMMAND" }
-Apply is cli.Cli { report as "--report FOLDER" }
+Apply is cli.Cli { report as "--report FOLDER", max_drops as "--max-drops N" }
 
 // The run ended before it changed anything.
 type CannotStart { message: Text }
@@ -83,7 +89,7 @@ claim before lists.make(records, seats) {
 claim never uses network except [web.Client.get_json, apply]
 claim never uses files except [files.read, apply]
 
-claim before apply(_, _) {
+claim before apply(_, _, _) {
   any cli.read<Options>(_, _, _, _, _) returned options { options.command is :apply(_, _) }
 }
 
@@ -149,6 +155,15 @@ fn warn_of_exceptions(planned: Plan) {
   }
 }
 
+// Returns none if the plan is within the limit, and otherwise what to tell the user.
+fn too_many_drops(planned: Plan, limit: DropLimit) -> Text? {
+  drops = planned.changes.count(change => change.action is :drop(_))
+  if drops <= limit { return none }
+  noun = if drops == 1 { "drop" } else { "drops" }
+  "the export calls for {drops} {noun}, and the limit is {limit}. "
+    + "If it's complete, apply it with --max-drops {drops}"
+}
+
 fn preview(export_file: Path) -> u8 {
   // A preview only reads.
   claim never uses network except [web.Client.get_json]
@@ -160,7 +175,7 @@ fn preview(export_file: Path) -> u8 {
   if planned.unclear.is_empty() { 0 } else { exit_unfinished }
 }
 
-fn apply(export_file: Path, folder: Path) -> u8 {
+fn apply(export_file: Path, folder: Path, max_drops: DropLimit) -> u8 {
   // Unless it gives up before any change, it makes the lists last, whatever else has failed.
   claim if succeeds { lists.make called } else { transfer.make never called }
   claim before transfer.make(_, _, _, _) { not lists.make called }
@@ -178,6 +193,8 @@ fn apply(export_file: Path, folder: Path) -> u8 {
   }
 
   (service, district, planned) = compare(export_file)
+  if too_many_drops(planned, max_drops) is some(message) { fail CannotStart { message } }
+
   transfer.announce(planned.changes, edit saved) catch e {
     fail CannotStart { message: "can't write to the report folder: {e}" }
   }
@@ -249,7 +266,8 @@ fn main() -> u8 {
 fn run(command: Command) -> u8 {
   match command {
     :plan(export_file) => preview(export_file.path())
-    :apply(export_file, options) => apply(export_file.path(), options.report.path())
+    :apply(export_file, options) =>
+      apply(export_file.path(), options.report.path(), options.max_drops)
   }
 }
 
@@ -260,10 +278,13 @@ spec fn is_the_export(rows: [Row]) -> Bool {
   export.parse.calls.size == 1 and any export.parse returned parsed { parsed == rows }
 }
 
-// The run has made one plan, and it doesn't have too many drops.
+// The run has made one plan, and it has no more drops than the command line allows.
 spec fn is_within_drop_limit() -> Bool {
   plan.make.calls.size == 1 and any plan.make returned planned {
-    planned.changes.count(change => change.action is :drop(_)) <= 25
+    any cli.read<Options>(_, _, _, _, _) returned options {
+      options.command is :apply(_, given)
+        and planned.changes.count(change => change.action is :drop(_)) <= given.max_drops
+    }
   }
 }
 

@@ -304,6 +304,72 @@ test "an export that was cut short is refused, and empties no class" {
   })
 }
 
+fn run_apply_with_limit(limit: Str) -> CommandResult {
+  run_command("apply export.csv --report report --max-drops {limit}")
+}
+
+test "25 drops are made, however many switches and joins there are" {
+  var rows: List<Text> = ["-,bio-1"]
+  for number in 0..40 {
+    if number < 25 { Peers.enroll("d{number}", "bio-1") }
+    Peers.enroll("s{number}", "alg-1")
+    rows.extend(["s{number},alg-2", "s{number},bio-2"])
+  }
+
+  with_export(rows.map(row => row[..]), () => {
+    run = run_apply()
+    expect run.exit_code == 0 and run.stdout.ends_with("Made 105 of 105 changes.\n")
+  })
+}
+
+// Thirteen students drop two courses each, and Ann joins a class.
+fn with_26_drops(scene: fn()) {
+  for number in 0..13 {
+    for class in ["alg-1", "bio-1"] { Peers.enroll("s{number}", class) }
+  }
+
+  with_export(["ann,alg-1", "-,bio-1"], scene)
+}
+
+test "26 drops are refused, until the limit is raised for that run" {
+  with_26_drops(() => {
+    since = checkpoint()
+    for run in [run_apply(), run_apply_with_limit("25")] {
+      expect is_refused(run, "26 drops, and the limit is 25") and is_refused(run, "--max-drops 26")
+    }
+
+    expect since.outgoing_calls("").size == since.outgoing_calls("GET").size and not has_records()
+
+    run = run_apply_with_limit("26")
+    expect run.exit_code == 0 and run.stdout.ends_with("Made 27 of 27 changes.\n")
+  })
+}
+
+test "a limit of 0 refuses one drop, but not a switch or a section that isn't mentioned" {
+  with_switch(() => {
+    Peers.enroll("bo", "bio-1")
+    write_export(["ann,alg-1", "ann,bio-1"])
+    expect is_refused(run_apply_with_limit("0"), "1 drop, and the limit is 0")
+
+    write_export(["ann,alg-2"])
+    expect run_apply_with_limit("0").exit_code == 0 and Peers.marks("ann", "alg-1") is none
+  })
+}
+
+test "the limit is a whole number from 0 up, and only apply takes one" {
+  with_export(["ann,alg-1"], () => {
+    for limit in ["many", "-1", "2.5", "1e3", "''", ""] {
+      expect is_refused(run_apply_with_limit(limit), "--max-drops")
+    }
+
+    expect is_refused(run_command("plan export.csv --max-drops 5"), "--max-drops")
+    for limit in ["0", "900"] {
+      run = run_command("CLASSROOM_URL= apply export.csv --report report --max-drops {limit}")
+      expect is_refused(run, "CLASSROOM_URL")
+    }
+  })
+}
+
 // ## Teachers' lists
 
 fn list_for(class: Str) -> Text { read_file("report/teachers/t-{class}.txt") else "" }

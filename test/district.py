@@ -138,7 +138,7 @@ def last_line_of(command):
 
 
 plan = [os.environ["PROGRAM"], "plan", "export.csv"]
-apply = [os.environ["PROGRAM"], "apply", "export.csv", "--report", "report"]
+apply = [os.environ["PROGRAM"], "apply", "export.csv", "--report", "report", "--max-drops", str(len(drops))]
 assert last_line_of(plan).replace(",", "") == f"{len(switches) + 2 * len(drops)} changes to make."
 
 first = subprocess.Popen(apply, env=env, stdout=subprocess.DEVNULL)

@@ -172,6 +172,7 @@ fn preview(export_file: Path) -> u8 {
   (_, _, planned) = compare(export_file)
   for change in planned.changes { say(change.description()) }
   say("{planned.changes.size.with_noun("change", "changes")} to make.")
+  if too_many_drops(planned, usual_max_drops) is some(message) { warn(message) }
   if planned.unclear.is_empty() { 0 } else { exit_unfinished }
 }
 

@@ -317,6 +317,7 @@ test "25 drops are made, however many switches and joins there are" {
   }
 
   with_export(rows.map(row => row[..]), () => {
+    expect run_plan().stderr == ""
     run = run_apply()
     expect run.exit_code == 0 and run.stdout.ends_with("Made 105 of 105 changes.\n")
   })
@@ -329,6 +330,17 @@ fn with_26_drops(scene: fn()) {
   }
 
   with_export(["ann,alg-1", "-,bio-1"], scene)
+}
+
+test "plan warns of 26 drops, and gives the option that they need" {
+  with_26_drops(() => {
+    run = run_plan()
+    expect run.exit_code == 0 and run.stdout.lines().size == 28
+    expect run.stdout.ends_with("27 changes to make.\n")
+    expect run.stderr == lines([
+      "roster-transfer: the export calls for 26 drops, and the limit is 25. If it's complete, apply it with --max-drops 26",
+    ])
+  })
 }
 
 test "26 drops are refused, until the limit is raised for that run" {

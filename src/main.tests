@@ -285,6 +285,45 @@ test "a mark that the old teacher enters during a switch follows the student at 
   })
 }
 
+// ## Sections with a blank course
+
+// Ann is in chess with a mark, and homeroom has an assignment that's just like that one.
+fn with_chess(rows: [Str], scene: fn()) {
+  Peers.assign("chess", "c1", "Week 1")
+  Peers.assign("homeroom", "h1", "Week 1")
+  Peers.grade("ann", "chess", mark("c1", "3"))
+  with_export(rows, scene)
+}
+
+test "a student who joins homeroom stays in chess, though both have a blank course" {
+  with_chess(["ann,homeroom"], () => {
+    expect run_apply() == CommandResult {
+      stdout: lines(["ANN (ann) joins HOMEROOM (homeroom)", "Made 1 of 1 change."]),
+      stderr: "roster-transfer: section chess isn't in the export, so nobody is dropped from it\n",
+    }
+
+    expect Peers.marks("ann", "homeroom") == [] and Peers.marks("ann", "chess") == [mark("c1", "3")]
+  })
+}
+
+test "leaving chess for homeroom is a drop and a join, and no mark is copied" {
+  with_chess(["ann,homeroom", "-,chess"], () => {
+    expect run_apply() == CommandResult {
+      stdout: lines([
+        "ANN (ann) joins HOMEROOM (homeroom)",
+        "ANN (ann) drops CHESS (chess)",
+        "Made 2 of 2 changes.",
+      ]),
+    }
+
+    expect Peers.marks("ann", "homeroom") == [] and Peers.marks("ann", "chess") is none
+    expect list_for("chess").ends_with(lines([
+      "Marks of students who dropped the course",
+      "  2027-03-01  ANN (ann), Week 1 (out of 10): 3",
+    ]))
+  })
+}
+
 // ## The limit on drops
 
 fn has_records() -> Bool { read_file("report/records/000001.json") is not none }

@@ -5,18 +5,22 @@ import ./school {
 
 pub fn student(id: Str) -> Student { Student { id: StudentId(id), name: id.upper_ascii() } }
 
-// The section "alg-1" is a class of the course "alg", and its teacher is "t-alg-1".
+// The section "alg-1" is a class of the course "alg", and its teacher is "t-alg-1". One
+// with no dash in its id, such as "chess", has a blank course.
 pub fn section(id: Str) -> Section {
   Section {
     id: SectionId(id),
-    course: id.cut('-').0,
+    course: if id.has('-') { id.cut('-').0 } else { "" },
     name: id.upper_ascii(),
     teacher: Teacher { id: "t-{id}", name: "Teacher of {id}" },
   }
 }
 
 pub const student_ids: List<Text> = ["ann", "bo"]
-pub const section_ids: List<Text> = ["alg-1", "alg-2", "alg-3", "bio-1", "bio-2"]
+
+pub const section_ids: List<Text> = [
+  "alg-1", "alg-2", "alg-3", "bio-1", "bio-2", "chess", "homeroom",
+]
 
 pub fn assignment(id: Str, title: Str, points: Points = 10) -> Assignment {
   Assignment { id: AssignmentId(id), title, points }

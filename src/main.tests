@@ -647,6 +647,8 @@ table Schedule | classes: Str {
   other_course | "bio-1"
   both_courses | "alg-2 bio-1"
   two_sections | "alg-1 alg-2"
+  with_chess   | "alg-1 chess"
+  homeroom     | "homeroom"
 }
 
 fn export_for(ann: Schedule, bo: Schedule) -> List<Place> {

@@ -33,6 +33,7 @@ pub fn make(rows: [Row], district: District) -> Plan {
   claim succeeds == every row in rows { is_known(row, district) }
 
   // Nobody leaves a section that the export puts them in, or drops a course that they still take.
+  // They only switch between sections that name the same course.
   claim if succeeds {
     every change in result.changes { is_called_for(change, rows, district) }
   }
@@ -187,8 +188,11 @@ spec fn is_mentioned(rows: [Row], section: SectionId) -> Bool {
   any row in rows { row.section == section }
 }
 
+// A blank isn't the name of a course, so it doesn't tie sections together.
 spec fn is_in_course(row: Row, district: District, student: StudentId, course: Str) -> Bool {
-  row.student == student and district.sections.get(row.section)?.course == course
+  row.student == student
+    and district.sections.get(row.section)?.course == course
+    and not course.is_blank()
 }
 
 spec fn is_known(row: Row, district: District) -> Bool {
@@ -208,6 +212,7 @@ spec fn is_called_for(change: Change, rows: [Row], district: District) -> Bool {
       and not is_listed(rows, student, from.id)
       and is_listed(rows, student, to.id)
       and to.course == from.course
+      and not from.course.is_blank()
     :drop(from) => is_seated(district, student, from)
       and not is_listed(rows, student, from.id)
       and is_mentioned(rows, from.id)

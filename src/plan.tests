@@ -1,4 +1,4 @@
-import ./samples { section, section_ids, student, student_ids }
+import ./samples { are_one_course, section, section_ids, student, student_ids }
 import ./school { Seat }
 
 // Each pair is written "ann alg-1".
@@ -7,11 +7,16 @@ fn seat(pair: Str) -> Seat {
   Seat { student: StudentId(student_id), section: SectionId(section_id) }
 }
 
-fn plan_for(listed: [Text], enrolled: [Text]) -> Plan {
-  district = District {
+// `blank` is what the service gives for a section with no course.
+fn plan_for(listed: [Text], enrolled: [Text], blank: Str = "") -> Plan {
+  var district = District {
     students: Map.of(student_ids, id => (StudentId(id), student(id))),
     sections: Map.of(section_ids, id => (SectionId(id), section(id))),
     seats: Set.of(enrolled.map(pair => seat(pair))),
+  }
+
+  for _, edit known in district.sections {
+    if known.course.is_empty() { known.course = blank }
   }
 
   var rows = List<Row>()
@@ -68,10 +73,15 @@ test "every unknown id is reported" {
 }
 
 type StudentNumber = Int where 0 <= it <= 1
-type SectionNumber = Int where 0 <= it <= 4
+type SectionNumber = Int where 0 <= it <= 6
 
 fn pairs(numbers: [(StudentNumber, SectionNumber)]) -> List<Text> {
   numbers.map(((who, at)) => "{student_ids[who]} {section_ids[at]}")
+}
+
+// The pairs that put this student in this class's course.
+fn in_course(all: [Text], who: Str, class: Str) -> List<Text> {
+  all.filter(pair => pair.strip_prefix("{who} ") is some(other) and are_one_course(other, class))
 }
 
 test "following the plan puts each student where the export says" (
@@ -80,7 +90,7 @@ test "following the plan puts each student where the export says" (
 ) {
   listed = pairs(in_export)
   enrolled = pairs(in_service)
-  plan = plan_for(listed, enrolled)
+  plan = plan_for(listed, enrolled, each("", " ", "   "))
 
   var seats = Set.of(enrolled)
   for change in plan.changes {
@@ -88,12 +98,12 @@ test "following the plan puts each student where the export says" (
     match change.action {
       :join(to) => { expect seats.add("{who} {to.id}") }
       :switch(from, to) => {
-        expect from.course == to.course
+        expect are_one_course("{from.id}", "{to.id}")
         seats.add("{who} {to.id}")
         expect seats.swap_remove("{who} {from.id}")
       }
       :drop(from) => {
-        expect not listed.any(pair => pair.starts_with("{who} {from.course}-"))
+        expect in_course(listed, "{who}", "{from.id}").is_empty()
         expect seats.swap_remove("{who} {from.id}")
       }
     }
@@ -102,9 +112,8 @@ test "following the plan puts each student where the export says" (
   for who in student_ids {
     for id in section_ids {
       pair = "{who} {id}"
-      course = "{who} {section(id).course}-"
-      wanted = Set.of(listed.filter(other => other.starts_with(course)))
-      is_leaving = enrolled.any(other => other.starts_with(course) and not listed.has(other))
+      wanted = Set.of(in_course(listed, who, id))
+      is_leaving = in_course(enrolled, who, id).any(other => not listed.has(other))
       is_unclear = is_leaving and wanted.size > 1
       is_ignored = wanted.is_empty() and not listed.any(other => other.ends_with(id))
 

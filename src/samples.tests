@@ -16,6 +16,11 @@ pub fn section(id: Str) -> Section {
   }
 }
 
+// This goes by the ids alone.
+pub fn are_one_course(a: Str, b: Str) -> Bool {
+  a == b or a.has('-') and b.has('-') and a.cut('-').0 == b.cut('-').0
+}
+
 pub const student_ids: List<Text> = ["ann", "bo"]
 
 pub const section_ids: List<Text> = [

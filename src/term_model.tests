@@ -1,7 +1,7 @@
 // Works out what teachers are owed over a term, just by watching the service between runs. It
 // shares no code with the program.
 import ./fake_service { FakeSeat }
-import ./samples { section }
+import ./samples { are_one_course, section }
 
 // The titles of each class's assignments. An assignment's id is its class and its position here.
 pub const titles: Map<Text, List<Text>> = Map.of_pairs([
@@ -9,6 +9,8 @@ pub const titles: Map<Text, List<Text>> = Map.of_pairs([
   ("alg-2", ["Essay", "Quiz", "Lab"]),
   ("alg-3", ["Quiz", "Essay", "Quiz"]),
   ("bio-1", ["Quiz", "Essay", "Lab"]),
+  ("chess", ["Quiz", "Essay", "Game"]),
+  ("homeroom", ["Quiz", "Essay", "Trip"]),
 ])
 
 pub fn assignment_id(class: Str, at: Int) -> Text { "{class}/{at}" }
@@ -37,9 +39,7 @@ fn has_score(seats: [FakeSeat], place: Place, score: Str) -> Bool {
 
 // Where the export puts the student in this class's course.
 fn places_in_course(export: [Place], place: Place) -> List<Place> {
-  export.filter(row => {
-    row.student == place.student and section(row.class).course == section(place.class).course
-  })
+  export.filter(row => row.student == place.student and are_one_course(row.class, place.class))
 }
 
 fn title_of(class: Str, id: Str) -> Text {
@@ -80,7 +80,7 @@ fn expect_true_copies(seat: FakeSeat, before: [FakeSeat]) {
     title = title_of(seat.section, "{entered.assignment}")
     expect is_only_one(seat.section, title) and before.any(source => {
       source.student == seat.student
-        and section(source.section).course == section(seat.section).course
+        and are_one_course(source.section, seat.section)
         and is_only_one(source.section, title)
         and source.marks.any(mark => {
           mark.score == entered.score and title_of(source.section, "{mark.assignment}") == title

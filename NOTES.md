@@ -25,6 +25,7 @@
 - An export with no rows, an id column that's there twice, a row of the wrong length, a blank id, or an id that the service doesn't know is refused whole, since a typo would look like a dropped course.
 - A `--max-drops` above 2^63 - 1 is refused as out of range.
 - A student switches out of a section even if the export doesn't mention it. Anyone who would be dropped from such a section stays, with a warning, and the exit code is still 0.
+- A course counts as blank if it has only white space of any kind.
 - A student may be listed in several sections of a course. But if they're also leaving one, nothing changes for them in that course, and the exit code is 1.
 - A student who leaves two sections of a course for one has marks copied from each in turn. Where they differ, the first stands and the second is listed.
 - Titles match regardless of case, spaces at either end, and how an accent was typed.

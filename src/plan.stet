@@ -23,8 +23,14 @@ pub data UnknownIds { complaints: List<Text> }
 // One student's sections of one course: in the export, and in the service.
 data Placement { listed: List<Section> = [], enrolled: List<Section> = [] }
 
-// By student and course.
-type Placements = Map<(StudentId, Text), Placement>
+// A section whose course is blank is a course of its own.
+type Course = named(Text) | alone(SectionId)
+
+fn course_of(section: Section) -> Course {
+  if section.course.is_blank() { :alone(section.id) } else { :named(section.course) }
+}
+
+type Placements = Map<(StudentId, Course), Placement>
 
 pub fn make(rows: [Row], district: District) -> Plan {
   proved require district.is_filed_by_id()
@@ -50,7 +56,7 @@ pub fn make(rows: [Row], district: District) -> Plan {
 
   var plan = Plan {}
   groups = placements(rows, district)
-  for (student_id, course), placement in groups {
+  for (student_id, _), placement in groups {
     invariant every change in plan.changes { is_called_for(change, rows, district) }
     invariant has_true_exceptions(plan, rows, district)
     invariant every key, done in groups { _rest.has(key) or plan.settles(key.0, key.1, done) }
@@ -58,7 +64,7 @@ pub fn make(rows: [Row], district: District) -> Plan {
     student = district.students.get(student_id) else panic("every student is known")
     actions = decide(placement.listed, placement.enrolled) else {
       prove placement.listed[0].id != placement.listed[1].id
-      plan.unclear.push(Unclear { student, course })
+      plan.unclear.push(Unclear { student, course: placement.listed[0].course })
       continue
     }
 
@@ -113,7 +119,7 @@ fn placements(rows: [Row], district: District) -> Placements {
 
     student = row.student else continue
     section = district.sections.get(row.section) else panic("the ids were checked")
-    groups.get_or_insert((student, section.course), Placement {}).listed.push_unique(section)
+    groups.get_or_insert((student, course_of(section)), Placement {}).listed.push_unique(section)
   }
 
   for seat in district.seats {
@@ -124,7 +130,7 @@ fn placements(rows: [Row], district: District) -> Placements {
     }
 
     section = district.sections.get(seat.section) else panic("every seat's section is known")
-    groups.get_or_insert((seat.student, section.course), Placement {}).enrolled.push(section)
+    groups.get_or_insert((seat.student, course_of(section)), Placement {}).enrolled.push(section)
   }
 
   groups
@@ -291,30 +297,30 @@ spec fn has_true_placements(groups: Placements, rows: [Row], district: District)
   every (student, course), placement in groups {
     placement.listed.all_distinct(section => section.id)
       and every section in placement.listed {
-        section.course == course
+        course_of(section) == course
           and district.sections.get(section.id) == section
           and is_listed(rows, student, section.id)
       }
       and every section in placement.enrolled {
-        section.course == course and is_seated(district, student, section)
+        course_of(section) == course and is_seated(district, student, section)
       }
   }
 }
 
 spec fn is_row_placed(row: Row, groups: Placements, district: District) -> Bool {
   if row.student is some(student) and district.sections.get(row.section) is some(section) {
-    groups.get((student, section.course)) is some(placement) and placement.listed.has(section)
+    groups.get((student, course_of(section))) is some(placement) and placement.listed.has(section)
   }
 }
 
 spec fn is_seat_placed(seat: Seat, groups: Placements, district: District) -> Bool {
   district.sections.get(seat.section) is some(section)
-    and groups.get((seat.student, section.course)) is some(placement)
+    and groups.get((seat.student, course_of(section))) is some(placement)
     and placement.enrolled.has(section)
 }
 
-spec fn Plan.settles(self, student: StudentId, course: Str, placement: Placement) -> Bool {
-  @skips(student, course)
+spec fn Plan.settles(self, student: StudentId, course: Course, placement: Placement) -> Bool {
+  course is :named(name) and @skips(student, name)
     or every to in placement.listed { placement.enrolled.has(to) or @adds(student, to.id) }
       and every from in placement.enrolled {
         placement.listed.has(from) or @unmentioned.has(from.id) or @removes(student, from.id)

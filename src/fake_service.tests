@@ -24,6 +24,8 @@ pub shared type FakeService {
   held_write: PeerRequest? = none,
   ignored: Map<Text, Int> = Map(),
   removal_status: Int? = none,
+  is_holding_removals: Bool = false,
+  pub held_removals: List<PeerRequest> = [],
   late_mark: LateMark? = none,
   pub destroyed: List<FakeSeat> = [],  // each seat as it was when it was removed
 }
@@ -44,6 +46,11 @@ pub FakeService is Peers {
       }
 
       @outage = Outage { ..outage, writes_left: outage.writes_left - 1 }
+    }
+
+    if request.route[0] == "DELETE" and @is_holding_removals {
+      @held_removals.push(request)
+      return status(504)
     }
 
     @handle(request)
@@ -152,6 +159,16 @@ pub fn FakeService.ignore_marks(edit self, id: Str, code: Int) { @ignored[id] = 
 
 // A removal gets this status, and isn't made.
 pub fn FakeService.refuse_removals(edit self, code: Int?) { @removal_status = code }
+
+// A removal gets a 504, and is only made if it's delivered later.
+pub fn FakeService.hold_removals(edit self, is_holding: Bool) { @is_holding_removals = is_holding }
+
+// The held removals take effect, but for those that are over five minutes old.
+pub fn FakeService.deliver_removals(edit self, now: Moment) {
+  for request in replace(edit @held_removals, []) {
+    if now - request.at <= 5m { _ = @handle(request) }
+  }
+}
 
 // The service goes down once it has handled a request with this method.
 pub fn FakeService.fail_after(edit self, method: Str) { @last_working_method = method }

@@ -31,12 +31,20 @@ fn lines(parts: [Str]) -> Text { parts.map(part => "{part}\n").join("") }
 fn run_plan() -> CommandResult { run_command("plan export.csv") }
 fn run_apply() -> CommandResult { run_command("apply export.csv --report report") }
 
+fn saved_records(folder: Str = "report") -> List<Record> {
+  var records = List<Record>()
+  for number in 1..=50 {
+    text = read_file("{folder}/records/{number.zero_pad(6)}.json") else continue
+    records.push(json.try_decode<Record>(text) else panic("a record is damaged"))
+  }
+
+  records
+}
+
 // Every mark in the report's records, oldest first, with what became of it.
 fn saved_marks(folder: Str = "report") -> List<(Mark, Outcome)> {
   var marks = List<(Mark, Outcome)>()
-  for number in 1..=50 {
-    text = read_file("{folder}/records/{number.zero_pad(6)}.json") else continue
-    record = json.try_decode<Record>(text) else panic("a record is damaged")
+  for record in saved_records(folder) {
     if record.event is :departure(departure) {
       marks.append(departure.marks.map(saved => (saved.mark, saved.outcome)))
     }
@@ -326,8 +334,6 @@ test "leaving chess for homeroom is a drop and a join, and no mark is copied" {
 
 // ## The limit on drops
 
-fn has_records() -> Bool { read_file("report/records/000001.json") is not none }
-
 test "an export that was cut short is refused, and empties no class" {
   var rows = List<Text>()
   for number in 0..30 {
@@ -339,7 +345,7 @@ test "an export that was cut short is refused, and empties no class" {
 
   with_export(rows[..30].map(row => row[..]), () => {
     expect is_refused(run_apply(), "30 drops, and the limit is 25")
-    expect Peers.destroyed.is_empty() and not has_records()
+    expect Peers.destroyed.is_empty() and saved_records().is_empty()
   })
 }
 
@@ -389,7 +395,8 @@ test "26 drops are refused, until the limit is raised for that run" {
       expect is_refused(run, "26 drops, and the limit is 25") and is_refused(run, "--max-drops 26")
     }
 
-    expect since.outgoing_calls("").size == since.outgoing_calls("GET").size and not has_records()
+    expect since.outgoing_calls("").size == since.outgoing_calls("GET").size
+      and saved_records().is_empty()
 
     run = run_apply_with_limit("26")
     expect run.exit_code == 0 and run.stdout.ends_with("Made 27 of 27 changes.\n")
@@ -791,5 +798,85 @@ test "over a term of runs that are cut short, teachers hear of everything" (days
     }
 
     expect_run_to_finish(edit term, export_for(:second, :third))
+  })
+}
+
+// ## Removals that may still land
+
+type Removals = answered | timed_out | killed
+
+// Returns the exit code. Unless its removals are answered, the service is left holding them.
+fn run_with(removals: Removals) -> Int? {
+  held_earlier = Peers.held_removals.size
+  Peers.hold_removals(removals is not :answered)
+  process = start_command("apply export.csv --report report")
+  while process.exit_code() is none {
+    if removals is :killed and Peers.held_removals.size > held_earlier { process.signal(:kill) }
+    wait(100ms)
+  }
+
+  Peers.hold_removals(false)
+  process.exit_code()
+}
+
+fn wait_until(time: Moment) { wait(time - Clock.now()) }
+
+// Expects a refusal that says this, and that changes no class and saves no record.
+fn expect_wait(reason: Str) {
+  records = saved_records()
+  since = checkpoint()
+  expect is_refused(run_apply(), reason) and is_refused(run_apply_with_limit("900"), reason)
+  expect since.outgoing_calls("").size == since.outgoing_calls("GET").size
+  expect saved_records() == records
+}
+
+// Ann's removal from alg-1 has timed out, and the export now keeps her there. The scene is given
+// the time of her departure's record.
+fn with_late_switch(scene: fn(Moment)) {
+  with_switch(() => {
+    expect run_with(:timed_out) == 1
+    write_export(["ann,alg-1"])
+    scene(saved_records()[1].at)
+  })
+}
+
+fn expect_ann_back() {
+  expect run_apply().exit_code == 0
+  expect Peers.marks("ann", "alg-1") == [mark("a1", "7.50", "Good")]
+  expect Peers.marks("ann", "alg-2") is none
+}
+
+test "a switch can't be undone while its removal may land, and can as soon as it has" {
+  with_late_switch(recorded => {
+    wait_until(recorded + 210s)
+    expect_wait("may still remove ANN (ann) from ALG-1 (alg-1), so wait 7 minutes")
+
+    wait_until(recorded + 4m)
+    Peers.deliver_removals(Clock.now())
+    expect Peers.marks("ann", "alg-1") is none
+    expect_ann_back()
+  })
+}
+
+test "a removal that never lands holds up the export for ten minutes" {
+  with_late_switch(recorded => {
+    wait_until(recorded + 599s)
+    expect_wait("so wait 1 minute\n")
+    wait_until(recorded + 10m)
+    expect_ann_back()
+  })
+}
+
+test "a drop that was killed holds up an export with no changes, a day after the last record" {
+  with_export(["bo,bio-1"], () => {
+    expect run_apply().exit_code == 0
+    wait(24h)
+    write_export(["-,bio-1"])
+    _ = run_with(:killed)
+
+    wait(1m)
+    write_export(["bo,bio-1"])
+    expect run_plan() == CommandResult { stdout: "0 changes to make.\n" }
+    expect_wait("may still remove BO (bo) from BIO-1 (bio-1), so wait 9 minutes")
   })
 }

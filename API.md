@@ -3,6 +3,8 @@ This is what the command expects of the service. Only src/classroom.stet knows i
 
 Every request has `Authorization: Bearer TOKEN`. Bodies are JSON with no nulls, ids are strings, and fields that aren't listed here are ignored.
 
+The service acts on a request within five minutes of its being sent, or never. That includes one that got an error or no reply.
+
 ## Lists
 A list comes in pages, as `{"items": […], "next": "CURSOR"}`. The following page is at `?page=CURSOR`, and the last one has no `next`.
 

@@ -3,7 +3,8 @@ import json
 import tasks
 import server/scenarios {
   Behavior, CommandResult, Peers, checkpoint, main_host, peer_address, power_loss, read_file,
-  run_command, set_disk_fault, set_peer, set_peer_behavior, start_command, wait, write_file,
+  run_command, set_disk_fault, set_peer, set_peer_behavior, set_peer_deadline, start_command, wait,
+  write_file,
 }
 import ./fake_service { mark, new_service }
 import ./report { Outcome, Record }
@@ -16,6 +17,7 @@ with Peers = new_service()
 // Each of `rows` is a line of the export, such as "ann,alg-1".
 fn with_export(rows: [Str], scene: fn()) {
   variables: [Str] = ["CLASSROOM_URL={peer_address("classroom")}", "CLASSROOM_TOKEN=test-token"]
+  set_peer_deadline("classroom", 5m)
   scenarios.run(main, autostart: false, settings: variables, () => {
     write_export(rows)
     scene()
@@ -608,7 +610,7 @@ test "whatever fails, no mark is lost, and another run finishes the work" {
     expect_nothing_lost()
 
     expect run_apply().exit_code == 0
-    wait(1m)  // Requests that were held up arrive in this time.
+    wait(5m)  // Requests that were held up arrive in this time.
     expect_busy_day_done()
   })
 }
@@ -622,7 +624,7 @@ test "two people can apply at once, with a service that keeps failing" {
 
     set_peer("classroom", :ok)
     expect run_apply().exit_code == 0
-    wait(1m)
+    wait(5m)
     expect_busy_day_done()
   })
 }
@@ -677,11 +679,14 @@ fn with_term(scene: fn()) {
   with_export([], scene)
 }
 
-// Has the model watch while `run` applies this export.
-fn watch_run(edit term: Term, export: [Place], run: fn()) {
+fn write_whole_export(export: [Place]) {
   rows = export.map(row => "{row.student},{row.class}") + titles.keys().map(class => "-,{class}")
   write_export(rows.map(row => row[..]))
+}
 
+// Has the model watch while `run` applies this export.
+fn watch_run(edit term: Term, export: [Place], run: fn()) {
+  write_whole_export(export)
   before = copy Peers.seats
   removed_earlier = Peers.destroyed.size
   run()
@@ -878,5 +883,90 @@ test "a drop that was killed holds up an export with no changes, a day after the
     write_export(["bo,bio-1"])
     expect run_plan() == CommandResult { stdout: "0 changes to make.\n" }
     expect_wait("may still remove BO (bo) from BIO-1 (bio-1), so wait 9 minutes")
+  })
+}
+
+test "whatever fails, and however late, an export that's accepted isn't undone" {
+  set_time_limit(300s)
+  with_switch(() => {
+    write_export([each("ann,alg-2", "-,alg-1")])
+    _ = simulate(() => run_apply())
+
+    write_export(["ann,alg-1"])
+    var run = run_apply()
+    if is_refused(run, "so wait") {
+      wait(10m)
+      run = run_apply()
+    }
+
+    wait(5m)
+    expect run.exit_code == 0 and Peers.marks("ann", "alg-1") is not none
+  })
+}
+
+// No sum of these is just under ten minutes, where the runs' own seconds would matter.
+table Pause | length: Duration {
+  no_time   | 0s
+  short     | 4m
+  long      | 10m
+}
+
+// After a pause, the held removals may land and Ann may get a mark. Then an export is applied.
+data Attempt {
+  pause: Pause,
+  do_removals_land: Bool,
+  is_marked: Bool,
+  ann: Schedule,
+  removals: Removals,
+}
+
+type Attempts = List<Attempt> where it.size <= 5
+
+// Returns the places that students have been removed from while `scene` ran.
+fn removed_during(scene: fn()) -> List<Place> {
+  earlier = Peers.destroyed.size
+  scene()
+  Peers.destroyed[earlier..].map(seat => Place { student: seat.student, class: seat.section })
+}
+
+test "an export waits just when it has to, and no late removal goes against it" (
+  attempts: Attempts,
+) {
+  set_time_limit(300s)
+  with_term(() => {
+    var accepted = List<Place>(), unmade = Map<Place, Moment>()
+    for number, attempt in attempts {
+      wait(attempt.pause.length)
+      if attempt.do_removals_land {
+        for place in removed_during(() => Peers.deliver_removals(Clock.now())) {
+          expect not accepted.has(place)
+          _ = unmade.swap_remove(place)
+        }
+      }
+
+      for seat in Peers.seats.filter(seat => attempt.is_marked and seat.student == "ann") {
+        Peers.grade("ann", seat.section, mark(assignment_id(seat.section, 0), "{number}"))
+      }
+
+      export = export_for(attempt.ann, :second)
+      write_whole_export(export)
+      if unmade.any((place, sent) => export.has(place) and Clock.now() < sent + 10m) {
+        expect_wait("so wait")
+        continue
+      }
+
+      accepted = export
+      held_earlier = Peers.held_removals.size
+      for place in removed_during(() => { expect run_with(attempt.removals) != 2 }) {
+        _ = unmade.swap_remove(place)
+      }
+
+      for request in copy Peers.held_removals[held_earlier..] {
+        unmade[Place { student: request.route[4], class: request.route[2] }] = request.at
+      }
+    }
+
+    landed = removed_during(() => Peers.deliver_removals(Clock.now()))
+    expect not landed.any(place => accepted.has(place))
   })
 }

@@ -2,7 +2,6 @@
 
 ## Open questions
 - **Should saved marks follow a student?** For now only marks that are in the old class are copied or listed. So a wrong drop or switch that's put right leaves the student without the marks that it destroyed. After a switch from A to B to C, or back to A, the last teacher isn't told of those that B had no match for.
-- **How late can the service act on a request?** API.md sets no limit, and no run can call back a removal that an earlier one sent. If one lands after a later run has undone its switch, rule 5 is broken for that later export, though the marks are saved. It can happen after a timeout or a 5xx as well as a kill. With a known limit, `apply` could wait it out. For now, README.md tells the user to.
 
 ## Rules that must always hold
 1. No student is removed from a class until every mark they have there is confirmed in the new class or saved in the report.
@@ -13,6 +12,7 @@
 6. Teachers hear of every arrival and every mark that wasn't copied, even if a run was cut short and had to be repeated.
 7. A preview changes nothing.
 8. A run never drops more than its limit, and a refused run changes no class and saves no record.
+9. With a service that keeps to API.md, no removal from an earlier run on the folder takes a student out of a section after a later run has accepted an export that puts them in it.
 
 ## Other rules
 - API.md is the service, and it sends no nulls.
@@ -33,6 +33,8 @@
 - A mark that's already in the new class is never replaced, even if an earlier run copied it. If the old class's mark differs, it's listed.
 - A copy that the service refuses with 409 or 422, or acknowledges and doesn't keep, is listed, and the student is still removed. After any other failure they stay in both classes until a later run.
 - If the old teacher changes a mark during a student's move, the student stays until a later run.
+- A removal counts as having happened if the student is out of the section, or is in it with a new version and either a later arrival in the records or no marks. So the wait stands for someone who was enrolled again by hand and given a mark, since they look like someone who never left. For a record with no version, from an earlier release, they have to be out or have a later arrival.
+- The wait goes by the latest departure and this machine's clock, so setting the clock back makes it longer. `plan` knows nothing of it.
 - One student's failure doesn't stop the others. If the service then can't list its sections either, the run ends.
 - A request is tried up to four times, for 30 s each.
 - A mark that wasn't copied stays on that teacher's list. It isn't passed on if the student switches again, and saved marks aren't restored if a student comes back.
@@ -40,4 +42,4 @@
 - A student is only listed as having dropped while they're out of the class, and haven't since left it by a switch. Otherwise the marks that were saved for the drop have a heading of their own.
 - A list's file is named for the teacher's id, percent-encoded and cut to fit 255 bytes. If that differs only in case from an earlier teacher's, or not at all, it gets a number, as in `diaz+2.txt`.
 - A new report folder is private to the user. A second run on the same folder is refused while the first is going.
-- A damaged record stops `apply` until it's restored or moved out of records/. If it's moved out, the next run rewrites the lists without its lines.
+- A damaged record stops `apply` until it's restored or moved out of records/. If it's moved out, the next run rewrites the lists without its lines, and doesn't wait for its removal.

@@ -100,7 +100,11 @@ pub fn Service.enroll(self, seat: Seat) {
 
 // All of a student's marks in a section, as the service gave them. No other module can make or
 // change one.
-pub type Enrollment { pub readonly seat: Seat, pub readonly marks: List<Mark>, version: Text }
+pub type Enrollment {
+  pub readonly seat: Seat,
+  pub readonly marks: List<Mark>,
+  pub readonly version: Text,
+}
 
 data EnrollmentBody is Json { version: Text, marks: List<Mark> }
 

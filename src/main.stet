@@ -14,6 +14,7 @@ import ./plan { Change, Plan }
 import ./report { Record, Report }
 import ./school { District, Seat }
 import ./transfer
+import ./waits
 
 // Applies a district's schedule changes to its online classrooms.
 data Options { command: Command }
@@ -117,7 +118,7 @@ fn warn(line: Str) {
   io.print_error("roster-transfer: {printf.replace_control_chars(line)}")
 }
 
-fn compare(export_file: Path) -> (Service, District, Plan) {
+fn start(export_file: Path) -> (Service, List<Row>) {
   claim before export.parse(contents) {
     any io.read(path, _) returned bytes {
       path.display() == export_file.display() and bytes == contents
@@ -129,17 +130,22 @@ fn compare(export_file: Path) -> (Service, District, Plan) {
     fail CannotStart { message: "can't read the export: {e}" }
   }
 
-  district = service.district() catch e {
-    fail CannotStart { message: "can't read the classrooms: {e.operator_message()}" }
-  }
+  (service, rows)
+}
 
+fn unreadable(e: error.Error) -> CannotStart {
+  CannotStart { message: "can't read the classrooms: {e.operator_message()}" }
+}
+
+fn compare(service: Service, rows: [Row]) -> (District, Plan) {
+  district = service.district() catch e { fail unreadable(e) }
   planned = plan.make(rows, district) catch unknown {
     for complaint in unknown.complaints { warn(complaint) }
     fail CannotStart { message: "the export has ids that the service doesn't know" }
   }
 
   warn_of_exceptions(planned)
-  (service, district, planned)
+  (district, planned)
 }
 
 fn warn_of_exceptions(planned: Plan) {
@@ -169,11 +175,26 @@ fn preview(export_file: Path) -> u8 {
   claim never uses network except [web.Client.get_json]
   claim never uses files except [files.read]
 
-  (_, _, planned) = compare(export_file)
+  (service, rows) = start(export_file)
+  (_, planned) = compare(service, rows)
   for change in planned.changes { say(change.description()) }
   say("{planned.changes.size.with_noun("change", "changes")} to make.")
   if too_many_drops(planned, usual_max_drops) is some(message) { warn(message) }
   if planned.unclear.is_empty() { 0 } else { exit_unfinished }
+}
+
+// Returns the plan if it's safe to make, and otherwise gives every reason why it isn't.
+fn accept(export_file: Path, records: [Record], max_drops: DropLimit) -> (Service, District, Plan) {
+  (service, rows) = start(export_file)
+  pending = waits.find(records, rows, service, Clock.now()) catch e { fail unreadable(e) }
+  (district, planned) = compare(service, rows)
+
+  var reasons = pending.map(wait => wait.description())
+  if too_many_drops(planned, max_drops) is some(message) { reasons.push(message) }
+  if reasons.is_empty() { return (service, district, planned) }
+
+  for reason in reasons { warn(reason) }
+  fail CannotStart { message: "the export was refused" }
 }
 
 fn apply(export_file: Path, folder: Path, max_drops: DropLimit) -> u8 {
@@ -188,14 +209,19 @@ fn apply(export_file: Path, folder: Path, max_drops: DropLimit) -> u8 {
     }
   }
 
+  // It only accepts an export that no earlier removal can go against. It makes sure of that before
+  // it reads the rosters, and before it changes or saves anything.
+  claim if succeeds { has_nothing_to_wait_for() }
+  claim before Service.district(_) { waits.find returned _ }
+  claim before transfer.make(_, _, _, _) { has_nothing_to_wait_for() }
+  claim before Report.save(_, _) { has_nothing_to_wait_for() }
+
   // This comes first, so that no other run on this folder can make the plan stale.
   var saved = report.open(folder) catch e {
     fail CannotStart { message: "can't use the report folder: {e}" }
   }
 
-  (service, district, planned) = compare(export_file)
-  if too_many_drops(planned, max_drops) is some(message) { fail CannotStart { message } }
-
+  (service, district, planned) = accept(export_file, saved.records, max_drops)
   transfer.announce(planned.changes, edit saved) catch e {
     fail CannotStart { message: "can't write to the report folder: {e}" }
   }
@@ -286,6 +312,15 @@ spec fn is_within_drop_limit() -> Bool {
       options.command is :apply(_, given)
         and planned.changes.count(change => change.action is :drop(_)) <= given.max_drops
     }
+  }
+}
+
+spec fn has_nothing_to_wait_for() -> Bool {
+  any waits.find(records, rows, _, now) returned found {
+    found.is_empty()
+      and is_the_export(rows)
+      and Clock.now returned now
+      and any report.open returned opened { opened.records == records }
   }
 }
 

@@ -480,6 +480,7 @@ test "a student who is still in the class isn't listed as having dropped it" {
 
     // The office sees that her row was missing, and puts it back.
     write_export(["ann,alg-1"])
+    wait(10m)
     expect run_apply().exit_code == 0
     expect list_for("alg-1") == lines([
       "ALG-1 (alg-1), Teacher of alg-1",
@@ -721,6 +722,7 @@ fn run_until(cut: Cut) {
   if process.exit_code() is none { process.signal(:kill) }
   if cut.ending is :power_cut { power_loss() }
   Peers.recover()
+  wait(10m)  // After this, any export is accepted.
 }
 
 test "a switch that's killed at any write, and then changed, leaves no teacher untold" {
@@ -754,14 +756,14 @@ test "whatever fails, a run with another export tells teachers of both" {
     watch_run(edit term, export_for(:second, :second), () => {
       _ = simulate(() => run_apply())
       power_loss()
+      wait(10m)
     })
 
     expect_run_to_finish(edit term, export_for(each(Schedule.first, :third, :other_course), :first))
   })
 }
 
-// No run can call back a request that an earlier one sent. See the open questions in NOTES.md.
-test "a removal that arrives after its switch was undone loses no mark, and the next run re-enrolls" {
+test "a removal that's later than API.md allows loses no mark, and the next run re-enrolls" {
   with_switch(() => {
     run_until(Cut { writes: 2, does_last_write: false, ending: :kill })
     write_export(["ann,alg-1"])
@@ -883,6 +885,22 @@ test "a drop that was killed holds up an export with no changes, a day after the
     write_export(["bo,bio-1"])
     expect run_plan() == CommandResult { stdout: "0 changes to make.\n" }
     expect_wait("may still remove BO (bo) from BIO-1 (bio-1), so wait 9 minutes")
+  })
+}
+
+test "an export that doesn't put the student back runs at once" {
+  with_late_switch(_ => {
+    write_export(["bo,alg-1", each("ann,alg-2", "ann,bio-1")])
+    expect run_apply().exit_code == 0
+  })
+}
+
+test "a switch that was made can be undone at once, and that export applied again" {
+  with_switch(() => {
+    expect run_apply().exit_code == 0
+    write_export(["ann,alg-1"])
+    expect_ann_back()
+    expect_ann_back()
   })
 }
 

@@ -20,7 +20,13 @@ pub type Outcome =
 pub data SavedMark { mark: Mark, assignment: Assignment?, outcome: Outcome }
 
 // It's saved before the student is removed, with all their marks, even those that were copied.
-pub data Departure { student: Student, from: Section, to: Section?, marks: List<SavedMark> }
+pub data Departure {
+  student: Student,
+  from: Section,
+  to: Section?,
+  marks: List<SavedMark>,
+  version: Text? = none,  // what the removal is on condition of, which older records lack
+}
 
 pub type Event = arrivals(List<Arrival>) | departure(Departure)
 

@@ -105,7 +105,7 @@ fn drop_course(student: Student, from: Section, service: Service, edit saved: Re
     SavedMark { mark, assignment: assignment_of(mark, assignments), outcome: :dropped }
   })
 
-  saved.save(:departure(Departure { student, from, to: none, marks }))
+  saved.save(:departure(Departure { student, from, to: none, marks, version: leaving.version }))
   service.remove(leaving)
 }
 
@@ -128,7 +128,7 @@ fn leave_for(student: Student, from: Section, to: Section, service: Service, edi
     is_true_outcome(kept.outcome, kept.mark, classes.from, classes.to, arrived.marks)
   }
 
-  saved.save(:departure(Departure { student, from, to, marks }))
+  saved.save(:departure(Departure { student, from, to, marks, version: leaving.version }))
   service.remove(leaving)
 }
 
@@ -183,6 +183,7 @@ spec fn has_been_saved(seen: Enrollment) -> Bool {
       and departure.student.id == seen.seat.student
       and departure.from.id == seen.seat.section
       and departure.marks.map(kept => kept.mark) == seen.marks
+      and departure.version == seen.version
   }
 }
 

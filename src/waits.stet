@@ -1,0 +1,76 @@
+// No run can call back a removal that an earlier one sent. So an export that puts the student back
+// has to wait until that removal has happened, or is too old to.
+import ./classroom { Enrollment, Service }
+import ./export { Row }
+import ./plan
+import ./report { Departure, Record }
+import ./school { Seat, Section, Student }
+
+// It starts with the departure's record. That allows five minutes to send the removal, and API.md's
+// five for the service to act on it.
+const length = 10m
+
+pub data Wait { student: Student, section: Section, time_left: Duration }
+
+// Call this before reading the rosters, or a removal could land in between and go unnoticed.
+pub fn find(records: [Record], rows: [Row], service: Service, now: Moment) -> List<Wait> {
+  // If there's no wait, no removal that's on its way can go against the export.
+  claim if succeeds and result.is_empty() {
+    every record in records { is_harmless(record, rows, now) }
+  }
+
+  listed = Set.of(rows.filter_map(row => Seat { student: try row.student, section: row.section }))
+  var waits = Map<Seat, Wait>(), later_arrivals = Set<Seat>()
+  for at, record in reverse records {
+    invariant if waits.is_empty() {
+      every done in records[at..] { is_harmless(done, rows, now) }
+    }
+
+    time_left = record.at + length - now
+    if time_left <= 0s { continue }
+
+    match record.event {
+      :arrivals(arrivals) => for arrival in arrivals {
+        later_arrivals.add(Seat { student: arrival.student.id, section: arrival.section.id })
+      }
+      :departure(departure) => {
+        seat = Seat { student: departure.student.id, section: departure.from.id }
+        if not listed.has(seat) or waits.has(seat) { continue }
+        current = service.enrollment(seat) else continue
+        if has_come_back(departure, current, later_arrivals) { continue }
+        waits[seat] = Wait { student: departure.student, section: departure.from, time_left }
+      }
+    }
+  }
+
+  waits.values().reversed()
+}
+
+// Tells a student who was removed, and is in the class again, from one who never left.
+fn has_come_back(departure: Departure, current: Enrollment, later_arrivals: Set<Seat>) -> Bool {
+  if departure.version == current.version { return false }
+
+  // A new version may only mean a new mark. But someone who is enrolled by hand starts with none.
+  later_arrivals.has(current.seat) or departure.version is not none and current.marks.is_empty()
+}
+
+pub fn Wait.description(self) -> Text {
+  minutes = @time_left.round_up(1m) / 1m
+  "an earlier run may still remove {@student.label()} from {@section.label()}, "
+    + "so wait {minutes.with_noun("minute", "minutes")}"
+}
+
+// ## Terms for the claims
+
+// A removal is on condition of a version, which the service never uses again once it has changed.
+pub spec fn is_harmless(record: Record, rows: [Row], now: Moment) -> Bool {
+  if record.event is :departure(departure) {
+    seat = Seat { student: departure.student.id, section: departure.from.id }
+    not plan.is_listed(rows, seat.student, seat.section)
+      or now >= record.at + 10m
+      or Service.enrollment(seat: seat) returned none
+      or any Service.enrollment returned some(found) {
+        found.seat == seat and departure.version != found.version
+      }
+  }
+}

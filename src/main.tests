@@ -2,9 +2,9 @@
 import json
 import tasks
 import server/scenarios {
-  Behavior, CommandResult, Peers, checkpoint, main_host, peer_address, power_loss, read_file,
-  run_command, set_disk_fault, set_peer, set_peer_behavior, set_peer_deadline, start_command, wait,
-  write_file,
+  Behavior, CommandResult, Peers, checkpoint, main_host, move_clock, peer_address, power_loss,
+  read_file, run_command, set_disk_fault, set_peer, set_peer_behavior, set_peer_deadline,
+  start_command, wait, write_file,
 }
 import ./fake_service { mark, new_service }
 import ./report { Outcome, Record }
@@ -901,6 +901,95 @@ test "a switch that was made can be undone at once, and that export applied agai
     write_export(["ann,alg-1"])
     expect_ann_back()
     expect_ann_back()
+  })
+}
+
+test "a student who was removed and then enrolled by hand causes no wait" {
+  with_late_switch(_ => {
+    Peers.deliver_removals(Clock.now())
+    Peers.enroll("ann", "alg-1")
+    expect_ann_back()
+  })
+}
+
+test "a new mark doesn't pass for a removal" {
+  with_late_switch(_ => {
+    Peers.grade("ann", "alg-1", mark(each("a1", "a2"), "9"))
+    expect_wait("so wait 10 minutes")
+  })
+}
+
+test "a removal that's sent again starts the wait again, and is named once" {
+  with_late_switch(_ => {
+    wait(6m)
+    write_export(["ann,alg-2"])
+    expect run_with(:timed_out) == 1
+
+    wait(2m)
+    write_export(["ann,alg-1"])
+    expect_wait("so wait 8 minutes")
+    expect run_apply().stderr.count("so wait") == 1
+  })
+}
+
+test "a removal that lands while the rosters are read isn't missed" {
+  with_late_switch(recorded => {
+    wait_until(recorded + 290s)
+    set_peer_behavior("classroom", Behavior { path: "/sections/bio-1", delay: 25s })
+    process = start_command("apply export.csv --report report")
+    wait(5s)
+    Peers.deliver_removals(Clock.now())
+    expect process.wait_for_exit(1m) == 2
+  })
+}
+
+test "setting the clock back doesn't lift the wait" {
+  with_late_switch(_ => {
+    move_clock(-1h)
+    expect_wait("so wait 70 minutes")
+  })
+}
+
+test "an export isn't accepted if the service can't say whether the removal has happened" {
+  with_late_switch(_ => {
+    path = "/sections/alg-1/students/ann"
+    set_peer_behavior("classroom", Behavior { path, response: :status(500) })
+    expect_wait("can't read the classrooms")
+  })
+}
+
+test "a refusal gives each student's wait, and the limit on drops too" {
+  with_26_drops(() => {
+    Peers.refuse_removals(403)
+    expect run_apply_with_limit("26").exit_code == 1
+
+    write_export(["ann,alg-1", "s0,alg-1", "s1,bio-1"])
+    run = run_apply_with_limit("23")
+    expect run.exit_code == 2
+      and run.stderr == lines([
+        "roster-transfer: an earlier run may still remove S0 (s0) from ALG-1 (alg-1), so wait 10 minutes",
+        "roster-transfer: an earlier run may still remove S1 (s1) from BIO-1 (bio-1), so wait 10 minutes",
+        "roster-transfer: the export calls for 24 drops, and the limit is 23. If it's complete, apply it with --max-drops 24",
+        "roster-transfer: the export was refused",
+        "roster-transfer: nothing was changed",
+      ])
+  })
+}
+
+test "a departure that an earlier release recorded, with no version, waits until it has happened" {
+  Peers.enroll("bo", "bio-1")
+  with_export(["bo,bio-1"], () => {
+    departure = `
+      {"student": {"id": "bo", "name": "BO"}, "marks": [],
+       "from": {"id": "bio-1", "course": "bio", "name": "B", "teacher": {"id": "t", "name": "T"}}}
+      `
+    record = `{"at": "` + "{Clock.now()}" + `", "event": {"departure": ` + departure + "\}\}"
+    write_file("report/records/000001.json", record)
+    expect_wait("so wait 10 minutes")
+
+    Peers.seats.clear()
+    expect run_apply().stdout.ends_with("Made 1 of 1 change.\n")
+    expect run_apply() == CommandResult { stdout: "Made 0 of 0 changes.\n" }
   })
 }
 

@@ -120,6 +120,11 @@ pub fn Report.save(edit self, event: Event) {
     }
   }
 
+  // Its time is the clock's, which the wait for a late removal rests on.
+  claim if succeeds {
+    @records.last() is some(record) and Clock.now returned record.at
+  }
+
   claim if fails {
     @records == old @records and @last_number >= old @last_number
   }

@@ -993,6 +993,22 @@ test "a departure that an earlier release recorded, with no version, waits until
   })
 }
 
+test "however slow the disk, no removal is sent so late that it could outlast the wait" {
+  Peers.enroll("bo", "bio-1")
+  with_export(["bo,bio-1"], () => {
+    expect run_apply().exit_code == 0  // This makes the folder.
+    write_export(["-,bio-1"])
+    sync_time = each(1s, 140s, 4m)
+    set_disk_fault(:slow(sync_time))
+    set_peer_behavior("classroom", Behavior { delay: each(0s, 10s) })
+    expect run_with(:timed_out) == 1
+
+    recorded = saved_records()[0].at
+    expect Peers.held_removals.all(request => request.at <= recorded + 5m)
+    expect Peers.held_removals.is_empty() == (sync_time == 4m)
+  })
+}
+
 test "whatever fails, and however late, an export that's accepted isn't undone" {
   set_time_limit(300s)
   with_switch(() => {

@@ -36,7 +36,7 @@
 - A removal counts as having happened if the student is out of the section, or is in it with a new version and either a later arrival in the records or no marks. So the wait stands for someone who was enrolled again by hand and given a mark, since they look like someone who never left. For a record with no version, from an earlier release, they have to be out or have a later arrival.
 - The wait goes by the latest departure and this machine's clock, so setting the clock back makes it longer. `plan` knows nothing of it.
 - One student's failure doesn't stop the others. If the service then can't list its sections either, the run ends.
-- A request is tried up to four times, for 30 s each.
+- A request is tried up to four times, for 30 s each. No removal is sent over five minutes after its record's time, so if the disk is that slow, the student stays until a later run.
 - A mark that wasn't copied stays on that teacher's list. It isn't passed on if the student switches again, and saved marks aren't restored if a student comes back.
 - A teacher's list covers all runs on the folder, latest day first, with dates in UTC. It has only arrivals who are still in the class, and goes to whoever taught the section at the time.
 - A student is only listed as having dropped while they're out of the class, and haven't since left it by a switch. Otherwise the marks that were saved for the drop have a heading of their own.

@@ -1,10 +1,12 @@
 // Makes the planned changes. Each can stop at any point, and be finished by a later run.
 import error
+import tasks
 import ./classroom { Enrollment, Service }
 import ./matching
 import ./plan { Change }
 import ./report { Arrival, Departure, Outcome, Record, Report, SavedMark }
 import ./school { Assignment, AssignmentId, Mark, Seat, Section, Student }
+import ./waits
 
 // Saves who is about to arrive. Once a student has joined a class, no later plan mentions them, so
 // saving this afterward could leave their teacher untold.
@@ -105,8 +107,8 @@ fn drop_course(student: Student, from: Section, service: Service, edit saved: Re
     SavedMark { mark, assignment: assignment_of(mark, assignments), outcome: :dropped }
   })
 
-  saved.save(:departure(Departure { student, from, to: none, marks, version: leaving.version }))
-  service.remove(leaving)
+  departure = Departure { student, from, to: none, marks, version: leaving.version }
+  save_and_remove(departure, leaving, service, edit saved)
 }
 
 fn leave_for(student: Student, from: Section, to: Section, service: Service, edit saved: Report) {
@@ -128,8 +130,22 @@ fn leave_for(student: Student, from: Section, to: Section, service: Service, edi
     is_true_outcome(kept.outcome, kept.mark, classes.from, classes.to, arrived.marks)
   }
 
-  saved.save(:departure(Departure { student, from, to, marks, version: leaving.version }))
-  service.remove(leaving)
+  departure = Departure { student, from, to, marks, version: leaving.version }
+  save_and_remove(departure, leaving, service, edit saved)
+}
+
+// A later run only waits so long after the record's time, so no try is sent after the deadline.
+fn save_and_remove(
+  departure: Departure,
+  leaving: Enrollment,
+  service: Service,
+  edit saved: Report,
+) {
+  deadline = Clock.now() + waits.time_to_send
+  saved.save(:departure(departure))
+  time_left = deadline - Clock.now()
+  if time_left <= 0s { fail error.other("saving the marks took too long") }
+  tasks.limit_waits(time_left, () => service.remove(leaving))
 }
 
 // The assignments of a student's old class and new class.

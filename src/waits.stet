@@ -6,9 +6,10 @@ import ./plan
 import ./report { Departure, Record }
 import ./school { Seat, Section, Student }
 
-// It starts with the departure's record. That allows five minutes to send the removal, and API.md's
-// five for the service to act on it.
-const length = 10m
+// A removal is sent this soon after its record, or not at all.
+pub const time_to_send = 5m
+const time_to_act = 5m  // API.md's limit
+const length = time_to_send + time_to_act
 
 pub data Wait { student: Student, section: Section, time_left: Duration }
 

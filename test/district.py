@@ -141,6 +141,14 @@ plan = [os.environ["PROGRAM"], "plan", "export.csv"]
 apply = [os.environ["PROGRAM"], "apply", "export.csv", "--report", "report", "--max-drops", str(len(drops))]
 assert last_line_of(plan).replace(",", "") == f"{len(switches) + 2 * len(drops)} changes to make."
 
+# Half of the export is refused.
+rows = pathlib.Path("export.csv").read_text().splitlines(keepends=True)
+pathlib.Path("half.csv").write_text("".join(rows[:len(rows) // 2]))
+refused = subprocess.run(
+    [os.environ["PROGRAM"], "apply", "half.csv", "--report", "report"], env=env, capture_output=True, text=True)
+assert refused.returncode == 2 and "the limit is 25" in refused.stderr
+assert not any(pathlib.Path("report/records").iterdir())
+
 first = subprocess.Popen(apply, env=env, stdout=subprocess.DEVNULL)
 while first.poll() is None and not halfway.wait(0.1):
     pass

@@ -1,7 +1,7 @@
 # Notes
 
 ## Open questions
-- **Should saved marks follow a student?** For now only marks that are in the old class are copied or listed. So a wrong drop or switch that's put right leaves the student without the marks that it destroyed. After a switch from A to B to C, or back to A, the last teacher isn't told of those that B had no match for.
+- **Should a removal that failed ever count as having happened?** Saved marks go by the ten-minute wait's rule, as the ticket asks, and that takes two students who never left for ones who came back. One's switch failed at the removal and was then undone, which records an arrival. The other's teacher has cleared every mark. Once their marks in the class change, the saved ones are offered to it, so one that the teacher had cleared is entered again, once, and listed as restored. Telling them apart would take a record of each removal that's known to have failed.
 
 ## Rules that must always hold
 1. No student is removed from a class until every mark they have there is confirmed in the new class or saved in the report.
@@ -13,6 +13,9 @@
 7. A preview changes nothing.
 8. A run never drops more than its limit, and a refused run changes no class and saves no record.
 9. With a service that keeps to API.md, no removal from an earlier run on the folder takes a student out of a section after a later run has accepted an export that puts them in it.
+10. A saved mark only goes to its own student in its own course, unaltered, and never replaces a mark.
+11. Once the folder shows that a saved mark has stopped waiting, it's never entered again, so a mark that a teacher clears stays cleared.
+12. The present teacher hears of every mark that's restored or still waiting, even if a run was cut short and repeated.
 
 ## Other rules
 - API.md is the service, and it sends no nulls.
@@ -37,9 +40,21 @@
 - The wait goes by the latest departure and this machine's clock, so setting the clock back makes it longer. `plan` knows nothing of it.
 - One student's failure doesn't stop the others. If the service then can't list its sections either, the run ends.
 - A request is tried up to four times, for 30 s each. No removal is sent over five minutes after its record's time, so if the disk is that slow, the student stays until a later run.
-- A mark that wasn't copied stays on that teacher's list. It isn't passed on if the student switches again, and saved marks aren't restored if a student comes back.
+- A mark that wasn't copied stays on that teacher's list until it's copied or restored.
 - A teacher's list covers all runs on the folder, latest day first, with dates in UTC. It has only arrivals who are still in the class, and goes to whoever taught the section at the time.
 - A student is only listed as having dropped while they're out of the class, and haven't since left it by a switch. Otherwise the marks that were saved for the drop have a heading of their own.
 - A list's file is named for the teacher's id, percent-encoded and cut to fit 255 bytes. If that differs only in case from an earlier teacher's, or not at all, it gets a number, as in `diaz+2.txt`.
 - A new report folder is private to the user. A second run on the same folder is refused while the first is going.
-- A damaged record stops `apply` until it's restored or moved out of records/. If it's moved out, the next run rewrites the lists without its lines, and doesn't wait for its removal.
+- A damaged record stops `apply` until it's restored or moved out of records/. If it's moved out, the next run rewrites the lists without its lines, doesn't wait for its removal, and forgets what it said of saved marks, so one that had stopped waiting may be entered again.
+
+### Saved marks
+- A saved mark waits if its removal has happened, and it was neither copied nor passed over for the new class's own mark. Of several departures from a section with no arrival there between them, only the last counts. No mark follows from a section that the service no longer lists, or now lists under another course.
+- After its changes, `apply` offers each waiting mark to the student's present class: the only section of its course that they're in, provided the export lists them there.
+- Back in its own section, a mark goes to its own assignment, if that still has the saved points. Otherwise it goes by the saved title and points, which the present class must have exactly once, and neither the old section nor the marks saved with it twice. A mark that was saved with no title or points has no match.
+- If several fit one assignment, the one saved last goes first, and the next has its turn if the service refuses that. Of those saved together, the assignment's own goes first.
+- A mark stops waiting once the present class is seen to have it, which restores it, or to have a different one there. With no match, several matches or a copy that's refused or not kept, it keeps waiting, and the exit code is 0.
+- After any other failure, no more of that student's marks are sent to that class in that run, and the exit code is 1. If the class can still be read, those that arrived are restored, and the others are listed as having failed.
+- The same score and comment, saved twice for the same assignment, are one waiting mark.
+- If `apply` finds that a student with waiting marks was enrolled again by hand, it records that. It counts as an arrival for the wait and for saved marks, but isn't on the teacher's list.
+- A restored mark is listed for the present teacher, under its saved title, and leaves every other heading. The line stays if the student moves on. The rest are listed there as not copied, once each, with the latest reason, and again for a new teacher. A run that finds nothing new saves no record.
+- `plan --report` prints who would get saved marks if the service took every copy. It doesn't lock the folder, and takes one with no records/ for a new one.

@@ -35,3 +35,25 @@ pub fn find(source: Assignment, old_class: [Assignment], new_class: [Assignment]
   look_alikes = old_class.count(other => are_equivalent(source, other))
   if candidates.size == 1 and look_alikes == 1 { :one(candidates[0].id) } else { :several }
 }
+
+// Finds the assignment for a saved mark. `saved_with` has those of all the marks that were saved
+// with it, and `old_class` is as it is today, so it may no longer have `source`.
+pub fn find_for_saved(
+  source: Assignment,
+  saved_with: [Assignment],
+  old_class: [Assignment],
+  new_class: [Assignment],
+  is_same_class: Bool,
+) -> Match {
+  if is_same_class and new_class.any(own => own.id == source.id and own.points == source.points) {
+    return :one(source.id)
+  }
+
+  candidates = new_class.filter(other => are_equivalent(source, other))
+  if candidates.is_empty() { return :nothing }
+
+  is_ambiguous = candidates.size > 1
+    or old_class.count(other => are_equivalent(source, other)) > 1
+    or saved_with.count(other => are_equivalent(source, other)) > 1
+  if is_ambiguous { :several } else { :one(candidates[0].id) }
+}

@@ -30,3 +30,37 @@ test "two alike in the old class are no match" {
   old_class = [assignment("a", "Quiz"), assignment("b", "Quiz")]
   expect find(old_class[each(0, 1)], old_class, [assignment("c", "Quiz")]) == :several
 }
+
+// ## Saved marks
+
+fn essay() -> Assignment { assignment("own", "Essay") }
+
+fn match_back_in(class: [Assignment]) -> Match {
+  find_for_saved(essay(), [essay()], class, class, is_same_class: true)
+}
+
+test "back in its class, a saved mark goes to its own assignment, whatever the titles" {
+  class = [assignment("other", "Essay"), assignment("own", each("Essay", "Paper"))]
+  expect match_back_in(class) == :one(AssignmentId("own"))
+}
+
+test "if its own assignment is gone or has other points, it goes by the saved title and points" {
+  rescaled = assignment("own", "Essay", 20)
+  expect match_back_in([rescaled]) == :nothing
+  expect match_back_in([rescaled, assignment("new", "essay")]) == :one(AssignmentId("new"))
+  expect match_back_in([assignment("a", "Essay"), assignment("b", "Essay")]) == :several
+}
+
+test "in another class, an id means nothing, and the old class needn't have the assignment" {
+  new_class = [assignment("own", "Paper"), assignment("new", " ESSAY")]
+  expect find_for_saved(essay(), [essay()], [], new_class, is_same_class: false)
+    == :one(AssignmentId("new"))
+}
+
+test "two alike in the old class, or among the marks saved with it, are no match" {
+  twins = [essay(), assignment("twin", "essay")]
+  new_class = [assignment("new", "Essay")]
+  expect find_for_saved(essay(), [essay()], twins, new_class, is_same_class: false) == :several
+  expect find_for_saved(essay(), twins, [essay()], new_class, is_same_class: false) == :several
+  expect find_for_saved(essay(), twins, twins, [], is_same_class: false) == :nothing
+}

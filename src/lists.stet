@@ -1,7 +1,7 @@
 // Makes each teacher's list from all of the report's records, so it has what earlier runs did too.
 import printf
 import time
-import ./report { Arrival, Departure, Outcome, Record, SavedMark }
+import ./report { Arrival, Departure, MarkId, Offer, OfferedMark, Outcome, Record, SavedMark }
 import ./school { Mark, Seat, Section, SectionId, StudentId }
 
 pub data TeacherList { file_name: Text, text: Text }
@@ -10,14 +10,15 @@ const max_name_bytes = 255
 
 table Heading | title: Str {
   arrivals    | "Arrivals"
+  restored    | "Marks restored from an earlier class"
   not_copied  | "Marks that weren't copied"
   dropped     | "Marks of students who dropped the course"
   not_dropped | "Marks saved for a drop that was undone or isn't finished"
 }
 
 // What a line is about. A repeated run records the same things again, and its lines replace the
-// earlier ones. A mark's score is part of the topic, so one score never hides another.
-type Topic = arrival(StudentId) | mark(student: StudentId, from: SectionId, mark: Mark)
+// earlier ones.
+type Topic = arrival(StudentId) | mark(MarkId) | restored(MarkId)
 
 data Line { heading: Heading, at: Moment, text: Text }
 
@@ -29,8 +30,8 @@ type Pages { by_teacher: Map<Text, Map<SectionId, Page>> = Map() }
 
 // `seats` says who is in each class now.
 pub fn make(records: [Record], seats: Set<Seat>) -> List<TeacherList> {
-  // Teachers hear of every arrival who is in their class, and of every mark that wasn't copied,
-  // unless it has been since.
+  // Teachers hear of every arrival who is in their class, and of every mark that was restored. They
+  // hear of every mark that wasn't copied, unless it has been copied or restored since.
   claim every at, record in records {
     match record.event {
       :arrivals(arrivals) => every arrival in arrivals {
@@ -38,7 +39,11 @@ pub fn make(records: [Record], seats: Set<Seat>) -> List<TeacherList> {
       }
       :departure(departure) => every saved in departure.marks {
         is_told(result, mark_spot(departure, saved), records)
-          or is_copied_since(records, at, mark_spot(departure, saved))
+          or is_settled_since(records, at, mark_spot(departure, saved))
+      }
+      :offer(offer) => every offered in offer.marks {
+        is_told(result, offer_spot(offer, offered), records)
+          or is_settled_since(records, at, offer_spot(offer, offered))
       }
     }
   }
@@ -55,6 +60,7 @@ fn gather(records: [Record], seats: Set<Seat>) -> Pages {
 
   var pages = Pages {}
   drops = standing_drops(records, seats)
+  restorations = last_restorations(records)
   for done, record in records {
     // A later record may replace a line, but only takes one away if its mark has been copied.
     invariant pages.covers(records[..done], seats)
@@ -67,11 +73,31 @@ fn gather(records: [Record], seats: Set<Seat>) -> Pages {
         pages.add_arrival(arrival, record.at, seats)
       }
       :departure(departure) =>
-        pages.add_departure(departure, record.at, heading_for(departure, drops))
+        pages.add_departure(departure, record.at, heading_for(departure, drops), done, restorations)
+      :offer(offer) => pages.add_offer(offer, record.at, done, restorations)
     }
   }
 
   pages
+}
+
+// For each mark that was restored, the position of the last record that says so.
+type Restorations = Map<MarkId, Int>
+
+fn last_restorations(records: [Record]) -> Restorations {
+  var restorations = Restorations()
+  for position, record in records {
+    :offer(offer) = record.event else continue
+    for offered in offer.marks {
+      if offered.saved.outcome is :restored { restorations[offer.id_of(offered)] = position }
+    }
+  }
+
+  restorations
+}
+
+fn is_restored_after(position: Int, id: MarkId, restorations: Restorations) -> Bool {
+  restorations.get(id) is some(last) and last > position
 }
 
 // A drop is recorded before the removal, which may then fail, and the student may come back. So it
@@ -172,13 +198,21 @@ fn Pages.add_arrival(edit self, arrival: Arrival, at: Moment, seats: Set<Seat>) 
   page.lines[:arrival(arrival.student.id)] = Line { heading: :arrivals, at, text }
 }
 
-fn Pages.add_departure(edit self, departure: Departure, at: Moment, heading: Heading) {
+fn Pages.add_departure(
+  edit self,
+  departure: Departure,
+  at: Moment,
+  heading: Heading,
+  position: Int,
+  restorations: Restorations,
+) {
   claim @has_added(old self, departure, departure.marks)
 
   _ = @page(departure.to else departure.from)  // It's made even if there are no marks.
   for done, saved in departure.marks {
     invariant @has_added(old self, departure, departure.marks[..done])
 
+    if is_restored_after(position, departure.id_of(saved), restorations) { continue }
     @add_mark(departure, saved, at, heading)
   }
 }
@@ -194,11 +228,24 @@ fn Pages.add_mark(edit self, departure: Departure, saved: SavedMark, at: Moment,
   claim every spot: Spot { spot == own or @line_at(spot) == (old self).line_at(spot) }
 
   edit page = @page(departure.to else departure.from)
-  topic = Topic.mark(departure.student.id, departure.from.id, saved.mark)
+  topic = Topic.mark(departure.id_of(saved))
   if saved.outcome is not :copied {
     page.lines[topic] = Line { heading, at, text: mark_text(departure, saved) }
   } else if page.lines.has(topic) {
     page.lines.retain((other, _) => other != topic)  // It has been copied after all.
+  }
+}
+
+fn Pages.add_offer(edit self, offer: Offer, at: Moment, position: Int, restorations: Restorations) {
+  edit page = @page(offer.to)
+  for offered in offer.marks {
+    id = offer.id_of(offered)
+    text = offer_text(offer, offered)
+    if offered.saved.outcome is :restored {
+      page.lines[:restored(id)] = Line { heading: :restored, at, text }
+    } else if not is_restored_after(position, id, restorations) {
+      page.lines[:mark(id)] = Line { heading: :not_copied, at, text }
+    }
   }
 }
 
@@ -211,6 +258,12 @@ fn mark_text(departure: Departure, saved: SavedMark) -> Text {
   about = "{departure.student.label()}, {describe(saved)}"
   reason = why_not_copied(saved.outcome) else return about
   "{about}, from {departure.from.label()}. {reason}"
+}
+
+fn offer_text(offer: Offer, offered: OfferedMark) -> Text {
+  about = "{offer.student.label()}, {describe(offered.saved)}, from {offered.from.label()}"
+  reason = why_not_copied(offered.saved.outcome) else return about
+  "{about}. {reason}"
 }
 
 fn describe(saved: SavedMark) -> Text {
@@ -228,7 +281,7 @@ fn score_and_comment(mark: Mark) -> Text {
 // Returns none unless the new teacher has to deal with the mark.
 fn why_not_copied(outcome: Outcome) -> Text? {
   match outcome {
-    :copied | :dropped => none
+    :copied | :dropped | :restored => none
     :no_match => "No assignment here has that title and total."
     :several_matches => "Several assignments have that title and total."
     :already_marked(theirs) => "This class already has {score_and_comment(theirs)}."
@@ -286,7 +339,20 @@ spec fn mark_spot(departure: Departure, saved: SavedMark) -> Spot {
   Spot {
     teacher: class.teacher.id,
     section: class.id,
-    topic: :mark(departure.student.id, departure.from.id, saved.mark),
+    topic: :mark(MarkId {
+      student: departure.student.id,
+      from: departure.from.id,
+      mark: saved.mark,
+    }),
+  }
+}
+
+spec fn offer_spot(offer: Offer, offered: OfferedMark) -> Spot {
+  id = MarkId { student: offer.student.id, from: offered.from.id, mark: offered.saved.mark }
+  Spot {
+    teacher: offer.to.teacher.id,
+    section: offer.to.id,
+    topic: if offered.saved.outcome is :restored { :restored(id) } else { :mark(id) },
   }
 }
 
@@ -308,6 +374,19 @@ spec fn is_copied_since(records: [Record], start: Int, spot: Spot) -> Bool {
   }
 }
 
+spec fn says_restored(record: Record, id: MarkId) -> Bool {
+  record.event is :offer(offer)
+    and any offered in offer.marks { offer_spot(offer, offered).topic == :restored(id) }
+}
+
+spec fn is_restored_since(records: [Record], start: Int, spot: Spot) -> Bool {
+  spot.topic is :mark(id) and any at, record in records { at > start and says_restored(record, id) }
+}
+
+spec fn is_settled_since(records: [Record], start: Int, spot: Spot) -> Bool {
+  is_copied_since(records, start, spot) or is_restored_since(records, start, spot)
+}
+
 spec fn is_recorded(records: [Record], spot: Spot, text: Str) -> Bool {
   any record in records {
     match record.event {
@@ -315,6 +394,7 @@ spec fn is_recorded(records: [Record], spot: Spot, text: Str) -> Bool {
         arrival_spot(arrival) == spot and text == arrival_text(arrival)
       }
       :departure(departure) => says_not_copied(departure, departure.marks, spot, text)
+      :offer(offer) => says_offered(offer, offer.marks, spot, text)
     }
   }
 }
@@ -324,6 +404,12 @@ spec fn says_not_copied(departure: Departure, marks: [SavedMark], spot: Spot, te
     saved.outcome is not :copied
       and mark_spot(departure, saved) == spot
       and text == mark_text(departure, saved)
+  }
+}
+
+spec fn says_offered(offer: Offer, marks: [OfferedMark], spot: Spot, text: Str) -> Bool {
+  any offered in marks {
+    offer_spot(offer, offered) == spot and text == offer_text(offer, offered)
   }
 }
 
@@ -380,7 +466,11 @@ spec fn Pages.covers(self, records: [Record], seats: Set<Seat>) -> Bool {
       :arrivals(arrivals) => every arrival in arrivals { @covers_arrival(arrival, seats) }
       :departure(departure) => every saved in departure.marks {
         @line_at(mark_spot(departure, saved)) is not none
-          or is_copied_since(records, at, mark_spot(departure, saved))
+          or is_settled_since(records, at, mark_spot(departure, saved))
+      }
+      :offer(offer) => every offered in offer.marks {
+        @line_at(offer_spot(offer, offered)) is not none
+          or is_settled_since(records, at, offer_spot(offer, offered))
       }
     }
   }

@@ -73,6 +73,63 @@ test "a day's lines are in the order that they happened" {
     == ["1970-01-01  ANN (ann), Quiz (out of 10): 7", "1970-01-01  ANN (ann), Quiz (out of 10): 9"]
 }
 
+// A mark of Ann's from alg-1 is offered to this class.
+fn offered_in(class: Str, mark: Mark, outcome: Outcome) -> Event {
+  saved = SavedMark { mark, assignment: assignment("a1", "Quiz"), outcome }
+  marks: List<OfferedMark> = [OfferedMark { from: section("alg-1"), saved }]
+  :offer(Offer { student: student("ann"), to: section(class), marks })
+}
+
+fn on_one_day(events: [Event]) -> List<Record> { events.map(event => on_day(1, event)) }
+
+test "restored marks come after arrivals, and before those that weren't copied" {
+  records = on_one_day([
+    offered_in("alg-2", quiz("6"), :no_match),
+    offered_in("alg-2", quiz("7", "Good"), :restored),
+    arrives("ann", section("alg-2")),
+  ])
+  expect make(records, in_alg_2(["ann"]))[0].text == """
+    ALG-2 (alg-2), Teacher of alg-2
+
+    Arrivals
+      1970-01-01  ANN (ann)
+
+    Marks restored from an earlier class
+      1970-01-01  ANN (ann), Quiz (out of 10): 7 "Good", from ALG-1 (alg-1)
+
+    Marks that weren't copied
+      1970-01-01  ANN (ann), Quiz (out of 10): 6, from ALG-1 (alg-1). No assignment here has that title and total.
+
+    """
+}
+
+test "a restored mark leaves every other heading, on every list" {
+  records = on_one_day([
+    leaves(quiz("7"), each(Outcome.dropped, :no_match)),
+    offered_in(each("alg-1", "alg-2", "alg-3"), quiz("7"), :not_accepted),
+    offered_in("alg-3", quiz("7"), :restored),
+  ])
+  expect entries(records) == ["1970-01-01  ANN (ann), Quiz (out of 10): 7, from ALG-1 (alg-1)"]
+}
+
+test "a mark that's offered again is listed once, with the latest reason" {
+  records = [
+    on_day(1, leaves(quiz("7"), :no_match)),
+    on_day(2, offered_in("alg-2", quiz("7"), :not_accepted)),
+    on_day(3, offered_in("alg-2", quiz("7"), :already_marked(quiz("5")))),
+  ]
+  expect entries(records)
+    == ["1970-01-03  ANN (ann), Quiz (out of 10): 7, from ALG-1 (alg-1). This class already has 5."]
+}
+
+test "a mark that was restored and then saved again is listed for both" {
+  drop = leaves(quiz("7"), :dropped)
+  expect entries(on_one_day([drop, offered_in("alg-1", quiz("7"), :restored), drop])) == [
+    "1970-01-01  ANN (ann), Quiz (out of 10): 7, from ALG-1 (alg-1)",
+    "1970-01-01  ANN (ann), Quiz (out of 10): 7",
+  ]
+}
+
 test "a comment stays on its line" {
   expect entries([on_day(1, leaves(quiz("7", "Good\r\n  work\u{1b}"), :dropped))])
     == ["1970-01-01  ANN (ann), Quiz (out of 10): 7 \"Good work\u{fffd}\""]

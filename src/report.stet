@@ -2,7 +2,7 @@
 // removed, so no later run can lose what an earlier one saved.
 import io
 import json { Json }
-import ./school { Assignment, Mark, Section, Student }
+import ./school { Assignment, Mark, Section, SectionId, Student, StudentId }
 
 // It's saved before the student is enrolled, so it's only an intention until they're in the class.
 pub data Arrival { student: Student, section: Section, from: Section? }
@@ -15,6 +15,7 @@ pub type Outcome =
   | several_matches
   | already_marked(Mark)  // the new class has this other mark, which stands
   | not_accepted          // the service wouldn't keep the copy
+  | restored              // read back from the student's present class, after waiting
 
 // `assignment` is none if the old class no longer lists it.
 pub data SavedMark { mark: Mark, assignment: Assignment?, outcome: Outcome }
@@ -28,7 +29,23 @@ pub data Departure {
   version: Text? = none,  // what the removal is on condition of, which older records lack
 }
 
-pub type Event = arrivals(List<Arrival>) | departure(Departure)
+// What became of waiting marks in the student's present class. It's saved after they're read back.
+pub data Offer { student: Student, to: Section, marks: List<OfferedMark> }
+pub data OfferedMark { from: Section, saved: SavedMark }
+
+// Tells one saved mark from another, whichever records have it. The score is part of it, so one
+// score never hides another.
+pub data MarkId { student: StudentId, from: SectionId, mark: Mark }
+
+pub fn Departure.id_of(self, saved: SavedMark) -> MarkId {
+  MarkId { student: @student.id, from: @from.id, mark: saved.mark }
+}
+
+pub fn Offer.id_of(self, offered: OfferedMark) -> MarkId {
+  MarkId { student: @student.id, from: offered.from.id, mark: offered.saved.mark }
+}
+
+pub type Event = arrivals(List<Arrival>) | departure(Departure) | offer(Offer)
 
 pub data Record { at: Moment, event: Event }
 pub Record is Json { is_saved = true }

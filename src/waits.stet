@@ -41,6 +41,7 @@ pub fn find(records: [Record], rows: [Row], service: Service, now: Moment) -> Li
         if has_come_back(departure, current, later_arrivals) { continue }
         waits[seat] = Wait { student: departure.student, section: departure.from, time_left }
       }
+      :offer(_) => {}
     }
   }
 

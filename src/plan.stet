@@ -24,9 +24,9 @@ pub data UnknownIds { complaints: List<Text> }
 data Placement { listed: List<Section> = [], enrolled: List<Section> = [] }
 
 // A section whose course is blank is a course of its own.
-type Course = named(Text) | alone(SectionId)
+pub type Course = named(Text) | alone(SectionId)
 
-fn course_of(section: Section) -> Course {
+pub fn course_of(section: Section) -> Course {
   if section.course.is_blank() { :alone(section.id) } else { :named(section.course) }
 }
 

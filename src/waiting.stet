@@ -1,0 +1,106 @@
+// Works out from the records which saved marks are waiting, and which class each is waiting for.
+import ./export { Row }
+import ./plan { Course, course_of }
+import ./report { Departure, MarkId, Outcome, Record, SavedMark }
+import ./school { District, Seat, Section, Student, StudentId }
+
+// A departure that counts, and those of its marks that haven't stopped waiting.
+pub data Batch { departure: Departure, marks: List<SavedMark>, has_later_arrival: Bool }
+
+// What to offer to a student's present class, with the batch that was saved last first. If one is
+// from this very section, only the service can say whether its removal has happened.
+pub data Delivery { student: Student, section: Section, batches: List<Batch> = [] }
+
+pub fn Delivery.seat(self) -> Seat { Seat { student: @student.id, section: @section.id } }
+
+// `seats` says who is in each class now.
+pub fn find(
+  records: [Record],
+  rows: [Row],
+  district: District,
+  seats: Set<Seat>,
+) -> List<Delivery> {
+  found = batches(records)
+  students = Set.of(found.map(batch => batch.departure.student.id))
+  classes = present_classes(students, rows, district, seats)
+
+  var deliveries = Map<Seat, Delivery>()
+  for batch in take found {
+    // A section that the service no longer lists in this course may be last term's.
+    course = course_of(batch.departure.from)
+    from = district.sections.get(batch.departure.from.id) else continue
+    if course_of(from) != course { continue }
+
+    student = district.students.get(batch.departure.student.id) else continue
+    section = classes.get((student.id, course)) else continue
+    seat = Seat { student: student.id, section: section.id }
+    deliveries.get_or_insert(seat, Delivery { student, section }).batches.push(batch)
+  }
+
+  deliveries.values().reversed()
+}
+
+table is_waiting(outcome: Outcome) -> Bool {
+  :dropped or :no_match or :several_matches or :not_accepted => true
+  :copied or :restored or :already_marked(_)                 => false
+}
+
+// The one that was saved last comes first.
+fn batches(records: [Record]) -> List<Batch> {
+  var found = List<Batch>(), stopped = Set<MarkId>()
+  var later_arrivals = Set<Seat>(), superseded = Set<Seat>()
+  for record in reverse records {
+    match record.event {
+      :arrivals(arrivals) => for arrival in arrivals {
+        seat = Seat { student: arrival.student.id, section: arrival.section.id }
+        _ = superseded.swap_remove(seat)
+        later_arrivals.add(seat)
+      }
+      :offer(offer) => for offered in offer.marks {
+        if not is_waiting(offered.saved.outcome) { stopped.add(offer.id_of(offered)) }
+      }
+      :departure(departure) => {
+        seat = Seat { student: departure.student.id, section: departure.from.id }
+        if not superseded.add(seat) { continue }
+        marks = departure.marks.filter(saved => {
+          is_waiting(saved.outcome) and not stopped.has(departure.id_of(saved))
+        })
+
+        if marks.is_empty() { continue }
+        found.push(Batch { departure, marks, has_later_arrival: later_arrivals.has(seat) })
+      }
+    }
+  }
+
+  found
+}
+
+// For each of these students, the only section of a course that they're in, if the export lists
+// them there.
+fn present_classes(
+  students: Set<StudentId>,
+  rows: [Row],
+  district: District,
+  seats: Set<Seat>,
+) -> Map<(StudentId, Course), Section> {
+  var counts = Map<(StudentId, Course), Int>()
+  for seat in seats {
+    if not students.has(seat.student) { continue }
+    section = district.sections.get(seat.section) else panic("every seat's section is known")
+    counts.increment((seat.student, course_of(section)))
+  }
+
+  var classes = Map<(StudentId, Course), Section>()
+  for row in rows {
+    student = row.student else continue
+    if not students.has(student) or not seats.has(Seat { student, section: row.section }) {
+      continue
+    }
+
+    section = district.sections.get(row.section) else panic("every seat's section is known")
+    key = (student, course_of(section))
+    if counts.get(key) == 1 { classes[key] = section }
+  }
+
+  classes
+}

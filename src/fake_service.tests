@@ -2,7 +2,7 @@
 import json
 import server/scenarios { FakeResponse, PeerRequest, Peers }
 import ./samples { assignment, section, section_ids, student, student_ids }
-import ./school { Assignment, AssignmentId, Mark, Section }
+import ./school { Assignment, AssignmentId, Mark, Points, Section }
 
 pub data FakeSeat { student: Text, section: Text, version: Int, marks: List<Mark> = [] }
 
@@ -148,8 +148,8 @@ pub fn FakeService.enroll(edit self, who: Str, class: Str) {
   @seats.push(FakeSeat { student: who, section: class, version: @last_version })
 }
 
-pub fn FakeService.assign(edit self, class: Str, id: Str, title: Str) {
-  @assignments.get_or_insert(class, []).push(assignment(id, title))
+pub fn FakeService.assign(edit self, class: Str, id: Str, title: Str, points: Points = 10) {
+  @assignments.get_or_insert(class, []).push(assignment(id, title, points))
 }
 
 pub fn FakeService.set_teacher(edit self, class: Str, id: Str) { @teacher_ids[class] = id }
@@ -191,6 +191,13 @@ pub fn FakeService.recover(edit self) {
 // This enrolls the student too.
 pub fn FakeService.grade(edit self, who: Str, class: Str, entered: Mark) {
   @set_mark(who, class, entered)
+}
+
+pub fn FakeService.clear_mark(edit self, who: Str, class: Str, id: Str) {
+  @last_version += 1
+  edit seat = @seats[@find(who, class) else panic("they aren't in the class")]
+  seat.version = @last_version
+  seat.marks.retain(other => other.assignment != AssignmentId(id))
 }
 
 pub fn FakeService.grade_before(edit self, trigger: Str, who: Str, class: Str, entered: Mark) {

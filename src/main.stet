@@ -12,8 +12,10 @@ import ./export { Row }
 import ./lists
 import ./plan { Change, Plan }
 import ./report { Record, Report }
+import ./restore
 import ./school { District, Seat }
 import ./transfer
+import ./waiting { Delivery, Notices }
 import ./waits
 
 // Applies a district's schedule changes to its online classrooms.
@@ -42,10 +44,11 @@ type CannotStart { message: Text }
 const exit_unfinished: u8 = 1
 const exit_cannot_start: u8 = 2
 
-// Only transfer.make changes the classrooms, so its claims cover the whole program.
+// Only transfer.make and restore.deliver change the classrooms, so their claims cover the whole
+// program.
 claim never uses Service.enroll except [transfer.make]
 claim never uses Service.remove except [transfer.make]
-claim never uses Service.offer_mark except [transfer.make]
+claim never uses Service.offer_mark except [transfer.make, restore.deliver]
 
 // Every change that's made is in the plan, and the plan is for the export that was read.
 claim before transfer.make(change, _, _, _) {
@@ -184,14 +187,18 @@ fn preview(export_file: Path) -> u8 {
 }
 
 // Returns the plan if it's safe to make, and otherwise gives every reason why it isn't.
-fn accept(export_file: Path, records: [Record], max_drops: DropLimit) -> (Service, District, Plan) {
+fn accept(
+  export_file: Path,
+  records: [Record],
+  max_drops: DropLimit,
+) -> (Service, List<Row>, District, Plan) {
   (service, rows) = start(export_file)
   pending = waits.find(records, rows, service, Clock.now()) catch e { fail unreadable(e) }
   (district, planned) = compare(service, rows)
 
   var reasons = pending.map(wait => wait.description())
   if too_many_drops(planned, max_drops) is some(message) { reasons.push(message) }
-  if reasons.is_empty() { return (service, district, planned) }
+  if reasons.is_empty() { return (service, rows, district, planned) }
 
   for reason in reasons { warn(reason) }
   fail CannotStart { message: "the export was refused" }
@@ -221,22 +228,22 @@ fn apply(export_file: Path, folder: Path, max_drops: DropLimit) -> u8 {
     fail CannotStart { message: "can't use the report folder: {e}" }
   }
 
-  (service, district, planned) = accept(export_file, saved.records, max_drops)
+  (service, rows, first_read, planned) = accept(export_file, saved.records, max_drops)
   transfer.announce(planned.changes, edit saved) catch e {
     fail CannotStart { message: "can't write to the report folder: {e}" }
   }
 
-  spec first_seats = district.seats
-  var seats = district.seats, made = 0
+  spec first_seats = first_read.seats
+  var district = first_read, made = 0, is_service_up = true
   for at, change in planned.changes {
     invariant made <= at and if made == at { were_all_made(planned.changes[..at]) }
     invariant has_every_record(saved.records)
-    invariant every seat in first_seats { seats.has(seat) or was_taken_out(seat) }
+    invariant every seat in first_seats { district.seats.has(seat) or was_taken_out(seat) }
     invariant every Service.enroll(_, seat) returned _ {
-      seats.has(seat) and any other in planned.changes { other.enters(seat) }
+      district.seats.has(seat) and any other in planned.changes { other.enters(seat) }
     }
 
-    transfer.make(change, service, edit saved, edit seats) catch e {
+    transfer.make(change, service, edit saved, edit district.seats) catch e {
       reason = match e {
         error.Error(from_service) => from_service.operator_message()
         io.Error(from_disk) => "can't save the marks: {from_disk}"
@@ -245,6 +252,7 @@ fn apply(export_file: Path, folder: Path, max_drops: DropLimit) -> u8 {
       warn("not finished: {change.description()}: {reason}")
       if service.is_available() { continue }
       warn("the service isn't available, so the other changes are left for the next run")
+      is_service_up = false
       break
     }
 
@@ -252,10 +260,38 @@ fn apply(export_file: Path, folder: Path, max_drops: DropLimit) -> u8 {
     made += 1
   }
 
+  are_marks_offered = is_service_up
+    and offer_saved_marks(waiting.find(saved.records, rows, district), service, edit saved)
+
   say("Made {made} of {planned.changes.size.with_noun("change", "changes")}.")
-  are_lists_saved = save_lists(saved, seats)
-  is_finished = made == planned.changes.size and planned.unclear.is_empty() and are_lists_saved
-  if is_finished { 0 } else { exit_unfinished }
+  are_lists_saved = save_lists(saved, district.seats)
+  are_changes_made = made == planned.changes.size and planned.unclear.is_empty()
+  if are_changes_made and are_marks_offered and are_lists_saved { 0 } else { exit_unfinished }
+}
+
+// Returns whether every one was offered, and what became of it was saved.
+fn offer_saved_marks(deliveries: [Delivery], service: Service, edit saved: Report) -> Bool {
+  notices = Notices(saved.records)
+  var are_all_offered = true
+  for delivery in deliveries {
+    restored = restore.deliver(delivery, notices, service, edit saved) catch e {
+      reason = match e {
+        error.Error(from_service) => from_service.operator_message()
+        io.Error(from_disk) => "can't write to the report folder: {from_disk}"
+      }
+
+      who = "{delivery.student.label()} in {delivery.section.label()}"
+      warn("not finished: the saved marks of {who}: {reason}")
+      are_all_offered = false
+      if service.is_available() { continue }
+      warn("the service isn't available, so the other saved marks are left for the next run")
+      break
+    }
+
+    if restored > 0 { say(restore.description(delivery, restored)) }
+  }
+
+  are_all_offered
 }
 
 // Returns whether every teacher's list was saved.

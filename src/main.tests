@@ -8,6 +8,7 @@ import server/scenarios {
 }
 import ./fake_service { mark, new_service }
 import ./report { Outcome, Record }
+import ./samples { section, section_ids }
 import ./school { Mark }
 import ./term_model { Place, Term, assignment_id, is_followed, titles }
 
@@ -35,7 +36,7 @@ fn run_apply() -> CommandResult { run_command("apply export.csv --report report"
 
 fn saved_records(folder: Str = "report") -> List<Record> {
   var records = List<Record>()
-  for number in 1..=50 {
+  for number in 1..=99 {
     text = read_file("{folder}/records/{number.zero_pad(6)}.json") else continue
     records.push(json.try_decode<Record>(text) else panic("a record is damaged"))
   }
@@ -708,7 +709,7 @@ fn expect_run_to_finish(edit term: Term, export: [Place]) {
 
   seats = copy Peers.seats
   expect is_followed(export, seats)
-  for class, _ in titles { term.expect_told(class, list_for(class), seats) }
+  term.expect_told(Map.of(titles.keys(), class => (class, list_for(class))), export, seats)
 }
 
 type Ending = outage | kill | power_cut
@@ -1091,5 +1092,91 @@ test "an export waits just when it has to, and no late removal goes against it" 
 
     landed = removed_during(() => Peers.deliver_removals(Clock.now()))
     expect not landed.any(place => accepted.has(place))
+  })
+}
+
+// ## Saved marks
+
+// Ann is in alg-1 with three marks. alg-3 has the same assignments, and alg-2 only the same quiz.
+fn with_algebra(scene: fn()) {
+  for (class, prefix) in [("alg-1", "a"), ("alg-3", "c")] {
+    Peers.assign(class, "{prefix}1", "Quiz 1", 20)
+    Peers.assign(class, "{prefix}2", "Essay", 50)
+    Peers.assign(class, "{prefix}3", "Lab", 10)
+  }
+
+  Peers.assign("alg-2", "b1", "Quiz 1", 20)
+  Peers.assign("alg-2", "b2", "Essay", 100)
+  for entered in anns_marks("a") { Peers.grade("ann", "alg-1", entered) }
+  with_export([], scene)
+}
+
+fn anns_marks(prefix: Str) -> List<Mark> {
+  [mark("{prefix}1", "17", "Good"), mark("{prefix}2", "41"), mark("{prefix}3", "9")]
+}
+
+// The export has these rows, and mentions every section.
+fn write_schedule(rows: [Str]) {
+  whole = rows.map(row => "{row}") + section_ids.map(class => "-,{class}")
+  write_export(whole.map(row => row[..]))
+}
+
+// Expects the run to finish, and returns its lines about saved marks.
+fn schedule(rows: [Str]) -> List<Text> {
+  write_schedule(rows)
+  run = run_apply()
+  expect run.exit_code == 0 and run.stderr == ""
+  run.stdout.lines().filter(line => line.contains(" gets ")).map(line => "{line}")
+}
+
+fn gets(marks: Str, class: Str) -> List<Text> {
+  ["ANN (ann) gets {marks} in {section(class).label()}"]
+}
+
+fn all_lists() -> List<Text> { section_ids.map(class => list_for(class)) }
+
+fn expect_nothing_new() {
+  (records, earlier_lists) = (saved_records(), all_lists())
+  expect run_apply() == CommandResult { stdout: "Made 0 of 0 changes.\n" }
+  expect saved_records() == records and all_lists() == earlier_lists
+}
+
+fn expect_restored_in_alg_3() {
+  expect Peers.marks("ann", "alg-3") == anns_marks("c")
+  expect list_for("alg-1") == "ALG-1 (alg-1), Teacher of alg-1\n\nNothing to report.\n"
+  expect list_for("alg-3") == lines([
+    "ALG-3 (alg-3), Teacher of alg-3",
+    "",
+    "Arrivals",
+    "  2027-03-01  ANN (ann)",
+    "",
+    "Marks restored from an earlier class",
+    `  2027-03-01  ANN (ann), Quiz 1 (out of 20): 17 "Good", from ALG-1 (alg-1)`,
+    "  2027-03-01  ANN (ann), Essay (out of 50): 41, from ALG-1 (alg-1)",
+    "  2027-03-01  ANN (ann), Lab (out of 10): 9, from ALG-1 (alg-1)",
+  ])
+}
+
+test "a dropped student's marks follow her, and one that's then cleared stays cleared" {
+  with_algebra(() => {
+    expect schedule([]) == []
+    write_schedule(["ann,alg-3"])
+    expect run_apply() == CommandResult {
+      stdout: lines([
+        "ANN (ann) joins ALG-3 (alg-3)",
+        "ANN (ann) gets 3 saved marks in ALG-3 (alg-3)",
+        "Made 1 of 1 change.",
+      ]),
+    }
+
+    expect_restored_in_alg_3()
+    since = checkpoint()
+    expect_nothing_new()
+    expect since.outgoing_calls("").size == since.outgoing_calls("GET").size
+
+    Peers.clear_mark("ann", "alg-3", "c2")
+    expect_nothing_new()
+    expect schedule(["ann,alg-1"]) == []
+    expect Peers.marks("ann", "alg-1") == [mark("a1", "17", "Good"), mark("a3", "9")]
   })
 }

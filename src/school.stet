@@ -37,3 +37,7 @@ pub data Assignment is Json { id: AssignmentId, title: Text, points: Points }
 
 // The score is text, such as "17.5", "B+" or "excused", and is passed on exactly as it came.
 pub data Mark is Json { assignment: AssignmentId, score: Text, comment: Text = "" }
+
+pub fn mark_for(assignment: AssignmentId, marks: [Mark]) -> Mark? {
+  marks.first_where(mark => mark.assignment == assignment)
+}

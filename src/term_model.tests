@@ -18,12 +18,20 @@ pub fn assignment_id(class: Str, at: Int) -> Text { "{class}/{at}" }
 // A row of the export.
 pub data Place { student: Text, class: Text }
 
-// A line that the teacher of `place` has to get. Every score that a teacher gives is different.
-data OwedMark { place: Place, score: Text, text: Text }
+// A line that the teacher of `place` has to get, unless the mark is restored. Every score that a
+// teacher gives is different.
+data OwedMark {
+  place: Place,
+  score: Text,
+  text: Text,
+  origin: Text,                // how any class that it's offered to describes it
+  seen_in: Set<Text> = Set(),  // the student's classes that have had it since
+}
 
 pub type Term {
   arrivals: Set<Place> = Set(),
   marks: List<OwedMark> = [],
+  destroyed: List<FakeSeat> = [],
   dropped: Set<Place> = Set(),  // the student last left this class for no other of its course
 }
 
@@ -59,26 +67,36 @@ pub fn Term.watch(
   after: [FakeSeat],
   removed: [FakeSeat],
 ) {
+  @destroyed.extend(removed)
   for seat in after {
     if not is_in(before, place_of(seat)) {
       expect export.has(place_of(seat))
       @arrivals.add(place_of(seat))
     }
 
-    expect_true_copies(seat, before)
+    expect_true_copies(seat, before, @destroyed)
   }
 
   for seat in removed { @watch_removal(seat, export, after) }
+
+  for edit owed in @marks {
+    for seat in after.filter(seat => seat.student == owed.place.student) {
+      if has_score(after, place_of(seat), owed.score) { owed.seen_in.add(seat.section) }
+    }
+  }
 }
 
-// Earlier marks stand, and each new one comes from the one assignment that matches.
-fn expect_true_copies(seat: FakeSeat, before: [FakeSeat]) {
+// Earlier marks stand. Each new one is back in its own assignment, or comes from the one that
+// matches in a class that the student is in or was removed from.
+fn expect_true_copies(seat: FakeSeat, before: [FakeSeat], destroyed: [FakeSeat]) {
   earlier = before.filter(other => place_of(other) == place_of(seat)).flat_map(other => other.marks)
   expect earlier.all(mark => seat.marks.has(mark))
 
   for entered in seat.marks.filter(mark => not earlier.has(mark)) {
+    if destroyed.any(own => place_of(own) == place_of(seat) and own.marks.has(entered)) { continue }
+
     title = title_of(seat.section, "{entered.assignment}")
-    expect is_only_one(seat.section, title) and before.any(source => {
+    expect is_only_one(seat.section, title) and (before + destroyed).any(source => {
       source.student == seat.student
         and are_one_course(source.section, seat.section)
         and is_only_one(source.section, title)
@@ -98,8 +116,9 @@ fn Term.watch_removal(edit self, seat: FakeSeat, export: [Place], after: [FakeSe
   for mark in seat.marks {
     title = title_of(from.class, "{mark.assignment}")
     about = "({from.student}), {title} (out of 10): {mark.score}"
+    origin = "{about}, from {section(from.class).label()}"
     [to] = targets else {
-      @marks.push(OwedMark { place: from, score: mark.score, text: "{about}\n" })
+      @marks.push(OwedMark { place: from, score: mark.score, text: "{about}\n", origin })
       continue
     }
 
@@ -115,16 +134,27 @@ fn Term.watch_removal(edit self, seat: FakeSeat, export: [Place], after: [FakeSe
     if has_match and has_score(after, to, mark.score) {
       @marks.retain(owed => owed.place != to or owed.score != mark.score)
     } else {
-      text = "{about}, from {section(from.class).label()}."
-      @marks.push(OwedMark { place: to, score: mark.score, text })
+      @marks.push(OwedMark { place: to, score: mark.score, text: "{origin}.", origin })
     }
   }
 }
 
-// Checks a teacher's list, after a run that wasn't cut short.
-pub fn Term.expect_told(self, class: Str, list: Str, seats: [FakeSeat]) {
-  for owed in @marks.filter(owed => owed.place.class == class) { expect list.contains(owed.text) }
+// Checks each class's list, after a run that wasn't cut short.
+pub fn Term.expect_told(self, lists: Map<Text, Text>, export: [Place], seats: [FakeSeat]) {
+  for class, list in lists { @expect_true_roster(class, list, seats) }
 
+  for owed in @marks {
+    if owed.seen_in.any(class => lists[class].contains("{owed.origin}\n")) { continue }
+    expect lists[owed.place.class].contains(owed.text)
+
+    // Unless another mark stands in its place, it's waiting, and the present teacher is told.
+    if lists.any((_, list) => list.contains("{owed.origin}. This class already has")) { continue }
+    [present] = places_in_course(seats.map(seat => place_of(seat)), owed.place) else continue
+    if export.has(present) { expect lists[present.class].contains("{owed.origin}.") }
+  }
+}
+
+fn Term.expect_true_roster(self, class: Str, list: Str, seats: [FakeSeat]) {
   arrived = list.cut_text("Marks ").0
   for student in ["ann", "bo"] {
     place = Place { student, class }

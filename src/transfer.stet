@@ -5,7 +5,7 @@ import ./classroom { Enrollment, Service }
 import ./matching
 import ./plan { Change }
 import ./report { Arrival, Departure, Outcome, Record, Report, SavedMark }
-import ./school { Assignment, AssignmentId, Mark, Seat, Section, Student }
+import ./school { Assignment, AssignmentId, Mark, Seat, Section, Student, mark_for }
 import ./waits
 
 // Saves who is about to arrive. Once a student has joined a class, no later plan mentions them, so
@@ -181,10 +181,6 @@ fn outcome_of(mark: Mark, classes: Classes, new_marks: [Mark]) -> Outcome {
       if found == Mark { ..mark, assignment: target } { :copied } else { :already_marked(found) }
     }
   }
-}
-
-fn mark_for(assignment: AssignmentId, marks: [Mark]) -> Mark? {
-  marks.first_where(mark => mark.assignment == assignment)
 }
 
 fn assignment_of(mark: Mark, assignments: [Assignment]) -> Assignment? {

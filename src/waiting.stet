@@ -1,8 +1,8 @@
 // Works out from the records which saved marks are waiting, and which class each is waiting for.
 import ./export { Row }
 import ./plan { Course, course_of }
-import ./report { Departure, MarkId, Outcome, Record, SavedMark }
-import ./school { District, Seat, Section, Student, StudentId }
+import ./report { Departure, MarkId, Offer, Outcome, Record, SavedMark }
+import ./school { District, Seat, Section, SectionId, Student, StudentId }
 
 // A departure that counts, and those of its marks that haven't stopped waiting.
 pub data Batch { departure: Departure, marks: List<SavedMark>, has_later_arrival: Bool }
@@ -13,16 +13,11 @@ pub data Delivery { student: Student, section: Section, batches: List<Batch> = [
 
 pub fn Delivery.seat(self) -> Seat { Seat { student: @student.id, section: @section.id } }
 
-// `seats` says who is in each class now.
-pub fn find(
-  records: [Record],
-  rows: [Row],
-  district: District,
-  seats: Set<Seat>,
-) -> List<Delivery> {
+// `district` says who is in each class after the run's changes.
+pub fn find(records: [Record], rows: [Row], district: District) -> List<Delivery> {
   found = batches(records)
   students = Set.of(found.map(batch => batch.departure.student.id))
-  classes = present_classes(students, rows, district, seats)
+  classes = present_classes(students, rows, district)
 
   var deliveries = Map<Seat, Delivery>()
   for batch in take found {
@@ -81,10 +76,9 @@ fn present_classes(
   students: Set<StudentId>,
   rows: [Row],
   district: District,
-  seats: Set<Seat>,
 ) -> Map<(StudentId, Course), Section> {
   var counts = Map<(StudentId, Course), Int>()
-  for seat in seats {
+  for seat in district.seats {
     if not students.has(seat.student) { continue }
     section = district.sections.get(seat.section) else panic("every seat's section is known")
     counts.increment((seat.student, course_of(section)))
@@ -93,7 +87,7 @@ fn present_classes(
   var classes = Map<(StudentId, Course), Section>()
   for row in rows {
     student = row.student else continue
-    if not students.has(student) or not seats.has(Seat { student, section: row.section }) {
+    if not students.has(student) or not district.seats.has(Seat { student, section: row.section }) {
       continue
     }
 
@@ -103,4 +97,44 @@ fn present_classes(
   }
 
   classes
+}
+
+// The last thing that the records tell a teacher of each mark that wasn't copied.
+pub type Notices { latest: Map<MarkId, Notice> }
+
+data Notice { teacher: Text, section: SectionId, outcome: Outcome }
+
+fn notice(class: Section, outcome: Outcome) -> Notice {
+  Notice { teacher: class.teacher.id, section: class.id, outcome }
+}
+
+pub fn Notices.new(records: [Record]) -> Notices {
+  var latest = Map<MarkId, Notice>()
+  for record in records {
+    match record.event {
+      :arrivals(_) => {}
+      :departure(departure) => for saved in departure.marks {
+        if saved.outcome is :copied {
+          _ = latest.swap_remove(departure.id_of(saved))
+        } else {
+          latest[departure.id_of(saved)] = notice(departure.to else departure.from, saved.outcome)
+        }
+      }
+      :offer(offer) => for offered in offer.marks {
+        latest[offer.id_of(offered)] = notice(offer.to, offered.saved.outcome)
+      }
+    }
+  }
+
+  Notices { latest }
+}
+
+// Leaves out the marks that keep waiting for a reason that this teacher has been told already.
+pub fn Notices.news_in(self, offer: Offer) -> Offer {
+  marks = offer.marks.filter(offered => {
+    outcome = offered.saved.outcome
+    not is_waiting(outcome) or @latest.get(offer.id_of(offered)) != notice(offer.to, outcome)
+  })
+
+  Offer { ..offer, marks }
 }

@@ -40,7 +40,7 @@ fn waiting_for(
   records = events.map(event => Record { at: Moment.epoch(), event })
   rows = listed.words().map(class => Row { line: 2, student: ann, section: SectionId(class) })
   seats = Set.of(enrolled.words().map(class => Seat { student: ann, section: SectionId(class) }))
-  find(records, rows, district, seats).flat_map(delivery => {
+  find(records, rows, District { ..district, seats }).flat_map(delivery => {
     marks = delivery.batches.flat_map(batch => batch.marks)
     marks.map(saved => "{saved.mark.score} for {delivery.section.id}")
   })

@@ -38,7 +38,7 @@ pub fn find(records: [Record], rows: [Row], service: Service, now: Moment) -> Li
         seat = Seat { student: departure.student.id, section: departure.from.id }
         if not listed.has(seat) or waits.has(seat) { continue }
         current = service.enrollment(seat) else continue
-        if has_come_back(departure, current, later_arrivals) { continue }
+        if has_come_back(departure, current, later_arrivals.has(seat)) { continue }
         waits[seat] = Wait { student: departure.student, section: departure.from, time_left }
       }
       :offer(_) => {}
@@ -49,11 +49,11 @@ pub fn find(records: [Record], rows: [Row], service: Service, now: Moment) -> Li
 }
 
 // Tells a student who was removed, and is in the class again, from one who never left.
-fn has_come_back(departure: Departure, current: Enrollment, later_arrivals: Set<Seat>) -> Bool {
+pub fn has_come_back(departure: Departure, current: Enrollment, has_later_arrival: Bool) -> Bool {
   if departure.version == current.version { return false }
 
   // A new version may only mean a new mark. But someone who is enrolled by hand starts with none.
-  later_arrivals.has(current.seat) or departure.version is not none and current.marks.is_empty()
+  has_later_arrival or departure.version is not none and current.marks.is_empty()
 }
 
 pub fn Wait.description(self) -> Text {

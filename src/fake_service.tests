@@ -17,6 +17,7 @@ pub shared type FakeService {
   pub seats: List<FakeSeat> = [],
   assignments: Map<Text, List<Assignment>> = Map(),
   teacher_ids: Map<Text, Text> = Map(),  // by section, in place of the sample's
+  pub unlisted: Set<Text> = Set(),       // sections of an earlier term
   last_version: Int = 0,
   last_working_method: Text? = none,
   outage: Outage? = none,
@@ -65,7 +66,10 @@ fn FakeService.handle(edit self, request: PeerRequest) -> FakeResponse {
 
   match request.route {
     ["GET", "students"] => page(request, student_ids.map(id => json.encode(student(id))))
-    ["GET", "sections"] => page(request, section_ids.map(id => json.encode(@section_named(id))))
+    ["GET", "sections"] => {
+      listed = section_ids.filter(id => not @unlisted.has(id))
+      page(request, listed.map(id => json.encode(@section_named(id))))
+    }
     ["GET", "sections", class, "students"] => {
       roster = @seats.filter(seat => seat.section == class)
       page(request, roster.map(seat => json.encode(student(seat.student))))
@@ -152,10 +156,22 @@ pub fn FakeService.assign(edit self, class: Str, id: Str, title: Str, points: Po
   @assignments.get_or_insert(class, []).push(assignment(id, title, points))
 }
 
+pub fn FakeService.rename(edit self, class: Str, id: Str, title: Str) {
+  for edit item in @assignments[class] {
+    if item.id == AssignmentId(id) { item.title = title }
+  }
+}
+
+pub fn FakeService.delete_assignment(edit self, class: Str, id: Str) {
+  @assignments[class].retain(item => item.id != AssignmentId(id))
+}
+
 pub fn FakeService.set_teacher(edit self, class: Str, id: Str) { @teacher_ids[class] = id }
 
 // A mark that's sent for this assignment gets this status, and isn't kept.
 pub fn FakeService.ignore_marks(edit self, id: Str, code: Int) { @ignored[id] = code }
+
+pub fn FakeService.accept_marks(edit self) { @ignored.clear() }
 
 // A removal gets this status, and isn't made.
 pub fn FakeService.refuse_removals(edit self, code: Int?) { @removal_status = code }

@@ -1117,7 +1117,8 @@ fn anns_marks(prefix: Str) -> List<Mark> {
 
 // The export has these rows, and mentions every section.
 fn write_schedule(rows: [Str]) {
-  whole = rows.map(row => "{row}") + section_ids.map(class => "-,{class}")
+  listed = section_ids.filter(class => not Peers.unlisted.has(class))
+  whole = rows.map(row => "{row}") + listed.map(class => "-,{class}")
   write_export(whole.map(row => row[..]))
 }
 
@@ -1178,5 +1179,230 @@ test "a dropped student's marks follow her, and one that's then cleared stays cl
     expect_nothing_new()
     expect schedule(["ann,alg-1"]) == []
     expect Peers.marks("ann", "alg-1") == [mark("a1", "17", "Good"), mark("a3", "9")]
+  })
+}
+
+// The lines under one heading of a class's list, without their dates.
+fn listed_under(heading: Str, class: Str) -> List<Text> {
+  part = (list_for(class).cut_text("\n{heading}\n").1 else "").cut_text("\n\n").0
+  part.lines().map(line => "{line["  2027-03-01  ".size..]}")
+}
+
+fn restored_in(class: Str) -> List<Text> {
+  listed_under("Marks restored from an earlier class", class)
+}
+
+fn not_copied_to(class: Str) -> List<Text> { listed_under("Marks that weren't copied", class) }
+
+const essay = "ANN (ann), Essay (out of 50): 41, from ALG-1 (alg-1)"
+const lab = "ANN (ann), Lab (out of 10): 9, from ALG-1 (alg-1)"
+const no_match = "No assignment here has that title and total."
+
+test "marks that a switch left behind follow at the next switch" {
+  with_algebra(() => {
+    expect schedule(["ann,alg-2"]) == []
+    expect_nothing_new()
+    Peers.grade("ann", "alg-2", mark("b1", "18"))
+
+    expect schedule(["ann,alg-3"]) == gets("2 saved marks", "alg-3")
+    expect Peers.marks("ann", "alg-3") == [mark("c1", "18"), mark("c2", "41"), mark("c3", "9")]
+    expect restored_in("alg-3") == [essay, lab] and not_copied_to("alg-2") == []
+  })
+}
+
+test "a mark with no match in either class is on both lists, and a new teacher's too" {
+  with_algebra(() => {
+    Peers.rename("alg-3", "c3", "Trip")
+    expect schedule(["ann,alg-2"]) == []
+    expect schedule(["ann,alg-3"]) == gets("1 saved mark", "alg-3")
+    for class in ["alg-2", "alg-3"] { expect not_copied_to(class) == ["{lab}. {no_match}"] }
+    expect_nothing_new()
+
+    Peers.set_teacher("alg-3", "t-substitute")
+    expect schedule(["ann,alg-3"]) == [] and not_copied_to("substitute") == ["{lab}. {no_match}"]
+    expect_nothing_new()
+  })
+}
+
+test "a copy that's refused or not kept is tried again by every run" {
+  with_algebra(() => {
+    expect schedule(["ann,alg-2"]) == []
+    Peers.assign("alg-2", "b3", "lab")
+    Peers.ignore_marks("b3", each(409, 422, 201))
+    expect schedule(["ann,alg-2"]) == []
+    expect not_copied_to("alg-2")
+      == ["{essay}. {no_match}", "{lab}. The classroom service didn't accept it."]
+    expect_nothing_new()
+
+    Peers.accept_marks()
+    expect run_apply() == CommandResult {
+      stdout: lines(["ANN (ann) gets 1 saved mark in ALG-2 (alg-2)", "Made 0 of 0 changes."]),
+    }
+
+    expect restored_in("alg-2") == [lab] and not_copied_to("alg-2") == ["{essay}. {no_match}"]
+  })
+}
+
+test "the present teacher's mark stands, and the saved one isn't entered once that's cleared" {
+  with_algebra(() => {
+    expect schedule(["ann,alg-2"]) == []
+    Peers.assign("alg-2", "b3", "lab")
+    if each(true, false) {
+      Peers.grade("ann", "alg-2", mark("b3", "7"))
+    } else {
+      Peers.grade_before("PUT b3", "ann", "alg-2", mark("b3", "7"))
+    }
+
+    expect schedule(["ann,alg-2"]) == []
+    expect Peers.marks("ann", "alg-2") == [mark("b1", "17", "Good"), mark("b3", "7")]
+    expect not_copied_to("alg-2") == ["{essay}. {no_match}", "{lab}. This class already has 7."]
+
+    Peers.clear_mark("ann", "alg-2", "b3")
+    expect_nothing_new()
+    expect Peers.marks("ann", "alg-2") == [mark("b1", "17", "Good")]
+  })
+}
+
+test "a mark that the teacher has typed in again is restored" {
+  with_algebra(() => {
+    expect schedule(["ann,alg-2"]) == []
+    Peers.assign("alg-2", "b3", "lab")
+    Peers.grade("ann", "alg-2", mark("b3", "9"))
+    expect schedule(["ann,alg-2"]) == gets("1 saved mark", "alg-2")
+    expect restored_in("alg-2") == [lab]
+  })
+}
+
+// Ann has also had marks for two assignments called Homework, and is dropped. alg-3 has one.
+fn with_homework(scene: fn()) {
+  with_algebra(() => {
+    for (class, id) in [("alg-1", "a4"), ("alg-1", "a5"), ("alg-3", "c4")] {
+      Peers.assign(class, id, "Homework", 5)
+    }
+
+    Peers.grade("ann", "alg-1", mark("a4", "3"))
+    Peers.grade("ann", "alg-1", mark("a5", "4"))
+    expect schedule([]) == []
+    scene()
+  })
+}
+
+test "back in her class, each mark returns to its own assignment" {
+  with_homework(() => {
+    Peers.rename("alg-1", "a2", "Paper")
+    expect schedule(["ann,alg-1"]) == gets("5 saved marks", "alg-1")
+    expect Peers.marks("ann", "alg-1") == anns_marks("a") + [mark("a4", "3"), mark("a5", "4")]
+    expect restored_in("alg-1").size == 5 and list_for("alg-1").count("ANN") == 6
+    expect_nothing_new()
+  })
+}
+
+test "in another class, marks that were saved alike have several matches" {
+  with_homework(() => {
+    if each(false, true) { Peers.rename("alg-1", "a5", "Reading") }
+    expect schedule(["ann,alg-3"]) == gets("3 saved marks", "alg-3")
+    expect Peers.marks("ann", "alg-3") == anns_marks("c")
+    expect not_copied_to("alg-3") == ["3", "4"].map(score => {
+      "ANN (ann), Homework (out of 5): {score}, from ALG-1 (alg-1). "
+        + "Several assignments have that title and total."
+    })
+  })
+}
+
+test "an assignment's own mark goes before that of a deleted one whose title it has taken" {
+  with_algebra(() => {
+    Peers.assign("alg-1", "a4", "Second lab")
+    Peers.grade("ann", "alg-1", mark("a4", "6"))
+    expect schedule([]) == []
+    Peers.delete_assignment("alg-1", "a3")
+    Peers.rename("alg-1", "a4", "Lab")
+
+    expect schedule(["ann,alg-1"]) == gets("3 saved marks", "alg-1")
+    expect not_copied_to("alg-1") == ["{lab}. This class already has 6."]
+  })
+}
+
+test "a score that was corrected or withdrawn before the removal doesn't follow" {
+  with_algebra(() => {
+    write_schedule([])
+    expect run_with(:timed_out) == 1
+    Peers.grade("ann", "alg-1", mark("a1", "19"))
+    Peers.clear_mark("ann", "alg-1", "a3")
+    Peers.deliver_removals(Clock.now())  // It gets 412.
+
+    expect schedule([]) == []
+    expect schedule(["ann,alg-3"]) == gets("2 saved marks", "alg-3")
+    expect Peers.marks("ann", "alg-3") == [mark("c2", "41"), mark("c1", "19")]
+  })
+}
+
+test "no mark waits for a student who never left" {
+  with_algebra(() => {
+    write_schedule([])
+    expect run_with(:timed_out) == 1
+    wait(10m)
+    expect schedule(["ann,alg-1"]) == []
+    Peers.clear_mark("ann", "alg-1", "a3")
+    expect_nothing_new()
+    expect Peers.marks("ann", "alg-1") == anns_marks("a")[..2]
+  })
+}
+
+test "of two marks for one assignment, the one that was saved last goes first" {
+  with_algebra(() => {
+    expect schedule(["ann,alg-2"]) == []
+    Peers.assign("alg-2", "b3", "Lab")
+    Peers.grade("ann", "alg-2", mark("b3", "6"))
+    expect schedule([]) == []
+
+    expect schedule(["ann,alg-3"]) == gets("3 saved marks", "alg-3")
+    expect Peers.marks("ann", "alg-3")
+      == [mark("c1", "17", "Good"), mark("c3", "6"), mark("c2", "41")]
+    expect restored_in("alg-3") == [
+      `ANN (ann), Quiz 1 (out of 20): 17 "Good", from ALG-2 (alg-2)`,
+      "ANN (ann), Lab (out of 10): 6, from ALG-2 (alg-2)",
+      essay,
+    ]
+    expect not_copied_to("alg-3") == ["{lab}. This class already has 6."]
+  })
+}
+
+test "no mark goes to another course or student, to one of two classes, or from last term" {
+  with_algebra(() => {
+    Peers.assign("bio-1", "d1", "Quiz 1", 20)
+    expect schedule([]) == []
+    expect schedule(["ann,bio-1", "bo,alg-3"]) == []
+    expect schedule(["ann,alg-2", "ann,alg-3"]) == []
+    expect schedule([]) == []
+    Peers.unlisted.add("alg-1")
+    expect schedule(["ann,alg-3"]) == []
+    expect (Peers.seats + Peers.destroyed[1..]).all(seat => seat.marks.is_empty())
+  })
+}
+
+test "a mark from chess waits for chess, though homeroom's course is blank too" {
+  with_chess([], () => {
+    expect schedule([]) == []
+    expect schedule(["ann,homeroom"]) == [] and Peers.marks("ann", "homeroom") == []
+    expect schedule(["ann,homeroom", "ann,chess"]) == gets("1 saved mark", "chess")
+    expect Peers.marks("ann", "chess") == [mark("c1", "3")]
+  })
+}
+
+test "a mark follows from a record that an earlier release saved" {
+  with_algebra(() => {
+    Peers.seats.clear()
+    write_file(
+      "report/records/000001.json",
+      `
+        {"at": "2027-01-07T14:26:04.832158Z", "event": {"departure": {
+          "student": {"id": "ann", "name": "ANN"},
+          "from": {"id": "alg-1", "course": "alg", "name": "ALG-1", "teacher": {"id": "t", "name": "T"}},
+          "marks": [{"mark": {"assignment": "a3", "score": "9", "comment": ""},
+                     "assignment": {"id": "a3", "title": "Lab", "points": 10.00}, "outcome": "dropped"}]}}}
+        `,
+    )
+    class = each("alg-1", "alg-3")
+    expect schedule(["ann,{class}"]) == gets("1 saved mark", class) and restored_in(class) == [lab]
   })
 }

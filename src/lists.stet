@@ -45,6 +45,7 @@ pub fn make(records: [Record], seats: Set<Seat>) -> List<TeacherList> {
         is_told(result, offer_spot(offer, offered), records)
           or is_settled_since(records, at, offer_spot(offer, offered))
       }
+      :came_back(_) => true
     }
   }
 
@@ -75,6 +76,7 @@ fn gather(records: [Record], seats: Set<Seat>) -> Pages {
       :departure(departure) =>
         pages.add_departure(departure, record.at, heading_for(departure, drops), done, restorations)
       :offer(offer) => pages.add_offer(offer, record.at, done, restorations)
+      :came_back(_) => {}
     }
   }
 
@@ -395,6 +397,7 @@ spec fn is_recorded(records: [Record], spot: Spot, text: Str) -> Bool {
       }
       :departure(departure) => says_not_copied(departure, departure.marks, spot, text)
       :offer(offer) => says_offered(offer, offer.marks, spot, text)
+      :came_back(_) => false
     }
   }
 }
@@ -472,6 +475,7 @@ spec fn Pages.covers(self, records: [Record], seats: Set<Seat>) -> Bool {
         @line_at(offer_spot(offer, offered)) is not none
           or is_settled_since(records, at, offer_spot(offer, offered))
       }
+      :came_back(_) => true
     }
   }
 }

@@ -1406,3 +1406,51 @@ test "a mark follows from a record that an earlier release saved" {
     expect schedule(["ann,{class}"]) == gets("1 saved mark", class) and restored_in(class) == [lab]
   })
 }
+
+// Ann is dropped, and put back in alg-1 by hand.
+fn with_return_by_hand(scene: fn()) {
+  with_algebra(() => {
+    expect schedule([]) == []
+    Peers.enroll("ann", "alg-1")
+    write_schedule(["ann,alg-1"])
+    scene()
+  })
+}
+
+test "after a return by hand, the first marks to be restored don't hold up the rest" {
+  with_return_by_hand(() => {
+    Peers.ignore_marks("a3", 409)
+    expect schedule(["ann,alg-1"]) == gets("2 saved marks", "alg-1")
+    expect_nothing_new()
+
+    Peers.accept_marks()
+    class = each("alg-1", "alg-3")
+    expect schedule(["ann,{class}"]) == gets("1 saved mark", class)
+    expect listed_under("Arrivals", "alg-1") == []
+  })
+}
+
+test "after a return by hand, a run that's killed at any write can be repeated" {
+  with_return_by_hand(() => {
+    run_until(Cut { writes: each(0..3), does_last_write: each(false, true), ending: :kill })
+    expect schedule(["ann,alg-1"]) == gets("3 saved marks", "alg-1")
+    expect Peers.marks("ann", "alg-1") == anns_marks("a")
+  })
+}
+
+test "after a return by hand, marks from another class cause no wait" {
+  with_algebra(() => {
+    expect schedule(["ann,alg-3"]) == [] and schedule([]) == []
+    Peers.enroll("ann", "alg-1")
+    expect schedule(["ann,alg-1"]) == gets("3 saved marks", "alg-1")
+    expect_nothing_new()
+  })
+}
+
+test "a student who returned by hand and was given a mark looks like one who never left" {
+  with_return_by_hand(() => {
+    Peers.grade("ann", "alg-1", mark("a1", "18"))
+    wait(10m)
+    expect schedule(["ann,alg-1"]) == [] and Peers.marks("ann", "alg-1") == [mark("a1", "18")]
+  })
+}

@@ -2,7 +2,7 @@
 // removed, so no later run can lose what an earlier one saved.
 import io
 import json { Json }
-import ./school { Assignment, Mark, Section, SectionId, Student, StudentId }
+import ./school { Assignment, Mark, Seat, Section, SectionId, Student, StudentId }
 
 // It's saved before the student is enrolled, so it's only an intention until they're in the class.
 pub data Arrival { student: Student, section: Section, from: Section? }
@@ -45,7 +45,21 @@ pub fn Offer.id_of(self, offered: OfferedMark) -> MarkId {
   MarkId { student: @student.id, from: offered.from.id, mark: offered.saved.mark }
 }
 
-pub type Event = arrivals(List<Arrival>) | departure(Departure) | offer(Offer)
+pub type Event =
+  | arrivals(List<Arrival>)
+  | departure(Departure)
+  | offer(Offer)
+  | came_back(Seat)  // the student was removed, and has been enrolled again by hand
+
+// The seats that a student arrives in, whether by a run or by hand.
+pub fn Event.seats_entered(self) -> List<Seat> {
+  match self {
+    :arrivals(arrivals) =>
+      arrivals.map(arrival => Seat { student: arrival.student.id, section: arrival.section.id })
+    :came_back(seat) => [seat]
+    :departure(_) | :offer(_) => []
+  }
+}
 
 pub data Record { at: Moment, event: Event }
 pub Record is Json { is_saved = true }

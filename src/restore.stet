@@ -15,6 +15,12 @@ data Candidate { from: Section, saved: SavedMark, target: Match }
 pub fn deliver(delivery: Delivery, notices: Notices, service: Service, edit saved: Report) -> Int {
   seat = delivery.seat()
   present = read_present_class(seat, service)
+
+  // Once they have a mark, nothing else would tell them from a student who never left.
+  if waits.has_come_back(delivery.left_at_version, present, has_later_arrival: false) {
+    saved.save(:came_back(seat))
+  }
+
   candidates = match_marks(delivery, present, service)
   copies = missing_copies(candidates, present.marks)
   for mark in copies { service.offer_mark(seat, mark) }
@@ -39,7 +45,7 @@ fn read_present_class(seat: Seat, service: Service) -> Enrollment {
 fn match_marks(delivery: Delivery, present: Enrollment, service: Service) -> List<Candidate> {
   batches = delivery.batches.filter(batch => {
     batch.departure.from.id != delivery.section.id
-      or waits.has_come_back(batch.departure, present, batch.has_later_arrival)
+      or waits.has_come_back(batch.departure.version, present, batch.has_later_arrival)
   })
 
   if batches.is_empty() { return [] }

@@ -9,7 +9,12 @@ pub data Batch { departure: Departure, marks: List<SavedMark>, has_later_arrival
 
 // What to offer to a student's present class, with the batch that was saved last first. If one is
 // from this very section, only the service can say whether its removal has happened.
-pub data Delivery { student: Student, section: Section, batches: List<Batch> = [] }
+pub data Delivery {
+  student: Student,
+  section: Section,
+  left_at_version: Text?,  // if the records have them leaving this section, and not arriving since
+  batches: List<Batch> = [],
+}
 
 pub fn Delivery.seat(self) -> Seat { Seat { student: @student.id, section: @section.id } }
 
@@ -18,6 +23,7 @@ pub fn find(records: [Record], rows: [Row], district: District) -> List<Delivery
   found = batches(records)
   students = Set.of(found.map(batch => batch.departure.student.id))
   classes = present_classes(students, rows, district)
+  versions = versions_left_at(records)
 
   var deliveries = Map<Seat, Delivery>()
   for batch in take found {
@@ -29,7 +35,8 @@ pub fn find(records: [Record], rows: [Row], district: District) -> List<Delivery
     student = district.students.get(batch.departure.student.id) else continue
     section = classes.get((student.id, course)) else continue
     seat = Seat { student: student.id, section: section.id }
-    deliveries.get_or_insert(seat, Delivery { student, section }).batches.push(batch)
+    empty = Delivery { student, section, left_at_version: versions.get(seat) }
+    deliveries.get_or_insert(seat, empty).batches.push(batch)
   }
 
   deliveries.values().reversed()
@@ -46,8 +53,7 @@ fn batches(records: [Record]) -> List<Batch> {
   var later_arrivals = Set<Seat>(), superseded = Set<Seat>()
   for record in reverse records {
     match record.event {
-      :arrivals(arrivals) => for arrival in arrivals {
-        seat = Seat { student: arrival.student.id, section: arrival.section.id }
+      :arrivals(_) | :came_back(_) => for seat in record.event.seats_entered() {
         _ = superseded.swap_remove(seat)
         later_arrivals.add(seat)
       }
@@ -68,6 +74,19 @@ fn batches(records: [Record]) -> List<Batch> {
   }
 
   found
+}
+
+// The version in each departure that has no arrival after it.
+fn versions_left_at(records: [Record]) -> Map<Seat, Text> {
+  var versions = Map<Seat, Text>()
+  for record in records {
+    for seat in record.event.seats_entered() { _ = versions.swap_remove(seat) }
+    if record.event is :departure(departure) and departure.version is some(version) {
+      versions[Seat { student: departure.student.id, section: departure.from.id }] = version
+    }
+  }
+
+  versions
 }
 
 // For each of these students, the only section of a course that they're in, if the export lists
@@ -112,7 +131,7 @@ pub fn Notices.new(records: [Record]) -> Notices {
   var latest = Map<MarkId, Notice>()
   for record in records {
     match record.event {
-      :arrivals(_) => {}
+      :arrivals(_) | :came_back(_) => {}
       :departure(departure) => for saved in departure.marks {
         if saved.outcome is :copied {
           _ = latest.swap_remove(departure.id_of(saved))

@@ -3,7 +3,7 @@
 import ./classroom { Enrollment, Service }
 import ./export { Row }
 import ./plan
-import ./report { Departure, Record }
+import ./report { Record }
 import ./school { Seat, Section, Student }
 
 // A removal is sent this soon after its record, or not at all.
@@ -31,14 +31,12 @@ pub fn find(records: [Record], rows: [Row], service: Service, now: Moment) -> Li
     if time_left <= 0s { continue }
 
     match record.event {
-      :arrivals(arrivals) => for arrival in arrivals {
-        later_arrivals.add(Seat { student: arrival.student.id, section: arrival.section.id })
-      }
+      :arrivals(_) | :came_back(_) => later_arrivals.extend(record.event.seats_entered())
       :departure(departure) => {
         seat = Seat { student: departure.student.id, section: departure.from.id }
         if not listed.has(seat) or waits.has(seat) { continue }
         current = service.enrollment(seat) else continue
-        if has_come_back(departure, current, later_arrivals.has(seat)) { continue }
+        if has_come_back(departure.version, current, later_arrivals.has(seat)) { continue }
         waits[seat] = Wait { student: departure.student, section: departure.from, time_left }
       }
       :offer(_) => {}
@@ -48,12 +46,13 @@ pub fn find(records: [Record], rows: [Row], service: Service, now: Moment) -> Li
   waits.values().reversed()
 }
 
-// Tells a student who was removed, and is in the class again, from one who never left.
-pub fn has_come_back(departure: Departure, current: Enrollment, has_later_arrival: Bool) -> Bool {
-  if departure.version == current.version { return false }
+// Tells a student who was removed, and is in the class again, from one who never left. `version`
+// is the one in the record of their departure.
+pub fn has_come_back(version: Text?, current: Enrollment, has_later_arrival: Bool) -> Bool {
+  if version == current.version { return false }
 
   // A new version may only mean a new mark. But someone who is enrolled by hand starts with none.
-  has_later_arrival or departure.version is not none and current.marks.is_empty()
+  has_later_arrival or version is not none and current.marks.is_empty()
 }
 
 pub fn Wait.description(self) -> Text {

@@ -288,6 +288,7 @@ fn why_not_copied(outcome: Outcome) -> Text? {
     :several_matches => "Several assignments have that title and total."
     :already_marked(theirs) => "This class already has {score_and_comment(theirs)}."
     :not_accepted => "The classroom service didn't accept it."
+    :failed => "The classroom service failed, and the next run will try again."
   }
 }
 

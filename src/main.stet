@@ -274,21 +274,22 @@ fn offer_saved_marks(deliveries: [Delivery], service: Service, edit saved: Repor
   notices = Notices(saved.records)
   var are_all_offered = true
   for delivery in deliveries {
-    restored = restore.deliver(delivery, notices, service, edit saved) catch e {
+    var restored = 0, reason: Text? = none
+    restore.deliver(delivery, notices, service, edit saved, edit restored) catch e {
       reason = match e {
         error.Error(from_service) => from_service.operator_message()
         io.Error(from_disk) => "can't write to the report folder: {from_disk}"
       }
-
-      who = "{delivery.student.label()} in {delivery.section.label()}"
-      warn("not finished: the saved marks of {who}: {reason}")
-      are_all_offered = false
-      if service.is_available() { continue }
-      warn("the service isn't available, so the other saved marks are left for the next run")
-      break
     }
 
     if restored > 0 { say(restore.description(delivery, restored)) }
+    why = reason else continue
+    who = "{delivery.student.label()} in {delivery.section.label()}"
+    warn("not finished: the saved marks of {who}: {why}")
+    are_all_offered = false
+    if service.is_available() { continue }
+    warn("the service isn't available, so the other saved marks are left for the next run")
+    break
   }
 
   are_all_offered

@@ -1454,3 +1454,105 @@ test "a student who returned by hand and was given a mark looks like one who nev
     expect schedule(["ann,alg-1"]) == [] and Peers.marks("ann", "alg-1") == [mark("a1", "18")]
   })
 }
+
+// ## Failures with saved marks
+
+const failed = "The classroom service failed, and the next run will try again."
+
+// Ann and Bo have been dropped from alg-1, and the export puts them in alg-3.
+fn with_two_returns(scene: fn()) {
+  with_algebra(() => {
+    Peers.grade("bo", "alg-1", mark("a1", "12"))
+    expect schedule([]) == []
+    write_schedule(["ann,alg-3", "bo,alg-3"])
+    scene()
+  })
+}
+
+test "trouble with one student's saved marks doesn't hold up the others" {
+  with_two_returns(() => {
+    path = "/sections/alg-3/students/ann/marks"
+    set_peer_behavior("classroom", Behavior { path, response: :status(500) })
+    run = run_apply()
+    expect run.exit_code == 1 and run.stderr.contains("saved marks of ANN (ann) in ALG-3 (alg-3)")
+    expect run.stdout.ends_with(
+      "BO (bo) gets 1 saved mark in ALG-3 (alg-3)\nMade 2 of 2 changes.\n"
+    )
+    expect not run.stdout.contains("(ann) gets") and not_copied_to("alg-3").has("{lab}. {failed}")
+
+    set_peer_behavior("classroom", Behavior {})
+    expect schedule(["ann,alg-3", "bo,alg-3"]) == gets("3 saved marks", "alg-3")
+    expect Peers.marks("ann", "alg-3") == anns_marks("c") and not_copied_to("alg-3") == []
+  })
+}
+
+test "a mark that arrived before a failure is restored, and stays cleared while that goes on" {
+  with_two_returns(() => {
+    Peers.ignore_marks("c2", each(403, 404, 500))
+    run = run_apply()
+    expect run.exit_code == 1 and run.stdout.contains("ANN (ann) gets 1 saved mark in")
+    expect not_copied_to("alg-3") == ["{essay}. {failed}", "{lab}. {failed}"]
+
+    Peers.clear_mark("ann", "alg-3", "c1")
+    records = saved_records()
+    expect run_apply().exit_code == 1 and saved_records() == records
+    expect Peers.marks("ann", "alg-3") == []
+  })
+}
+
+test "no saved mark is sent if a class's assignments can't be read" {
+  with_two_returns(() => {
+    path = "/sections/{each("alg-1", "alg-3")}/assignments"
+    set_peer_behavior("classroom", Behavior { path, response: :status(each(404, 500)) })
+    expect run_apply().exit_code == 1 and Peers.marks("ann", "alg-3") == []
+  })
+}
+
+test "an outage leaves the other saved marks for the next run" {
+  with_two_returns(() => {
+    Peers.fail_at_write(each(1, 2), false)
+    run = run_apply()
+    expect run.exit_code == 1 and run.stderr.count("not finished") == 1
+    expect run.stderr.contains("left for the next run")
+
+    Peers.recover()
+    expect schedule(["ann,alg-3", "bo,alg-3"]).size == 2
+  })
+}
+
+test "a restoring run that's killed at any write and repeated ends the same" {
+  with_algebra(() => {
+    expect schedule([]) == []
+    write_schedule(["ann,alg-3"])
+    ending = each(Ending.all)
+    run_until(Cut { writes: each(0..4), does_last_write: each(false, true), ending })
+    expect schedule(["ann,alg-3"]) == gets("3 saved marks", "alg-3")
+    expect_restored_in_alg_3()
+  })
+}
+
+test "whatever fails while marks are restored, another run ends the same" {
+  set_time_limit(300s)
+  with_algebra(() => {
+    expect schedule([]) == []
+    write_schedule(["ann,alg-3"])
+    _ = simulate(() => run_apply())
+    power_loss()
+
+    expect run_apply().exit_code == 0
+    wait(5m)
+    expect Set.of(Peers.marks("ann", "alg-3") else []) == Set.of(anns_marks("c"))
+    expect restored_in("alg-3").size == 3 and list_for("alg-3").count("ANN") == 4
+    expect not list_for("alg-1").contains("ANN")
+    expect_nothing_new()
+  })
+}
+
+test "two people can restore marks at once, and each is announced once" {
+  set_time_limit(300s)
+  with_two_returns(() => {
+    runs = simulate(only: [], () => tasks.map_index(2, _ => run_apply()))
+    expect runs.sum(run => run.stdout.count(" gets ")) == 2
+    expect Peers.marks("ann", "alg-3") == anns_marks("c") and restored_in("alg-3").size == 4
+  })
+}

@@ -16,6 +16,7 @@ pub type Outcome =
   | already_marked(Mark)  // the new class has this other mark, which stands
   | not_accepted          // the service wouldn't keep the copy
   | restored              // read back from the student's present class, after waiting
+  | failed                // the service failed before the waiting mark was in that class
 
 // `assignment` is none if the old class no longer lists it.
 pub data SavedMark { mark: Mark, assignment: Assignment?, outcome: Outcome }

@@ -11,8 +11,14 @@ import ./waits
 // A waiting mark, and the assignment that it has in the present class.
 data Candidate { from: Section, saved: SavedMark, target: Match }
 
-// Returns how many marks were restored.
-pub fn deliver(delivery: Delivery, notices: Notices, service: Service, edit saved: Report) -> Int {
+// Sets `restored` to the number of marks that it has recorded as restored, even if it then fails.
+pub fn deliver(
+  delivery: Delivery,
+  notices: Notices,
+  service: Service,
+  edit saved: Report,
+  edit restored: Int,
+) {
   seat = delivery.seat()
   present = read_present_class(seat, service)
 
@@ -23,18 +29,30 @@ pub fn deliver(delivery: Delivery, notices: Notices, service: Service, edit save
 
   candidates = match_marks(delivery, present, service)
   copies = missing_copies(candidates, present.marks)
-  for mark in copies { service.offer_mark(seat, mark) }
+  failure = send(copies, seat, service)
 
-  // Only what's read back counts, whatever the service said about each copy.
+  // Only what's read back counts, whatever the service said about each copy. That's recorded even
+  // after a failure, or one that kept happening would leave the teacher untold.
+  if_missing: Outcome = if failure is none { :not_accepted } else { :failed }
   seen = if copies.is_empty() { present } else { read_present_class(seat, service) }
   marks = candidates.map(candidate => OfferedMark {
     from: candidate.from,
-    saved: SavedMark { ..candidate.saved, outcome: candidate.outcome(seen.marks) },
+    saved: SavedMark { ..candidate.saved, outcome: candidate.outcome(seen.marks, if_missing) },
   })
 
   news = notices.news_in(Offer { student: delivery.student, to: delivery.section, marks })
   if not news.marks.is_empty() { saved.save(:offer(news)) }
-  news.marks.count(offered => offered.saved.outcome is :restored)
+  restored = news.marks.count(offered => offered.saved.outcome is :restored)
+  if failure is some(e) { fail e }
+}
+
+// Stops at the first failure and returns it, so that no mark goes ahead of its turn.
+fn send(copies: [Mark], seat: Seat, service: Service) -> error.Error? {
+  for mark in copies {
+    service.offer_mark(seat, mark) catch e { return e }
+  }
+
+  none
 }
 
 fn read_present_class(seat: Seat, service: Service) -> Enrollment {
@@ -90,12 +108,12 @@ fn missing_copies(candidates: [Candidate], marks: [Mark]) -> List<Mark> {
   })
 }
 
-fn Candidate.outcome(self, marks: [Mark]) -> Outcome {
+fn Candidate.outcome(self, marks: [Mark], if_missing: Outcome) -> Outcome {
   match @target {
     :nothing => :no_match
     :several => :several_matches
     :one(target) => {
-      found = mark_for(target, marks) else return :not_accepted
+      found = mark_for(target, marks) else return if_missing
       is_the_same = found == Mark { ..@saved.mark, assignment: target }
       if is_the_same { :restored } else { :already_marked(found) }
     }

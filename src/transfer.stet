@@ -269,7 +269,7 @@ spec fn is_true_outcome(
 ) -> Bool {
   match outcome {
     :copied => any found in new_marks { is_copy(found, mark, old_class, new_class) }
-    :dropped | :restored => false
+    :dropped | :restored | :failed => false
     :already_marked(theirs) => new_marks.has(theirs)
       and (theirs.score != mark.score or theirs.comment != mark.comment)
       and is_match(mark.assignment, theirs.assignment, old_class, new_class)

@@ -43,8 +43,8 @@ pub fn find(records: [Record], rows: [Row], district: District) -> List<Delivery
 }
 
 table is_waiting(outcome: Outcome) -> Bool {
-  :dropped or :no_match or :several_matches or :not_accepted => true
-  :copied or :restored or :already_marked(_)                 => false
+  :dropped or :no_match or :several_matches or :not_accepted or :failed => true
+  :copied or :restored or :already_marked(_)                            => false
 }
 
 // The one that was saved last comes first.

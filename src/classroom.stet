@@ -3,7 +3,7 @@ import error
 import json { Json }
 import tasks
 import web
-import ./school { Assignment, District, Mark, Seat, Section, SectionId, Student }
+import ./school { Assignment, District, Gradebook, Mark, Seat, Section, SectionId, Student }
 
 pub type Service { api: web.Client }
 
@@ -105,6 +105,8 @@ pub type Enrollment {
   pub readonly marks: List<Mark>,
   pub readonly version: Text,
 }
+
+pub fn Enrollment.gradebook(self) -> Gradebook { Gradebook { marks: @marks, version: @version } }
 
 data EnrollmentBody is Json { version: Text, marks: List<Mark> }
 

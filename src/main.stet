@@ -1,4 +1,4 @@
-// roster-transfer plan EXPORT
+// roster-transfer plan EXPORT [--report FOLDER]
 // roster-transfer apply EXPORT --report FOLDER [--max-drops N]
 //
 // CLASSROOM_URL says where the classroom service is, and CLASSROOM_TOKEN is its token.
@@ -9,6 +9,7 @@ import printf
 import web
 import ./classroom { Service }
 import ./export { Row }
+import ./forecast
 import ./lists
 import ./plan { Change, Plan }
 import ./report { Record, Report }
@@ -22,8 +23,12 @@ import ./waits
 data Options { command: Command }
 
 type Command =
-  | plan(export: cli.File)          // show what would change, and change nothing
-  | apply(export: cli.File, Apply)  // make the changes
+  | plan(export: cli.File, Preview)  // show what would change, and change nothing
+  | apply(export: cli.File, Apply)   // make the changes
+
+data Preview {
+  report: cli.File?,  // also show who would get the marks that are saved there
+}
 
 data Apply {
   report: cli.File,  // for saved marks and teachers' lists; use the same folder all term
@@ -36,6 +41,7 @@ type DropLimit = Int where it >= 0, "must be a whole number from 0 up"
 const usual_max_drops = 25
 
 Options is cli.Cli { command as "COMMAND" }
+Preview is cli.Cli { report as "--report FOLDER" }
 Apply is cli.Cli { report as "--report FOLDER", max_drops as "--max-drops N" }
 
 // The run ended before it changed anything.
@@ -173,17 +179,29 @@ fn too_many_drops(planned: Plan, limit: DropLimit) -> Text? {
     + "If it's complete, apply it with --max-drops {drops}"
 }
 
-fn preview(export_file: Path) -> u8 {
+fn preview(export_file: Path, folder: Path?) -> u8 {
   // A preview only reads.
   claim never uses network except [web.Client.get_json]
   claim never uses files except [files.read]
 
+  records = if folder is some(path) { read_report(path) } else { [] }
   (service, rows) = start(export_file)
-  (_, planned) = compare(service, rows)
+  (district, planned) = compare(service, rows)
+  restorations = forecast.saved_marks(records, rows, district, planned.changes, service) catch e {
+    fail unreadable(e)
+  }
+
   for change in planned.changes { say(change.description()) }
+  for line in restorations { say(line) }
   say("{planned.changes.size.with_noun("change", "changes")} to make.")
   if too_many_drops(planned, usual_max_drops) is some(message) { warn(message) }
   if planned.unclear.is_empty() { 0 } else { exit_unfinished }
+}
+
+fn read_report(folder: Path) -> List<Record> {
+  report.read_only(folder) catch e {
+    fail CannotStart { message: "can't read the report folder {folder.display()}: {e}" }
+  }
 }
 
 // Returns the plan if it's safe to make, and otherwise gives every reason why it isn't.
@@ -329,7 +347,7 @@ fn main() -> u8 {
 
 fn run(command: Command) -> u8 {
   match command {
-    :plan(export_file) => preview(export_file.path())
+    :plan(export_file, options) => preview(export_file.path(), options.report?.path())
     :apply(export_file, options) =>
       apply(export_file.path(), options.report.path(), options.max_drops)
   }

@@ -1122,12 +1122,16 @@ fn write_schedule(rows: [Str]) {
   write_export(whole.map(row => row[..]))
 }
 
+fn saved_mark_lines(run: CommandResult) -> List<Text> {
+  run.stdout.lines().filter(line => line.contains(" gets ")).map(line => "{line}")
+}
+
 // Expects the run to finish, and returns its lines about saved marks.
 fn schedule(rows: [Str]) -> List<Text> {
   write_schedule(rows)
   run = run_apply()
   expect run.exit_code == 0 and run.stderr == ""
-  run.stdout.lines().filter(line => line.contains(" gets ")).map(line => "{line}")
+  saved_mark_lines(run)
 }
 
 fn gets(marks: Str, class: Str) -> List<Text> {
@@ -1554,5 +1558,94 @@ test "two people can restore marks at once, and each is announced once" {
     runs = simulate(only: [], () => tasks.map_index(2, _ => run_apply()))
     expect runs.sum(run => run.stdout.count(" gets ")) == 2
     expect Peers.marks("ann", "alg-3") == anns_marks("c") and restored_in("alg-3").size == 4
+  })
+}
+
+// ## Previewing saved marks
+
+fn run_plan_with_report() -> CommandResult { run_command("plan export.csv --report report") }
+
+test "plan says who would get saved marks if it's given the folder, and changes nothing" {
+  with_algebra(() => {
+    expect schedule([]) == []
+    write_schedule(["ann,alg-3"])
+    (since, records, earlier_lists) = (checkpoint(), saved_records(), all_lists())
+    joins = "ANN (ann) joins ALG-3 (alg-3)"
+    expect run_plan() == CommandResult { stdout: lines([joins, "1 change to make."]) }
+    expect run_plan_with_report() == CommandResult {
+      stdout: lines([joins, "ANN (ann) gets 3 saved marks in ALG-3 (alg-3)", "1 change to make."]),
+    }
+
+    expect since.outgoing_calls("").size == since.outgoing_calls("GET").size
+    expect saved_records() == records and all_lists() == earlier_lists
+  })
+}
+
+// Applies the export, and returns the lines about saved marks, which plan has to foresee.
+fn preview_and_schedule(rows: [Str]) -> List<Text> {
+  write_schedule(rows)
+  preview = run_plan_with_report()
+  expect preview.exit_code == 0
+  printed = schedule(rows)
+  expect saved_mark_lines(preview) == printed
+  printed
+}
+
+test "plan allows for the marks that a switch will copy first" {
+  with_algebra(() => {
+    expect schedule(["ann,alg-2"]) == []
+    Peers.assign("alg-2", "b3", "Lab")
+    score = each("6", "9")
+    Peers.grade("ann", "alg-2", mark("b3", score))
+    class = each("alg-1", "alg-3")
+    expect preview_and_schedule(["ann,{class}"])
+      == gets(if score == "9" { "2 saved marks" } else { "1 saved mark" }, class)
+  })
+}
+
+test "plan doesn't count the marks of a departure that will be made again" {
+  with_algebra(() => {
+    write_schedule([each("ann,alg-2", "ann,bio-1")])
+    expect run_with(:timed_out) == 1
+    wait(10m)
+    expect preview_and_schedule(["ann,{each("alg-1", "alg-3")}"]) == []
+  })
+}
+
+test "plan counts a return by hand, and a copy that the service has been refusing" {
+  with_return_by_hand(() => {
+    Peers.ignore_marks("a3", 409)
+    expect saved_mark_lines(run_plan_with_report()) == gets("3 saved marks", "alg-1")
+    expect saved_mark_lines(run_apply()) == gets("2 saved marks", "alg-1")
+    expect saved_mark_lines(run_plan_with_report()) == gets("1 saved mark", "alg-1")
+  })
+}
+
+test "plan reads the folder first, and names one that's missing or a record that's damaged" {
+  with_algebra(() => {
+    expect schedule([]) == []
+    expect is_refused(
+      run_command("CLASSROOM_URL= plan export.csv --report report"),
+      "CLASSROOM_URL",
+    )
+    for export in ["export.csv", "missing.csv", "export.csv"] {
+      expect is_refused(run_command("CLASSROOM_URL= plan {export} --report last-term"), "last-term")
+    }
+
+    expect is_refused(run_command("plan export.csv --report"), "--report")
+    write_file("report/records/000002.json", "\{\n")
+    expect is_refused(run_command("CLASSROOM_URL= plan export.csv --report report"), "000002.json")
+    expect is_refused(run_command("CLASSROOM_URL= plan export.csv"), "CLASSROOM_URL")
+
+    write_file("new/notes.txt", "")
+    expect run_command("plan export.csv --report new").exit_code == 0
+  })
+}
+
+test "plan prints nothing if it can't read what the saved marks need" {
+  with_two_returns(() => {
+    path = "/sections/alg-3/assignments"
+    set_peer_behavior("classroom", Behavior { path, response: :status(500) })
+    expect is_refused(run_plan_with_report(), "can't read the classrooms")
   })
 }

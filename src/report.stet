@@ -107,6 +107,17 @@ pub fn open(folder: Path) -> Report {
   io.make_private_folders("{folder}/records")
   io.make_private_folders("{folder}/teachers")
 
+  (records, last_number) = read_records(folder)
+  Report { folder, records, last_number, lock }
+}
+
+// For a preview, which doesn't make the folder or keep other runs out of it.
+pub fn read_only(folder: Path) -> List<Record> {
+  if io.list_names(folder).has("records") { read_records(folder).0 } else { [] }
+}
+
+// Returns the records, oldest first, and the last one's number.
+fn read_records(folder: Path) -> (List<Record>, Int) {
   var records = List<Record>(), last_number = 0
   names = io.list_names("{folder}/records").sorted_by(name => record_number(name) else 0)
   for at, name in names {
@@ -123,7 +134,7 @@ pub fn open(folder: Path) -> Report {
     records.push(json.decode_saved<Record>(contents) catch _ { fail Problem.damaged(name) })
   }
 
-  Report { folder, records, last_number, lock }
+  (records, last_number)
 }
 
 fn record_name(number: Int) -> Text {

@@ -1,10 +1,10 @@
 // Offers waiting marks to a student's present class, and records what becomes of them. It can stop
 // at any point, and be finished by a later run.
 import error
-import ./classroom { Enrollment, Service }
+import ./classroom { Service }
 import ./matching { Match }
 import ./report { MarkId, Offer, OfferedMark, Outcome, Report, SavedMark }
-import ./school { Assignment, Mark, Seat, Section, mark_for }
+import ./school { Assignment, Gradebook, Mark, Seat, Section, enter_if_unmarked, mark_for }
 import ./waiting { Batch, Delivery, Notices }
 import ./waits
 
@@ -20,7 +20,7 @@ pub fn deliver(
   edit restored: Int,
 ) {
   seat = delivery.seat()
-  present = read_present_class(seat, service)
+  present = read_gradebook(seat, service)
 
   // Once they have a mark, nothing else would tell them from a student who never left.
   if waits.has_come_back(delivery.left_at_version, present, has_later_arrival: false) {
@@ -34,7 +34,7 @@ pub fn deliver(
   // Only what's read back counts, whatever the service said about each copy. That's recorded even
   // after a failure, or one that kept happening would leave the teacher untold.
   if_missing: Outcome = if failure is none { :not_accepted } else { :failed }
-  seen = if copies.is_empty() { present } else { read_present_class(seat, service) }
+  seen = if copies.is_empty() { present } else { read_gradebook(seat, service) }
   marks = candidates.map(candidate => OfferedMark {
     from: candidate.from,
     saved: SavedMark { ..candidate.saved, outcome: candidate.outcome(seen.marks, if_missing) },
@@ -55,12 +55,21 @@ fn send(copies: [Mark], seat: Seat, service: Service) -> error.Error? {
   none
 }
 
-fn read_present_class(seat: Seat, service: Service) -> Enrollment {
-  service.enrollment(seat) else fail error.other("the class doesn't have the student")
+// Returns how many marks `deliver` would restore, if the service took every copy.
+pub fn foresee(delivery: Delivery, present: Gradebook, service: Service) -> Int {
+  candidates = match_marks(delivery, present, service)
+  var marks = copy present.marks
+  for mark in missing_copies(candidates, present.marks) { enter_if_unmarked(edit marks, mark) }
+  candidates.count(candidate => candidate.outcome(marks, if_missing: :not_accepted) is :restored)
+}
+
+pub fn read_gradebook(seat: Seat, service: Service) -> Gradebook {
+  found = service.enrollment(seat) else fail error.other("the class doesn't have the student")
+  found.gradebook()
 }
 
 // They're in the order in which to offer them.
-fn match_marks(delivery: Delivery, present: Enrollment, service: Service) -> List<Candidate> {
+fn match_marks(delivery: Delivery, present: Gradebook, service: Service) -> List<Candidate> {
   batches = delivery.batches.filter(batch => {
     batch.departure.from.id != delivery.section.id
       or waits.has_come_back(batch.departure.version, present, batch.has_later_arrival)

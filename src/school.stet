@@ -38,6 +38,14 @@ pub data Assignment is Json { id: AssignmentId, title: Text, points: Points }
 // The score is text, such as "17.5", "B+" or "excused", and is passed on exactly as it came.
 pub data Mark is Json { assignment: AssignmentId, score: Text, comment: Text = "" }
 
+// A student's marks in a section. `version` is none if they're only foreseen, and so will be new.
+pub data Gradebook { marks: List<Mark>, version: Text? }
+
+// What the service does with a copy that it takes.
+pub fn enter_if_unmarked(edit marks: List<Mark>, mark: Mark) {
+  if mark_for(mark.assignment, marks) is none { marks.push(mark) }
+}
+
 pub fn mark_for(assignment: AssignmentId, marks: [Mark]) -> Mark? {
   marks.first_where(mark => mark.assignment == assignment)
 }

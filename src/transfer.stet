@@ -5,7 +5,9 @@ import ./classroom { Enrollment, Service }
 import ./matching
 import ./plan { Change }
 import ./report { Arrival, Departure, Outcome, Record, Report, SavedMark }
-import ./school { Assignment, AssignmentId, Mark, Seat, Section, Student, mark_for }
+import ./school {
+  Assignment, AssignmentId, Mark, Seat, Section, Student, enter_if_unmarked, mark_for,
+}
 import ./waits
 
 // Saves who is about to arrive. Once a student has joined a class, no later plan mentions them, so
@@ -119,11 +121,7 @@ fn leave_for(student: Student, from: Section, to: Section, service: Service, edi
 
   // Only what's read back counts, whatever the service said about each copy.
   arrived = read_new_class(new_seat, service)
-  marks = leaving.marks.map(mark => SavedMark {
-    mark,
-    assignment: assignment_of(mark, classes.from),
-    outcome: outcome_of(mark, classes, arrived.marks),
-  })
+  marks = leaving.marks.map(mark => classes.to_save(mark, arrived.marks))
 
   // This step keeps the proof of `make`'s claim about the record quick.
   prove every kept in marks {
@@ -132,6 +130,25 @@ fn leave_for(student: Student, from: Section, to: Section, service: Service, edi
 
   departure = Departure { student, from, to, marks, version: leaving.version }
   save_and_remove(departure, leaving, service, edit saved)
+}
+
+// Returns what a switch would record if the service took every copy, and adds those to `new_marks`.
+pub fn foresee_switch(
+  student: Student,
+  from: Section,
+  to: Section,
+  service: Service,
+  edit new_marks: List<Mark>,
+) -> Departure? {
+  leaving = try service.enrollment(Seat { student: student.id, section: from.id })
+  classes = Classes { from: service.assignments(from.id), to: service.assignments(to.id) }
+  for mark in leaving.marks {
+    :one(target) = classes.match_for(mark) else continue
+    enter_if_unmarked(edit new_marks, Mark { ..mark, assignment: target })
+  }
+
+  marks = leaving.marks.map(mark => classes.to_save(mark, new_marks))
+  Departure { student, from, to, marks, version: leaving.version }
 }
 
 // A later run only waits so long after the record's time, so no try is sent after the deadline.
@@ -154,6 +171,11 @@ data Classes { from: List<Assignment>, to: List<Assignment> }
 fn Classes.match_for(self, mark: Mark) -> matching.Match {
   source = assignment_of(mark, @from) else return :nothing
   matching.find(source, @from, @to)
+}
+
+fn Classes.to_save(self, mark: Mark, new_marks: [Mark]) -> SavedMark {
+  outcome = outcome_of(mark, self, new_marks)
+  SavedMark { mark, assignment: assignment_of(mark, @from), outcome }
 }
 
 fn copy_marks(marks: [Mark], classes: Classes, seat: Seat, service: Service) {

@@ -1,10 +1,10 @@
 // No run can call back a removal that an earlier one sent. So an export that puts the student back
 // has to wait until that removal has happened, or is too old to.
-import ./classroom { Enrollment, Service }
+import ./classroom { Service }
 import ./export { Row }
 import ./plan
 import ./report { Record }
-import ./school { Seat, Section, Student }
+import ./school { Gradebook, Seat, Section, Student }
 
 // A removal is sent this soon after its record, or not at all.
 pub const time_to_send = 5m
@@ -36,7 +36,10 @@ pub fn find(records: [Record], rows: [Row], service: Service, now: Moment) -> Li
         seat = Seat { student: departure.student.id, section: departure.from.id }
         if not listed.has(seat) or waits.has(seat) { continue }
         current = service.enrollment(seat) else continue
-        if has_come_back(departure.version, current, later_arrivals.has(seat)) { continue }
+        if has_come_back(departure.version, current.gradebook(), later_arrivals.has(seat)) {
+          continue
+        }
+
         waits[seat] = Wait { student: departure.student, section: departure.from, time_left }
       }
       :offer(_) => {}
@@ -48,8 +51,8 @@ pub fn find(records: [Record], rows: [Row], service: Service, now: Moment) -> Li
 
 // Tells a student who was removed, and is in the class again, from one who never left. `version`
 // is the one in the record of their departure.
-pub fn has_come_back(version: Text?, current: Enrollment, has_later_arrival: Bool) -> Bool {
-  if version == current.version { return false }
+pub fn has_come_back(version: Text?, current: Gradebook, has_later_arrival: Bool) -> Bool {
+  if version is not none and version == current.version { return false }
 
   // A new version may only mean a new mark. But someone who is enrolled by hand starts with none.
   has_later_arrival or version is not none and current.marks.is_empty()

@@ -7,6 +7,7 @@ import server/scenarios {
   start_command, wait, write_file,
 }
 import ./fake_service { mark, new_service }
+import ./follow_model { Course, Pupil }
 import ./report { Outcome, Record }
 import ./samples { section, section_ids }
 import ./school { Mark }
@@ -1647,5 +1648,91 @@ test "plan prints nothing if it can't read what the saved marks need" {
     path = "/sections/alg-3/assignments"
     set_peer_behavior("classroom", Behavior { path, response: :status(500) })
     expect is_refused(run_plan_with_report(), "can't read the classrooms")
+  })
+}
+
+// ## Saved marks over a term
+
+table Class | id: Str {
+  first     | "alg-1"
+  second    | "alg-2"
+  third     | "alg-3"
+}
+
+type Title = quiz | essay | lab
+type Score = Int where 1 <= it <= 3
+
+// What teachers may do before an export is applied. A mark with no score is cleared.
+data Turn {
+  marking: (Position, Score?)?,
+  renaming: (Class, Position, Title)?,
+  locked: (Class, Position)?,
+  class: Class?,
+}
+
+type Turns = List<Turn> where it.size <= 8
+
+fn take_teachers_turn(turn: Turn, edit course: Course, edit ann: Pupil) {
+  if turn.marking is some((at, score)) and copy ann.class is some(class) {
+    _ = ann.scores.swap_remove(at)
+    Peers.clear_mark("ann", class, assignment_id(class, at))
+    if score is some(given) {
+      ann.scores[at] = "{given}"
+      Peers.grade("ann", class, mark(assignment_id(class, at), "{given}"))
+    }
+  }
+
+  if turn.renaming is some((class, at, title)) {
+    course.titles[class.id][at] = title.name
+    Peers.rename(class.id, assignment_id(class.id, at), title.name)
+  }
+
+  course.locked.clear()
+  Peers.accept_marks()
+  if turn.locked is some((class, at)) {
+    course.locked.add(("{class.id}", at))
+    Peers.ignore_marks(assignment_id(class.id, at), 409)
+  }
+}
+
+test "over a term, saved marks go where a model says, and plan foresees it" (turns: Turns) {
+  set_time_limit(300s)
+  var course = Course {
+    titles: Map.of_pairs([
+      ("alg-1", ["quiz", "essay", "lab"]),
+      ("alg-2", ["essay", "trip", "game"]),
+      ("alg-3", ["lab", "quiz", "quiz"]),
+    ]),
+  }
+
+  var ann = Pupil { class: "alg-1", scores: Map.of_pairs([(0, "1"), (1, "2"), (2, "3")]) }
+  for class, listed in course.titles {
+    for at, title in listed { Peers.assign(class, assignment_id(class, at), title) }
+  }
+
+  for at, score in ann.scores {
+    Peers.grade("ann", "alg-1", mark(assignment_id("alg-1", at), score))
+  }
+
+  with_export([], () => {
+    expect schedule(["ann,alg-1"]) == []  // This makes the folder.
+    for turn in turns {
+      take_teachers_turn(turn, edit course, edit ann)
+      told = ann.move(course, turn.class.map(class => "{class.id}"))
+      class = copy ann.class else {
+        expect preview_and_schedule([]) == []
+        continue
+      }
+
+      row = "ann,{class}"
+      printed = if turn.locked is none { preview_and_schedule([row]) } else { schedule([row]) }
+      count = told.restored.size.with_noun("saved mark", "saved marks")
+      expect printed == if told.restored.is_empty() { [] } else { gets(count, class) }
+      expect Set.of(Peers.marks("ann", class) else [])
+        == Set.of(ann.scores.map((at, score) => mark(assignment_id(class, at), score)))
+      expect told.restored.all(line => restored_in(class).has(line))
+      expect told.not_copied.all(line => not_copied_to(class).any(other => other.starts_with(line)))
+      expect_nothing_new()
+    }
   })
 }

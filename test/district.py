@@ -1,6 +1,7 @@
 #!/usr/bin/env python3
 # Runs the built program over a real socket, on a district in which one student in eleven switches a
 # section and another swaps a course. The first run is killed partway, and a second finishes.
+# Then it's all undone, and the saved marks come back.
 # Set STUDENTS to try a larger district.
 import http.server
 import itertools
@@ -50,6 +51,7 @@ for n, student in enumerate(s["id"] for s in students):
             drops.append((student, old))
         wanted.add((student, new))
 
+at_first = {(student, section) for section, roster in rosters.items() for student in roster}
 lock = threading.Lock()
 removals = itertools.count(1)
 halfway = threading.Event()
@@ -127,16 +129,24 @@ class Server(http.server.ThreadingHTTPServer):
 server = Server(("127.0.0.1", int(os.environ["PORT"])), Handler)
 threading.Thread(target=server.serve_forever, daemon=True).start()
 env = {**os.environ, "CLASSROOM_URL": f"http://127.0.0.1:{server.server_port}/api", "CLASSROOM_TOKEN": "test-token"}
-pathlib.Path("export.csv").write_text("student_id,section_id\n" + "".join(f"{a},{b}\n" for a, b in sorted(wanted)))
 
 
-def last_line_of(command):
+def write_export(rows):
+    pathlib.Path("export.csv").write_text("student_id,section_id\n" + "".join(f"{a},{b}\n" for a, b in sorted(rows)))
+
+
+def lines_of(command):
     start = time.monotonic()
     output = subprocess.run(command, env=env, check=True, stdout=subprocess.PIPE, text=True).stdout
     print(f"{command[1]} took {time.monotonic() - start:.1f} s")
-    return output.splitlines()[-1]
+    return output.splitlines()
 
 
+def last_line_of(command):
+    return lines_of(command)[-1]
+
+
+write_export(wanted)
 plan = [os.environ["PROGRAM"], "plan", "export.csv"]
 apply = [os.environ["PROGRAM"], "apply", "export.csv", "--report", "report", "--max-drops", str(len(drops))]
 assert last_line_of(plan).replace(",", "") == f"{len(switches) + 2 * len(drops)} changes to make."
@@ -169,3 +179,26 @@ for student, old, new in switches:
 for student, old in drops:
     assert lists[teachers[old]].count(f"({student}), ") == mark_count
 assert pathlib.Path("report").stat().st_mode & 0o077 == 0
+
+# Everyone goes back. A switch gets its project back, and a drop every mark.
+write_export(at_first | {("-", section) for section in rosters})
+foreseen = lines_of(plan + ["--report", "report"])
+printed = lines_of(apply)
+assert printed[:-1] == foreseen[:-1]
+assert sum(" gets 1 saved mark in " in line for line in printed) == len(switches)
+assert sum(f" gets {mark_count} saved marks in " in line for line in printed) == len(drops)
+for student, old, *_ in switches + drops:
+    assert rosters[old][student]["marks"] == marks(student, old)
+
+lists = {file.stem: file.read_text() for file in pathlib.Path("report/teachers").iterdir()}
+assert not any("weren't copied" in text or "drop" in text for text in lists.values())
+for student, old in drops:
+    assert lists[teachers[old]].count(f"({student}), ") == mark_count
+
+records = sorted(pathlib.Path("report/records").iterdir())
+assert lines_of(apply) == ["Made 0 of 0 changes."]
+assert sorted(pathlib.Path("report/records").iterdir()) == records
+
+# A preview doesn't make a folder that's missing.
+missing = subprocess.run(plan + ["--report", "last-term"], env=env, capture_output=True, text=True)
+assert missing.returncode == 2 and "last-term" in missing.stderr and not pathlib.Path("last-term").exists()

@@ -21,6 +21,8 @@ pub fn saved_marks(
   changes: [Change],
   service: Service,
 ) -> List<Text> {
+  proved require district.is_filed_by_id()
+
   // What a change saves has no match in that run, so only those who left a class earlier matter.
   students = Set.of(records.filter_map(record => {
     if record.event is :departure(departure) { departure.student.id } else { none }

@@ -52,23 +52,24 @@ pub fn make(records: [Record], seats: Set<Seat>) -> List<TeacherList> {
   // Each list can be saved, and none over another, even on a disk that ignores case.
   claim have_own_files(result)
 
-  gather(records, seats).lists()
+  gather(records, seats, last_restorations(records)).lists()
 }
 
-fn gather(records: [Record], seats: Set<Seat>) -> Pages {
-  claim result.covers(records, seats)
+fn gather(records: [Record], seats: Set<Seat>, restorations: Restorations) -> Pages {
+  claim result.covers(records, seats, restorations)
   claim result.comes_from(records)
 
   var pages = Pages {}
   drops = standing_drops(records, seats)
-  restorations = last_restorations(records)
   for done, record in records {
     // A later record may replace a line, but only takes one away if its mark has been copied.
-    invariant pages.covers(records[..done], seats)
+    invariant pages.covers(records[..done], seats, restorations)
+    invariant pages.comes_from(records)
 
     match record.event {
       :arrivals(arrivals) => for at, arrival in arrivals {
-        invariant pages.covers(records[..done], seats)
+        invariant pages.covers(records[..done], seats, restorations)
+        invariant pages.comes_from(records)
         invariant every added in arrivals[..at] { pages.covers_arrival(added, seats) }
 
         pages.add_arrival(arrival, record.at, seats)
@@ -87,6 +88,8 @@ fn gather(records: [Record], seats: Set<Seat>) -> Pages {
 type Restorations = Map<MarkId, Int>
 
 fn last_restorations(records: [Record]) -> Restorations {
+  claim every id, position in result { is_restored_at(records, position, id) }
+
   var restorations = Restorations()
   for position, record in records {
     :offer(offer) = record.event else continue
@@ -208,11 +211,11 @@ fn Pages.add_departure(
   position: Int,
   restorations: Restorations,
 ) {
-  claim @has_added(old self, departure, departure.marks)
+  claim @has_added(old self, departure, departure.marks, position, restorations)
 
   _ = @page(departure.to else departure.from)  // It's made even if there are no marks.
   for done, saved in departure.marks {
-    invariant @has_added(old self, departure, departure.marks[..done])
+    invariant @has_added(old self, departure, departure.marks[..done], position, restorations)
 
     if is_restored_after(position, departure.id_of(saved), restorations) { continue }
     @add_mark(departure, saved, at, heading)
@@ -239,15 +242,31 @@ fn Pages.add_mark(edit self, departure: Departure, saved: SavedMark, at: Moment,
 }
 
 fn Pages.add_offer(edit self, offer: Offer, at: Moment, position: Int, restorations: Restorations) {
-  edit page = @page(offer.to)
-  for offered in offer.marks {
-    id = offer.id_of(offered)
-    text = offer_text(offer, offered)
-    if offered.saved.outcome is :restored {
-      page.lines[:restored(id)] = Line { heading: :restored, at, text }
-    } else if not is_restored_after(position, id, restorations) {
-      page.lines[:mark(id)] = Line { heading: :not_copied, at, text }
+  claim @has_added_offer(old self, offer, offer.marks, position, restorations)
+
+  _ = @page(offer.to)  // It's made even if every mark has been restored since.
+  for done, offered in offer.marks {
+    invariant @has_added_offer(old self, offer, offer.marks[..done], position, restorations)
+
+    if offered.saved.outcome is :restored
+        or not is_restored_after(position, offer.id_of(offered), restorations) {
+      @add_offered_mark(offer, offered, at)
     }
+  }
+}
+
+fn Pages.add_offered_mark(edit self, offer: Offer, offered: OfferedMark, at: Moment) {
+  spec own = offer_spot(offer, offered)
+  claim @line_at(own) is some(line) and line.text == offer_text(offer, offered)
+  claim every spot: Spot { spot == own or @line_at(spot) == (old self).line_at(spot) }
+
+  edit page = @page(offer.to)
+  id = offer.id_of(offered)
+  text = offer_text(offer, offered)
+  if offered.saved.outcome is :restored {
+    page.lines[:restored(id)] = Line { heading: :restored, at, text }
+  } else {
+    page.lines[:mark(id)] = Line { heading: :not_copied, at, text }
   }
 }
 
@@ -377,13 +396,14 @@ spec fn is_copied_since(records: [Record], start: Int, spot: Spot) -> Bool {
   }
 }
 
-spec fn says_restored(record: Record, id: MarkId) -> Bool {
-  record.event is :offer(offer)
+spec fn is_restored_at(records: [Record], at: Int, id: MarkId) -> Bool {
+  records.get(at) is some(record)
+    and record.event is :offer(offer)
     and any offered in offer.marks { offer_spot(offer, offered).topic == :restored(id) }
 }
 
 spec fn is_restored_since(records: [Record], start: Int, spot: Spot) -> Bool {
-  spot.topic is :mark(id) and any at, record in records { at > start and says_restored(record, id) }
+  spot.topic is :mark(id) and any at: Int { at > start and is_restored_at(records, at, id) }
 }
 
 spec fn is_settled_since(records: [Record], start: Int, spot: Spot) -> Bool {
@@ -464,17 +484,28 @@ spec fn Pages.covers_arrival(self, arrival: Arrival, seats: Set<Seat>) -> Bool {
   if has_arrived(arrival, seats) { @line_at(arrival_spot(arrival)) is not none }
 }
 
-spec fn Pages.covers(self, records: [Record], seats: Set<Seat>) -> Bool {
+spec fn is_left_out(spot: Spot, position: Int, restorations: Restorations) -> Bool {
+  spot.topic is :mark(id) and is_restored_after(position, id, restorations)
+}
+
+spec fn Pages.covers(
+  self,
+  records: [Record],
+  seats: Set<Seat>,
+  restorations: Restorations,
+) -> Bool {
   every at, record in records {
     match record.event {
       :arrivals(arrivals) => every arrival in arrivals { @covers_arrival(arrival, seats) }
       :departure(departure) => every saved in departure.marks {
         @line_at(mark_spot(departure, saved)) is not none
-          or is_settled_since(records, at, mark_spot(departure, saved))
+          or is_copied_since(records, at, mark_spot(departure, saved))
+          or is_left_out(mark_spot(departure, saved), at, restorations)
       }
       :offer(offer) => every offered in offer.marks {
         @line_at(offer_spot(offer, offered)) is not none
-          or is_settled_since(records, at, offer_spot(offer, offered))
+          or is_copied_since(records, at, offer_spot(offer, offered))
+          or is_left_out(offer_spot(offer, offered), at, restorations)
       }
       :came_back(_) => true
     }
@@ -487,10 +518,18 @@ spec fn Pages.comes_from(self, records: [Record]) -> Bool {
   }
 }
 
-spec fn Pages.has_added(self, earlier: Pages, departure: Departure, marks: [SavedMark]) -> Bool {
+spec fn Pages.has_added(
+  self,
+  earlier: Pages,
+  departure: Departure,
+  marks: [SavedMark],
+  position: Int,
+  restorations: Restorations,
+) -> Bool {
   every saved in marks {
     @line_at(mark_spot(departure, saved)) is not none
       or says_copied(departure, marks, mark_spot(departure, saved))
+      or is_left_out(mark_spot(departure, saved), position, restorations)
   }
     and every spot: Spot {
       @line_at(spot) == earlier.line_at(spot)
@@ -499,5 +538,23 @@ spec fn Pages.has_added(self, earlier: Pages, departure: Departure, marks: [Save
         } else {
           says_copied(departure, marks, spot)
         }
+    }
+}
+
+spec fn Pages.has_added_offer(
+  self,
+  earlier: Pages,
+  offer: Offer,
+  marks: [OfferedMark],
+  position: Int,
+  restorations: Restorations,
+) -> Bool {
+  every offered in marks {
+    @line_at(offer_spot(offer, offered)) is not none
+      or is_left_out(offer_spot(offer, offered), position, restorations)
+  }
+    and every spot: Spot {
+      @line_at(spot) == earlier.line_at(spot)
+        or @line_at(spot) is some(line) and says_offered(offer, marks, spot, line.text)
     }
 }

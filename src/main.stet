@@ -65,6 +65,15 @@ claim before transfer.make(change, _, _, _) {
   }
 }
 
+// Saved marks are only offered as waiting.find says, from all the folder's records and this export.
+claim before restore.deliver(delivery, _, _, _, _) {
+  any waiting.find(records, rows, _) returned deliveries {
+    deliveries.has(delivery)
+      and is_the_export(rows)
+      and any report.open returned opened { opened.records.is_prefix_of(records) }
+  }
+}
+
 // Nobody is removed from a section that the export puts them in.
 claim before Service.remove(_, seen) {
   any export.parse returned rows {
@@ -74,6 +83,7 @@ claim before Service.remove(_, seen) {
 
 // A run never drops more than its limit. Above that, it changes no class and saves no record.
 claim before transfer.make(_, _, _, _) { is_within_drop_limit() }
+claim before restore.deliver(_, _, _, _, _) { is_within_drop_limit() }
 claim before Report.save(_, _) { is_within_drop_limit() }
 
 // Nobody is enrolled until their arrival has been saved, so any later run can tell their teacher.
@@ -224,12 +234,18 @@ fn accept(
 
 fn apply(export_file: Path, folder: Path, max_drops: DropLimit) -> u8 {
   // Unless it gives up before any change, it makes the lists last, whatever else has failed.
-  claim if succeeds { lists.make called } else { transfer.make never called }
-  claim before transfer.make(_, _, _, _) { not lists.make called }
+  claim if succeeds {
+    lists.make called
+  } else {
+    transfer.make never called and restore.deliver never called
+  }
 
-  // It only exits with 0 if it has made every change and saved every list.
+  claim before transfer.make(_, _, _, _) { not lists.make called }
+  claim before restore.deliver(_, _, _, _, _) { not lists.make called }
+
+  // It only exits with 0 if it has made every change, offered the saved marks and saved every list.
   claim if succeeds and result == 0 {
-    has_saved_every_list() and any plan.make returned made_plan {
+    has_saved_every_list() and has_made_every_delivery() and any plan.make returned made_plan {
       made_plan.unclear.is_empty() and were_all_made(made_plan.changes)
     }
   }
@@ -239,6 +255,7 @@ fn apply(export_file: Path, folder: Path, max_drops: DropLimit) -> u8 {
   claim if succeeds { has_nothing_to_wait_for() }
   claim before Service.district(_) { waits.find returned _ }
   claim before transfer.make(_, _, _, _) { has_nothing_to_wait_for() }
+  claim before restore.deliver(_, _, _, _, _) { has_nothing_to_wait_for() }
   claim before Report.save(_, _) { has_nothing_to_wait_for() }
 
   // This comes first, so that no other run on this folder can make the plan stale.
@@ -289,9 +306,15 @@ fn apply(export_file: Path, folder: Path, max_drops: DropLimit) -> u8 {
 
 // Returns whether every one was offered, and what became of it was saved.
 fn offer_saved_marks(deliveries: [Delivery], service: Service, edit saved: Report) -> Bool {
+  claim if result { were_all_delivered(deliveries) }
+  claim transfer.keeps_records(old saved.records, saved.records)
+
   notices = Notices(saved.records)
   var are_all_offered = true
-  for delivery in deliveries {
+  for at, delivery in deliveries {
+    invariant if are_all_offered { were_all_delivered(deliveries[..at]) }
+    invariant transfer.keeps_records(old saved.records, saved.records)
+
     var restored = 0, reason: Text? = none
     restore.deliver(delivery, notices, service, edit saved, edit restored) catch e {
       reason = match e {
@@ -381,6 +404,14 @@ spec fn has_nothing_to_wait_for() -> Bool {
 
 spec fn were_all_made(changes: [Change]) -> Bool {
   every change in changes { transfer.make(change) returned _ }
+}
+
+spec fn has_made_every_delivery() -> Bool {
+  any waiting.find returned deliveries { were_all_delivered(deliveries) }
+}
+
+spec fn were_all_delivered(deliveries: [Delivery]) -> Bool {
+  every delivery in deliveries { restore.deliver(delivery) returned _ }
 }
 
 spec fn has_every_record(records: [Record]) -> Bool {

@@ -45,6 +45,17 @@ pub fn find_for_saved(
   new_class: [Assignment],
   is_same_class: Bool,
 ) -> Match {
+  claim (result is :one(_)) == any target in new_class {
+    is_for_saved(target, source, saved_with, old_class, new_class, is_same_class)
+  }
+
+  claim if result is :one(id) {
+    any target in new_class {
+      target.id == id
+        and is_for_saved(target, source, saved_with, old_class, new_class, is_same_class)
+    }
+  }
+
   if is_same_class and new_class.any(own => own.id == source.id and own.points == source.points) {
     return :one(source.id)
   }
@@ -52,8 +63,33 @@ pub fn find_for_saved(
   candidates = new_class.filter(other => are_equivalent(source, other))
   if candidates.is_empty() { return :nothing }
 
-  is_ambiguous = candidates.size > 1
-    or old_class.count(other => are_equivalent(source, other)) > 1
-    or saved_with.count(other => are_equivalent(source, other)) > 1
+  is_ambiguous =
+    candidates.size > 1 or has_two_like(source, old_class) or has_two_like(source, saved_with)
   if is_ambiguous { :several } else { :one(candidates[0].id) }
+}
+
+fn has_two_like(source: Assignment, class: [Assignment]) -> Bool {
+  claim result == (count_like(source, class) > 1)
+
+  class.count(other => are_equivalent(source, other)) > 1
+}
+
+// The claims' own statement of where a saved mark goes.
+pub spec fn is_for_saved(
+  target: Assignment,
+  source: Assignment,
+  saved_with: [Assignment],
+  old_class: [Assignment],
+  new_class: [Assignment],
+  is_same_class: Bool,
+) -> Bool {
+  if is_same_class
+      and any own in new_class { own.id == source.id and own.points == source.points } {
+    target.id == source.id and target.points == source.points
+  } else {
+    are_alike(source, target)
+      and count_like(source, new_class) == 1
+      and count_like(source, old_class) <= 1
+      and count_like(source, saved_with) <= 1
+  }
 }

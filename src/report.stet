@@ -93,13 +93,7 @@ pub Problem is Shown {
 pub fn open(folder: Path) -> Report {
   // It has read every record in the folder, and none has a number after `last_number`.
   claim if succeeds {
-    identical(result.folder, folder) and any io.list_names(listed) returned all_names {
-      identical(listed, records_path(folder)) and every name in all_names {
-        if record_number(name) is some(number) {
-          number <= result.last_number and has_been_read(folder, name, result.records)
-        }
-      }
-    }
+    identical(result.folder, folder) and has_read_all(folder, result.records, result.last_number)
   }
 
   io.make_private_folders(folder)
@@ -118,6 +112,8 @@ pub fn read_only(folder: Path) -> List<Record> {
 
 // Returns the records, oldest first, and the last one's number.
 fn read_records(folder: Path) -> (List<Record>, Int) {
+  claim if succeeds { result.1 >= 0 and has_read_all(folder, result.0, result.1) }
+
   var records = List<Record>(), last_number = 0
   names = io.list_names("{folder}/records").sorted_by(name => record_number(name) else 0)
   for at, name in names {
@@ -200,6 +196,16 @@ pub fn Report.save_list(self, file_name: Str, text: Str) {
 fn records_path(folder: Path) -> Path { "{folder}/records" }
 fn record_path(folder: Path, name: Str) -> Path { "{folder}/records/{name}" }
 fn list_path(folder: Path, name: Str) -> Path { "{folder}/teachers/{name}" }
+
+spec fn has_read_all(folder: Path, records: [Record], last_number: Int) -> Bool {
+  any io.list_names(listed) returned all_names {
+    identical(listed, records_path(folder)) and every name in all_names {
+      if record_number(name) is some(number) {
+        number <= last_number and has_been_read(folder, name, records)
+      }
+    }
+  }
+}
 
 spec fn has_been_read(folder: Path, name: Str, records: [Record]) -> Bool {
   any io.read(path, _) returned contents {

@@ -3,8 +3,11 @@
 import error
 import ./classroom { Service }
 import ./matching { Match }
-import ./report { MarkId, Offer, OfferedMark, Outcome, Report, SavedMark }
-import ./school { Assignment, Gradebook, Mark, Seat, Section, enter_if_unmarked, mark_for }
+import ./report { Departure, MarkId, Offer, OfferedMark, Outcome, Report, SavedMark }
+import ./school {
+  Assignment, AssignmentId, Gradebook, Mark, Seat, Section, enter_if_unmarked, mark_for,
+}
+import ./transfer
 import ./waiting { Batch, Delivery, Notices }
 import ./waits
 
@@ -19,6 +22,29 @@ pub fn deliver(
   edit saved: Report,
   edit restored: Int,
 ) {
+  // A mark is only entered for this student in this class, as a true copy of one of the delivery's,
+  // and for the one assignment that it has there.
+  claim before Service.offer_mark(_, seat, offered) {
+    seat == Seat { student: delivery.student.id, section: delivery.section.id }
+      and copies_a_mark_of(delivery, offered)
+  }
+
+  // A record only says that a mark has stopped waiting if the last read of the class showed why.
+  claim before Report.save(_, event) {
+    event is :came_back(_)
+      or event is :offer(offer)
+        and offer.student == delivery.student
+        and offer.to == delivery.section
+        and last Service.enrollment(_, seat) returned some(seen)
+        and seat == Seat { student: delivery.student.id, section: delivery.section.id }
+        and any match_marks(matched, _, _) returned candidates {
+          matched == delivery
+            and every offered in offer.marks { is_true_to(offered, seen.marks, candidates) }
+        }
+  }
+
+  claim transfer.keeps_records(old saved.records, saved.records)
+
   seat = delivery.seat()
   present = read_gradebook(seat, service)
 
@@ -29,16 +55,13 @@ pub fn deliver(
 
   candidates = match_marks(delivery, present, service)
   copies = missing_copies(candidates, present.marks)
+  prove every mark in copies { copies_a_mark_of(delivery, mark) }
   failure = send(copies, seat, service)
 
   // Only what's read back counts, whatever the service said about each copy. That's recorded even
   // after a failure, or one that kept happening would leave the teacher untold.
-  if_missing: Outcome = if failure is none { :not_accepted } else { :failed }
   seen = if copies.is_empty() { present } else { read_gradebook(seat, service) }
-  marks = candidates.map(candidate => OfferedMark {
-    from: candidate.from,
-    saved: SavedMark { ..candidate.saved, outcome: candidate.outcome(seen.marks, if_missing) },
-  })
+  marks = judge(candidates, seen.marks, has_failed: failure is not none)
 
   news = notices.news_in(Offer { student: delivery.student, to: delivery.section, marks })
   if not news.marks.is_empty() { saved.save(:offer(news)) }
@@ -60,7 +83,7 @@ pub fn foresee(delivery: Delivery, present: Gradebook, service: Service) -> Int 
   candidates = match_marks(delivery, present, service)
   var marks = copy present.marks
   for mark in missing_copies(candidates, present.marks) { enter_if_unmarked(edit marks, mark) }
-  candidates.count(candidate => candidate.outcome(marks, if_missing: :not_accepted) is :restored)
+  candidates.count(candidate => candidate.outcome(marks, has_failed: false) is :restored)
 }
 
 pub fn read_gradebook(seat: Seat, service: Service) -> Gradebook {
@@ -70,6 +93,10 @@ pub fn read_gradebook(seat: Seat, service: Service) -> Gradebook {
 
 // They're in the order in which to offer them.
 fn match_marks(delivery: Delivery, present: Gradebook, service: Service) -> List<Candidate> {
+  claim if succeeds {
+    every candidate in result { is_from(candidate, delivery) }
+  }
+
   batches = delivery.batches.filter(batch => {
     batch.departure.from.id != delivery.section.id
       or waits.has_come_back(batch.departure.version, present, batch.has_later_arrival)
@@ -80,7 +107,18 @@ fn match_marks(delivery: Delivery, present: Gradebook, service: Service) -> List
   new_class = service.assignments(delivery.section.id)
   var candidates = List<Candidate>(), taken = Set<MarkId>()
   for batch in batches {
-    for candidate in match_batch(batch, delivery.section, new_class, service) {
+    invariant every candidate in candidates { is_from(candidate, delivery) }
+
+    from = batch.departure.from.id
+    is_same_class = from == delivery.section.id
+    old_class = if is_same_class { copy new_class } else { service.assignments(from) }
+    for candidate in match_batch(batch, old_class, new_class, is_same_class) {
+      invariant every other in candidates { is_from(other, delivery) }
+
+      prove if candidate.target is :one(id) {
+        is_target(id, candidate.saved, batch.departure, delivery.section)
+      }
+
       if taken.add(batch.departure.id_of(candidate.saved)) { candidates.push(candidate) }
     }
   }
@@ -90,13 +128,19 @@ fn match_marks(delivery: Delivery, present: Gradebook, service: Service) -> List
 
 fn match_batch(
   batch: Batch,
-  to: Section,
+  old_class: [Assignment],
   new_class: [Assignment],
-  service: Service,
+  is_same_class: Bool,
 ) -> List<Candidate> {
+  claim every candidate in result {
+    candidate.from == batch.departure.from
+      and batch.marks.has(candidate.saved)
+      and if candidate.target is :one(id) {
+        fits(id, candidate.saved, batch.departure, old_class, new_class, is_same_class)
+      }
+  }
+
   from = batch.departure.from
-  is_same_class = from.id == to.id
-  old_class = if is_same_class { copy new_class } else { service.assignments(from.id) }
   saved_with = batch.departure.marks.filter_map(saved => saved.assignment)
   candidates = batch.marks.map(saved => {
     source = saved.assignment else return Candidate { from, saved, target: :nothing }
@@ -110,6 +154,14 @@ fn match_batch(
 
 // If two are for one assignment, the service refuses the second unless it has refused the first.
 fn missing_copies(candidates: [Candidate], marks: [Mark]) -> List<Mark> {
+  claim every mark in result {
+    any candidate in candidates {
+      candidate.target == :one(mark.assignment)
+        and mark.score == candidate.saved.mark.score
+        and mark.comment == candidate.saved.mark.comment
+    }
+  }
+
   candidates.filter_map(candidate => {
     :one(target) = candidate.target else return none
     if mark_for(target, marks) is not none { return none }
@@ -117,12 +169,21 @@ fn missing_copies(candidates: [Candidate], marks: [Mark]) -> List<Mark> {
   })
 }
 
-fn Candidate.outcome(self, marks: [Mark], if_missing: Outcome) -> Outcome {
+fn judge(candidates: [Candidate], marks: [Mark], has_failed: Bool) -> List<OfferedMark> {
+  claim every offered in result { is_true_to(offered, marks, candidates) }
+
+  candidates.map(candidate => OfferedMark {
+    from: candidate.from,
+    saved: SavedMark { ..candidate.saved, outcome: candidate.outcome(marks, has_failed) },
+  })
+}
+
+fn Candidate.outcome(self, marks: [Mark], has_failed: Bool) -> Outcome {
   match @target {
     :nothing => :no_match
     :several => :several_matches
     :one(target) => {
-      found = mark_for(target, marks) else return if_missing
+      found = mark_for(target, marks) else return if has_failed { :failed } else { :not_accepted }
       is_the_same = found == Mark { ..@saved.mark, assignment: target }
       if is_the_same { :restored } else { :already_marked(found) }
     }
@@ -132,4 +193,71 @@ fn Candidate.outcome(self, marks: [Mark], if_missing: Outcome) -> Outcome {
 pub fn description(delivery: Delivery, restored: Int) -> Text {
   "{delivery.student.label()} gets {restored.with_noun("saved mark", "saved marks")} "
     + "in {delivery.section.label()}"
+}
+
+// ## Terms for the claims
+
+// This goes by the assignments that the service gave.
+spec fn is_target(id: AssignmentId, kept: SavedMark, departure: Departure, to: Section) -> Bool {
+  any Service.assignments(_, old_id) returned old_class {
+    any Service.assignments(_, new_id) returned new_class {
+      old_id == departure.from.id
+        and new_id == to.id
+        and fits(id, kept, departure, old_class, new_class, old_id == new_id)
+    }
+  }
+}
+
+spec fn fits(
+  id: AssignmentId,
+  kept: SavedMark,
+  departure: Departure,
+  old_class: [Assignment],
+  new_class: [Assignment],
+  is_same_class: Bool,
+) -> Bool {
+  saved_with = departure.marks.filter_map(other => other.assignment)
+  kept.assignment is some(source) and any target in new_class {
+    target.id == id
+      and matching.is_for_saved(target, source, saved_with, old_class, new_class, is_same_class)
+  }
+}
+
+spec fn copies_a_mark_of(delivery: Delivery, offered: Mark) -> Bool {
+  any batch in delivery.batches {
+    any kept in batch.marks {
+      offered.score == kept.mark.score
+        and offered.comment == kept.mark.comment
+        and is_target(offered.assignment, kept, batch.departure, delivery.section)
+    }
+  }
+}
+
+spec fn is_true_to(offered: OfferedMark, marks: [Mark], candidates: [Candidate]) -> Bool {
+  own = offered.saved.mark
+  any candidate in candidates {
+    candidate.from == offered.from and candidate.saved.mark == own and match offered.saved.outcome {
+      :restored => any found in marks {
+        candidate.target == :one(found.assignment)
+          and found.score == own.score
+          and found.comment == own.comment
+      }
+      :already_marked(theirs) => marks.has(theirs)
+        and candidate.target == :one(theirs.assignment)
+        and (theirs.score != own.score or theirs.comment != own.comment)
+      :copied | :dropped => false
+      :no_match | :several_matches | :not_accepted | :failed => true
+    }
+  }
+}
+
+// If it has a target, the delivery has this mark, and that's its assignment in the present class.
+spec fn is_from(candidate: Candidate, delivery: Delivery) -> Bool {
+  if candidate.target is :one(id) {
+    any batch in delivery.batches {
+      batch.departure.from == candidate.from
+        and batch.marks.has(candidate.saved)
+        and is_target(id, candidate.saved, batch.departure, delivery.section)
+    }
+  }
 }

@@ -2,7 +2,7 @@
 import ./export { Row }
 import ./plan { Course, course_of }
 import ./report { Departure, MarkId, Offer, Outcome, Record, SavedMark }
-import ./school { District, Seat, Section, SectionId, Student, StudentId }
+import ./school { District, Mark, Seat, Section, SectionId, Student, StudentId }
 
 // A departure that counts, and those of its marks that haven't stopped waiting.
 pub data Batch { departure: Departure, marks: List<SavedMark>, has_later_arrival: Bool }
@@ -20,6 +20,12 @@ pub fn Delivery.seat(self) -> Seat { Seat { student: @student.id, section: @sect
 
 // `district` says who is in each class after the run's changes.
 pub fn find(records: [Record], rows: [Row], district: District) -> List<Delivery> {
+  proved require district.is_filed_by_id()
+
+  // Marks only go to their own student in their own course, in a class that the student is in and
+  // is listed in. None comes from a section that's no longer listed, or has stopped waiting.
+  claim every delivery in result { is_in_order(delivery, records, rows, district) }
+
   found = batches(records)
   students = Set.of(found.map(batch => batch.departure.student.id))
   classes = present_classes(students, rows, district)
@@ -27,6 +33,9 @@ pub fn find(records: [Record], rows: [Row], district: District) -> List<Delivery
 
   var deliveries = Map<Seat, Delivery>()
   for batch in take found {
+    invariant every _, delivery in deliveries { is_in_order(delivery, records, rows, district) }
+    invariant every seat, delivery in deliveries { delivery.seat() == seat }
+
     // A section that the service no longer lists in this course may be last term's.
     course = course_of(batch.departure.from)
     from = district.sections.get(batch.departure.from.id) else continue
@@ -49,15 +58,25 @@ table is_waiting(outcome: Outcome) -> Bool {
 
 // The one that was saved last comes first.
 fn batches(records: [Record]) -> List<Batch> {
+  claim every batch in result { is_still_waiting(batch, records) }
+
   var found = List<Batch>(), stopped = Set<MarkId>()
   var later_arrivals = Set<Seat>(), superseded = Set<Seat>()
-  for record in reverse records {
+  for at, record in reverse records {
+    invariant every batch in found { is_still_waiting(batch, records) }
+    invariant every done in records[at..] { are_stops_in(done, stopped) }
+
     match record.event {
       :arrivals(_) | :came_back(_) => for seat in record.event.seats_entered() {
         _ = superseded.swap_remove(seat)
         later_arrivals.add(seat)
       }
-      :offer(offer) => for offered in offer.marks {
+      :offer(offer) => for next, offered in offer.marks {
+        invariant every done in records[at + 1..] { are_stops_in(done, stopped) }
+        invariant every done in offer.marks[..next] {
+          if has_stopped(done.saved.outcome) { stopped.has(offer.id_of(done)) }
+        }
+
         if not is_waiting(offered.saved.outcome) { stopped.add(offer.id_of(offered)) }
       }
       :departure(departure) => {
@@ -96,6 +115,11 @@ fn present_classes(
   rows: [Row],
   district: District,
 ) -> Map<(StudentId, Course), Section> {
+  proved require district.is_filed_by_id()
+  claim every (student, course), section in result {
+    course_of(section) == course and is_in_and_listed(student, section, rows, district)
+  }
+
   var counts = Map<(StudentId, Course), Int>()
   for seat in district.seats {
     if not students.has(seat.student) { continue }
@@ -156,4 +180,73 @@ pub fn Notices.news_in(self, offer: Offer) -> Offer {
   })
 
   Offer { ..offer, marks }
+}
+
+// ## Terms for the claims
+
+spec fn is_in_order(
+  delivery: Delivery,
+  records: [Record],
+  rows: [Row],
+  district: District,
+) -> Bool {
+  is_in_and_listed(delivery.student.id, delivery.section, rows, district)
+    and every batch in delivery.batches {
+      batch.departure.student.id == delivery.student.id
+        and are_one_course(batch.departure.from, delivery.section)
+        and district.sections.has(batch.departure.from.id)
+        and is_still_waiting(batch, records)
+    }
+}
+
+spec fn is_in_and_listed(
+  student: StudentId,
+  section: Section,
+  rows: [Row],
+  district: District,
+) -> Bool {
+  district.sections.get(section.id) == section
+    and district.seats.has(Seat { student, section: section.id })
+    and plan.is_listed(rows, student, section.id)
+}
+
+spec fn are_one_course(a: Section, b: Section) -> Bool {
+  a.id == b.id or a.course == b.course and not a.course.is_blank()
+}
+
+// A record has these marks, and neither it nor a later one says that any has stopped waiting.
+spec fn is_still_waiting(batch: Batch, records: [Record]) -> Bool {
+  any at, record in records {
+    record.event == :departure(batch.departure) and every saved in batch.marks {
+      batch.departure.marks.has(saved)
+        and not has_stopped(saved.outcome)
+        and every later in records[at + 1..] {
+          not says_stopped(later, batch.departure, saved.mark)
+        }
+    }
+  }
+}
+
+spec fn has_stopped(outcome: Outcome) -> Bool {
+  outcome is :copied | :restored | :already_marked(_)
+}
+
+spec fn says_stopped(record: Record, departure: Departure, mark: Mark) -> Bool {
+  record.event is :offer(offer)
+    and offer.student.id == departure.student.id
+    and any offered in offer.marks {
+      offered.from.id == departure.from.id
+        and offered.saved.mark == mark
+        and has_stopped(offered.saved.outcome)
+    }
+}
+
+// ## Terms for the proofs
+
+spec fn are_stops_in(record: Record, stopped: Set<MarkId>) -> Bool {
+  if record.event is :offer(offer) {
+    every offered in offer.marks {
+      if has_stopped(offered.saved.outcome) { stopped.has(offer.id_of(offered)) }
+    }
+  }
 }

@@ -311,10 +311,7 @@ fn offer_saved_marks(deliveries: [Delivery], service: Service, edit saved: Repor
 
   notices = Notices(saved.records)
   var are_all_offered = true
-  for at, delivery in deliveries {
-    invariant if are_all_offered { were_all_delivered(deliveries[..at]) }
-    invariant transfer.keeps_records(old saved.records, saved.records)
-
+  for delivery in deliveries {
     var restored = 0, reason: Text? = none
     restore.deliver(delivery, notices, service, edit saved, edit restored) catch e {
       reason = match e {

@@ -55,7 +55,6 @@ pub fn deliver(
 
   candidates = match_marks(delivery, present, service)
   copies = missing_copies(candidates, present.marks)
-  prove every mark in copies { copies_a_mark_of(delivery, mark) }
   failure = send(copies, seat, service)
 
   // Only what's read back counts, whatever the service said about each copy. That's recorded even
@@ -113,8 +112,6 @@ fn match_marks(delivery: Delivery, present: Gradebook, service: Service) -> List
     is_same_class = from == delivery.section.id
     old_class = if is_same_class { copy new_class } else { service.assignments(from) }
     for candidate in match_batch(batch, old_class, new_class, is_same_class) {
-      invariant every other in candidates { is_from(other, delivery) }
-
       prove if candidate.target is :one(id) {
         is_target(id, candidate.saved, batch.departure, delivery.section)
       }

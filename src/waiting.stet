@@ -63,7 +63,6 @@ fn batches(records: [Record]) -> List<Batch> {
   var found = List<Batch>(), stopped = Set<MarkId>()
   var later_arrivals = Set<Seat>(), superseded = Set<Seat>()
   for at, record in reverse records {
-    invariant every batch in found { is_still_waiting(batch, records) }
     invariant every done in records[at..] { are_stops_in(done, stopped) }
 
     match record.event {

@@ -23,6 +23,7 @@ pub fn find(records: [Record], rows: [Row], service: Service, now: Moment) -> Li
   listed = Set.of(rows.filter_map(row => Seat { student: try row.student, section: row.section }))
   var waits = Map<Seat, Wait>(), later_arrivals = Set<Seat>()
   for at, record in reverse records {
+    // Until a wait is found, every record that has been looked at is harmless.
     invariant if waits.is_empty() {
       every done in records[at..] { is_harmless(done, rows, now) }
     }

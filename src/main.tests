@@ -1460,6 +1460,37 @@ test "a student who returned by hand and was given a mark looks like one who nev
   })
 }
 
+// This is the open question in NOTES.md.
+test "a failed switch that was undone passes for a return once a mark changes, but only once" {
+  with_algebra(() => {
+    write_schedule(["ann,alg-2"])
+    expect run_with(:timed_out) == 1
+    wait(10m)
+    expect schedule(["ann,alg-1"]) == []
+
+    Peers.clear_mark("ann", "alg-1", "a3")
+    expect schedule(["ann,alg-1"]) == gets("2 saved marks", "alg-1")
+    expect restored_in("alg-1") == [essay, lab]
+
+    Peers.clear_mark("ann", "alg-1", "a3")
+    expect_nothing_new()
+    expect Peers.marks("ann", "alg-1") == anns_marks("a")[..2]
+  })
+}
+
+test "a mark that two departures saved is restored once" {
+  with_algebra(() => {
+    write_schedule(["ann,alg-2"])
+    expect run_with(:timed_out) == 1
+    wait(10m)
+    expect schedule(["ann,alg-1"]) == [] and schedule(["ann,alg-2"]) == []
+    expect not_copied_to("alg-2").size == 2
+
+    expect schedule(["ann,alg-3"]) == gets("2 saved marks", "alg-3")
+    expect restored_in("alg-3") == [essay, lab]
+  })
+}
+
 // ## Failures with saved marks
 
 const failed = "The classroom service failed, and the next run will try again."

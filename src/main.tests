@@ -1302,6 +1302,16 @@ test "back in her class, each mark returns to its own assignment" {
   })
 }
 
+test "back in her class, a mark that isn't restored is listed once, as not copied" {
+  with_algebra(() => {
+    expect schedule([]) == []
+    Peers.grade_before("PUT a3", "ann", "alg-1", mark("a3", "7"))
+    expect schedule(["ann,alg-1"]) == gets("2 saved marks", "alg-1")
+    expect not_copied_to("alg-1") == ["{lab}. This class already has 7."]
+    expect list_for("alg-1").count("Lab") == 1
+  })
+}
+
 test "in another class, marks that were saved alike have several matches" {
   with_homework(() => {
     if each(false, true) { Peers.rename("alg-1", "a5", "Reading") }

@@ -24,8 +24,9 @@ data OwedMark {
   place: Place,
   score: Text,
   text: Text,
-  origin: Text,                // how any class that it's offered to describes it
-  seen_in: Set<Text> = Set(),  // the student's classes that have had it since
+  origin: Text,                 // how any class that it's offered to describes it
+  seen_in: Set<Text> = Set(),   // the student's classes that have had it since
+  has_been_back: Bool = false,  // the student has since been in the class of `place`
 }
 
 pub type Term {
@@ -80,6 +81,7 @@ pub fn Term.watch(
   for seat in removed { @watch_removal(seat, export, after) }
 
   for edit owed in @marks {
+    if is_in(after, owed.place) { owed.has_been_back = true }
     for seat in after.filter(seat => seat.student == owed.place.student) {
       if has_score(after, place_of(seat), owed.score) { owed.seen_in.add(seat.section) }
     }
@@ -145,10 +147,13 @@ pub fn Term.expect_told(self, lists: Map<Text, Text>, export: [Place], seats: [F
 
   for owed in @marks {
     if owed.seen_in.any(class => lists[class].contains("{owed.origin}\n")) { continue }
-    expect lists[owed.place.class].contains(owed.text)
+
+    // Back in the class that was dropped, its line moves to the marks that weren't copied.
+    list = lists[owed.place.class]
+    expect list.contains(owed.text) or owed.has_been_back and list.contains("{owed.origin}.")
 
     // Unless another mark stands in its place, it's waiting, and the present teacher is told.
-    if lists.any((_, list) => list.contains("{owed.origin}. This class already has")) { continue }
+    if lists.any((_, text) => text.contains("{owed.origin}. This class already has")) { continue }
     [present] = places_in_course(seats.map(seat => place_of(seat)), owed.place) else continue
     if export.has(present) { expect lists[present.class].contains("{owed.origin}.") }
   }

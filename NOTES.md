@@ -1,7 +1,7 @@
 # Notes
 
 ## Open questions
-- **Should a removal that failed ever count as having happened?** Saved marks go by the ten-minute wait's rule, as the ticket asks, and that takes two students who never left for ones who came back. One's switch failed at the removal and was then undone, which records an arrival. The other's teacher has cleared every mark. Once their marks in the class change, the saved ones are offered to it, so one that the teacher had cleared is entered again, once, and listed as restored. Telling them apart would take a record of each removal that's known to have failed.
+- **Should a student be dropped from a course while the export has them in a section that the service doesn't know?** The ticket for `--skip-unknown` says that the rest of the export is carried out. But only the service can say which course a section belongs to, so if Ann is in alg-1 and her row for the new alg-9 is skipped, her switch looks like a drop, which rule 5 forbids. So such a student's drops are put off, with a warning, until the section is known or the row is gone. A real drop of theirs waits too. Telling them apart would take a course column in the export.
 
 ## Rules that must always hold
 1. No student is removed from a class until every mark they have there is confirmed in the new class or saved in the report.
@@ -16,6 +16,9 @@
 10. A saved mark only goes to its own student in its own course, unaltered, and never replaces a mark.
 11. Once the folder shows that a saved mark has stopped waiting, it's never entered again, so a mark that a teacher clears stays cleared.
 12. The present teacher hears of every mark that's restored or still waiting, even if a run was cut short and repeated.
+13. Every skipped row is reported, and a run that skipped one never exits with 0.
+14. No change is sent for a student or section that the service doesn't list.
+15. Without `--skip-unknown`, an export with an unknown id changes no class and saves no record.
 
 ## Other rules
 - API.md is the service, and it sends no nulls.
@@ -25,7 +28,7 @@
 - Sections of a course are alternatives, so a lab needs a course of its own.
 - A copy stays even if the old teacher then takes the mark back. If they correct a mark that has no match, both scores are listed.
 - Teachers' lists are files.
-- An export with no rows, an id column that's there twice, a row of the wrong length, a blank id, or an id that the service doesn't know is refused whole, since a typo would look like a dropped course.
+- An export with no rows, an id column that's there twice, a row of the wrong length or a blank id is refused whole, since a typo would look like a dropped course. So is one with an id that the service doesn't know, unless `--skip-unknown` is given.
 - A `--max-drops` above 2^63 - 1 is refused as out of range.
 - A student switches out of a section even if the export doesn't mention it. Anyone who would be dropped from such a section stays, with a warning, and the exit code is still 0.
 - A course counts as blank if it has only white space of any kind.
@@ -46,6 +49,13 @@
 - A list's file is named for the teacher's id, percent-encoded and cut to fit 255 bytes. If that differs only in case from an earlier teacher's, or not at all, it gets a number, as in `diaz+2.txt`.
 - A new report folder is private to the user. A second run on the same folder is refused while the first is going.
 - A damaged record stops `apply` until it's restored or moved out of records/. If it's moved out, the next run rewrites the lists without its lines, doesn't wait for its removal, and forgets what it said of saved marks, so one that had stopped waiting may be entered again.
+
+### Skipped rows
+- The service knows a student who is in its list of students or on a roster.
+- With `--skip-unknown`, a row with an unknown student or section is skipped, and doesn't mention its section. Each gets one warning, in the file's order, even if the export is then refused for its drops or a wait. It names the student if both ids are unknown.
+- If every row would be skipped, the export is refused as it is without the option, but with no advice to use it.
+- A student with a skipped row isn't dropped from any course, unless that's blank, since nobody switches out of one of those. A drop that's put off has a warning, isn't in any total, and doesn't count toward the limit. Their joins and switches are made as if the row weren't there.
+- A skipped row still has to wait for a removal from its section.
 
 ### Saved marks
 - A saved mark waits if its removal has happened, and it was neither copied nor passed over for the new class's own mark. Of several departures from a section with no arrival there between them, only the last counts. No mark follows from a section that the service no longer lists, or now lists under another course.

@@ -58,7 +58,7 @@ claim never uses Service.offer_mark except [transfer.make, restore.deliver]
 
 // Every change that's made is in the plan, and the plan is for the export that was read.
 claim before transfer.make(change, _, _, _) {
-  any plan.make(rows, district) returned planned {
+  any plan.make(rows, district, _) returned planned {
     planned.changes.has(change)
       and is_the_export(rows)
       and any Service.district returned read_district { identical(read_district, district) }
@@ -158,7 +158,7 @@ fn unreadable(e: error.Error) -> CannotStart {
 
 fn compare(service: Service, rows: [Row]) -> (District, Plan) {
   district = service.district() catch e { fail unreadable(e) }
-  planned = plan.make(rows, district) catch unknown {
+  planned = plan.make(rows, district, may_skip: false) catch unknown {
     for complaint in unknown.complaints { warn(complaint) }
     fail CannotStart { message: "the export has ids that the service doesn't know" }
   }

@@ -14,10 +14,11 @@ pub data Plan {
   unclear: List<Unclear> = [],
   // Sections that keep students only because the export doesn't mention them.
   unmentioned: Set<SectionId> = Set(),
+  skipped: List<Row> = [],
 }
 
-// The export has ids that the service doesn't know. Skipping their rows wouldn't be safe, because a
-// mistyped id would then look like a dropped course.
+// The export has ids that the service doesn't know. Their rows are only skipped on request, because
+// a mistyped id can then look like a dropped course.
 pub data UnknownIds { complaints: List<Text> }
 
 // One student's sections of one course: in the export, and in the service.
@@ -32,11 +33,19 @@ pub fn course_of(section: Section) -> Course {
 
 type Placements = Map<(StudentId, Course), Placement>
 
-pub fn make(rows: [Row], district: District) -> Plan {
+pub fn make(rows: [Row], district: District, may_skip: Bool) -> Plan {
   proved require district.is_filed_by_id()
 
-  // An export is refused exactly when it has an id that the service doesn't know.
-  claim succeeds == every row in rows { is_known(row, district) }
+  // An export is refused exactly when it has an id that the service doesn't know, unless such rows
+  // may be skipped and some other row is left.
+  claim succeeds
+    == (every row in rows { is_known(row, district) }
+      or may_skip and any row in rows { is_known(row, district) })
+
+  // Just those rows are skipped, and they're in the file's order.
+  claim if succeeds {
+    result.skipped == rows.filter(row => not is_known(row, district))
+  }
 
   // Nobody leaves a section that the export puts them in, or drops a course that they still take.
   // They only switch between sections that name the same course.
@@ -51,10 +60,16 @@ pub fn make(rows: [Row], district: District) -> Plan {
       and has_true_exceptions(result, rows, district)
   }
 
-  check_ids(rows, district)
-  mentioned = Set.of(rows.map(row => row.section))
+  skipped = rows.filter(row => not has_known_ids(row, district))
+  if not skipped.is_empty() and (not may_skip or skipped.size == rows.size) {
+    fail UnknownIds { complaints: skipped.flat_map(row => complaints(row, district)) }
+  }
 
-  var plan = Plan {}
+  mentioned = Set.of(rows.filter_map(row => {
+    if has_known_ids(row, district) { row.section } else { none }
+  }))
+
+  var plan = Plan { skipped }
   groups = placements(rows, district)
   for (student_id, _), placement in groups {
     invariant every change in plan.changes { is_called_for(change, rows, district) }
@@ -88,24 +103,28 @@ pub fn make(rows: [Row], district: District) -> Plan {
   plan
 }
 
-fn check_ids(rows: [Row], district: District) {
-  claim succeeds == every row in rows { is_known(row, district) }
-
-  var complaints = List<Text>()
-  for row in rows {
-    if row.student is some(student) and not district.students.has(student) {
-      complaints.push("line {row.line}: the service has no student {student}")
-    }
-
-    if not district.sections.has(row.section) {
-      complaints.push("line {row.line}: the service has no section {row.section}")
-    }
+// Names each of the row's ids that the service doesn't know, with the student first.
+fn unknown_ids(row: Row, district: District) -> List<Text> {
+  var unknown = List<Text>()
+  if row.student is some(student) and not district.students.has(student) {
+    unknown.push("student {student}")
   }
 
-  if not complaints.is_empty() { fail UnknownIds { complaints } }
+  if not district.sections.has(row.section) { unknown.push("section {row.section}") }
+  unknown
 }
 
-// Groups both sides by student and course.
+fn has_known_ids(row: Row, district: District) -> Bool {
+  claim result == is_known(row, district)
+
+  unknown_ids(row, district).is_empty()
+}
+
+fn complaints(row: Row, district: District) -> List<Text> {
+  unknown_ids(row, district).map(id => "line {row.line}: the service has no {id}")
+}
+
+// Groups both sides by student and course, without the rows that are skipped.
 fn placements(rows: [Row], district: District) -> Placements {
   proved require district.is_filed_by_id()
   claim has_true_placements(result, rows, district)
@@ -117,6 +136,7 @@ fn placements(rows: [Row], district: District) -> Placements {
     invariant has_true_placements(groups, rows, district)
     invariant every done in rows[..at] { is_row_placed(done, groups, district) }
 
+    if not has_known_ids(row, district) { continue }
     student = row.student else continue
     section = district.sections.get(row.section) else panic("the ids were checked")
     groups.get_or_insert((student, course_of(section)), Placement {}).listed.push_unique(section)
@@ -190,8 +210,8 @@ pub spec fn is_listed(rows: [Row], student: StudentId, section: SectionId) -> Bo
   any row in rows { row.student == student and row.section == section }
 }
 
-spec fn is_mentioned(rows: [Row], section: SectionId) -> Bool {
-  any row in rows { row.section == section }
+spec fn is_mentioned(rows: [Row], district: District, section: SectionId) -> Bool {
+  any row in rows { row.section == section and is_known(row, district) }
 }
 
 // A blank isn't the name of a course, so it doesn't tie sections together.
@@ -221,13 +241,13 @@ spec fn is_called_for(change: Change, rows: [Row], district: District) -> Bool {
       and not from.course.is_blank()
     :drop(from) => is_seated(district, student, from)
       and not is_listed(rows, student, from.id)
-      and is_mentioned(rows, from.id)
+      and is_mentioned(rows, district, from.id)
       and every row in rows { not is_in_course(row, district, student, from.course) }
   }
 }
 
 spec fn is_row_handled(row: Row, plan: Plan, district: District) -> Bool {
-  if row.student is some(student) {
+  if is_known(row, district) and row.student is some(student) {
     district.seats.has(Seat { student, section: row.section })
       or plan.adds(student, row.section)
       or district.sections.get(row.section) is some(section) and plan.skips(student, section.course)
@@ -243,7 +263,7 @@ spec fn is_seat_handled(seat: Seat, plan: Plan, rows: [Row], district: District)
 }
 
 spec fn has_true_exceptions(plan: Plan, rows: [Row], district: District) -> Bool {
-  every section in plan.unmentioned { not is_mentioned(rows, section) }
+  every section in plan.unmentioned { not is_mentioned(rows, district, section) }
     and every unclear in plan.unclear {
       is_listed_twice(rows, district, unclear.student.id, unclear.course)
     }
@@ -308,7 +328,9 @@ spec fn has_true_placements(groups: Placements, rows: [Row], district: District)
 }
 
 spec fn is_row_placed(row: Row, groups: Placements, district: District) -> Bool {
-  if row.student is some(student) and district.sections.get(row.section) is some(section) {
+  if row.student is some(student)
+      and district.students.has(student)
+      and district.sections.get(row.section) is some(section) {
     groups.get((student, course_of(section))) is some(placement) and placement.listed.has(section)
   }
 }

@@ -8,7 +8,7 @@ fn seat(pair: Str) -> Seat {
 }
 
 // `blank` is what the service gives for a section with no course.
-fn plan_for(listed: [Text], enrolled: [Text], blank: Str = "") -> Plan {
+fn plan_for(listed: [Text], enrolled: [Text], blank: Str = "", may_skip: Bool = false) -> Plan {
   var district = District {
     students: Map.of(student_ids, id => (StudentId(id), student(id))),
     sections: Map.of(section_ids, id => (SectionId(id), section(id))),
@@ -26,7 +26,7 @@ fn plan_for(listed: [Text], enrolled: [Text], blank: Str = "") -> Plan {
     rows.push(Row { line: at + 2, student: who, section: wanted.section })
   }
 
-  make(rows, district)
+  make(rows, district, may_skip)
 }
 
 fn only(who: Str, action: Action) -> Plan {
@@ -68,6 +68,29 @@ test "every unknown id is reported" {
     complaints: [
       "line 2: the service has no section alg-9",
       "line 3: the service has no student cy",
+    ],
+  }
+}
+
+fn skipped_lines(plan: Plan) -> List<Int> { plan.skipped.map(row => row.line) }
+
+test "on request, rows with unknown ids are skipped and the rest are planned" {
+  plan = plan_for(["cy alg-1", "ann art-9", "ann alg-2", "- art-9", "cy art-9"], [], may_skip: true)
+  expect skipped_lines(plan) == [2, 3, 5, 6]
+  expect plan.changes == only("ann", :join(section("alg-2"))).changes
+}
+
+test "a skipped row doesn't mention its section" {
+  plan = plan_for(["cy alg-1", "- bio-1"], ["ann alg-1"], may_skip: true)
+  expect plan.changes.is_empty() and plan.unmentioned == Set.of([SectionId("alg-1")])
+}
+
+test "an export with no row left is refused, with every unknown id" {
+  expect plan_for(["cy alg-9", "- art-9"], [], may_skip: each(false, true)) fails UnknownIds {
+    complaints: [
+      "line 2: the service has no student cy",
+      "line 2: the service has no section alg-9",
+      "line 3: the service has no section art-9",
     ],
   }
 }

@@ -15,6 +15,8 @@ pub data Plan {
   // Sections that keep students only because the export doesn't mention them.
   unmentioned: Set<SectionId> = Set(),
   skipped: List<Row> = [],
+  // Drops that are put off, because the student may be switching to the section of a skipped row.
+  put_off: Set<Seat> = Set(),
 }
 
 // The export has ids that the service doesn't know. Their rows are only skipped on request, because
@@ -47,10 +49,15 @@ pub fn make(rows: [Row], district: District, may_skip: Bool) -> Plan {
     result.skipped == rows.filter(row => not is_known(row, district))
   }
 
-  // Nobody leaves a section that the export puts them in, or drops a course that they still take.
-  // They only switch between sections that name the same course.
+  // Nobody leaves a section that the export puts them in, or drops a course that they may still
+  // take. They only switch between sections that name the same course.
   claim if succeeds {
     every change in result.changes { is_called_for(change, rows, district) }
+  }
+
+  // No change is for a student or a section that the service doesn't list.
+  claim if succeeds {
+    every change in result.changes { is_among_known(change, district) }
   }
 
   // Every difference leads to a change, or to an exception that has good reason.
@@ -68,6 +75,9 @@ pub fn make(rows: [Row], district: District, may_skip: Bool) -> Plan {
   mentioned = Set.of(rows.filter_map(row => {
     if has_known_ids(row, district) { row.section } else { none }
   }))
+
+  // Only the service can say which course a section belongs to.
+  unplaced = Set.of(skipped.filter_map(row => row.student))
 
   var plan = Plan { skipped }
   groups = placements(rows, district)
@@ -89,11 +99,15 @@ pub fn make(rows: [Row], district: District, may_skip: Bool) -> Plan {
       invariant plan.extends(earlier) and has_true_exceptions(plan, rows, district)
       invariant every done in actions[..at] {
         plan.changes.has(Change { student, action: done })
-          or done is :drop(from) and plan.unmentioned.has(from.id)
+          or done is :drop(from) and plan.keeps(student_id, from.id)
       }
 
       if action is :drop(section) and not mentioned.has(section.id) {
         plan.unmentioned.add(section.id)
+      } else if action is :drop(section)
+          and unplaced.has(student_id)
+          and course_of(section) is :named(_) {
+        plan.put_off.add(Seat { student: student_id, section: section.id })
       } else {
         plan.changes.push(Change { student, action })
       }
@@ -225,6 +239,18 @@ spec fn is_known(row: Row, district: District) -> Bool {
   district.sections.has(row.section) and if row.student is some(id) { district.students.has(id) }
 }
 
+// A section that the service doesn't know could turn out to belong to any course that has a name.
+spec fn may_be_in_course(row: Row, district: District, student: StudentId, course: Str) -> Bool {
+  row.student == student and not district.sections.has(row.section) and not course.is_blank()
+}
+
+spec fn is_among_known(change: Change, district: District) -> Bool {
+  district.students.has(change.student.id) and match change.action {
+    :join(section) | :drop(section) => district.sections.has(section.id)
+    :switch(from, to) => district.sections.has(from.id) and district.sections.has(to.id)
+  }
+}
+
 spec fn is_seated(district: District, student: StudentId, section: Section) -> Bool {
   district.sections.get(section.id) == section
     and district.seats.has(Seat { student, section: section.id })
@@ -243,6 +269,7 @@ spec fn is_called_for(change: Change, rows: [Row], district: District) -> Bool {
       and not is_listed(rows, student, from.id)
       and is_mentioned(rows, district, from.id)
       and every row in rows { not is_in_course(row, district, student, from.course) }
+      and every row in rows { not may_be_in_course(row, district, student, from.course) }
   }
 }
 
@@ -257,7 +284,7 @@ spec fn is_row_handled(row: Row, plan: Plan, district: District) -> Bool {
 spec fn is_seat_handled(seat: Seat, plan: Plan, rows: [Row], district: District) -> Bool {
   is_listed(rows, seat.student, seat.section)
     or plan.removes(seat.student, seat.section)
-    or plan.unmentioned.has(seat.section)
+    or plan.keeps(seat.student, seat.section)
     or district.sections.get(seat.section) is some(section)
       and plan.skips(seat.student, section.course)
 }
@@ -266,6 +293,11 @@ spec fn has_true_exceptions(plan: Plan, rows: [Row], district: District) -> Bool
   every section in plan.unmentioned { not is_mentioned(rows, district, section) }
     and every unclear in plan.unclear {
       is_listed_twice(rows, district, unclear.student.id, unclear.course)
+    }
+    and every seat in plan.put_off {
+      district.sections.get(seat.section) is some(section) and any row in rows {
+        may_be_in_course(row, district, seat.student, section.course)
+      }
     }
 }
 
@@ -289,6 +321,10 @@ spec fn Plan.removes(self, student: StudentId, section: SectionId) -> Bool {
   any change in @changes {
     change.student.id == student and change.action.leaves(section)
   }
+}
+
+spec fn Plan.keeps(self, student: StudentId, section: SectionId) -> Bool {
+  @unmentioned.has(section) or @put_off.has(Seat { student, section })
 }
 
 spec fn Plan.skips(self, student: StudentId, course: Str) -> Bool {
@@ -345,7 +381,7 @@ spec fn Plan.settles(self, student: StudentId, course: Course, placement: Placem
   course is :named(name) and @skips(student, name)
     or every to in placement.listed { placement.enrolled.has(to) or @adds(student, to.id) }
       and every from in placement.enrolled {
-        placement.listed.has(from) or @unmentioned.has(from.id) or @removes(student, from.id)
+        placement.listed.has(from) or @keeps(student, from.id) or @removes(student, from.id)
       }
 }
 
@@ -353,4 +389,6 @@ spec fn Plan.extends(self, earlier: Plan) -> Bool {
   every change in earlier.changes { @changes.has(change) }
     and @unclear == earlier.unclear
     and every section in earlier.unmentioned { @unmentioned.has(section) }
+    and every seat in earlier.put_off { @put_off.has(seat) }
+    and @skipped == earlier.skipped
 }

@@ -1,5 +1,4 @@
 import ./samples { are_one_course, section, section_ids, student, student_ids }
-import ./school { Seat }
 
 // Each pair is written "ann alg-1".
 fn seat(pair: Str) -> Seat {
@@ -95,6 +94,19 @@ test "an export with no row left is refused, with every unknown id" {
   }
 }
 
+test "a drop is put off if a skipped row could make it a switch" {
+  plan = plan_for(["ann new-1", "- alg-1"], ["ann alg-1", "bo alg-1"], may_skip: true)
+  expect plan.put_off == Set.of([seat("ann alg-1")])
+  expect plan.changes == only("bo", :drop(section("alg-1"))).changes
+}
+
+test "a skipped row doesn't put off a switch, or a drop from a blank course" {
+  plan = plan_for(["ann new-1", "ann alg-2", "- chess"], ["ann alg-1", "ann chess"], may_skip: true)
+  expect plan.put_off.is_empty()
+  expect plan.changes.map(change => change.action)
+    == [Action.switch(section("alg-1"), section("alg-2")), Action.drop(section("chess"))]
+}
+
 type StudentNumber = Int where 0 <= it <= 1
 type SectionNumber = Int where 0 <= it <= 6
 
@@ -146,4 +158,29 @@ test "following the plan puts each student where the export says" (
         == if is_unclear or is_ignored { enrolled.has(pair) } else { listed.has(pair) }
     }
   }
+}
+
+// Ann has a row for a new section, which turns out to be any of the others that she isn't in.
+test "skipping makes no drop that the whole export wouldn't, and puts off no other change" (
+  in_export: List<(StudentNumber, SectionNumber)>,
+  in_service: List<(StudentNumber, SectionNumber)>,
+) {
+  listed = pairs(in_export) + ["- alg-1"]
+  enrolled = pairs(in_service)
+  skipping = plan_for(["cy bio-1", "ann new-1"] + listed + ["- new-2"], enrolled, may_skip: true)
+  expect skipped_lines(skipping) == [2, 3, listed.size + 4]
+
+  for id in section_ids.filter(id => not enrolled.has("ann {id}")) {
+    whole = plan_for(listed + ["ann {id}"], enrolled)
+    expect skipping.changes.all(
+      change => change.action is not :drop(_) or whole.changes.has(change)
+    )
+  }
+
+  without = plan_for(listed, enrolled)
+  expect skipping.unclear == without.unclear and skipping.unmentioned == without.unmentioned
+  expect skipping.changes == without.changes.filter(change => {
+    :drop(from) = change.action else return true
+    change.student != student("ann") or from.course.is_empty()
+  })
 }

@@ -22,7 +22,7 @@ pub Problem is Shown {
 
 pub fn parse(contents: [u8]) -> List<Row> {
   // A spreadsheet may save names in another encoding, but only the ids are read. One that's garbled
-  // is refused later, as unknown to the service.
+  // is unknown to the service, so its row is refused or skipped later.
   text = contents.utf8_lossy()
 
   // csv.named_reader would refuse any name that's repeated, even in columns that aren't read.

@@ -18,6 +18,7 @@ pub shared type FakeService {
   assignments: Map<Text, List<Assignment>> = Map(),
   teacher_ids: Map<Text, Text> = Map(),  // by section, in place of the sample's
   pub unlisted: Set<Text> = Set(),       // sections of an earlier term
+  pub new_students: List<Text> = [],     // listed after the samples
   last_version: Int = 0,
   last_working_method: Text? = none,
   outage: Outage? = none,
@@ -65,7 +66,8 @@ fn FakeService.handle(edit self, request: PeerRequest) -> FakeResponse {
   }
 
   match request.route {
-    ["GET", "students"] => page(request, student_ids.map(id => json.encode(student(id))))
+    ["GET", "students"] =>
+      page(request, (student_ids + @new_students).map(id => json.encode(student(id))))
     ["GET", "sections"] => {
       listed = section_ids.filter(id => not @unlisted.has(id))
       page(request, listed.map(id => json.encode(@section_named(id))))

@@ -1,5 +1,5 @@
-// roster-transfer plan EXPORT [--report FOLDER]
-// roster-transfer apply EXPORT --report FOLDER [--max-drops N]
+// roster-transfer plan EXPORT [--report FOLDER] [--skip-unknown]
+// roster-transfer apply EXPORT --report FOLDER [--max-drops N] [--skip-unknown]
 //
 // CLASSROOM_URL says where the classroom service is, and CLASSROOM_TOKEN is its token.
 import cli
@@ -27,12 +27,14 @@ type Command =
   | apply(export: cli.File, Apply)   // make the changes
 
 data Preview {
-  report: cli.File?,  // also show who would get the marks that are saved there
+  report: cli.File?,   // also show who would get the marks that are saved there
+  skip_unknown: Bool,  // skip rows whose student or section the service doesn't know
 }
 
 data Apply {
   report: cli.File,  // for saved marks and teachers' lists; use the same folder all term
   max_drops: DropLimit = usual_max_drops,  // refuse a plan with more drops than this
+  skip_unknown: Bool,  // skip rows whose student or section the service doesn't know
 }
 
 type DropLimit = Int where it >= 0, "must be a whole number from 0 up"
@@ -109,7 +111,7 @@ claim before lists.make(records, seats) {
 claim never uses network except [web.Client.get_json, apply]
 claim never uses files except [files.read, apply]
 
-claim before apply(_, _, _) {
+claim before apply(_, _, _, _) {
   any cli.read<Options>(_, _, _, _, _) returned options { options.command is :apply(_, _) }
 }
 
@@ -156,18 +158,28 @@ fn unreadable(e: error.Error) -> CannotStart {
   CannotStart { message: "can't read the classrooms: {e.operator_message()}" }
 }
 
-fn compare(service: Service, rows: [Row]) -> (District, Plan) {
+fn compare(service: Service, rows: [Row], may_skip: Bool) -> (District, Plan) {
   district = service.district() catch e { fail unreadable(e) }
-  planned = plan.make(rows, district, may_skip: false) catch unknown {
+  planned = plan.make(rows, district, may_skip) catch unknown {
     for complaint in unknown.complaints { warn(complaint) }
-    fail CannotStart { message: "the export has ids that the service doesn't know" }
+    advice = if may_skip { "" } else { ". To skip those rows, use --skip-unknown" }
+    fail CannotStart { message: "the export has ids that the service doesn't know{advice}" }
   }
 
-  warn_of_exceptions(planned)
+  warn_of_exceptions(planned, district)
   (district, planned)
 }
 
-fn warn_of_exceptions(planned: Plan) {
+fn warn_of_exceptions(planned: Plan, district: District) {
+  for row in planned.skipped { warn(plan.skip_warning(row, district)) }
+
+  for seat in planned.put_off {
+    warn(
+      "{district.students[seat.student].label()} stays in {district.sections[seat.section].label()} "
+        + "for now: they may be switching to a section that the service doesn't know"
+    )
+  }
+
   for section in planned.unmentioned {
     warn("section {section} isn't in the export, so nobody is dropped from it")
   }
@@ -189,14 +201,14 @@ fn too_many_drops(planned: Plan, limit: DropLimit) -> Text? {
     + "If it's complete, apply it with --max-drops {drops}"
 }
 
-fn preview(export_file: Path, folder: Path?) -> u8 {
+fn preview(export_file: Path, folder: Path?, may_skip: Bool) -> u8 {
   // A preview only reads.
   claim never uses network except [web.Client.get_json]
   claim never uses files except [files.read]
 
   records = if folder is some(path) { read_report(path) } else { [] }
   (service, rows) = start(export_file)
-  (district, planned) = compare(service, rows)
+  (district, planned) = compare(service, rows, may_skip)
   restorations = forecast.saved_marks(records, rows, district, planned.changes, service) catch e {
     fail unreadable(e)
   }
@@ -205,7 +217,7 @@ fn preview(export_file: Path, folder: Path?) -> u8 {
   for line in restorations { say(line) }
   say("{planned.changes.size.with_noun("change", "changes")} to make.")
   if too_many_drops(planned, usual_max_drops) is some(message) { warn(message) }
-  if planned.unclear.is_empty() { 0 } else { exit_unfinished }
+  if planned.is_complete() { 0 } else { exit_unfinished }
 }
 
 fn read_report(folder: Path) -> List<Record> {
@@ -219,10 +231,11 @@ fn accept(
   export_file: Path,
   records: [Record],
   max_drops: DropLimit,
+  may_skip: Bool,
 ) -> (Service, List<Row>, District, Plan) {
   (service, rows) = start(export_file)
   pending = waits.find(records, rows, service, Clock.now()) catch e { fail unreadable(e) }
-  (district, planned) = compare(service, rows)
+  (district, planned) = compare(service, rows, may_skip)
 
   var reasons = pending.map(wait => wait.description())
   if too_many_drops(planned, max_drops) is some(message) { reasons.push(message) }
@@ -232,7 +245,7 @@ fn accept(
   fail CannotStart { message: "the export was refused" }
 }
 
-fn apply(export_file: Path, folder: Path, max_drops: DropLimit) -> u8 {
+fn apply(export_file: Path, folder: Path, max_drops: DropLimit, may_skip: Bool) -> u8 {
   // Unless it gives up before any change, it makes the lists last, whatever else has failed.
   claim if succeeds {
     lists.make called
@@ -263,7 +276,7 @@ fn apply(export_file: Path, folder: Path, max_drops: DropLimit) -> u8 {
     fail CannotStart { message: "can't use the report folder: {e}" }
   }
 
-  (service, rows, first_read, planned) = accept(export_file, saved.records, max_drops)
+  (service, rows, first_read, planned) = accept(export_file, saved.records, max_drops, may_skip)
   transfer.announce(planned.changes, edit saved) catch e {
     fail CannotStart { message: "can't write to the report folder: {e}" }
   }
@@ -300,7 +313,7 @@ fn apply(export_file: Path, folder: Path, max_drops: DropLimit) -> u8 {
 
   say("Made {made} of {planned.changes.size.with_noun("change", "changes")}.")
   are_lists_saved = save_lists(saved, district.seats)
-  are_changes_made = made == planned.changes.size and planned.unclear.is_empty()
+  are_changes_made = made == planned.changes.size and planned.is_complete()
   if are_changes_made and are_marks_offered and are_lists_saved { 0 } else { exit_unfinished }
 }
 
@@ -367,9 +380,10 @@ fn main() -> u8 {
 
 fn run(command: Command) -> u8 {
   match command {
-    :plan(export_file, options) => preview(export_file.path(), options.report?.path())
+    :plan(export_file, options) =>
+      preview(export_file.path(), options.report?.path(), options.skip_unknown)
     :apply(export_file, options) =>
-      apply(export_file.path(), options.report.path(), options.max_drops)
+      apply(export_file.path(), options.report.path(), options.max_drops, options.skip_unknown)
   }
 }
 

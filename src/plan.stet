@@ -138,6 +138,11 @@ fn complaints(row: Row, district: District) -> List<Text> {
   unknown_ids(row, district).map(id => "line {row.line}: the service has no {id}")
 }
 
+pub fn skip_warning(skipped: Row, district: District) -> Text {
+  id = unknown_ids(skipped, district).first() else panic("a skipped row has an unknown id")
+  "line {skipped.line} is skipped: the service has no {id}"
+}
+
 // Groups both sides by student and course, without the rows that are skipped.
 fn placements(rows: [Row], district: District) -> Placements {
   proved require district.is_filed_by_id()
@@ -209,6 +214,9 @@ fn decide(listed: [Section], enrolled: [Section]) -> List<Action>? {
     else => none
   }
 }
+
+// Whether its changes are all that the export asks for.
+pub fn Plan.is_complete(self) -> Bool { @unclear.is_empty() and @skipped.is_empty() }
 
 pub fn Change.description(self) -> Text {
   match @action {

@@ -612,6 +612,27 @@ test "saved marks follow when a row is skipped, but not to that row's section" {
   })
 }
 
+test "whatever fails, a skipped row changes nothing, and the same export finishes the work" {
+  set_time_limit(300s)
+  Peers.unlisted.add("bio-2")
+  with_unknowns(["ann,alg-2", "zed,alg-2", "bo,bio-2", "-,bio-1"], () => {
+    expect simulate(() => apply_skipping()).exit_code != 0
+    power_loss()
+    wait(10m)
+    expect Peers.marks("zed", "alg-2") is none
+    expect Peers.marks("bo", "bio-1") == [] and Peers.marks("bo", "bio-2") is none
+
+    Peers.new_students.push("zed")
+    Peers.unlisted.clear()
+    run = apply_skipping("--max-drops 0")
+    expect run.exit_code == 0 and run.stderr == ""
+    expect Set.of(Peers.seats.map(seat => "{seat.student},{seat.section}"))
+      == Set.of(["ann,alg-2", "zed,alg-2", "bo,bio-2"].map(row => "{row}"))
+    expect Peers.marks("ann", "alg-2") == [mark("b1", "17")]
+    expect list_for("bio-2").contains("BO (bo), from BIO-1 (bio-1)")
+  })
+}
+
 test "the option takes no value, goes anywhere, and lifts no other check of the command line" {
   with_export(["ann,alg-2", "zed,alg-2"], () => {
     for (command, reason) in [

@@ -1,7 +1,7 @@
 #!/usr/bin/env python3
 # Runs the built program over a real socket, on a district in which one student in eleven switches a
 # section and another swaps a course. The first run is killed partway, and a second finishes.
-# Then it's all undone, and the saved marks come back.
+# Then it's all undone, and the saved marks come back. Last, unknown rows are skipped.
 # Set STUDENTS to try a larger district.
 import http.server
 import itertools
@@ -198,6 +198,22 @@ for student, old in drops:
 records = sorted(pathlib.Path("report/records").iterdir())
 assert lines_of(apply) == ["Made 0 of 0 changes."]
 assert sorted(pathlib.Path("report/records").iterdir()) == records
+
+# Every student has a row for a new section in place of their first course, and there are as many
+# new students. Only the one other change is made.
+kept = {(student, section) for student, section in at_first if not section.startswith("c0-")}
+unknown = {(s["id"], "new") for s in students} | {(f"new{n}", "c0-0") for n in range(student_count)}
+join = ("s0", f"c{courses}-0")
+write_export(kept | unknown | {join} | {("-", section) for section in rosters})
+skipped = [line for line, row in enumerate(pathlib.Path("export.csv").read_text().splitlines(), 1) if "new" in row]
+for command, total in [(plan, "1 change to make."), (apply, "Made 1 of 1 change.")]:
+    start = time.monotonic()
+    run = subprocess.run(command + ["--skip-unknown"], env=env, capture_output=True, text=True)
+    print(f"{command[1]} --skip-unknown took {time.monotonic() - start:.1f} s")
+    assert run.returncode == 1 and run.stdout.splitlines()[-1] == total
+    assert [int(line.split()[2]) for line in run.stderr.splitlines() if " is skipped: " in line] == skipped
+    assert run.stderr.count(" stays in ") == student_count
+assert {(student, section) for section, roster in rosters.items() for student in roster} == at_first | {join}
 
 # A preview doesn't make a folder that's missing.
 missing = subprocess.run(plan + ["--report", "last-term"], env=env, capture_output=True, text=True)

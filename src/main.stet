@@ -88,6 +88,21 @@ claim before transfer.make(_, _, _, _) { is_within_drop_limit() }
 claim before restore.deliver(_, _, _, _, _) { is_within_drop_limit() }
 claim before Report.save(_, _) { is_within_drop_limit() }
 
+// Unless the command line says to skip them, unknown ids change no class and save no record.
+claim before transfer.make(_, _, _, _) { has_only_skipped_on_request() }
+claim before restore.deliver(_, _, _, _, _) { has_only_skipped_on_request() }
+claim before Report.save(_, _) { has_only_skipped_on_request() }
+
+// No change is sent for a student or a section that the service doesn't list. Marks only go to
+// the seat of a change or a delivery, as those two functions claim.
+claim before transfer.make(change, _, _, _) {
+  any Service.district returned district { plan.is_among_known(change, district) }
+}
+
+claim before restore.deliver(delivery, _, _, _, _) { is_known_to_service(delivery.seat()) }
+claim before Service.enroll(_, seat) { is_known_to_service(seat) }
+claim before Service.remove(_, seen) { is_known_to_service(seen.seat) }
+
 // Nobody is enrolled until their arrival has been saved, so any later run can tell their teacher.
 claim before Service.enroll(_, seat) {
   any Report.save(_, event) returned _ {
@@ -171,6 +186,8 @@ fn compare(service: Service, rows: [Row], may_skip: Bool) -> (District, Plan) {
 }
 
 fn warn_of_exceptions(planned: Plan, district: District) {
+  claim every row in planned.skipped { was_reported(row) }
+
   for row in planned.skipped { warn(plan.skip_warning(row, district)) }
 
   for seat in planned.put_off {
@@ -370,6 +387,15 @@ fn main() -> u8 {
   // The exit code is only 0 if `apply` says so.
   claim if apply called and result == 0 { apply returned 0 }
 
+  // Every skipped row is reported, and a run that skipped one never exits with 0.
+  claim after plan.make(_, _, _) returned planned {
+    every row in planned.skipped { was_reported(row) }
+  }
+
+  claim if result == 0 {
+    every plan.make returned planned { planned.skipped.is_empty() }
+  }
+
   options = cli.read<Options>("roster-transfer") catch e { return cli.report(e) }
   run(options.command) catch e {
     warn(e.message)
@@ -402,6 +428,27 @@ spec fn is_within_drop_limit() -> Bool {
         and planned.changes.count(change => change.action is :drop(_)) <= given.max_drops
     }
   }
+}
+
+spec fn has_only_skipped_on_request() -> Bool {
+  any plan.make(rows, district, _) returned _ {
+    is_the_export(rows)
+      and any Service.district returned read_district { identical(read_district, district) }
+      and (every row in rows { plan.is_known(row, district) }
+        or any cli.read<Options>(_, _, _, _, _) returned options {
+          options.command is :apply(_, given) and given.skip_unknown
+        })
+  }
+}
+
+spec fn is_known_to_service(seat: Seat) -> Bool {
+  any Service.district returned district {
+    district.students.has(seat.student) and district.sections.has(seat.section)
+  }
+}
+
+spec fn was_reported(row: Row) -> Bool {
+  any plan.skip_warning(skipped, _) returned warning { skipped == row and warn(warning) called }
 }
 
 spec fn has_nothing_to_wait_for() -> Bool {

@@ -50,14 +50,10 @@ pub fn make(rows: [Row], district: District, may_skip: Bool) -> Plan {
   }
 
   // Nobody leaves a section that the export puts them in, or drops a course that they may still
-  // take. They only switch between sections that name the same course.
+  // take. They only switch between sections that name the same course. No change is for a student
+  // or a section that the service doesn't list.
   claim if succeeds {
     every change in result.changes { is_called_for(change, rows, district) }
-  }
-
-  // No change is for a student or a section that the service doesn't list.
-  claim if succeeds {
-    every change in result.changes { is_among_known(change, district) }
   }
 
   // Every difference leads to a change, or to an exception that has good reason.
@@ -67,21 +63,12 @@ pub fn make(rows: [Row], district: District, may_skip: Bool) -> Plan {
       and has_true_exceptions(result, rows, district)
   }
 
-  skipped = rows.filter(row => not has_known_ids(row, district))
-  if not skipped.is_empty() and (not may_skip or skipped.size == rows.size) {
-    fail UnknownIds { complaints: skipped.flat_map(row => complaints(row, district)) }
-  }
+  var plan = Plan { skipped: rows_to_skip(rows, district, may_skip) }
+  mentioned = mentioned_sections(rows, district)
+  unplaced = unplaced_students(rows, district)
 
-  mentioned = Set.of(rows.filter_map(row => {
-    if has_known_ids(row, district) { row.section } else { none }
-  }))
-
-  // Only the service can say which course a section belongs to.
-  unplaced = Set.of(skipped.filter_map(row => row.student))
-
-  var plan = Plan { skipped }
   groups = placements(rows, district)
-  for (student_id, _), placement in groups {
+  for (student_id, _course), placement in groups {
     invariant every change in plan.changes { is_called_for(change, rows, district) }
     invariant has_true_exceptions(plan, rows, district)
     invariant every key, done in groups { _rest.has(key) or plan.settles(key.0, key.1, done) }
@@ -92,6 +79,9 @@ pub fn make(rows: [Row], district: District, may_skip: Bool) -> Plan {
       plan.unclear.push(Unclear { student, course: placement.listed[0].course })
       continue
     }
+
+    prove student.id == student_id
+    prove every action in actions { is_among_known(Change { student, action }, district) }
 
     spec earlier = plan
     for at, action in actions {
@@ -109,12 +99,52 @@ pub fn make(rows: [Row], district: District, may_skip: Bool) -> Plan {
           and course_of(section) is :named(_) {
         plan.put_off.add(Seat { student: student_id, section: section.id })
       } else {
+        prove if action is :drop(from) {
+          not may_be_in_course(rows, district, student_id, from.course)
+        }
+
+        prove is_called_for(Change { student, action }, rows, district)
         plan.changes.push(Change { student, action })
       }
     }
+
+    prove every key, done in groups {
+      if earlier.settles(key.0, key.1, done) { plan.settles(key.0, key.1, done) }
+    }
+
+    prove plan.settles(student_id, _course, placement)
   }
 
   plan
+}
+
+fn rows_to_skip(rows: [Row], district: District, may_skip: Bool) -> List<Row> {
+  claim succeeds
+    == (every row in rows { is_known(row, district) }
+      or may_skip and any row in rows { is_known(row, district) })
+
+  claim if succeeds { result == rows.filter(row => not is_known(row, district)) }
+
+  unknown = rows.filter(row => not has_known_ids(row, district))
+  if unknown.is_empty() or may_skip and unknown.size < rows.size { return unknown }
+  fail UnknownIds { complaints: unknown.flat_map(row => complaints(row, district)) }
+}
+
+fn mentioned_sections(rows: [Row], district: District) -> Set<SectionId> {
+  claim every section: SectionId { result.has(section) == is_mentioned(rows, district, section) }
+
+  Set.of(rows.filter_map(row => if has_known_ids(row, district) { row.section } else { none }))
+}
+
+// The students who are listed in an unknown section. Only the service can say what its course is.
+fn unplaced_students(rows: [Row], district: District) -> Set<StudentId> {
+  claim every student: StudentId { result.has(student) == is_unplaced(rows, district, student) }
+
+  Set.of(rows.filter_map(row => if district.sections.has(row.section) {
+    none
+  } else {
+    row.student
+  }))
 }
 
 // Names each of the row's ids that the service doesn't know, with the student first.
@@ -243,16 +273,22 @@ spec fn is_in_course(row: Row, district: District, student: StudentId, course: S
     and not course.is_blank()
 }
 
-spec fn is_known(row: Row, district: District) -> Bool {
+pub spec fn is_known(row: Row, district: District) -> Bool {
   district.sections.has(row.section) and if row.student is some(id) { district.students.has(id) }
 }
 
 // A section that the service doesn't know could turn out to belong to any course that has a name.
-spec fn may_be_in_course(row: Row, district: District, student: StudentId, course: Str) -> Bool {
-  row.student == student and not district.sections.has(row.section) and not course.is_blank()
+spec fn may_be_in_course(rows: [Row], district: District, student: StudentId, course: Str) -> Bool {
+  is_unplaced(rows, district, student) and not course.is_blank()
 }
 
-spec fn is_among_known(change: Change, district: District) -> Bool {
+spec fn is_unplaced(rows: [Row], district: District, student: StudentId) -> Bool {
+  any row in rows {
+    row.student == student and not district.sections.has(row.section)
+  }
+}
+
+pub spec fn is_among_known(change: Change, district: District) -> Bool {
   district.students.has(change.student.id) and match change.action {
     :join(section) | :drop(section) => district.sections.has(section.id)
     :switch(from, to) => district.sections.has(from.id) and district.sections.has(to.id)
@@ -266,7 +302,7 @@ spec fn is_seated(district: District, student: StudentId, section: Section) -> B
 
 spec fn is_called_for(change: Change, rows: [Row], district: District) -> Bool {
   student = change.student.id
-  match change.action {
+  is_among_known(change, district) and match change.action {
     :join(to) => is_listed(rows, student, to.id)
     :switch(from, to) => is_seated(district, student, from)
       and not is_listed(rows, student, from.id)
@@ -277,7 +313,7 @@ spec fn is_called_for(change: Change, rows: [Row], district: District) -> Bool {
       and not is_listed(rows, student, from.id)
       and is_mentioned(rows, district, from.id)
       and every row in rows { not is_in_course(row, district, student, from.course) }
-      and every row in rows { not may_be_in_course(row, district, student, from.course) }
+      and not may_be_in_course(rows, district, student, from.course)
   }
 }
 
@@ -303,9 +339,8 @@ spec fn has_true_exceptions(plan: Plan, rows: [Row], district: District) -> Bool
       is_listed_twice(rows, district, unclear.student.id, unclear.course)
     }
     and every seat in plan.put_off {
-      district.sections.get(seat.section) is some(section) and any row in rows {
-        may_be_in_course(row, district, seat.student, section.course)
-      }
+      district.sections.get(seat.section) is some(section)
+        and may_be_in_course(rows, district, seat.student, section.course)
     }
 }
 
@@ -398,5 +433,4 @@ spec fn Plan.extends(self, earlier: Plan) -> Bool {
     and @unclear == earlier.unclear
     and every section in earlier.unmentioned { @unmentioned.has(section) }
     and every seat in earlier.put_off { @put_off.has(seat) }
-    and @skipped == earlier.skipped
 }

@@ -189,7 +189,8 @@ spec fn is_in_order(
   rows: [Row],
   district: District,
 ) -> Bool {
-  is_in_and_listed(delivery.student.id, delivery.section, rows, district)
+  district.students.has(delivery.student.id)
+    and is_in_and_listed(delivery.student.id, delivery.section, rows, district)
     and every batch in delivery.batches {
       batch.departure.student.id == delivery.student.id
         and are_one_course(batch.departure.from, delivery.section)

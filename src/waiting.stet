@@ -63,6 +63,7 @@ fn batches(records: [Record]) -> List<Batch> {
   var found = List<Batch>(), stopped = Set<MarkId>()
   var later_arrivals = Set<Seat>(), superseded = Set<Seat>()
   for at, record in reverse records {
+    // Going backward, every mark that a later record has stopped is known by now.
     invariant every done in records[at..] { are_stops_in(done, stopped) }
 
     match record.event {

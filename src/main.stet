@@ -151,6 +151,8 @@ claim never uses files except [
 fn say(line: Str) { Console.print(printf.replace_control_chars(line)) }
 
 fn warn(line: Str) {
+  claim io.print_error called
+
   io.print_error("roster-transfer: {printf.replace_control_chars(line)}")
 }
 

@@ -1909,6 +1909,92 @@ test "plan prints nothing if it can't read what the saved marks need" {
   })
 }
 
+// ## Look-alikes in the old class
+
+// Ann is in alg-1 with 17 for Quiz 1, which alg-2 and alg-3 have too. The folder has no records.
+fn with_quiz(scene: fn()) {
+  for (class, id) in [("alg-1", "a1"), ("alg-2", "b1"), ("alg-3", "c1")] {
+    Peers.assign(class, id, "Quiz 1", 20)
+  }
+
+  Peers.grade("ann", "alg-1", mark("a1", "17"))
+  with_export([], () => {
+    expect schedule(["ann,alg-1"]) == []
+    scene()
+  })
+}
+
+fn quiz(score: Str) -> Text { "ANN (ann), Quiz 1 (out of 20): {score}, from ALG-1 (alg-1)" }
+
+const several = "Several assignments have that title and total."
+
+// Ann's only mark was 3, for a second Quiz 1, and she has switched to alg-2 or been dropped.
+fn with_second_quiz(scene: fn()) {
+  with_quiz(() => {
+    Peers.assign("alg-1", "a2", "Quiz 1", 20)
+    Peers.clear_mark("ann", "alg-1", "a1")
+    Peers.grade("ann", "alg-1", mark("a2", "3"))
+    expect schedule([each("ann,alg-2", "-,alg-2")]) == []
+    scene()
+  })
+}
+
+test "a mark isn't taken for its look-alike's once its own assignment is renamed or deleted" {
+  with_second_quiz(() => {
+    Peers.assign("alg-2", "b2", "Quiz 1 retake", 20)
+    if each(true, false) {
+      Peers.rename("alg-1", "a2", "Quiz 1 retake")
+    } else {
+      Peers.delete_assignment("alg-1", "a2")
+    }
+
+    expect preview_and_schedule(["ann,alg-2"]) == [] and Peers.marks("ann", "alg-2") == []
+    expect not_copied_to("alg-2") == ["{quiz("3")}. {several}"]
+  })
+}
+
+test "a mark follows once its look-alike is renamed" {
+  with_second_quiz(() => {
+    Peers.rename("alg-1", "a1", "Practice")
+    expect preview_and_schedule(["ann,alg-2"]) == gets("1 saved mark", "alg-2")
+    expect Peers.marks("ann", "alg-2") == [mark("b1", "3")]
+  })
+}
+
+test "a mark with a look-alike goes back to its own assignment, whatever its title" {
+  with_second_quiz(() => {
+    Peers.rename("alg-1", "a2", each("Quiz 1", "Quiz 1 retake"))
+    expect preview_and_schedule(["ann,alg-1"]) == gets("1 saved mark", "alg-1")
+    expect Peers.marks("ann", "alg-1") == [mark("a2", "3")]
+  })
+}
+
+test "a mark with no look-alike follows though its own assignment is renamed or deleted" {
+  with_quiz(() => {
+    expect schedule([]) == []
+    if each(true, false) {
+      Peers.rename("alg-1", "a1", "Quiz A")
+    } else {
+      Peers.delete_assignment("alg-1", "a1")
+    }
+
+    expect preview_and_schedule(["ann,alg-2"]) == gets("1 saved mark", "alg-2")
+    expect Peers.marks("ann", "alg-2") == [mark("b1", "17")]
+  })
+}
+
+test "an assignment that's deleted and made again is a look-alike" {
+  with_quiz(() => {
+    expect schedule([]) == []
+    Peers.delete_assignment("alg-1", "a1")
+    Peers.assign("alg-1", "a2", "Quiz 1", 20)
+
+    class = each("alg-1", "alg-2")
+    expect preview_and_schedule(["ann,{class}"]) == [] and Peers.marks("ann", class) == []
+    expect not_copied_to(class) == ["{quiz("17")}. {several}"]
+  })
+}
+
 // ## Saved marks over a term
 
 table Class | id: Str {

@@ -25,7 +25,9 @@ fn Course.count(self, class: Str, title: Str) -> Int {
 fn Course.target(self, kept: Kept, class: Str) -> (Int?, Str) {
   if kept.class == class { return (kept.at, "") }
   at = @titles[class].find(kept.title) else return (none, "No assignment here")
-  is_unique = @count(class, kept.title) == 1 and @count(kept.class, kept.title) <= 1
+  var others = copy @titles[kept.class]
+  _ = others.remove(kept.at)
+  is_unique = @count(class, kept.title) == 1 and not others.has(kept.title)
   if is_unique and not kept.has_twin { (at, "") } else { (none, "Several assignments") }
 }
 

@@ -56,6 +56,15 @@ pub fn find_for_saved(
     }
   }
 
+  // A mark is never taken for that of another assignment in its old class.
+  claim if result is :one(id) and not (is_same_class and id == source.id) {
+    any target in new_class {
+      target.id == id and every other in old_class {
+        if are_alike(other, target) { other.id == source.id }
+      }
+    }
+  }
+
   if is_same_class and new_class.any(own => own.id == source.id and own.points == source.points) {
     return :one(source.id)
   }

@@ -19,6 +19,7 @@
 13. Every skipped row is reported, and a run that skipped one never exits with 0.
 14. No change is sent for a student or section that the service doesn't list.
 15. Without `--skip-unknown`, an export with an unknown id changes no class and saves no record.
+16. A saved mark is never taken for that of another assignment in its old section.
 
 ## Other rules
 - API.md is the service, and it sends no nulls.
@@ -60,8 +61,8 @@
 ### Saved marks
 - A saved mark waits if its removal has happened, and it was neither copied nor passed over for the new class's own mark. Of several departures from a section with no arrival there between them, only the last counts. No mark follows from a section that the service no longer lists, or now lists under another course.
 - After its changes, `apply` offers each waiting mark to the student's present class: the only section of its course that they're in, provided the export lists them there.
-- Back in its own section, a mark goes to its own assignment, if that still has the saved points. Otherwise it goes by the saved title and points, which the present class must have exactly once, and neither the old section nor the marks saved with it twice. A mark that was saved with no title or points has no match.
-- If several fit one assignment, the one saved last goes first, and the next has its turn if the service refuses that. Of those saved together, the assignment's own goes first.
+- Back in its own section, a mark goes to its own assignment, if that still has the saved points. Otherwise it goes by the saved title and points, which the present class must have exactly once. It has several matches if any other assignment in the old section has them, or another mark was saved with them. A mark that was saved with no title or points has no match.
+- If several fit one assignment, the one saved last goes first, and the next has its turn if the service refuses that.
 - A mark stops waiting once the present class is seen to have it, which restores it, or to have a different one there. With no match, several matches or a copy that's refused or not kept, it keeps waiting, and the exit code is 0.
 - After any other failure, no more of that student's marks are sent to that class in that run, and the exit code is 1. If the class can still be read, those that arrived are restored, and the others are listed as having failed.
 - The same score and comment, saved twice for the same assignment, are one waiting mark.

@@ -1541,7 +1541,7 @@ test "in another class, marks that were saved alike have several matches" {
   })
 }
 
-test "an assignment's own mark goes before that of a deleted one whose title it has taken" {
+test "an assignment gets its own mark, and not that of a deleted one whose title it has taken" {
   with_algebra(() => {
     Peers.assign("alg-1", "a4", "Second lab")
     Peers.grade("ann", "alg-1", mark("a4", "6"))
@@ -1550,7 +1550,7 @@ test "an assignment's own mark goes before that of a deleted one whose title it 
     Peers.rename("alg-1", "a4", "Lab")
 
     expect schedule(["ann,alg-1"]) == gets("3 saved marks", "alg-1")
-    expect not_copied_to("alg-1") == ["{lab}. This class already has 6."]
+    expect not_copied_to("alg-1") == ["{lab}. {several}"]
   })
 }
 

@@ -72,8 +72,11 @@ pub fn find_for_saved(
   candidates = new_class.filter(other => are_equivalent(source, other))
   if candidates.is_empty() { return :nothing }
 
-  is_ambiguous =
-    candidates.size > 1 or has_two_like(source, old_class) or has_two_like(source, saved_with)
+  // The match may be that of a look-alike, even if `source` has since been renamed or deleted.
+  is_ambiguous = candidates.size > 1
+    or old_class.any(other => other.id != source.id and are_equivalent(source, other))
+    or has_two_like(source, old_class)
+    or has_two_like(source, saved_with)
   if is_ambiguous { :several } else { :one(candidates[0].id) }
 }
 
@@ -100,5 +103,6 @@ pub spec fn is_for_saved(
       and count_like(source, new_class) == 1
       and count_like(source, old_class) <= 1
       and count_like(source, saved_with) <= 1
+      and every other in old_class { other.id == source.id or not are_alike(source, other) }
   }
 }

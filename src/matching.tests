@@ -44,10 +44,10 @@ test "back in its class, a saved mark goes to its own assignment, whatever the t
   expect match_back_in(class) == :one(AssignmentId("own"))
 }
 
-test "if its own assignment is gone or has other points, it goes by the saved title and points" {
+test "if its own assignment is gone or has other points, no other in its class takes the mark" {
   rescaled = assignment("own", "Essay", 20)
   expect match_back_in([rescaled]) == :nothing
-  expect match_back_in([rescaled, assignment("new", "essay")]) == :one(AssignmentId("new"))
+  expect match_back_in([rescaled, assignment("new", "essay")]) == :several
   expect match_back_in([assignment("a", "Essay"), assignment("b", "Essay")]) == :several
 }
 

@@ -139,14 +139,11 @@ fn match_batch(
 
   from = batch.departure.from
   saved_with = batch.departure.marks.filter_map(saved => saved.assignment)
-  candidates = batch.marks.map(saved => {
+  batch.marks.map(saved => {
     source = saved.assignment else return Candidate { from, saved, target: :nothing }
     target = matching.find_for_saved(source, saved_with, old_class, new_class, is_same_class)
     Candidate { from, saved, target }
   })
-
-  // An assignment's own mark goes before one that only has its title.
-  candidates.sorted_by(it => is_same_class and it.target != :one(it.saved.mark.assignment))
 }
 
 // If two are for one assignment, the service refuses the second unless it has refused the first.

@@ -1995,6 +1995,75 @@ test "an assignment that's deleted and made again is a look-alike" {
   })
 }
 
+// ## Returning by hand, and leaving again
+
+// Ann has been dropped with her 17, and put back in alg-1 by hand.
+fn with_quiz_and_return(scene: fn()) {
+  with_quiz(() => {
+    expect schedule([]) == []
+    Peers.enroll("ann", "alg-1")
+    scene()
+  })
+}
+
+test "saved marks follow a student who returns by hand and is dropped again" {
+  with_quiz_and_return(() => {
+    expect preview_and_schedule([]) == []
+    expect preview_and_schedule(["ann,alg-1"]) == gets("1 saved mark", "alg-1")
+    expect Peers.marks("ann", "alg-1") == [mark("a1", "17")]
+  })
+}
+
+test "saved marks follow a student who returns by hand and is switched" {
+  with_quiz_and_return(() => {
+    write_schedule(["ann,alg-2"])
+    printed = lines([anns_switch, "ANN (ann) gets 1 saved mark in ALG-2 (alg-2)"])
+    expect run_plan_with_report() == CommandResult { stdout: "{printed}1 change to make.\n" }
+    expect run_apply() == CommandResult { stdout: "{printed}Made 1 of 1 change.\n" }
+    expect Peers.marks("ann", "alg-2") == [mark("b1", "17")]
+    expect restored_in("alg-2") == [quiz("17")] and listed_under("Arrivals", "alg-1") == []
+    expect_nothing_new()
+  })
+}
+
+test "a mark keeps waiting for a student who returns by hand and is switched again" {
+  with_quiz(() => {
+    Peers.ignore_marks("b1", 409)
+    expect schedule(["ann,alg-2"]) == []
+    Peers.enroll("ann", "alg-1")
+    expect schedule(["ann,alg-2"]) == [] and Peers.marks("ann", "alg-1") is none
+
+    Peers.accept_marks()
+    expect preview_and_schedule(["ann,alg-2"]) == gets("1 saved mark", "alg-2")
+    expect Peers.marks("ann", "alg-2") == [mark("b1", "17")]
+  })
+}
+
+test "whatever fails as a student who returns by hand leaves again, her saved marks follow" {
+  set_time_limit(300s)
+  with_quiz_and_return(() => {
+    row = each("ann,alg-2", "-,alg-2")
+    write_schedule([row])
+    _ = simulate(() => run_apply())
+    power_loss()
+    _ = schedule([row])
+    wait(5m)
+
+    _ = schedule(["ann,alg-2"])
+    expect Peers.marks("ann", "alg-1") is none and Peers.marks("ann", "alg-2") == [mark("b1", "17")]
+    expect restored_in("alg-2") == [quiz("17")]
+  })
+}
+
+test "a student who returns by hand and is given a mark only takes that one along" {
+  with_quiz_and_return(() => {
+    Peers.assign("alg-1", "a2", "Essay")
+    Peers.grade("ann", "alg-1", mark("a2", "9"))
+    expect preview_and_schedule([each("ann,alg-2", "-,alg-2")]) == []
+    expect preview_and_schedule(["ann,alg-2"]) == [] and Peers.marks("ann", "alg-2") == []
+  })
+}
+
 // ## Saved marks over a term
 
 table Class | id: Str {

@@ -2077,9 +2077,10 @@ type Score = Int where 1 <= it <= 3
 
 // What teachers may do before an export is applied. A mark with no score is cleared.
 data Turn {
-  marking: (Position, Score?)?,
-  renaming: (Class, Position, Title)?,
-  locked: (Class, Position)?,
+  marking: (Position, Score?)? = none,
+  renaming: (Class, Position, Title)? = none,
+  locked: (Class, Position)? = none,
+  enrolled_by_hand: Class? = none,
   class: Class?,
 }
 
@@ -2106,10 +2107,12 @@ fn take_teachers_turn(turn: Turn, edit course: Course, edit ann: Pupil) {
     course.locked.add(("{class.id}", at))
     Peers.ignore_marks(assignment_id(class.id, at), 409)
   }
+
+  // The model isn't told, since this mustn't change where any mark ends up.
+  if turn.enrolled_by_hand is some(class) { Peers.enroll("ann", class.id) }
 }
 
-test "over a term, saved marks go where a model says, and plan foresees it" (turns: Turns) {
-  set_time_limit(300s)
+fn expect_term_as_modeled(turns: [Turn]) {
   var course = Course {
     titles: Map.of_pairs([
       ("alg-1", ["quiz", "essay", "lab"]),
@@ -2131,6 +2134,7 @@ test "over a term, saved marks go where a model says, and plan foresees it" (tur
     expect schedule(["ann,alg-1"]) == []  // This makes the folder.
     for turn in turns {
       take_teachers_turn(turn, edit course, edit ann)
+      wait(10m)
       told = ann.move(course, turn.class.map(class => "{class.id}"))
       class = copy ann.class else {
         expect preview_and_schedule([]) == []
@@ -2148,4 +2152,20 @@ test "over a term, saved marks go where a model says, and plan foresees it" (tur
       expect_nothing_new()
     }
   })
+}
+
+test "over a term, saved marks go where a model says, and plan foresees it" (turns: Turns) {
+  set_time_limit(300s)
+  expect_term_as_modeled(turns)
+}
+
+fn each_class_or_none() -> Class? { each(none, some(Class.first), some(:second), some(:third)) }
+
+test "wherever a student is enrolled by hand, and whatever the exports, the model holds" {
+  set_time_limit(300s)
+  expect_term_as_modeled([
+    Turn { class: each_class_or_none() },
+    Turn { enrolled_by_hand: each(Class.all), class: each_class_or_none() },
+    Turn { class: :first },
+  ])
 }

@@ -66,6 +66,6 @@
 - A mark stops waiting once the present class is seen to have it, which restores it, or to have a different one there. With no match, several matches or a copy that's refused or not kept, it keeps waiting, and the exit code is 0.
 - After any other failure, no more of that student's marks are sent to that class in that run, and the exit code is 1. If the class can still be read, those that arrived are restored, and the others are listed as having failed.
 - The same score and comment, saved twice for the same assignment, are one waiting mark.
-- If `apply` finds that a student with waiting marks was enrolled again by hand, it records that. It counts as an arrival for the wait and for saved marks, but isn't on the teacher's list.
+- If `apply` finds that a student with waiting marks was enrolled again by hand, it records that, whether the export keeps, drops or switches them. It counts as an arrival for the wait and for saved marks, but isn't on the teacher's list.
 - A restored mark is listed for the present teacher, under its saved title, and leaves every other heading. The line stays if the student moves on. The rest are listed there as not copied, once each, with the latest reason, and again for a new teacher. A run that finds nothing new saves no record.
 - `plan --report` prints who would get saved marks if the service took every copy. It doesn't lock the folder, and takes one with no records/ for a new one.

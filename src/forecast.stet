@@ -7,7 +7,7 @@ import ./report { Arrival, Record }
 import ./restore
 import ./school { District, Gradebook, Seat, Section, Student }
 import ./transfer
-import ./waiting
+import ./waiting { Absences }
 
 // How things would stand after the changes so far. `changed` has the seats that they would make or
 // copy marks to.
@@ -28,9 +28,10 @@ pub fn saved_marks(
     if record.event is :departure(departure) { departure.student.id } else { none }
   }))
 
+  absences = waiting.absences(records)
   var future = Future { records, district }
   for change in changes {
-    if students.has(change.student.id) { future.make(change, service) }
+    if students.has(change.student.id) { future.make(change, absences, service) }
   }
 
   waiting.find(future.records, rows, future.district).filter_map(delivery => {
@@ -43,11 +44,15 @@ fn Future.gradebook(self, seat: Seat, service: Service) -> Gradebook {
   @changed.get(seat) else restore.read_gradebook(seat, service)
 }
 
-fn Future.make(edit self, change: Change, service: Service) {
+fn Future.make(edit self, change: Change, absences: Absences, service: Service) {
   student = change.student
   match change.action {
     :join(to) => @arrive(Arrival { student, section: to, from: none })
     :switch(from, to) => {
+      if restore.find_return(change, absences, service) is some(seat) {
+        @records.push(Record { at: Clock.now(), event: :came_back(seat) })
+      }
+
       @arrive(Arrival { student, section: to, from })
       @leave_for(student, from, to, service)
       _ = @district.seats.swap_remove(Seat { student: student.id, section: from.id })

@@ -111,7 +111,7 @@ fn standing_drops(records: [Record], seats: Set<Seat>) -> Set<Seat> {
   var drops = Set<Seat>()
   for record in records {
     :departure(departure) = record.event else continue
-    seat = old_seat(departure)
+    seat = departure.seat()
     if departure.to is none { drops.add(seat) } else { _ = drops.swap_remove(seat) }
   }
 
@@ -120,11 +120,7 @@ fn standing_drops(records: [Record], seats: Set<Seat>) -> Set<Seat> {
 
 fn heading_for(departure: Departure, drops: Set<Seat>) -> Heading {
   if departure.to is not none { return :not_copied }
-  if drops.has(old_seat(departure)) { :dropped } else { :not_dropped }
-}
-
-fn old_seat(departure: Departure) -> Seat {
-  Seat { student: departure.student.id, section: departure.from.id }
+  if drops.has(departure.seat()) { :dropped } else { :not_dropped }
 }
 
 fn Pages.lists(self) -> List<TeacherList> {

@@ -300,6 +300,7 @@ fn apply(export_file: Path, folder: Path, max_drops: DropLimit, may_skip: Bool) 
     fail CannotStart { message: "can't write to the report folder: {e}" }
   }
 
+  absences = waiting.absences(saved.records)
   spec first_seats = first_read.seats
   var district = first_read, made = 0, is_service_up = true
   for at, change in planned.changes {
@@ -310,7 +311,10 @@ fn apply(export_file: Path, folder: Path, max_drops: DropLimit, may_skip: Bool) 
       district.seats.has(seat) and any other in planned.changes { other.enters(seat) }
     }
 
-    transfer.make(change, service, edit saved, edit district.seats) catch e {
+    {
+      restore.record_return(change, absences, service, edit saved)
+      transfer.make(change, service, edit saved, edit district.seats)
+    } catch e {
       reason = match e {
         error.Error(from_service) => from_service.operator_message()
         io.Error(from_disk) => "can't save the marks: {from_disk}"

@@ -30,6 +30,8 @@ pub data Departure {
   version: Text? = none,  // what the removal is on condition of, which older records lack
 }
 
+pub fn Departure.seat(self) -> Seat { Seat { student: @student.id, section: @from.id } }
+
 // What became of waiting marks in the student's present class. It's saved after they're read back.
 pub data Offer { student: Student, to: Section, marks: List<OfferedMark> }
 pub data OfferedMark { from: Section, saved: SavedMark }

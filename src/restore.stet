@@ -3,12 +3,13 @@
 import error
 import ./classroom { Service }
 import ./matching { Match }
+import ./plan { Change }
 import ./report { Departure, MarkId, Offer, OfferedMark, Outcome, Report, SavedMark }
 import ./school {
   Assignment, AssignmentId, Gradebook, Mark, Seat, Section, enter_if_unmarked, mark_for,
 }
 import ./transfer
-import ./waiting { Batch, Delivery, Notices }
+import ./waiting { Absences, Batch, Delivery, Notices }
 import ./waits
 
 // A waiting mark, and the assignment that it has in the present class.
@@ -66,6 +67,27 @@ pub fn deliver(
   if not news.marks.is_empty() { saved.save(:offer(news)) }
   restored = news.marks.count(offered => offered.saved.outcome is :restored)
   if failure is some(e) { fail e }
+}
+
+// Call this before making a change. Unless a return by hand is recorded first, the change's
+// departure would pass for another try at the last one, whose marks would then no longer wait.
+pub fn record_return(change: Change, absences: Absences, service: Service, edit saved: Report) {
+  claim transfer.keeps_records(old saved.records, saved.records)
+
+  if find_return(change, absences, service) is some(seat) { saved.save(:came_back(seat)) }
+}
+
+// Returns the seat that the change takes the student out of, if they were put back in it by hand.
+pub fn find_return(change: Change, absences: Absences, service: Service) -> Seat? {
+  :switch(from, _) | :drop(from) = change.action else return none
+  seat = Seat { student: change.student.id, section: from.id }
+  version = try absences.get(seat)
+  present = try service.enrollment(seat)
+  if waits.has_come_back(version, present.gradebook(), has_later_arrival: false) {
+    seat
+  } else {
+    none
+  }
 }
 
 // Stops at the first failure and returns it, so that no mark goes ahead of its turn.

@@ -51,6 +51,17 @@ pub fn find(records: [Record], rows: [Row], district: District) -> List<Delivery
   deliveries.values().reversed()
 }
 
+// The seats that students have left marks waiting from, and haven't arrived in since, each with the
+// version in that departure.
+pub type Absences = Map<Seat, Text>
+
+pub fn absences(records: [Record]) -> Absences {
+  Map.of_pairs(batches(records).filter_map(batch => {
+    if batch.has_later_arrival { return none }
+    (batch.departure.seat(), try batch.departure.version)
+  }))
+}
+
 table is_waiting(outcome: Outcome) -> Bool {
   :dropped or :no_match or :several_matches or :not_accepted or :failed => true
   :copied or :restored or :already_marked(_)                            => false
@@ -80,7 +91,7 @@ fn batches(records: [Record]) -> List<Batch> {
         if not is_waiting(offered.saved.outcome) { stopped.add(offer.id_of(offered)) }
       }
       :departure(departure) => {
-        seat = Seat { student: departure.student.id, section: departure.from.id }
+        seat = departure.seat()
         if not superseded.add(seat) { continue }
         marks = departure.marks.filter(saved => {
           is_waiting(saved.outcome) and not stopped.has(departure.id_of(saved))
@@ -101,7 +112,7 @@ fn versions_left_at(records: [Record]) -> Map<Seat, Text> {
   for record in records {
     for seat in record.event.seats_entered() { _ = versions.swap_remove(seat) }
     if record.event is :departure(departure) and departure.version is some(version) {
-      versions[Seat { student: departure.student.id, section: departure.from.id }] = version
+      versions[departure.seat()] = version
     }
   }
 

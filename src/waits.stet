@@ -34,7 +34,7 @@ pub fn find(records: [Record], rows: [Row], service: Service, now: Moment) -> Li
     match record.event {
       :arrivals(_) | :came_back(_) => later_arrivals.extend(record.event.seats_entered())
       :departure(departure) => {
-        seat = Seat { student: departure.student.id, section: departure.from.id }
+        seat = departure.seat()
         if not listed.has(seat) or waits.has(seat) { continue }
         current = service.enrollment(seat) else continue
         if has_come_back(departure.version, current.gradebook(), later_arrivals.has(seat)) {

@@ -6,9 +6,9 @@ import ./school { Assignment, AssignmentId, Mark, Points, Section }
 
 pub data FakeSeat { student: Text, section: Text, version: Int, marks: List<Mark> = [] }
 
-// A mark that a teacher enters just before the service handles a request, which is named by its
-// method and the last part of its path, as in "DELETE ann".
-data LateMark { trigger: Text, student: Text, section: Text, mark: Mark }
+// A mark that a teacher enters or clears just before the service handles a request, which is named
+// by its method and the last part of its path, as in "DELETE ann".
+data LateMark { trigger: Text, student: Text, section: Text, mark: Mark, is_cleared: Bool = false }
 
 // The service goes down at a request that writes, once `writes_left` others have been handled.
 data Outage { writes_left: Int, does_the_write: Bool }
@@ -28,7 +28,7 @@ pub shared type FakeService {
   removal_status: Int? = none,
   is_holding_removals: Bool = false,
   pub held_removals: List<PeerRequest> = [],
-  late_mark: LateMark? = none,
+  late_marks: List<LateMark> = [],
   pub destroyed: List<FakeSeat> = [],  // each seat as it was when it was removed
 }
 
@@ -61,8 +61,14 @@ pub FakeService is Peers {
 
 fn FakeService.handle(edit self, request: PeerRequest) -> FakeResponse {
   trigger = "{request.route[0]} {request.route[request.route.size - 1]}"
-  if @late_mark?.trigger == trigger and @late_mark.take() is some(late) {
-    @set_mark(late.student, late.section, late.mark)
+  for late in replace(edit @late_marks, []) {
+    if late.trigger != trigger {
+      @late_marks.push(late)
+    } else if late.is_cleared {
+      @clear_mark(late.student, late.section, "{late.mark.assignment}")
+    } else {
+      @set_mark(late.student, late.section, late.mark)
+    }
   }
 
   match request.route {
@@ -219,7 +225,22 @@ pub fn FakeService.clear_mark(edit self, who: Str, class: Str, id: Str) {
 }
 
 pub fn FakeService.grade_before(edit self, trigger: Str, who: Str, class: Str, entered: Mark) {
-  @late_mark = LateMark { trigger, student: who, section: class, mark: entered }
+  @late_marks.push(LateMark { trigger, student: who, section: class, mark: entered })
+}
+
+pub fn FakeService.clear_before(edit self, trigger: Str, who: Str, class: Str, id: Str) {
+  cleared = mark(id, "")
+  @late_marks.push(LateMark {
+    trigger,
+    student: who,
+    section: class,
+    mark: cleared,
+    is_cleared: true,
+  })
+}
+
+pub fn FakeService.remove_by_hand(edit self, who: Str, class: Str) {
+  _ = @seats.remove(@find(who, class) else panic("they aren't in the class"))
 }
 
 // Returns none if the student isn't in the section.

@@ -2064,6 +2064,120 @@ test "a student who returns by hand and is given a mark only takes that one alon
   })
 }
 
+// ## Removals that get 412
+
+fn dropped_from(class: Str) -> List<Text> {
+  listed_under("Marks of students who dropped the course", class)
+}
+
+fn not_dropped_from(class: Str) -> List<Text> {
+  listed_under("Marks saved for a drop that was undone or isn't finished", class)
+}
+
+// A teacher has to have been set to change a mark just before the removal.
+fn expect_412(rows: [Str]) {
+  write_schedule(rows)
+  run = run_apply()
+  expect run.exit_code == 1 and run.stderr.contains("a mark changed just before the removal")
+}
+
+fn expect_refused_drop() {
+  write_schedule([])
+  Peers.refuse_removals(403)
+  expect run_apply().exit_code == 1
+  Peers.refuse_removals(none)
+}
+
+fn expect_17_left_behind() {
+  expect not_dropped_from("alg-1") == ["ANN (ann), Quiz 1 (out of 20): 17"]
+  expect all_lists().join("").count(": 17") == 1
+}
+
+test "after a 412, a cleared mark doesn't come back for a student who is kept" {
+  with_quiz(() => {
+    Peers.clear_before("DELETE ann", "ann", "alg-1", "a1")
+    expect_412([])
+    wait(10m)
+    expect_no_change(() => { expect preview_and_schedule(["ann,alg-1"]) == [] })
+    expect_17_left_behind()
+  })
+}
+
+test "after a 412, a cleared mark doesn't follow a student who is dropped again or switched" {
+  with_quiz(() => {
+    if each(false, true) { expect_refused_drop() }
+    Peers.clear_before("DELETE ann", "ann", "alg-1", "a1")
+    expect_412([])
+    if each(true, false) { expect schedule([]) == [] }
+
+    expect preview_and_schedule(["ann,alg-2"]) == [] and Peers.marks("ann", "alg-2") == []
+    expect_17_left_behind()
+  })
+}
+
+test "after a 412, a corrected mark doesn't follow a student who is removed by hand" {
+  with_quiz(() => {
+    if each(false, true) { expect_refused_drop() }
+    Peers.grade_before("DELETE ann", "ann", "alg-1", mark("a1", "19"))
+    expect_412([])
+    Peers.remove_by_hand("ann", "alg-1")
+
+    expect preview_and_schedule(["ann,alg-2"]) == [] and Peers.marks("ann", "alg-2") == []
+    expect_17_left_behind()
+  })
+}
+
+test "after a 412, just the marks that are saved again follow" {
+  with_algebra(() => {
+    Peers.grade_before("DELETE ann", "ann", "alg-1", mark("a1", "19"))
+    Peers.clear_before("DELETE ann", "ann", "alg-1", "a3")
+    expect_412([])
+    expect schedule([]) == []
+
+    outdated: List<Text> = [
+      `ANN (ann), Quiz 1 (out of 20): 17 "Good"`,
+      "ANN (ann), Lab (out of 10): 9",
+    ]
+    expect not_dropped_from("alg-1") == outdated
+    expect dropped_from("alg-1")
+      == ["ANN (ann), Essay (out of 50): 41", "ANN (ann), Quiz 1 (out of 20): 19"]
+
+    expect preview_and_schedule(["ann,alg-3"]) == gets("2 saved marks", "alg-3")
+    expect Peers.marks("ann", "alg-3") == [mark("c2", "41"), mark("c1", "19")]
+    expect not_dropped_from("alg-1") == outdated and list_for("alg-1").count("ANN") == 2
+  })
+}
+
+test "after a 412 in a switch, no mark follows, even if an undone switch had saved it too" {
+  with_algebra(() => {
+    if each(false, true) {
+      write_schedule(["ann,alg-2"])
+      expect run_with(:timed_out) == 1
+      wait(10m)
+      expect schedule(["ann,alg-1"]) == []
+    }
+
+    Peers.clear_before("DELETE ann", "ann", "alg-1", "a3")
+    expect_412(["ann,alg-2"])
+    Peers.remove_by_hand("ann", "alg-1")
+
+    expect preview_and_schedule(["ann,alg-3"]) == []
+    expect Peers.marks("ann", "alg-3") == [mark("c1", "17", "Good")]
+  })
+}
+
+test "a 412 leaves the wait as it is" {
+  with_quiz(() => {
+    Peers.grade_before("DELETE ann", "ann", "alg-1", mark("a1", "19"))
+    expect_412([])
+    write_schedule(["ann,alg-1"])
+    expect_wait("so wait 10 minutes")
+
+    Peers.clear_mark("ann", "alg-1", "a1")
+    expect run_apply().exit_code == 0
+  })
+}
+
 // ## Saved marks over a term
 
 table Class | id: Str {

@@ -2192,6 +2192,8 @@ type Score = Int where 1 <= it <= 3
 // What teachers may do before an export is applied. A mark with no score is cleared.
 data Turn {
   marking: (Position, Score?)? = none,
+  is_marked_during_drop: Bool = false,  // so that the drop gets 412
+  is_removed_by_hand: Bool = false,
   renaming: (Class, Position, Title)? = none,
   locked: (Class, Position)? = none,
   enrolled_by_hand: Class? = none,
@@ -2203,11 +2205,23 @@ type Turns = List<Turn> where it.size <= 8
 fn take_teachers_turn(turn: Turn, edit course: Course, edit ann: Pupil) {
   if turn.marking is some((at, score)) and copy ann.class is some(class) {
     _ = ann.scores.swap_remove(at)
-    Peers.clear_mark("ann", class, assignment_id(class, at))
+    if turn.is_marked_during_drop {
+      // The model isn't told of the drop, since it hasn't happened.
+      Peers.clear_before("DELETE ann", "ann", class, assignment_id(class, at))
+      expect_412([])
+    } else {
+      Peers.clear_mark("ann", class, assignment_id(class, at))
+    }
+
     if score is some(given) {
       ann.scores[at] = "{given}"
       Peers.grade("ann", class, mark(assignment_id(class, at), "{given}"))
     }
+  }
+
+  if turn.is_removed_by_hand and ann.class.take() is some(class) {
+    ann.scores.clear()
+    Peers.remove_by_hand("ann", class)
   }
 
   if turn.renaming is some((class, at, title)) {
@@ -2280,6 +2294,20 @@ test "wherever a student is enrolled by hand, and whatever the exports, the mode
   expect_term_as_modeled([
     Turn { class: each_class_or_none() },
     Turn { enrolled_by_hand: each(Class.all), class: each_class_or_none() },
+    Turn { class: :first },
+  ])
+}
+
+test "whatever follows a drop that got 412, the model holds" {
+  set_time_limit(300s)
+  expect_term_as_modeled([
+    Turn {
+      marking: (0, each(none, some(Score(3)))),
+      is_marked_during_drop: true,
+      is_removed_by_hand: each(false, true),
+      enrolled_by_hand: each(none, some(Class.first)),
+      class: each_class_or_none(),
+    },
     Turn { class: :first },
   ])
 }

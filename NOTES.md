@@ -20,6 +20,7 @@
 14. No change is sent for a student or section that the service doesn't list.
 15. Without `--skip-unknown`, an export with an unknown id changes no class and saves no record.
 16. A saved mark is never taken for that of another assignment in its old section.
+17. Once the folder shows that a removal got 412, its marks don't follow unless they're saved again.
 
 ## Other rules
 - API.md is the service, and it sends no nulls.
@@ -41,12 +42,13 @@
 - A copy that the service refuses with 409 or 422, or acknowledges and doesn't keep, is listed, and the student is still removed. After any other failure they stay in both classes until a later run.
 - If the old teacher changes a mark during a student's move, the student stays until a later run.
 - A removal counts as having happened if the student is out of the section, or is in it with a new version and either a later arrival in the records or no marks. So the wait stands for someone who was enrolled again by hand and given a mark, since they look like someone who never left. For a record with no version, from an earlier release, they have to be out or have a later arrival.
+- A removal that got 412 hasn't happened, whatever the class looks like later, though the wait still goes by the line above. The one exception is a 412 for a repeat of a try that got no clear answer, if the student is then found to be out: the first try is taken to have worked.
 - The wait goes by the latest departure and this machine's clock, so setting the clock back makes it longer. `plan` knows nothing of it.
 - One student's failure doesn't stop the others. If the service then can't list its sections either, the run ends.
 - A request is tried up to four times, for 30 s each. No removal is sent over five minutes after its record's time, so if the disk is that slow, the student stays until a later run.
 - A mark that wasn't copied stays on that teacher's list until it's copied or restored.
 - A teacher's list covers all runs on the folder, latest day first, with dates in UTC. It has only arrivals who are still in the class, and goes to whoever taught the section at the time.
-- A student is only listed as having dropped while they're out of the class, and haven't since left it by a switch. Otherwise the marks that were saved for the drop have a heading of their own.
+- A student is only listed as having dropped while they're out of the class, and haven't since left it by a switch. Otherwise the marks that were saved for the drop have a heading of their own. So do those of a drop that got 412, unless a later drop saved the same mark.
 - A list's file is named for the teacher's id, percent-encoded and cut to fit 255 bytes. If that differs only in case from an earlier teacher's, or not at all, it gets a number, as in `diaz+2.txt`.
 - A new report folder is private to the user. A second run on the same folder is refused while the first is going.
 - A damaged record stops `apply` until it's restored or moved out of records/. If it's moved out, the next run rewrites the lists without its lines, doesn't wait for its removal, and forgets what it said of saved marks, so one that had stopped waiting may be entered again.
@@ -59,7 +61,7 @@
 - A skipped row still has to wait for a removal from its section.
 
 ### Saved marks
-- A saved mark waits if its removal has happened, and it was neither copied nor passed over for the new class's own mark. Of several departures from a section with no arrival there between them, only the last counts. No mark follows from a section that the service no longer lists, or now lists under another course.
+- A saved mark waits if its removal has happened, and it was neither copied nor passed over for the new class's own mark. Of several departures from a section with no arrival there between them, only the last counts, even if it got 412. No mark follows from a section that the service no longer lists, or now lists under another course.
 - After its changes, `apply` offers each waiting mark to the student's present class: the only section of its course that they're in, provided the export lists them there.
 - Back in its own section, a mark goes to its own assignment, if that still has the saved points. Otherwise it goes by the saved title and points, which the present class must have exactly once. It has several matches if any other assignment in the old section has them, or another mark was saved with them. A mark that was saved with no title or points has no match.
 - If several fit one assignment, the one saved last goes first, and the next has its turn if the service refuses that.

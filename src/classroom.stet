@@ -132,9 +132,12 @@ pub fn Service.enrollment(self, seat: Seat) -> Enrollment? {
   Enrollment { seat, marks: body.marks, version: body.version }
 }
 
+// `outdated` is a 412.
+pub type Removal = done | outdated
+
 // Removes the student and destroys their marks, unless the marks have changed since `seen` was
 // read. The service checks that, so it holds even for a request that's delayed or repeated.
-pub fn Service.remove(self, seen: Enrollment) {
+pub fn Service.remove(self, seen: Enrollment) -> Removal {
   claim never uses network except [web.Client.request, web.Client.get_json]
   claim before web.Client.request(_, path, call) {
     if call.method != "GET" {
@@ -144,7 +147,7 @@ pub fn Service.remove(self, seen: Enrollment) {
     }
   }
 
-  claim if succeeds {
+  claim if succeeds and result is :done {
     any web.Client.request(_, _, call) returned _ { call.method == "DELETE" }
       or Service.enrollment(seat: seen.seat) returned none
   }
@@ -152,11 +155,23 @@ pub fn Service.remove(self, seen: Enrollment) {
   call = web.Request { method: "DELETE", headers: [("if-match", "\"{seen.version}\"")] }
   _ = @api.request(seat_path(seen.seat), call) catch e {
     // An earlier attempt may have worked, and lost its reply.
-    current = @enrollment(seen.seat) else return
+    if e.code == "412" {
+      return if e.had_no_effect() or not @shows_gone(seen.seat) { :outdated } else { :done }
+    }
+
+    current = @enrollment(seen.seat) else return :done
     if current.version == seen.version { fail e }
-    fail error.other("a mark changed just before the removal")
+    fail marks_changed()
   }
+
+  :done
 }
+
+fn Service.shows_gone(self, seat: Seat) -> Bool {
+  (@enrollment(seat) catch _ { return false }) is none
+}
+
+pub fn marks_changed() -> error.Error { error.other("a mark changed just before the removal") }
 
 // Enters a mark unless there's one already. The service checks that, so it holds even if a teacher
 // enters one at the same moment. Success doesn't mean that it was kept: read it back to find out.

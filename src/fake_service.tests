@@ -13,6 +13,8 @@ data LateMark { trigger: Text, student: Text, section: Text, mark: Mark, is_clea
 // The service goes down at a request that writes, once `writes_left` others have been handled.
 data Outage { writes_left: Int, does_the_write: Bool }
 
+pub data RemovalAnswer { code: Int, is_gone_after: Bool = false, is_down_after: Bool = false }
+
 pub shared type FakeService {
   pub seats: List<FakeSeat> = [],
   assignments: Map<Text, List<Assignment>> = Map(),
@@ -26,6 +28,7 @@ pub shared type FakeService {
   held_write: PeerRequest? = none,
   ignored: Map<Text, Int> = Map(),
   removal_status: Int? = none,
+  removal_answers: List<RemovalAnswer> = [],
   is_holding_removals: Bool = false,
   pub held_removals: List<PeerRequest> = [],
   late_marks: List<LateMark> = [],
@@ -48,6 +51,13 @@ pub FakeService is Peers {
       }
 
       @outage = Outage { ..outage, writes_left: outage.writes_left - 1 }
+    }
+
+    if request.route[0] == "DELETE" and not @removal_answers.is_empty() {
+      answer = @removal_answers.remove(0)
+      if answer.is_gone_after { @remove_by_hand(request.route[4], request.route[2]) }
+      @is_down = answer.is_down_after
+      return status(answer.code)
     }
 
     if request.route[0] == "DELETE" and @is_holding_removals {
@@ -183,6 +193,11 @@ pub fn FakeService.accept_marks(edit self) { @ignored.clear() }
 
 // A removal gets this status, and isn't made.
 pub fn FakeService.refuse_removals(edit self, code: Int?) { @removal_status = code }
+
+// One more try at a removal gets this answer, whatever its version.
+pub fn FakeService.answer_removal(edit self, answer: RemovalAnswer) {
+  @removal_answers.push(answer)
+}
 
 // A removal gets a 504, and is only made if it's delivered later.
 pub fn FakeService.hold_removals(edit self, is_holding: Bool) { @is_holding_removals = is_holding }

@@ -45,7 +45,7 @@ pub fn make(records: [Record], seats: Set<Seat>) -> List<TeacherList> {
         is_told(result, offer_spot(offer, offered), records)
           or is_settled_since(records, at, offer_spot(offer, offered))
       }
-      :came_back(_) => true
+      :came_back(_) | :outdated(_) => true
     }
   }
 
@@ -74,10 +74,12 @@ fn gather(records: [Record], seats: Set<Seat>, restorations: Restorations) -> Pa
 
         pages.add_arrival(arrival, record.at, seats)
       }
-      :departure(departure) =>
-        pages.add_departure(departure, record.at, heading_for(departure, drops), done, restorations)
+      :departure(departure) => {
+        heading = heading_for(departure, records[done + 1..], drops)
+        pages.add_departure(departure, record.at, heading, done, restorations)
+      }
       :offer(offer) => pages.add_offer(offer, record.at, done, restorations)
-      :came_back(_) => {}
+      :came_back(_) | :outdated(_) => {}
     }
   }
 
@@ -118,9 +120,12 @@ fn standing_drops(records: [Record], seats: Set<Seat>) -> Set<Seat> {
   drops.difference(seats)
 }
 
-fn heading_for(departure: Departure, drops: Set<Seat>) -> Heading {
+fn heading_for(departure: Departure, later: [Record], drops: Set<Seat>) -> Heading {
   if departure.to is not none { return :not_copied }
-  if drops.has(departure.seat()) { :dropped } else { :not_dropped }
+  seat = departure.seat()
+  got_412 =
+    later.first() is some(next) and next.event is :outdated(outdated) and outdated.seat == seat
+  if drops.has(seat) and not got_412 { :dropped } else { :not_dropped }
 }
 
 fn Pages.lists(self) -> List<TeacherList> {
@@ -414,7 +419,7 @@ spec fn is_recorded(records: [Record], spot: Spot, text: Str) -> Bool {
       }
       :departure(departure) => says_not_copied(departure, departure.marks, spot, text)
       :offer(offer) => says_offered(offer, offer.marks, spot, text)
-      :came_back(_) => false
+      :came_back(_) | :outdated(_) => false
     }
   }
 }
@@ -503,7 +508,7 @@ spec fn Pages.covers(
           or is_copied_since(records, at, offer_spot(offer, offered))
           or is_left_out(offer_spot(offer, offered), at, restorations)
       }
-      :came_back(_) => true
+      :came_back(_) | :outdated(_) => true
     }
   }
 }

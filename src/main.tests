@@ -6,7 +6,7 @@ import server/scenarios {
   read_file, run_command, set_disk_fault, set_peer, set_peer_behavior, set_peer_deadline,
   start_command, wait, write_file,
 }
-import ./fake_service { mark, new_service }
+import ./fake_service { RemovalAnswer, mark, new_service }
 import ./follow_model { Course, Pupil }
 import ./report { Outcome, Record }
 import ./samples { section, section_ids }
@@ -2163,6 +2163,46 @@ test "after a 412 in a switch, no mark follows, even if an undone switch had sav
 
     expect preview_and_schedule(["ann,alg-3"]) == []
     expect Peers.marks("ann", "alg-3") == [mark("c1", "17", "Good")]
+  })
+}
+
+test "a 412 counts even if the student is removed by hand at that moment" {
+  with_quiz(() => {
+    Peers.answer_removal(RemovalAnswer { code: 412, is_gone_after: true })
+    expect schedule([]) == [] and preview_and_schedule(["ann,alg-2"]) == []
+    expect_17_left_behind()
+  })
+}
+
+test "a 412 counts even if an earlier try failed, or the class can't be read afterward" {
+  with_quiz(() => {
+    if each(false, true) { Peers.answer_removal(RemovalAnswer { code: 504 }) }
+    Peers.answer_removal(RemovalAnswer { code: 412, is_down_after: each(false, true) })
+    write_schedule([])
+    expect run_apply().exit_code == 1
+
+    Peers.recover()
+    Peers.remove_by_hand("ann", "alg-1")
+    expect preview_and_schedule(["ann,alg-2"]) == []
+    expect_17_left_behind()
+  })
+}
+
+test "a 412 doesn't count if it's for a repeat of a try that worked" {
+  with_quiz(() => {
+    Peers.answer_removal(RemovalAnswer { code: 504, is_gone_after: true })
+    Peers.answer_removal(RemovalAnswer { code: 412 })
+    expect schedule([]) == [] and dropped_from("alg-1").size == 1
+    expect preview_and_schedule(["ann,alg-2"]) == gets("1 saved mark", "alg-2")
+  })
+}
+
+test "after a 412, a mark that's saved again follows, even with the same version" {
+  with_quiz(() => {
+    Peers.answer_removal(RemovalAnswer { code: 412 })
+    expect_412([])
+    expect schedule([]) == [] and dropped_from("alg-1").size == 1
+    expect preview_and_schedule(["ann,alg-2"]) == gets("1 saved mark", "alg-2")
   })
 }
 

@@ -32,6 +32,9 @@ pub data Departure {
 
 pub fn Departure.seat(self) -> Seat { Seat { student: @student.id, section: @from.id } }
 
+// It's saved straight after a departure whose removal got 412, and has that departure's marks.
+pub data Outdated { seat: Seat, marks: List<Mark> }
+
 // What became of waiting marks in the student's present class. It's saved after they're read back.
 pub data Offer { student: Student, to: Section, marks: List<OfferedMark> }
 pub data OfferedMark { from: Section, saved: SavedMark }
@@ -48,11 +51,16 @@ pub fn Offer.id_of(self, offered: OfferedMark) -> MarkId {
   MarkId { student: @student.id, from: offered.from.id, mark: offered.saved.mark }
 }
 
+pub fn Outdated.id_of(self, mark: Mark) -> MarkId {
+  MarkId { student: @seat.student, from: @seat.section, mark }
+}
+
 pub type Event =
   | arrivals(List<Arrival>)
   | departure(Departure)
   | offer(Offer)
   | came_back(Seat)  // the student was removed, and has been enrolled again by hand
+  | outdated(Outdated)
 
 // The seats that a student arrives in, whether by a run or by hand.
 pub fn Event.seats_entered(self) -> List<Seat> {
@@ -60,7 +68,7 @@ pub fn Event.seats_entered(self) -> List<Seat> {
     :arrivals(arrivals) =>
       arrivals.map(arrival => Seat { student: arrival.student.id, section: arrival.section.id })
     :came_back(seat) => [seat]
-    :departure(_) | :offer(_) => []
+    :departure(_) | :offer(_) | :outdated(_) => []
   }
 }
 

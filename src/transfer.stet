@@ -4,7 +4,7 @@ import tasks
 import ./classroom { Enrollment, Service }
 import ./matching
 import ./plan { Change }
-import ./report { Arrival, Departure, Outcome, Record, Report, SavedMark }
+import ./report { Arrival, Departure, Event, Outcome, Outdated, Record, Report, SavedMark }
 import ./school {
   Assignment, AssignmentId, Mark, Seat, Section, Student, enter_if_unmarked, mark_for,
 }
@@ -56,14 +56,22 @@ pub fn make(change: Change, service: Service, edit saved: Report, edit seats: Se
   // The record says who left which class for which, and is true to what was last read of the new
   // one. So no mark is left off a teacher's list as copied unless it's there.
   claim before Report.save(_, event) {
-    event is :departure(departure) and departure.student == change.student and match change.action {
-      :join(_) => false
-      :switch(from, to) =>
-        departure.from == from and departure.to == to and was_read_back(departure, to)
-      :drop(from) => departure.from == from
-        and departure.to is none
-        and every kept in departure.marks { kept.outcome is :dropped }
-    }
+    is_of_a_412(event)
+      or event is :departure(departure)
+        and departure.student == change.student
+        and match change.action {
+          :join(_) => false
+          :switch(from, to) =>
+            departure.from == from and departure.to == to and was_read_back(departure, to)
+          :drop(from) => departure.from == from
+            and departure.to is none
+            and every kept in departure.marks { kept.outcome is :dropped }
+        }
+  }
+
+  // A removal that got 412 is recorded with all its marks, unless the disk fails.
+  claim after Service.remove(_, seen) returned :outdated {
+    Report.save(event: :outdated(Outdated { seat: seen.seat, marks: seen.marks })) called
   }
 
   // It only succeeds if the service has said that each part is done.
@@ -162,7 +170,11 @@ fn save_and_remove(
   saved.save(:departure(departure))
   time_left = deadline - Clock.now()
   if time_left <= 0s { fail error.other("saving the marks took too long") }
-  tasks.limit_waits(time_left, () => service.remove(leaving))
+  if tasks.limit_waits(time_left, () => service.remove(leaving)) is :done { return }
+
+  // Nothing that the class shows later can tell this from a removal that happened.
+  saved.save(:outdated(Outdated { seat: leaving.seat, marks: leaving.marks }))
+  if service.enrollment(leaving.seat) is not none { fail classroom.marks_changed() }
 }
 
 // The assignments of a student's old class and new class.
@@ -221,6 +233,12 @@ spec fn has_been_saved(seen: Enrollment) -> Bool {
   }
 }
 
+spec fn is_of_a_412(event: Event) -> Bool {
+  any Service.remove(_, seen) returned :outdated {
+    event == :outdated(Outdated { seat: seen.seat, marks: seen.marks })
+  }
+}
+
 // A saved record has the change's arrival, if there is one.
 spec fn was_announced(change: Change) -> Bool {
   match change.action {
@@ -247,7 +265,7 @@ spec fn was_enrolled(student: Student, section: Section) -> Bool {
 spec fn is_gone(student: Student, section: Section) -> Bool {
   seat = Seat { student: student.id, section: section.id }
   Service.enrollment(seat: seat) returned none
-    or any Service.remove(_, seen) returned _ { seen.seat == seat }
+    or any Service.remove(_, seen) returned :done { seen.seat == seat }
 }
 
 spec fn was_seen_in(student: Student, section: Section) -> Bool {

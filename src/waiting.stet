@@ -90,6 +90,7 @@ fn batches(records: [Record]) -> List<Batch> {
 
         if not is_waiting(offered.saved.outcome) { stopped.add(offer.id_of(offered)) }
       }
+      :outdated(outdated) => stopped.extend(outdated.marks.map(mark => outdated.id_of(mark)))
       :departure(departure) => {
         seat = departure.seat()
         if not superseded.add(seat) { continue }
@@ -166,7 +167,7 @@ pub fn Notices.new(records: [Record]) -> Notices {
   var latest = Map<MarkId, Notice>()
   for record in records {
     match record.event {
-      :arrivals(_) | :came_back(_) => {}
+      :arrivals(_) | :came_back(_) | :outdated(_) => {}
       :departure(departure) => for saved in departure.marks {
         if saved.outcome is :copied {
           _ = latest.swap_remove(departure.id_of(saved))
@@ -226,7 +227,8 @@ spec fn are_one_course(a: Section, b: Section) -> Bool {
   a.id == b.id or a.course == b.course and not a.course.is_blank()
 }
 
-// A record has these marks, and neither it nor a later one says that any has stopped waiting.
+// A record has these marks, and neither it nor a later one says that any has stopped waiting. Nor
+// does a later one say that a removal got 412 with any of them.
 spec fn is_still_waiting(batch: Batch, records: [Record]) -> Bool {
   any at, record in records {
     record.event == :departure(batch.departure) and every saved in batch.marks {
@@ -234,6 +236,7 @@ spec fn is_still_waiting(batch: Batch, records: [Record]) -> Bool {
         and not has_stopped(saved.outcome)
         and every later in records[at + 1..] {
           not says_stopped(later, batch.departure, saved.mark)
+            and not says_412(later, batch.departure, saved.mark)
         }
     }
   }
@@ -253,12 +256,20 @@ spec fn says_stopped(record: Record, departure: Departure, mark: Mark) -> Bool {
     }
 }
 
+spec fn says_412(record: Record, departure: Departure, mark: Mark) -> Bool {
+  record.event is :outdated(outdated)
+    and outdated.seat == Seat { student: departure.student.id, section: departure.from.id }
+    and outdated.marks.has(mark)
+}
+
 // ## Terms for the proofs
 
 spec fn are_stops_in(record: Record, stopped: Set<MarkId>) -> Bool {
-  if record.event is :offer(offer) {
-    every offered in offer.marks {
+  match record.event {
+    :offer(offer) => every offered in offer.marks {
       if has_stopped(offered.saved.outcome) { stopped.has(offer.id_of(offered)) }
     }
+    :outdated(outdated) => every mark in outdated.marks { stopped.has(outdated.id_of(mark)) }
+    else => true
   }
 }

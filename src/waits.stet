@@ -43,7 +43,7 @@ pub fn find(records: [Record], rows: [Row], service: Service, now: Moment) -> Li
 
         waits[seat] = Wait { student: departure.student, section: departure.from, time_left }
       }
-      :offer(_) => {}
+      :offer(_) | :outdated(_) => {}
     }
   }
 

@@ -2218,6 +2218,24 @@ test "a 412 leaves the wait as it is" {
   })
 }
 
+// ## Reads that fail
+
+test "the present teacher is told of a waiting mark while assignments can't be read" {
+  with_quiz(() => {
+    expect schedule([]) == []
+    path = "/sections/{each("alg-1", "alg-2")}/assignments"
+    set_peer_behavior("classroom", Behavior { path, response: :status(each(403, 500)) })
+    write_schedule(["ann,alg-2"])
+    expect run_apply().exit_code == 1 and listed_under("Arrivals", "alg-2") == ["ANN (ann)"]
+    expect not_copied_to("alg-2") == ["{quiz("17")}. {failed}"]
+    expect_no_change(() => { expect run_apply().exit_code == 1 })
+
+    set_peer_behavior("classroom", Behavior {})
+    expect preview_and_schedule(["ann,alg-2"]) == gets("1 saved mark", "alg-2")
+    expect restored_in("alg-2") == [quiz("17")] and all_lists().join("").count(": 17") == 1
+  })
+}
+
 // ## Saved marks over a term
 
 table Class | id: Str {

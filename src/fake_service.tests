@@ -24,6 +24,7 @@ pub shared type FakeService {
   last_version: Int = 0,
   last_working_method: Text? = none,
   outage: Outage? = none,
+  requests_before_refusal: Int? = none,
   pub is_down: Bool = false,
   held_write: PeerRequest? = none,
   ignored: Map<Text, Int> = Map(),
@@ -42,6 +43,11 @@ pub FakeService is Peers {
     if request.header("authorization") != "Bearer test-token" { return status(401) }
     if @is_down { return status(503) }
     @is_down = @last_working_method == request.route[0]
+
+    if is_for_a_class(request) and @requests_before_refusal.take() is some(left) {
+      if left == 0 { return status(403) }
+      @requests_before_refusal = left - 1
+    }
 
     if request.route[0] != "GET" and @outage.take() is some(outage) {
       if outage.writes_left == 0 {
@@ -127,6 +133,11 @@ fn FakeService.handle(edit self, request: PeerRequest) -> FakeResponse {
     }
     else => status(404)
   }
+}
+
+// It isn't for the district's lists or a roster.
+fn is_for_a_class(request: PeerRequest) -> Bool {
+  request.route is ["GET", "sections", _, "assignments"] or request.route.size > 4
 }
 
 fn status(code: Int) -> FakeResponse { FakeResponse { status: code } }
@@ -216,6 +227,9 @@ pub fn FakeService.fail_after(edit self, method: Str) { @last_working_method = m
 pub fn FakeService.fail_at_write(edit self, writes_left: Int, does_the_write: Bool) {
   @outage = Outage { writes_left, does_the_write }
 }
+
+// Of the requests for a class's assignments or a student's place, one gets 403, after this many.
+pub fn FakeService.refuse_request(edit self, earlier: Int) { @requests_before_refusal = earlier }
 
 // The write that it went down before doing takes effect after all.
 pub fn FakeService.deliver_held_write(edit self) {

@@ -2236,6 +2236,31 @@ test "the present teacher is told of a waiting mark while assignments can't be r
   })
 }
 
+test "whichever request is refused, the present teacher hears of every saved mark" {
+  set_time_limit(300s)
+  with_algebra(() => {
+    // Marks wait from two classes, and one of them has no match.
+    Peers.rename("alg-3", "c3", "Trip")
+    expect schedule(["ann,alg-2"]) == [] and schedule([]) == []
+    Peers.enroll("ann", "alg-3")
+    write_schedule(["ann,alg-3"])
+
+    // The run makes nine such requests.
+    earlier = each(0..=9)
+    Peers.refuse_request(earlier)
+    expect run_apply().exit_code == if earlier < 9 { 1 } else { 0 }
+
+    told = restored_in("alg-3") + not_copied_to("alg-3")
+    for about in ["Quiz 1 (out of 20): 17", "Essay (out of 50): 41", "Lab (out of 10): 9"] {
+      expect told.count(line => line.contains(about)) == 1
+    }
+
+    _ = schedule(["ann,alg-3"])
+    expect Peers.marks("ann", "alg-3") == anns_marks("c")[..2] and restored_in("alg-3").size == 2
+    expect not_copied_to("alg-3") == ["{lab}. {no_match}"]
+  })
+}
+
 // ## Saved marks over a term
 
 table Class | id: Str {

@@ -66,7 +66,7 @@
 - Back in its own section, a mark goes to its own assignment, if that still has the saved points. Otherwise it goes by the saved title and points, which the present class must have exactly once. It has several matches if any other assignment in the old section has them, or another mark was saved with them. A mark that was saved with no title or points has no match.
 - If several fit one assignment, the one saved last goes first, and the next has its turn if the service refuses that.
 - A mark stops waiting once the present class is seen to have it, which restores it, or to have a different one there. With no match, several matches or a copy that's refused or not kept, it keeps waiting, and the exit code is 0.
-- After any other failure, no more of that student's marks are sent to that class in that run, and the exit code is 1. If the class can still be read, those that arrived are restored, and the others are listed as having failed.
+- After any other failure, no more of that student's marks are sent to that class in that run, and the exit code is 1. After a copy fails, those that are read back are restored, and the others that have a match are listed as having failed. After a read fails, of either section's assignments or of the student's marks, all are listed as having failed. But marks from that same class are left as they were if the student's marks couldn't be read at all, since their removal may not have happened.
 - The same score and comment, saved twice for the same assignment, are one waiting mark.
 - If `apply` finds that a student with waiting marks was enrolled again by hand, it records that, whether the export keeps, drops or switches them. It counts as an arrival for the wait and for saved marks, but isn't on the teacher's list.
 - A restored mark is listed for the present teacher, under its saved title, and leaves every other heading. The line stays if the student moves on. The rest are listed there as not copied, once each, with the latest reason, and again for a new teacher. A run that finds nothing new saves no record.

@@ -238,6 +238,7 @@ pub fn FakeService.deliver_held_write(edit self) {
 
 pub fn FakeService.recover(edit self) {
   @outage = none
+  @requests_before_refusal = none
   @is_down = false
 }
 

@@ -2236,6 +2236,25 @@ test "the present teacher is told of a waiting mark while assignments can't be r
   })
 }
 
+test "back in her class, a mark is only listed as having failed if she's known to have left" {
+  with_quiz(() => {
+    has_left = each(true, false)
+    if has_left { expect schedule([]) == [] } else { expect_refused_drop() }
+    wait(10m)
+    write_schedule(["ann,alg-1"])
+    if has_left { Peers.enroll("ann", "alg-1") }
+
+    earlier = each(0, 1)  // Her marks are read first, and then the assignments.
+    Peers.refuse_request(earlier)
+    expect run_apply().exit_code == if has_left or earlier == 0 { 1 } else { 0 }
+    if has_left and earlier == 1 {
+      expect not_copied_to("alg-1") == ["{quiz("17")}. {failed}"]
+    } else {
+      expect_17_left_behind()
+    }
+  })
+}
+
 test "whichever request is refused, the present teacher hears of every saved mark" {
   set_time_limit(300s)
   with_algebra(() => {
@@ -2255,6 +2274,7 @@ test "whichever request is refused, the present teacher hears of every saved mar
       expect told.count(line => line.contains(about)) == 1
     }
 
+    Peers.recover()
     _ = schedule(["ann,alg-3"])
     expect Peers.marks("ann", "alg-3") == anns_marks("c")[..2] and restored_in("alg-3").size == 2
     expect not_copied_to("alg-3") == ["{lab}. {no_match}"]

@@ -15,6 +15,27 @@ import ./waits
 // A waiting mark, and the assignment that it has in the present class.
 data Candidate { from: Section, saved: SavedMark, target: Match }
 
+// Call this before making a change. Unless a return by hand is recorded first, the change's
+// departure would pass for another try at the last one, whose marks would then no longer wait.
+pub fn record_return(change: Change, absences: Absences, service: Service, edit saved: Report) {
+  claim transfer.keeps_records(old saved.records, saved.records)
+
+  if find_return(change, absences, service) is some(seat) { saved.save(:came_back(seat)) }
+}
+
+// Returns the seat that the change takes the student out of, if they were put back in it by hand.
+pub fn find_return(change: Change, absences: Absences, service: Service) -> Seat? {
+  :switch(from, _) | :drop(from) = change.action else return none
+  seat = Seat { student: change.student.id, section: from.id }
+  version = try absences.get(seat)
+  present = try service.enrollment(seat)
+  if waits.has_come_back(version, present.gradebook(), has_later_arrival: false) {
+    seat
+  } else {
+    none
+  }
+}
+
 // Sets `restored` to the number of marks that it has recorded as restored, even if it then fails.
 pub fn deliver(
   delivery: Delivery,
@@ -36,58 +57,66 @@ pub fn deliver(
       or event is :offer(offer)
         and offer.student == delivery.student
         and offer.to == delivery.section
-        and last Service.enrollment(_, seat) returned some(seen)
-        and seat == Seat { student: delivery.student.id, section: delivery.section.id }
-        and any match_marks(matched, _, _) returned candidates {
-          matched == delivery
-            and every offered in offer.marks { is_true_to(offered, seen.marks, candidates) }
-        }
+        and (are_all_failed(offer.marks) or were_read_back(offer.marks, delivery))
   }
 
   claim transfer.keeps_records(old saved.records, saved.records)
 
   seat = delivery.seat()
-  present = read_gradebook(seat, service)
+  var first_read: Gradebook? = none
+  (marks, failure) = {
+    present = read_gradebook(seat, service)
+    first_read = present
 
-  // Once they have a mark, nothing else would tell them from a student who never left.
-  if waits.has_come_back(delivery.left_at_version, present, has_later_arrival: false) {
-    saved.save(:came_back(seat))
+    // Once they have a mark, nothing else would tell them from a student who never left.
+    if waits.has_come_back(delivery.left_at_version, present, has_later_arrival: false) {
+      saved.save(:came_back(seat))
+    }
+
+    enter_marks(delivery, present, service)
+  } catch error.Error(e) {
+    (all_failed(due_batches(delivery, first_read)), some(e))
   }
 
-  candidates = match_marks(delivery, present, service)
-  copies = missing_copies(candidates, present.marks)
-  failure = send(copies, seat, service)
-
-  // Only what's read back counts, whatever the service said about each copy. That's recorded even
-  // after a failure, or one that kept happening would leave the teacher untold.
-  seen = if copies.is_empty() { present } else { read_gradebook(seat, service) }
-  marks = judge(candidates, seen.marks, has_failed: failure is not none)
-
+  // This is recorded even after a failure, or one that kept happening would leave the teacher
+  // untold.
   news = notices.news_in(Offer { student: delivery.student, to: delivery.section, marks })
   if not news.marks.is_empty() { saved.save(:offer(news)) }
   restored = news.marks.count(offered => offered.saved.outcome is :restored)
   if failure is some(e) { fail e }
 }
 
-// Call this before making a change. Unless a return by hand is recorded first, the change's
-// departure would pass for another try at the last one, whose marks would then no longer wait.
-pub fn record_return(change: Change, absences: Absences, service: Service, edit saved: Report) {
-  claim transfer.keeps_records(old saved.records, saved.records)
+// Returns what became of each mark, and the failure of a copy if there was one. It fails if a read
+// does.
+fn enter_marks(
+  delivery: Delivery,
+  present: Gradebook,
+  service: Service,
+) -> (List<OfferedMark>, error.Error?) {
+  candidates = match_marks(delivery, present, service)
+  copies = missing_copies(candidates, present.marks)
+  failure = send(copies, delivery.seat(), service)
 
-  if find_return(change, absences, service) is some(seat) { saved.save(:came_back(seat)) }
+  // Only what's read back counts, whatever the service said about each copy.
+  seen = if copies.is_empty() { present } else { read_gradebook(delivery.seat(), service) }
+  (judge(candidates, seen.marks, has_failed: failure is not none), failure)
 }
 
-// Returns the seat that the change takes the student out of, if they were put back in it by hand.
-pub fn find_return(change: Change, absences: Absences, service: Service) -> Seat? {
-  :switch(from, _) | :drop(from) = change.action else return none
-  seat = Seat { student: change.student.id, section: from.id }
-  version = try absences.get(seat)
-  present = try service.enrollment(seat)
-  if waits.has_come_back(version, present.gradebook(), has_later_arrival: false) {
-    seat
-  } else {
-    none
+fn all_failed(batches: [Batch]) -> List<OfferedMark> {
+  claim are_all_failed(result)
+
+  var marks = List<OfferedMark>(), taken = Set<MarkId>()
+  for batch in batches {
+    for saved in batch.marks {
+      if not taken.add(batch.departure.id_of(saved)) { continue }
+      marks.push(OfferedMark {
+        from: batch.departure.from,
+        saved: SavedMark { ..saved, outcome: :failed },
+      })
+    }
   }
+
+  marks
 }
 
 // Stops at the first failure and returns it, so that no mark goes ahead of its turn.
@@ -112,17 +141,22 @@ pub fn read_gradebook(seat: Seat, service: Service) -> Gradebook {
   found.gradebook()
 }
 
+// Those whose removal is known to have happened. `present` is none if the class couldn't be read.
+fn due_batches(delivery: Delivery, present: Gradebook?) -> List<Batch> {
+  delivery.batches.filter(batch => {
+    batch.departure.from.id != delivery.section.id
+      or present is some(gradebook)
+        and waits.has_come_back(batch.departure.version, gradebook, batch.has_later_arrival)
+  })
+}
+
 // They're in the order in which to offer them.
 fn match_marks(delivery: Delivery, present: Gradebook, service: Service) -> List<Candidate> {
   claim if succeeds {
     every candidate in result { is_from(candidate, delivery) }
   }
 
-  batches = delivery.batches.filter(batch => {
-    batch.departure.from.id != delivery.section.id
-      or waits.has_come_back(batch.departure.version, present, batch.has_later_arrival)
-  })
-
+  batches = due_batches(delivery, present)
   if batches.is_empty() { return [] }
 
   new_class = service.assignments(delivery.section.id)
@@ -247,6 +281,18 @@ spec fn copies_a_mark_of(delivery: Delivery, offered: Mark) -> Bool {
         and is_target(offered.assignment, kept, batch.departure, delivery.section)
     }
   }
+}
+
+spec fn are_all_failed(marks: [OfferedMark]) -> Bool {
+  every offered in marks { offered.saved.outcome is :failed }
+}
+
+spec fn were_read_back(marks: [OfferedMark], delivery: Delivery) -> Bool {
+  last Service.enrollment(_, seat) returned some(seen)
+    and seat == Seat { student: delivery.student.id, section: delivery.section.id }
+    and any match_marks(matched, _, _) returned candidates {
+      matched == delivery and every offered in marks { is_true_to(offered, seen.marks, candidates) }
+    }
 }
 
 spec fn is_true_to(offered: OfferedMark, marks: [Mark], candidates: [Candidate]) -> Bool {

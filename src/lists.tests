@@ -173,3 +173,60 @@ test "whatever their ids, each teacher has a file of their own, and keeps it all
     expect io.read_text("report/teachers/{name}").starts_with("ALG-1 (alg-1), Teacher {at}\n")
   }
 }
+
+// ## Long lists
+
+// Something that a record can say of a student's marks from alg-1.
+type Fate = dropped | not_copied | copied | still_waiting | restored
+
+fn Fate.event(self, who: Str, marks: [Mark]) -> Event {
+  outcome: Outcome = match self {
+    :dropped => :dropped
+    :not_copied | :still_waiting => :no_match
+    :copied => :copied
+    :restored => :restored
+  }
+
+  (from, to) = (section("alg-1"), section("alg-2"))
+  saved = marks.map(mark => SavedMark { mark, assignment: none, outcome })
+  if self is :still_waiting | :restored {
+    offered = saved.map(kept => OfferedMark { from, saved: kept })
+    return :offer(Offer { student: student(who), to, marks: offered })
+  }
+
+  new_class = if self is :dropped { none } else { some(to) }
+  :departure(Departure { student: student(who), from, to: new_class, marks: saved })
+}
+
+// The time limit is the check. Work that grows with the square of a page takes minutes.
+test "a very large section's lists are made in seconds, whatever became of its marks" {
+  set_time_limit(30s)
+  fates = [each(Fate.all), each(Fate.all)]
+  marks = List.filled_by(30, number => quiz("{number}"))
+  records_for = fates.map(fate => List.filled_by(2000, n => on_day(1, fate.event("s{n}", marks))))
+  for_one = entries(fates.map(fate => on_day(1, fate.event("ann", marks))))
+  expect entries(records_for[0] + records_for[1]).size == 2000 * for_one.size
+}
+
+type Score = Int where 1 <= it <= 5
+
+test "a line keeps its place until its mark is copied, and goes last if it's listed again" (
+  tries: List<(Score, Bool)>,
+) {
+  var expected = List<Text>()
+  for (score, is_copied) in tries {
+    if is_copied {
+      expected.retain(other => other != "{score}")
+    } else {
+      expected.push_unique("{score}")
+    }
+  }
+
+  events = tries.map(((score, is_copied)) => {
+    leaves(quiz("{score}"), if is_copied { :copied } else { :no_match })
+  })
+
+  reason = "from ALG-1 (alg-1). No assignment here has that title and total."
+  expect entries(on_one_day(events))
+    == expected.map(score => "1970-01-01  ANN (ann), Quiz (out of 10): {score}, {reason}")
+}

@@ -20,10 +20,11 @@ table Heading | title: Str {
 // earlier ones.
 type Topic = arrival(StudentId) | mark(MarkId) | restored(MarkId)
 
-data Line { heading: Heading, at: Moment, text: Text }
+data Line { heading: Heading, at: Moment, text: Text, place: Int }
 
-// What a teacher is told about one section.
-data Page { section: Section, lines: Map<Topic, Line> = Map() }
+// What a teacher is told about one section. The lines' order is in their places and not in the map,
+// so that one can be removed without moving all the others.
+data Page { section: Section, lines: Map<Topic, Line> = Map(), last_place: Int = 0 }
 
 // Each teacher's pages, by the teacher's id.
 type Pages { by_teacher: Map<Text, Map<SectionId, Page>> = Map() }
@@ -187,6 +188,13 @@ fn Pages.page(edit self, section: Section) -> edit Page {
   @by_teacher.get_or_insert(section.teacher.id, Map()).get_or_insert(section.id, Page { section })
 }
 
+// A line that replaces another takes its place, and any other goes last.
+fn Page.put(edit self, topic: Topic, heading: Heading, at: Moment, take text: Text) {
+  @last_place += 1
+  place = @lines.get(topic)?.place else @last_place
+  @lines[topic] = Line { heading, at, text, place }
+}
+
 fn Pages.add_arrival(edit self, arrival: Arrival, at: Moment, seats: Set<Seat>) {
   claim @covers_arrival(arrival, seats)
   claim every spot: Spot {
@@ -201,7 +209,7 @@ fn Pages.add_arrival(edit self, arrival: Arrival, at: Moment, seats: Set<Seat>) 
   if not seats.has(Seat { student: arrival.student.id, section: arrival.section.id }) { return }
 
   text = arrival_text(arrival)
-  page.lines[:arrival(arrival.student.id)] = Line { heading: :arrivals, at, text }
+  page.put(:arrival(arrival.student.id), :arrivals, at, text)
 }
 
 fn Pages.add_departure(
@@ -236,9 +244,9 @@ fn Pages.add_mark(edit self, departure: Departure, saved: SavedMark, at: Moment,
   edit page = @page(departure.to else departure.from)
   topic = Topic.mark(departure.id_of(saved))
   if saved.outcome is not :copied {
-    page.lines[topic] = Line { heading, at, text: mark_text(departure, saved) }
-  } else if page.lines.has(topic) {
-    page.lines.retain((other, _) => other != topic)  // It has been copied after all.
+    page.put(topic, heading, at, mark_text(departure, saved))
+  } else {
+    page.lines.swap_remove(topic)  // It may have been listed before it was copied.
   }
 }
 
@@ -265,9 +273,9 @@ fn Pages.add_offered_mark(edit self, offer: Offer, offered: OfferedMark, at: Mom
   id = offer.id_of(offered)
   text = offer_text(offer, offered)
   if offered.saved.outcome is :restored {
-    page.lines[:restored(id)] = Line { heading: :restored, at, text }
+    page.put(:restored(id), :restored, at, text)
   } else {
-    page.lines[:mark(id)] = Line { heading: :not_copied, at, text }
+    page.put(:mark(id), :not_copied, at, text)
   }
 }
 
@@ -323,7 +331,7 @@ fn Page.text(self) -> Text {
     if not lines.is_empty() { text.add("\n{heading.title}\n") }
 
     // The latest day comes first, and a day's lines stay in the order that they happened.
-    in_order = lines.sorted_by(line => -time.date(line.at).start_of_day().ms())
+    in_order = lines.sorted_by(line => (-time.date(line.at).start_of_day().ms(), line.place))
     for at, line in in_order {
       invariant every _, other in @lines {
         if Int(other.heading) < done { has_line(text, other.text) }

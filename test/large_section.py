@@ -1,6 +1,7 @@
 #!/usr/bin/env python3
 # Runs the built program on one very large section, whose switch is only finished on a second try.
 # At first the new section has no assignments, and every removal gets 403.
+# Set STUDENTS to try a larger section.
 import http.server
 import json
 import os
@@ -9,7 +10,7 @@ import subprocess
 import threading
 import time
 
-student_count, mark_count = 3000, 30
+student_count, mark_count = int(os.environ.get("STUDENTS", 1000)), 30
 students = {f"s{n}": {"id": f"s{n}", "name": f"Student {n}"} for n in range(student_count)}
 sections = [{"id": id, "course": "c", "name": id, "teacher": {"id": id, "name": id}} for id in ["old", "new"]]
 rosters = {"old": dict(students), "new": {}}

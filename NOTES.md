@@ -1,7 +1,7 @@
 # Notes
 
 ## Open questions
-- **Should a student be dropped from a course while the export has them in a section that the service doesn't know?** The ticket for `--skip-unknown` says that the rest of the export is carried out. But only the service can say which course a section belongs to, so if Ann is in alg-1 and her row for the new alg-9 is skipped, her switch looks like a drop, which rule 5 forbids. So such a student's drops are put off, with a warning, until the section is known or the row is gone. A real drop of theirs waits too. Telling them apart would take a course column in the export.
+None.
 
 ## Rules that must always hold
 1. No student is removed from a class until every mark they have there is confirmed in the new class or saved in the report.
@@ -46,12 +46,12 @@
 - The wait goes by the latest departure and this machine's clock, so setting the clock back makes it longer. `plan` knows nothing of it.
 - One student's failure doesn't stop the others. If the service then can't list its sections either, the run ends.
 - A request is tried up to four times, for 30 s each. No removal is sent over five minutes after its record's time, so if the disk is that slow, the student stays until a later run.
-- A mark that wasn't copied stays on that teacher's list until it's copied or restored.
+- A mark that wasn't copied stays on that teacher's list until it's copied to that same class, or is restored in any. A copy to another section leaves it there.
 - A teacher's list covers all runs on the folder, latest day first, with dates in UTC. It has only arrivals who are still in the class, and goes to whoever taught the section at the time.
 - A student is only listed as having dropped while they're out of the class, and haven't since left it by a switch. Otherwise the marks that were saved for the drop have a heading of their own. So do those of a drop that got 412, unless a later drop saved the same mark.
 - A list's file is named for the teacher's id, percent-encoded and cut to fit 255 bytes. If that differs only in case from an earlier teacher's, or not at all, it gets a number, as in `diaz+2.txt`.
 - A new report folder is private to the user. A second run on the same folder is refused while the first is going.
-- A damaged record stops `apply` until it's restored or moved out of records/. If it's moved out, the next run rewrites the lists without its lines, doesn't wait for its removal, and forgets what it said of saved marks, so one that had stopped waiting may be entered again.
+- A damaged record stops `apply` until it's restored or moved out of records/. If it's moved out, the next run rewrites the lists of the teachers in the other records without its lines, doesn't wait for its removal, and forgets what it said of saved marks, so one that had stopped waiting may be entered again. A teacher who is in no other record keeps their list as it was.
 
 ### Skipped rows
 - The service knows a student who is in its list of students or on a roster.

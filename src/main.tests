@@ -1687,7 +1687,7 @@ test "a student who returned by hand and was given a mark looks like one who nev
   })
 }
 
-// This is the open question in NOTES.md.
+// README.md gives this limit.
 test "a failed switch that was undone passes for a return once a mark changes, but only once" {
   with_algebra(() => {
     write_schedule(["ann,alg-2"])

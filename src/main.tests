@@ -2281,6 +2281,80 @@ test "whichever request is refused, the present teacher hears of every saved mar
   })
 }
 
+// ## Folders from the last release
+
+// An event's JSON as that release wrote it, with names in capitals for the parts that repeat.
+fn write_old_record(number: Int, event: Str) {
+  var text = `{"at": "2027-01-07T18:38:38.257440Z", "event": ` + event + "\}"
+  for (name, part) in [
+    ("ANN", `{"id": "ann", "name": "Ann"}`),
+    (
+      "FIRST",
+      `{"id": "alg-1", "course": "alg", "name": "A", "teacher": {"id": "t1", "name": "T"}}`,
+    ),
+    (
+      "SECOND",
+      `{"id": "alg-2", "course": "alg", "name": "B", "teacher": {"id": "t2", "name": "T"}}`,
+    ),
+    (
+      "QUIZ",
+      `"mark": {"assignment": "a1", "score": "17", "comment": ""}, `
+        + `"assignment": {"id": "a1", "title": "Quiz 1", "points": 20.00}`,
+    ),
+  ] {
+    text = text.replace(name, part)
+  }
+
+  write_file("report/records/{number.zero_pad(6)}.json", text)
+}
+
+test "the last release's records still open, and their marks wait as they did" {
+  drop = `{"departure": {"student": ANN, "from": FIRST, "version": "4", `
+    + `"marks": [{QUIZ, "outcome": "dropped"}]}}`
+  folders: List<(List<Str>, Bool)> = [
+    (
+      [
+        `{"arrivals": [{"student": ANN, "section": SECOND, "from": FIRST}]}`,
+        `{"departure": {"student": ANN, "from": FIRST, "to": SECOND, "version": "2", `
+          + `"marks": [{QUIZ, "outcome": "several_matches"}]}}`,
+      ],
+      true,
+    ),
+    ([drop, `{"departure": {"student": ANN, "from": FIRST, "marks": [], "version": "5"}}`], false),
+    (
+      [
+        drop,
+        `{"came_back": {"student": "ann", "section": "alg-1"}}`,
+        `{"offer": {"student": ANN, "to": FIRST, `
+          + `"marks": [{"from": FIRST, "saved": {QUIZ, "outcome": "restored"}}]}}`,
+      ],
+      false,
+    ),
+    (
+      [
+        drop,
+        `{"arrivals": [{"student": ANN, "section": SECOND}]}`,
+        `{"offer": {"student": ANN, "to": SECOND, `
+          + `"marks": [{"from": FIRST, "saved": {QUIZ, "outcome": "failed"}}]}}`,
+      ],
+      true,
+    ),
+  ]
+
+  (events, does_follow) = folders[each(0..4)]
+  with_quiz(() => {
+    Peers.remove_by_hand("ann", "alg-1")
+    for at, event in events { write_old_record(at + 1, event) }
+    command = "CLASSROOM_URL= plan export.csv --report report"
+    expect is_refused(run_command(command), "CLASSROOM_URL")
+    expect preview_and_schedule(["ann,alg-2"])
+      == if does_follow { gets("1 saved mark", "alg-2") } else { [] }
+
+    write_file("report/records/000003.json", "\{\n")
+    expect is_refused(run_command(command), "000003.json")
+  })
+}
+
 // ## Saved marks over a term
 
 table Class | id: Str {

@@ -18,6 +18,13 @@ data Candidate { from: Section, saved: SavedMark, target: Match }
 // Call this before making a change. Unless a return by hand is recorded first, the change's
 // departure would pass for another try at the last one, whose marks would then no longer wait.
 pub fn record_return(change: Change, absences: Absences, service: Service, edit saved: Report) {
+  // It records nothing about any mark, and only a seat that the service has shown the student in.
+  claim before Report.save(_, event) {
+    event is :came_back(seat)
+      and change.leaves(seat)
+      and Service.enrollment(seat: seat) returned some(_)
+  }
+
   claim transfer.keeps_records(old saved.records, saved.records)
 
   if find_return(change, absences, service) is some(seat) { saved.save(:came_back(seat)) }

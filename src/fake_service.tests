@@ -28,6 +28,7 @@ pub shared type FakeService {
   pub is_down: Bool = false,
   held_write: PeerRequest? = none,
   ignored: Map<Text, Int> = Map(),
+  pub is_ignoring_enrollments: Bool = false,  // they're acknowledged, and not made
   removal_status: Int? = none,
   removal_answers: List<RemovalAnswer> = [],
   is_holding_removals: Bool = false,
@@ -103,7 +104,7 @@ fn FakeService.handle(edit self, request: PeerRequest) -> FakeResponse {
       page(request, listed.map(item => json.encode(item)))
     }
     ["PUT", "sections", class, "students", who] => {
-      @enroll(who, class)
+      if not @is_ignoring_enrollments { @enroll(who, class) }
       status(204)
     }
     ["GET", "sections", class, "students", who] => {

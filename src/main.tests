@@ -277,6 +277,41 @@ test "a student stays in the old class if a copy fails" {
   })
 }
 
+test "a copy that fails stops the switch, with no more marks sent and no departure recorded" {
+  with_quiz(() => {
+    Peers.assign("alg-1", "a2", "Essay", 50)
+    Peers.assign("alg-2", "b2", "Essay", 50)
+    Peers.grade("ann", "alg-1", mark("a2", "41"))
+    Peers.ignore_marks("b1", 403)
+    write_schedule(["ann,alg-2"])
+
+    since = checkpoint()
+    expect run_apply().exit_code == 1
+    expect since.outgoing_calls("PUT /sections/alg-2/students/ann/marks").size == 1
+    expect Peers.marks("ann", "alg-1") == [mark("a1", "17"), mark("a2", "41")]
+    expect Peers.marks("ann", "alg-2") == []
+    expect saved_records() is [only] and only.event is :arrivals(_)
+    expect list_for("alg-2") == lines([
+      "ALG-2 (alg-2), Teacher of alg-2",
+      "",
+      "Arrivals",
+      "  2027-03-01  ANN (ann), from ALG-1 (alg-1)",
+    ])
+  })
+}
+
+test "a student stays in the old class if her enrollment is acknowledged and not made" {
+  with_quiz(() => {
+    Peers.is_ignoring_enrollments = true
+    write_schedule(["ann,alg-2"])
+    run = run_apply()
+    expect run.exit_code == 1
+    expect run.stderr
+      == warnings(["not finished: {anns_switch}: the new class doesn't have the student"])
+    expect Peers.marks("ann", "alg-1") == [mark("a1", "17")]
+  })
+}
+
 test "a student stays in the old class if the new one won't have them" {
   with_switch(() => {
     path = "/sections/alg-2/students/ann"
@@ -420,7 +455,7 @@ test "a limit of 0 refuses one drop, but not a switch or a section that isn't me
 
 test "the limit is a whole number from 0 up, and only apply takes one" {
   with_export(["ann,alg-1"], () => {
-    for limit in ["many", "-1", "2.5", "1e3", "''", ""] {
+    for limit in ["many", "-1", "2.5", "1e3", "''", "", "9223372036854775808"] {
       expect is_refused(run_apply_with_limit(limit), "--max-drops")
     }
 
@@ -645,6 +680,21 @@ test "the option takes no value, goes anywhere, and lifts no other check of the 
       ("plan export.csv --skip-unknown=yes", "--skip-unknown"),
     ] {
       expect is_refused(run_command("CLASSROOM_URL= {command}"), reason)
+    }
+  })
+}
+
+test "apply's help gives each of its options" {
+  with_export([], () => {
+    expect run_command("apply --help") == CommandResult {
+      stdout: lines([
+        "usage: roster-transfer apply [options] EXPORT",
+        "make the changes",
+        "  --report FOLDER  for saved marks and teachers' lists; use the same folder all term (required)",
+        "  --max-drops N    refuse a plan with more drops than this (25 by default)",
+        "  --skip-unknown   skip rows whose student or section the service doesn't know",
+        "  -h, --help",
+      ]),
     }
   })
 }
@@ -1995,6 +2045,18 @@ test "an assignment that's deleted and made again is a look-alike" {
   })
 }
 
+test "an assignment that the old class lists twice, with one id, has several matches" {
+  with_quiz(() => {
+    expect schedule([]) == []
+    Peers.assign("alg-1", "a1", "Quiz 1", 20)
+
+    since = checkpoint()
+    expect preview_and_schedule(["ann,alg-2"]) == []
+    expect since.outgoing_calls("PUT /sections/alg-2/students/ann/marks").is_empty()
+    expect not_copied_to("alg-2") == ["{quiz("17")}. {several}"]
+  })
+}
+
 // ## Returning by hand, and leaving again
 
 // Ann has been dropped with her 17, and put back in alg-1 by hand.
@@ -2236,6 +2298,21 @@ test "the present teacher is told of a waiting mark while assignments can't be r
   })
 }
 
+test "a saved mark is listed as having failed if her enrollment is acknowledged and not made" {
+  with_quiz(() => {
+    expect schedule([]) == []
+    Peers.is_ignoring_enrollments = true
+    write_schedule(["ann,alg-2"])
+    run = run_apply()
+    expect run.exit_code == 1
+    expect run.stderr == warnings([
+      "not finished: the saved marks of ANN (ann) in ALG-2 (alg-2): the class doesn't have the student",
+    ])
+
+    expect not_copied_to("alg-2") == ["{quiz("17")}. {failed}"]
+  })
+}
+
 test "back in her class, a mark is only listed as having failed if she's known to have left" {
   with_quiz(() => {
     has_left = each(true, false)
@@ -2352,6 +2429,24 @@ test "the last release's records still open, and their marks wait as they did" {
 
     write_file("report/records/000003.json", "\{\n")
     expect is_refused(run_command(command), "000003.json")
+  })
+}
+
+test "a folder with a record of a 412 still opens, and that removal's mark doesn't follow" {
+  with_quiz(() => {
+    Peers.remove_by_hand("ann", "alg-1")
+    write_old_record(
+      1,
+      `{"departure": {"student": ANN, "from": FIRST, "marks": [{QUIZ, "outcome": "dropped"}], `
+        + `"version": "5"}}`,
+    )
+    write_old_record(
+      2,
+      `{"outdated": {"seat": {"student": "ann", "section": "alg-1"}, `
+        + `"marks": [{"assignment": "a1", "score": "17", "comment": ""}]}}`,
+    )
+    write_file("report/records/notes.txt", "\{\n")
+    expect preview_and_schedule(["ann,alg-2"]) == [] and Peers.marks("ann", "alg-2") == []
   })
 }
 

@@ -17,7 +17,7 @@ with scenarios
 with Peers = new_service()
 
 // Each of `rows` is a line of the export, such as "ann,alg-1".
-fn with_export(rows: [Str], scene: fn()) {
+fn with_export(rows: [Text], scene: fn()) {
   variables: [Str] = ["CLASSROOM_URL={peer_address("classroom")}", "CLASSROOM_TOKEN=test-token"]
   set_peer_deadline("classroom", 5m)
   scenarios.run(main, autostart: false, settings: variables, () => {
@@ -26,11 +26,11 @@ fn with_export(rows: [Str], scene: fn()) {
   })
 }
 
-fn write_export(rows: [Str]) {
+fn write_export(rows: [Text]) {
   write_file("export.csv", "student_id,section_id\n" + lines(rows))
 }
 
-fn lines(parts: [Str]) -> Text { parts.map(part => "{part}\n").join("") }
+fn lines(parts: [Text]) -> Text { parts.map(part => "{part}\n").join("") }
 
 fn run_plan() -> CommandResult { run_command("plan export.csv") }
 fn run_apply() -> CommandResult { run_command("apply export.csv --report report") }
@@ -63,17 +63,16 @@ test "plan lists the changes, and only reads" {
   Peers.enroll("ann", "alg-1")
   Peers.enroll("ann", "bio-1")
   with_export(["ann,alg-2", "bo,bio-1"], () => {
-    since = checkpoint()
-    expect run_plan() == CommandResult {
-      stdout: lines([
-        "ANN (ann) switches from ALG-1 (alg-1) to ALG-2 (alg-2)",
-        "BO (bo) joins BIO-1 (bio-1)",
-        "ANN (ann) drops BIO-1 (bio-1)",
-        "3 changes to make.",
-      ]),
-    }
-
-    expect since.outgoing_calls("").size == since.outgoing_calls("GET").size
+    expect_no_change(() => {
+      expect run_plan() == CommandResult {
+        stdout: lines([
+          "ANN (ann) switches from ALG-1 (alg-1) to ALG-2 (alg-2)",
+          "BO (bo) joins BIO-1 (bio-1)",
+          "ANN (ann) drops BIO-1 (bio-1)",
+          "3 changes to make.",
+        ]),
+      }
+    })
   })
 }
 
@@ -335,7 +334,7 @@ test "a mark that the old teacher enters during a switch follows the student at 
 // ## Sections with a blank course
 
 // Ann is in chess with a mark, and homeroom has an assignment that's just like that one.
-fn with_chess(rows: [Str], scene: fn()) {
+fn with_chess(rows: [Text], scene: fn()) {
   Peers.assign("chess", "c1", "Week 1")
   Peers.assign("homeroom", "h1", "Week 1")
   Peers.grade("ann", "chess", mark("c1", "3"))
@@ -382,7 +381,7 @@ test "an export that was cut short is refused, and empties no class" {
     }
   }
 
-  with_export(rows[..30].map(row => row[..]), () => {
+  with_export(rows[..30], () => {
     expect is_refused(run_apply(), "30 drops, and the limit is 25")
     expect Peers.destroyed.is_empty() and saved_records().is_empty()
   })
@@ -400,7 +399,7 @@ test "25 drops are made, however many switches and joins there are" {
     rows.extend(["s{number},alg-2", "s{number},bio-2"])
   }
 
-  with_export(rows.map(row => row[..]), () => {
+  with_export(rows, () => {
     expect run_plan().stderr == ""
     run = run_apply()
     expect run.exit_code == 0 and run.stdout.ends_with("Made 105 of 105 changes.\n")
@@ -429,13 +428,12 @@ test "plan warns of 26 drops, and gives the option that they need" {
 
 test "26 drops are refused, until the limit is raised for that run" {
   with_26_drops(() => {
-    since = checkpoint()
-    for run in [run_apply(), run_apply_with_limit("25")] {
-      expect is_refused(run, "26 drops, and the limit is 25") and is_refused(run, "--max-drops 26")
-    }
-
-    expect since.outgoing_calls("").size == since.outgoing_calls("GET").size
-      and saved_records().is_empty()
+    expect_no_change(() => {
+      for run in [run_apply(), run_apply_with_limit("25")] {
+        expect is_refused(run, "26 drops, and the limit is 25")
+          and is_refused(run, "--max-drops 26")
+      }
+    })
 
     run = run_apply_with_limit("26")
     expect run.exit_code == 0 and run.stdout.ends_with("Made 27 of 27 changes.\n")
@@ -471,7 +469,7 @@ test "the limit is a whole number from 0 up, and only apply takes one" {
 
 // Ann is in alg-1 with a mark, Bo is in bio-1, and Cy is in no class. The service doesn't know zed
 // or art-9.
-fn with_unknowns(rows: [Str], scene: fn()) {
+fn with_unknowns(rows: [Text], scene: fn()) {
   Peers.new_students.push("cy")
   Peers.assign("alg-1", "a1", "Quiz 1", 20)
   Peers.assign("alg-2", "b1", "Quiz 1", 20)
@@ -488,6 +486,7 @@ fn apply_skipping(options: Str = "") -> CommandResult {
 
 fn warnings(parts: [Str]) -> Text { parts.map(part => "roster-transfer: {part}\n").join("") }
 
+// Expects the scene to send only GET requests, and to save no record.
 fn expect_no_change(scene: fn()) {
   (since, records) = (checkpoint(), saved_records())
   scene()
@@ -949,14 +948,9 @@ fn with_term(scene: fn()) {
   with_export([], scene)
 }
 
-fn write_whole_export(export: [Place]) {
-  rows = export.map(row => "{row.student},{row.class}") + titles.keys().map(class => "-,{class}")
-  write_export(rows.map(row => row[..]))
-}
-
 // Has the model watch while `run` applies this export.
 fn watch_run(edit term: Term, export: [Place], run: fn()) {
-  write_whole_export(export)
+  write_schedule(export.map(place => place.row()))
   before = copy Peers.seats
   removed_earlier = Peers.destroyed.size
   run()
@@ -1099,11 +1093,9 @@ fn wait_until(time: Moment) { wait(time - Clock.now()) }
 
 // Expects a refusal that says this, and that changes no class and saves no record.
 fn expect_wait(reason: Str) {
-  records = saved_records()
-  since = checkpoint()
-  expect is_refused(run_apply(), reason) and is_refused(run_apply_with_limit("900"), reason)
-  expect since.outgoing_calls("").size == since.outgoing_calls("GET").size
-  expect saved_records() == records
+  expect_no_change(() => {
+    expect is_refused(run_apply(), reason) and is_refused(run_apply_with_limit("900"), reason)
+  })
 }
 
 // Ann's removal from alg-1 has timed out, and the export now keeps her there. The scene is given
@@ -1341,7 +1333,7 @@ test "an export waits just when it has to, and no late removal goes against it" 
       }
 
       export = export_for(attempt.ann, :second)
-      write_whole_export(export)
+      write_schedule(export.map(place => place.row()))
       if unmade.any((place, sent) => export.has(place) and Clock.now() < sent + 10m) {
         expect_wait("so wait")
         continue
@@ -1384,10 +1376,9 @@ fn anns_marks(prefix: Str) -> List<Mark> {
 }
 
 // The export has these rows, and mentions every section.
-fn write_schedule(rows: [Str]) {
+fn write_schedule(rows: [Text]) {
   listed = section_ids.filter(class => not Peers.unlisted.has(class))
-  whole = rows.map(row => "{row}") + listed.map(class => "-,{class}")
-  write_export(whole.map(row => row[..]))
+  write_export(rows + listed.map(class => "-,{class}"))
 }
 
 fn saved_mark_lines(run: CommandResult) -> List<Text> {
@@ -1395,7 +1386,7 @@ fn saved_mark_lines(run: CommandResult) -> List<Text> {
 }
 
 // Expects the run to finish, and returns its lines about saved marks.
-fn schedule(rows: [Str]) -> List<Text> {
+fn schedule(rows: [Text]) -> List<Text> {
   write_schedule(rows)
   run = run_apply()
   expect run.exit_code == 0 and run.stderr == ""
@@ -1443,9 +1434,7 @@ test "a dropped student's marks follow her, and one that's then cleared stays cl
     }
 
     expect_restored_in_alg_3()
-    since = checkpoint()
-    expect_nothing_new()
-    expect since.outgoing_calls("").size == since.outgoing_calls("GET").size
+    expect_no_change(expect_nothing_new)
 
     Peers.clear_mark("ann", "alg-3", "c2")
     expect_nothing_new()
@@ -1689,18 +1678,16 @@ test "a mark follows from a record that an earlier release saved" {
   })
 }
 
-// Ann is dropped, and put back in alg-1 by hand.
-fn with_return_by_hand(scene: fn()) {
-  with_algebra(() => {
-    expect schedule([]) == []
-    Peers.enroll("ann", "alg-1")
-    write_schedule(["ann,alg-1"])
-    scene()
-  })
+// Ann is dropped, and put back in alg-1 by hand. The export then keeps her there.
+fn drop_and_return_by_hand() {
+  expect schedule([]) == []
+  Peers.enroll("ann", "alg-1")
+  write_schedule(["ann,alg-1"])
 }
 
 test "after a return by hand, the first marks to be restored don't hold up the rest" {
-  with_return_by_hand(() => {
+  with_algebra(() => {
+    drop_and_return_by_hand()
     Peers.ignore_marks("a3", 409)
     expect schedule(["ann,alg-1"]) == gets("2 saved marks", "alg-1")
     expect_nothing_new()
@@ -1713,7 +1700,8 @@ test "after a return by hand, the first marks to be restored don't hold up the r
 }
 
 test "after a return by hand, a run that's killed at any write can be repeated" {
-  with_return_by_hand(() => {
+  with_algebra(() => {
+    drop_and_return_by_hand()
     run_until(Cut { writes: each(0..3), does_last_write: each(false, true), ending: :kill })
     expect schedule(["ann,alg-1"]) == gets("3 saved marks", "alg-1")
     expect Peers.marks("ann", "alg-1") == anns_marks("a")
@@ -1730,7 +1718,8 @@ test "after a return by hand, marks from another class cause no wait" {
 }
 
 test "a student who returned by hand and was given a mark looks like one who never left" {
-  with_return_by_hand(() => {
+  with_algebra(() => {
+    drop_and_return_by_hand()
     Peers.grade("ann", "alg-1", mark("a1", "18"))
     wait(10m)
     expect schedule(["ann,alg-1"]) == [] and Peers.marks("ann", "alg-1") == [mark("a1", "18")]
@@ -1878,20 +1867,25 @@ test "plan says who would get saved marks if it's given the folder, and changes 
   with_algebra(() => {
     expect schedule([]) == []
     write_schedule(["ann,alg-3"])
-    (since, records, earlier_lists) = (checkpoint(), saved_records(), all_lists())
-    joins = "ANN (ann) joins ALG-3 (alg-3)"
-    expect run_plan() == CommandResult { stdout: lines([joins, "1 change to make."]) }
-    expect run_plan_with_report() == CommandResult {
-      stdout: lines([joins, "ANN (ann) gets 3 saved marks in ALG-3 (alg-3)", "1 change to make."]),
-    }
+    earlier_lists = all_lists()
+    expect_no_change(() => {
+      joins = "ANN (ann) joins ALG-3 (alg-3)"
+      expect run_plan() == CommandResult { stdout: lines([joins, "1 change to make."]) }
+      expect run_plan_with_report() == CommandResult {
+        stdout: lines([
+          joins,
+          "ANN (ann) gets 3 saved marks in ALG-3 (alg-3)",
+          "1 change to make.",
+        ]),
+      }
+    })
 
-    expect since.outgoing_calls("").size == since.outgoing_calls("GET").size
-    expect saved_records() == records and all_lists() == earlier_lists
+    expect all_lists() == earlier_lists
   })
 }
 
 // Applies the export, and returns the lines about saved marks, which plan has to foresee.
-fn preview_and_schedule(rows: [Str]) -> List<Text> {
+fn preview_and_schedule(rows: [Text]) -> List<Text> {
   write_schedule(rows)
   preview = run_plan_with_report()
   expect preview.exit_code == 0
@@ -1922,7 +1916,8 @@ test "plan doesn't count the marks of a departure that will be made again" {
 }
 
 test "plan counts a return by hand, and a copy that the service has been refusing" {
-  with_return_by_hand(() => {
+  with_algebra(() => {
+    drop_and_return_by_hand()
     Peers.ignore_marks("a3", 409)
     expect saved_mark_lines(run_plan_with_report()) == gets("3 saved marks", "alg-1")
     expect saved_mark_lines(run_apply()) == gets("2 saved marks", "alg-1")
@@ -2059,17 +2054,9 @@ test "an assignment that the old class lists twice, with one id, has several mat
 
 // ## Returning by hand, and leaving again
 
-// Ann has been dropped with her 17, and put back in alg-1 by hand.
-fn with_quiz_and_return(scene: fn()) {
-  with_quiz(() => {
-    expect schedule([]) == []
-    Peers.enroll("ann", "alg-1")
-    scene()
-  })
-}
-
 test "saved marks follow a student who returns by hand and is dropped again" {
-  with_quiz_and_return(() => {
+  with_quiz(() => {
+    drop_and_return_by_hand()
     expect preview_and_schedule([]) == []
     expect preview_and_schedule(["ann,alg-1"]) == gets("1 saved mark", "alg-1")
     expect Peers.marks("ann", "alg-1") == [mark("a1", "17")]
@@ -2077,7 +2064,8 @@ test "saved marks follow a student who returns by hand and is dropped again" {
 }
 
 test "saved marks follow a student who returns by hand and is switched" {
-  with_quiz_and_return(() => {
+  with_quiz(() => {
+    drop_and_return_by_hand()
     write_schedule(["ann,alg-2"])
     printed = lines([anns_switch, "ANN (ann) gets 1 saved mark in ALG-2 (alg-2)"])
     expect run_plan_with_report() == CommandResult { stdout: "{printed}1 change to make.\n" }
@@ -2103,7 +2091,8 @@ test "a mark keeps waiting for a student who returns by hand and is switched aga
 
 test "whatever fails as a student who returns by hand leaves again, her saved marks follow" {
   set_time_limit(300s)
-  with_quiz_and_return(() => {
+  with_quiz(() => {
+    drop_and_return_by_hand()
     row = each("ann,alg-2", "-,alg-2")
     write_schedule([row])
     _ = simulate(() => run_apply())
@@ -2118,7 +2107,8 @@ test "whatever fails as a student who returns by hand leaves again, her saved ma
 }
 
 test "a student who returns by hand and is given a mark only takes that one along" {
-  with_quiz_and_return(() => {
+  with_quiz(() => {
+    drop_and_return_by_hand()
     Peers.assign("alg-1", "a2", "Essay")
     Peers.grade("ann", "alg-1", mark("a2", "9"))
     expect preview_and_schedule([each("ann,alg-2", "-,alg-2")]) == []
@@ -2137,7 +2127,7 @@ fn not_dropped_from(class: Str) -> List<Text> {
 }
 
 // A teacher has to have been set to change a mark just before the removal.
-fn expect_412(rows: [Str]) {
+fn expect_412(rows: [Text]) {
   write_schedule(rows)
   run = run_apply()
   expect run.exit_code == 1 and run.stderr.contains("a mark changed just before the removal")

@@ -18,6 +18,8 @@ pub fn assignment_id(class: Str, at: Int) -> Text { "{class}/{at}" }
 // A row of the export.
 pub data Place { student: Text, class: Text }
 
+pub fn Place.row(self) -> Text { "{@student},{@class}" }
+
 // A line that the teacher of `place` has to get, unless the mark is restored. Every score that a
 // teacher gives is different.
 data OwedMark {

@@ -1,61 +1,26 @@
 // These tests run the real main against a fake service, on a simulated disk, network and clock.
-import json
 import tasks
 import server/scenarios {
-  Behavior, CommandResult, Peers, checkpoint, main_host, move_clock, peer_address, power_loss,
-  read_file, run_command, set_disk_fault, set_peer, set_peer_behavior, set_peer_deadline,
-  start_command, wait, write_file,
+  Behavior, CommandResult, Peers, checkpoint, main_host, move_clock, power_loss, read_file,
+  run_command, set_disk_fault, set_peer, set_peer_behavior, start_command, wait, write_file,
+}
+import ./end_to_end/helpers/commands {
+  anns_switch, expect_no_change, expect_nothing_new, expect_wait, gets, is_refused, lines,
+  preview_and_schedule, run_apply, run_apply_with_limit, run_plan, run_plan_with_report,
+  saved_mark_lines, schedule, warnings, with_export, write_export, write_schedule,
+}
+import ./end_to_end/helpers/folder {
+  all_lists, dropped_from, failed, list_for, listed_under, no_match, not_copied_to,
+  not_dropped_from, restored_in, saved_marks, saved_records, several,
 }
 import ./fake_service { RemovalAnswer, mark, new_service }
 import ./follow_model { Course, Pupil }
-import ./report { Outcome, Record }
-import ./samples { section, section_ids }
+import ./report { Outcome }
 import ./school { Mark }
 import ./term_model { Place, Term, assignment_id, is_followed, titles }
 
 with scenarios
 with Peers = new_service()
-
-// Each of `rows` is a line of the export, such as "ann,alg-1".
-fn with_export(rows: [Text], scene: fn()) {
-  variables: [Str] = ["CLASSROOM_URL={peer_address("classroom")}", "CLASSROOM_TOKEN=test-token"]
-  set_peer_deadline("classroom", 5m)
-  scenarios.run(main, autostart: false, settings: variables, () => {
-    write_export(rows)
-    scene()
-  })
-}
-
-fn write_export(rows: [Text]) {
-  write_file("export.csv", "student_id,section_id\n" + lines(rows))
-}
-
-fn lines(parts: [Text]) -> Text { parts.map(part => "{part}\n").join("") }
-
-fn run_plan() -> CommandResult { run_command("plan export.csv") }
-fn run_apply() -> CommandResult { run_command("apply export.csv --report report") }
-
-fn saved_records(folder: Str = "report") -> List<Record> {
-  var records = List<Record>()
-  for number in 1..=99 {
-    text = read_file("{folder}/records/{number.zero_pad(6)}.json") else continue
-    records.push(json.try_decode<Record>(text) else panic("a record is damaged"))
-  }
-
-  records
-}
-
-// Every mark in the report's records, oldest first, with what became of it.
-fn saved_marks(folder: Str = "report") -> List<(Mark, Outcome)> {
-  var marks = List<(Mark, Outcome)>()
-  for record in saved_records(folder) {
-    if record.event is :departure(departure) {
-      marks.append(departure.marks.map(saved => (saved.mark, saved.outcome)))
-    }
-  }
-
-  marks
-}
 
 // ## Previewing
 
@@ -96,10 +61,6 @@ test "plan says what it leaves alone" {
       ]),
     }
   })
-}
-
-fn is_refused(run: CommandResult, reason: Str) -> Bool {
-  run.exit_code == 2 and run.stdout == "" and run.stderr.contains(reason)
 }
 
 test "a bad export is refused, with the reason" {
@@ -387,10 +348,6 @@ test "an export that was cut short is refused, and empties no class" {
   })
 }
 
-fn run_apply_with_limit(limit: Str) -> CommandResult {
-  run_command("apply export.csv --report report --max-drops {limit}")
-}
-
 test "25 drops are made, however many switches and joins there are" {
   var rows: List<Text> = ["-,bio-1"]
   for number in 0..40 {
@@ -483,18 +440,6 @@ fn plan_skipping() -> CommandResult { run_command("plan export.csv --skip-unknow
 fn apply_skipping(options: Str = "") -> CommandResult {
   run_command("apply export.csv --report report --skip-unknown {options}")
 }
-
-fn warnings(parts: [Str]) -> Text { parts.map(part => "roster-transfer: {part}\n").join("") }
-
-// Expects the scene to send only GET requests, and to save no record.
-fn expect_no_change(scene: fn()) {
-  (since, records) = (checkpoint(), saved_records())
-  scene()
-  expect since.outgoing_calls("").size == since.outgoing_calls("GET").size
-  expect saved_records() == records
-}
-
-const anns_switch = "ANN (ann) switches from ALG-1 (alg-1) to ALG-2 (alg-2)"
 
 test "an unknown student is only skipped on request, and joins once the service has them" {
   with_unknowns(["ann,alg-2", "bo,bio-1", "-,alg-1", "zed,alg-2"], () => {
@@ -699,8 +644,6 @@ test "apply's help gives each of its options" {
 }
 
 // ## Teachers' lists
-
-fn list_for(class: Str) -> Text { read_file("report/teachers/t-{class}.txt") else "" }
 
 test "the new teacher hears of arrivals and unmatched marks, and a later run keeps them" {
   with_switch(() => {
@@ -1091,13 +1034,6 @@ fn run_with(removals: Removals) -> Int? {
 
 fn wait_until(time: Moment) { wait(time - Clock.now()) }
 
-// Expects a refusal that says this, and that changes no class and saves no record.
-fn expect_wait(reason: Str) {
-  expect_no_change(() => {
-    expect is_refused(run_apply(), reason) and is_refused(run_apply_with_limit("900"), reason)
-  })
-}
-
 // Ann's removal from alg-1 has timed out, and the export now keeps her there. The scene is given
 // the time of her departure's record.
 fn with_late_switch(scene: fn(Moment)) {
@@ -1375,36 +1311,6 @@ fn anns_marks(prefix: Str) -> List<Mark> {
   [mark("{prefix}1", "17", "Good"), mark("{prefix}2", "41"), mark("{prefix}3", "9")]
 }
 
-// The export has these rows, and mentions every section.
-fn write_schedule(rows: [Text]) {
-  listed = section_ids.filter(class => not Peers.unlisted.has(class))
-  write_export(rows + listed.map(class => "-,{class}"))
-}
-
-fn saved_mark_lines(run: CommandResult) -> List<Text> {
-  run.stdout.lines().filter(line => line.contains(" gets ")).map(line => "{line}")
-}
-
-// Expects the run to finish, and returns its lines about saved marks.
-fn schedule(rows: [Text]) -> List<Text> {
-  write_schedule(rows)
-  run = run_apply()
-  expect run.exit_code == 0 and run.stderr == ""
-  saved_mark_lines(run)
-}
-
-fn gets(marks: Str, class: Str) -> List<Text> {
-  ["ANN (ann) gets {marks} in {section(class).label()}"]
-}
-
-fn all_lists() -> List<Text> { section_ids.map(class => list_for(class)) }
-
-fn expect_nothing_new() {
-  (records, earlier_lists) = (saved_records(), all_lists())
-  expect run_apply() == CommandResult { stdout: "Made 0 of 0 changes.\n" }
-  expect saved_records() == records and all_lists() == earlier_lists
-}
-
 fn expect_restored_in_alg_3() {
   expect Peers.marks("ann", "alg-3") == anns_marks("c")
   expect list_for("alg-1") == "ALG-1 (alg-1), Teacher of alg-1\n\nNothing to report.\n"
@@ -1443,21 +1349,8 @@ test "a dropped student's marks follow her, and one that's then cleared stays cl
   })
 }
 
-// The lines under one heading of a class's list, without their dates.
-fn listed_under(heading: Str, class: Str) -> List<Text> {
-  part = (list_for(class).cut_text("\n{heading}\n").1 else "").cut_text("\n\n").0
-  part.lines().map(line => "{line["  2027-03-01  ".size..]}")
-}
-
-fn restored_in(class: Str) -> List<Text> {
-  listed_under("Marks restored from an earlier class", class)
-}
-
-fn not_copied_to(class: Str) -> List<Text> { listed_under("Marks that weren't copied", class) }
-
 const essay = "ANN (ann), Essay (out of 50): 41, from ALG-1 (alg-1)"
 const lab = "ANN (ann), Lab (out of 10): 9, from ALG-1 (alg-1)"
-const no_match = "No assignment here has that title and total."
 
 test "marks that a switch left behind follow at the next switch" {
   with_algebra(() => {
@@ -1759,8 +1652,6 @@ test "a mark that two departures saved is restored once" {
 
 // ## Failures with saved marks
 
-const failed = "The classroom service failed, and the next run will try again."
-
 // Ann and Bo have been dropped from alg-1, and the export puts them in alg-3.
 fn with_two_returns(scene: fn()) {
   with_algebra(() => {
@@ -1861,8 +1752,6 @@ test "two people can restore marks at once, and each is announced once" {
 
 // ## Previewing saved marks
 
-fn run_plan_with_report() -> CommandResult { run_command("plan export.csv --report report") }
-
 test "plan says who would get saved marks if it's given the folder, and changes nothing" {
   with_algebra(() => {
     expect schedule([]) == []
@@ -1882,16 +1771,6 @@ test "plan says who would get saved marks if it's given the folder, and changes 
 
     expect all_lists() == earlier_lists
   })
-}
-
-// Applies the export, and returns the lines about saved marks, which plan has to foresee.
-fn preview_and_schedule(rows: [Text]) -> List<Text> {
-  write_schedule(rows)
-  preview = run_plan_with_report()
-  expect preview.exit_code == 0
-  printed = schedule(rows)
-  expect saved_mark_lines(preview) == printed
-  printed
 }
 
 test "plan allows for the marks that a switch will copy first" {
@@ -1970,8 +1849,6 @@ fn with_quiz(scene: fn()) {
 }
 
 fn quiz(score: Str) -> Text { "ANN (ann), Quiz 1 (out of 20): {score}, from ALG-1 (alg-1)" }
-
-const several = "Several assignments have that title and total."
 
 // Ann's only mark was 3, for a second Quiz 1, and she has switched to alg-2 or been dropped.
 fn with_second_quiz(scene: fn()) {
@@ -2117,14 +1994,6 @@ test "a student who returns by hand and is given a mark only takes that one alon
 }
 
 // ## Removals that get 412
-
-fn dropped_from(class: Str) -> List<Text> {
-  listed_under("Marks of students who dropped the course", class)
-}
-
-fn not_dropped_from(class: Str) -> List<Text> {
-  listed_under("Marks saved for a drop that was undone or isn't finished", class)
-}
 
 // A teacher has to have been set to change a mark just before the removal.
 fn expect_412(rows: [Text]) {

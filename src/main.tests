@@ -5,18 +5,24 @@ import server/scenarios {
   run_command, set_disk_fault, set_peer, set_peer_behavior, start_command, wait, write_file,
 }
 import ./end_to_end/helpers/commands {
-  anns_switch, expect_no_change, expect_nothing_new, expect_wait, gets, is_refused, lines,
-  preview_and_schedule, run_apply, run_apply_with_limit, run_plan, run_plan_with_report,
+  anns_switch, apply_skipping, expect_no_change, expect_nothing_new, expect_wait, gets, is_refused,
+  lines, preview_and_schedule, run_apply, run_apply_with_limit, run_plan, run_plan_with_report,
   saved_mark_lines, schedule, warnings, with_export, write_export, write_schedule,
 }
 import ./end_to_end/helpers/folder {
   all_lists, dropped_from, failed, list_for, listed_under, no_match, not_copied_to,
   not_dropped_from, restored_in, saved_marks, saved_records, several,
 }
+import ./end_to_end/helpers/scenes {
+  anns_marks, essay, expect_17_left_behind, expect_restored_in_alg_3, lab, quiz, with_26_drops,
+  with_algebra, with_chess, with_quiz, with_switch,
+}
+import ./end_to_end/helpers/unfinished_runs {
+  Cut, Ending, Removals, expect_412, expect_refused_drop, run_until, run_with,
+}
 import ./fake_service { RemovalAnswer, mark, new_service }
 import ./follow_model { Course, Pupil }
 import ./report { Outcome }
-import ./school { Mark }
 import ./term_model { Place, Term, assignment_id, is_followed, titles }
 
 with scenarios
@@ -144,14 +150,6 @@ test "a mark that's entered at the last moment stops the removal, and the next r
 }
 
 // ## Switching
-
-// Ann is in alg-1 with a mark for its quiz, and the export puts her in alg-2, which has one too.
-fn with_switch(scene: fn()) {
-  Peers.assign("alg-1", "a1", "Quiz")
-  Peers.assign("alg-2", "b1", "quiz")
-  Peers.grade("ann", "alg-1", mark("a1", "7.50", "Good"))
-  with_export(["ann,alg-2"], scene)
-}
 
 test "a switch enrolls, copies and then removes" {
   with_switch(() => {
@@ -294,14 +292,6 @@ test "a mark that the old teacher enters during a switch follows the student at 
 
 // ## Sections with a blank course
 
-// Ann is in chess with a mark, and homeroom has an assignment that's just like that one.
-fn with_chess(rows: [Text], scene: fn()) {
-  Peers.assign("chess", "c1", "Week 1")
-  Peers.assign("homeroom", "h1", "Week 1")
-  Peers.grade("ann", "chess", mark("c1", "3"))
-  with_export(rows, scene)
-}
-
 test "a student who joins homeroom stays in chess, though both have a blank course" {
   with_chess(["ann,homeroom"], () => {
     expect run_apply() == CommandResult {
@@ -361,15 +351,6 @@ test "25 drops are made, however many switches and joins there are" {
     run = run_apply()
     expect run.exit_code == 0 and run.stdout.ends_with("Made 105 of 105 changes.\n")
   })
-}
-
-// Thirteen students drop two courses each, and Ann joins a class.
-fn with_26_drops(scene: fn()) {
-  for number in 0..13 {
-    for class in ["alg-1", "bio-1"] { Peers.enroll("s{number}", class) }
-  }
-
-  with_export(["ann,alg-1", "-,bio-1"], scene)
 }
 
 test "plan warns of 26 drops, and gives the option that they need" {
@@ -436,10 +417,6 @@ fn with_unknowns(rows: [Text], scene: fn()) {
 }
 
 fn plan_skipping() -> CommandResult { run_command("plan export.csv --skip-unknown") }
-
-fn apply_skipping(options: Str = "") -> CommandResult {
-  run_command("apply export.csv --report report --skip-unknown {options}")
-}
 
 test "an unknown student is only skipped on request, and joins once the service has them" {
   with_unknowns(["ann,alg-2", "bo,bio-1", "-,alg-1", "zed,alg-2"], () => {
@@ -917,20 +894,6 @@ fn expect_run_to_finish(edit term: Term, export: [Place]) {
   term.expect_told(Map.of(titles.keys(), class => (class, list_for(class))), export, seats)
 }
 
-type Ending = outage | kill | power_cut
-type WriteCount = Int where 0 <= it <= 9
-data Cut { writes: WriteCount, does_last_write: Bool, ending: Ending }
-
-fn run_until(cut: Cut) {
-  Peers.fail_at_write(cut.writes, cut.does_last_write)
-  process = start_command("apply export.csv --report report")
-  while process.exit_code() is none and (cut.ending is :outage or not Peers.is_down) { wait(100ms) }
-  if process.exit_code() is none { process.signal(:kill) }
-  if cut.ending is :power_cut { power_loss() }
-  Peers.recover()
-  wait(10m)  // After this, any export is accepted.
-}
-
 test "a switch that's killed at any write, and then changed, leaves no teacher untold" {
   set_time_limit(300s)
   with_term(() => {
@@ -1015,22 +978,6 @@ test "over a term of runs that are cut short, teachers hear of everything" (days
 }
 
 // ## Removals that may still land
-
-type Removals = answered | timed_out | killed
-
-// Returns the exit code. Unless its removals are answered, the service is left holding them.
-fn run_with(removals: Removals) -> Int? {
-  held_earlier = Peers.held_removals.size
-  Peers.hold_removals(removals is not :answered)
-  process = start_command("apply export.csv --report report")
-  while process.exit_code() is none {
-    if removals is :killed and Peers.held_removals.size > held_earlier { process.signal(:kill) }
-    wait(100ms)
-  }
-
-  Peers.hold_removals(false)
-  process.exit_code()
-}
 
 fn wait_until(time: Moment) { wait(time - Clock.now()) }
 
@@ -1293,40 +1240,6 @@ test "an export waits just when it has to, and no late removal goes against it" 
 
 // ## Saved marks
 
-// Ann is in alg-1 with three marks. alg-3 has the same assignments, and alg-2 only the same quiz.
-fn with_algebra(scene: fn()) {
-  for (class, prefix) in [("alg-1", "a"), ("alg-3", "c")] {
-    Peers.assign(class, "{prefix}1", "Quiz 1", 20)
-    Peers.assign(class, "{prefix}2", "Essay", 50)
-    Peers.assign(class, "{prefix}3", "Lab", 10)
-  }
-
-  Peers.assign("alg-2", "b1", "Quiz 1", 20)
-  Peers.assign("alg-2", "b2", "Essay", 100)
-  for entered in anns_marks("a") { Peers.grade("ann", "alg-1", entered) }
-  with_export([], scene)
-}
-
-fn anns_marks(prefix: Str) -> List<Mark> {
-  [mark("{prefix}1", "17", "Good"), mark("{prefix}2", "41"), mark("{prefix}3", "9")]
-}
-
-fn expect_restored_in_alg_3() {
-  expect Peers.marks("ann", "alg-3") == anns_marks("c")
-  expect list_for("alg-1") == "ALG-1 (alg-1), Teacher of alg-1\n\nNothing to report.\n"
-  expect list_for("alg-3") == lines([
-    "ALG-3 (alg-3), Teacher of alg-3",
-    "",
-    "Arrivals",
-    "  2027-03-01  ANN (ann)",
-    "",
-    "Marks restored from an earlier class",
-    `  2027-03-01  ANN (ann), Quiz 1 (out of 20): 17 "Good", from ALG-1 (alg-1)`,
-    "  2027-03-01  ANN (ann), Essay (out of 50): 41, from ALG-1 (alg-1)",
-    "  2027-03-01  ANN (ann), Lab (out of 10): 9, from ALG-1 (alg-1)",
-  ])
-}
-
 test "a dropped student's marks follow her, and one that's then cleared stays cleared" {
   with_algebra(() => {
     expect schedule([]) == []
@@ -1348,9 +1261,6 @@ test "a dropped student's marks follow her, and one that's then cleared stays cl
     expect Peers.marks("ann", "alg-1") == [mark("a1", "17", "Good"), mark("a3", "9")]
   })
 }
-
-const essay = "ANN (ann), Essay (out of 50): 41, from ALG-1 (alg-1)"
-const lab = "ANN (ann), Lab (out of 10): 9, from ALG-1 (alg-1)"
 
 test "marks that a switch left behind follow at the next switch" {
   with_algebra(() => {
@@ -1835,21 +1745,6 @@ test "plan prints nothing if it can't read what the saved marks need" {
 
 // ## Look-alikes in the old class
 
-// Ann is in alg-1 with 17 for Quiz 1, which alg-2 and alg-3 have too. The folder has no records.
-fn with_quiz(scene: fn()) {
-  for (class, id) in [("alg-1", "a1"), ("alg-2", "b1"), ("alg-3", "c1")] {
-    Peers.assign(class, id, "Quiz 1", 20)
-  }
-
-  Peers.grade("ann", "alg-1", mark("a1", "17"))
-  with_export([], () => {
-    expect schedule(["ann,alg-1"]) == []
-    scene()
-  })
-}
-
-fn quiz(score: Str) -> Text { "ANN (ann), Quiz 1 (out of 20): {score}, from ALG-1 (alg-1)" }
-
 // Ann's only mark was 3, for a second Quiz 1, and she has switched to alg-2 or been dropped.
 fn with_second_quiz(scene: fn()) {
   with_quiz(() => {
@@ -1994,25 +1889,6 @@ test "a student who returns by hand and is given a mark only takes that one alon
 }
 
 // ## Removals that get 412
-
-// A teacher has to have been set to change a mark just before the removal.
-fn expect_412(rows: [Text]) {
-  write_schedule(rows)
-  run = run_apply()
-  expect run.exit_code == 1 and run.stderr.contains("a mark changed just before the removal")
-}
-
-fn expect_refused_drop() {
-  write_schedule([])
-  Peers.refuse_removals(403)
-  expect run_apply().exit_code == 1
-  Peers.refuse_removals(none)
-}
-
-fn expect_17_left_behind() {
-  expect not_dropped_from("alg-1") == ["ANN (ann), Quiz 1 (out of 20): 17"]
-  expect all_lists().join("").count(": 17") == 1
-}
 
 test "after a 412, a cleared mark doesn't come back for a student who is kept" {
   with_quiz(() => {

@@ -36,11 +36,14 @@ pub fn write_schedule(rows: [Text]) {
 
 pub fn run_plan() -> CommandResult { run_command("plan export.csv") }
 pub fn run_plan_with_report() -> CommandResult { run_command("plan export.csv --report report") }
-
 pub fn run_apply() -> CommandResult { run_command("apply export.csv --report report") }
 
 pub fn run_apply_with_limit(limit: Str) -> CommandResult {
   run_command("apply export.csv --report report --max-drops {limit}")
+}
+
+pub fn apply_skipping(options: Str = "") -> CommandResult {
+  run_command("apply export.csv --report report --skip-unknown {options}")
 }
 
 // Expects the run to finish, and returns its lines about saved marks.

@@ -56,7 +56,5 @@ pub fn not_dropped_from(class: Str) -> List<Text> {
 }
 
 pub const no_match = "No assignment here has that title and total."
-
 pub const several = "Several assignments have that title and total."
-
 pub const failed = "The classroom service failed, and the next run will try again."

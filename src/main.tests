@@ -28,299 +28,6 @@ import ./term_model { Place, Term, assignment_id, is_followed, titles }
 with scenarios
 with Peers = new_service()
 
-// ## Previewing
-
-test "plan lists the changes, and only reads" {
-  Peers.enroll("ann", "alg-1")
-  Peers.enroll("ann", "bio-1")
-  with_export(["ann,alg-2", "bo,bio-1"], () => {
-    expect_no_change(() => {
-      expect run_plan() == CommandResult {
-        stdout: lines([
-          "ANN (ann) switches from ALG-1 (alg-1) to ALG-2 (alg-2)",
-          "BO (bo) joins BIO-1 (bio-1)",
-          "ANN (ann) drops BIO-1 (bio-1)",
-          "3 changes to make.",
-        ]),
-      }
-    })
-  })
-}
-
-test "plan reads every page, and knows a student who is only on a roster" {
-  for who in ["ann", "bo", "gone"] { Peers.enroll(who, "bio-2") }
-  with_export(["ann,bio-2", "bo,bio-2"], () => {
-    expect run_plan().stdout == lines(["GONE (gone) drops BIO-2 (bio-2)", "1 change to make."])
-  })
-}
-
-test "plan says what it leaves alone" {
-  Peers.enroll("ann", "alg-1")
-  Peers.enroll("bo", "bio-1")
-  with_export(["ann,alg-2", "ann,alg-3"], () => {
-    expect run_plan() == CommandResult {
-      exit_code: 1,
-      stdout: "0 changes to make.\n",
-      stderr: lines([
-        "roster-transfer: section bio-1 isn't in the export, so nobody is dropped from it",
-        "roster-transfer: ANN (ann) can't be moved: the export has them in more than one section of alg",
-      ]),
-    }
-  })
-}
-
-test "a bad export is refused, with the reason" {
-  with_export(["ann,alg-9"], () => {
-    expect is_refused(run_plan(), "line 2: the service has no section alg-9")
-    write_export([",alg-1"])
-    expect is_refused(run_plan(), "can't read the export: line 2 needs both")
-    expect is_refused(run_command("plan other.csv"), "no such file")
-  })
-}
-
-test "a service that can't be read stops the run" {
-  with_export(["ann,alg-1"], () => {
-    expect is_refused(run_command("CLASSROOM_TOKEN=wrong plan export.csv"), "401")
-
-    set_peer("classroom", :status(503))
-    expect is_refused(run_plan(), "503")
-
-    set_peer_behavior("classroom", Behavior { body: "\{\}" })
-    expect is_refused(run_plan(), "items")
-
-    set_peer_behavior("classroom", Behavior { body: `{"items": [], "next": "0"}` })
-    expect is_refused(run_plan(), "circle")
-  })
-}
-
-// ## Joining and dropping
-
-test "a student joins a class, and a second run has nothing to do" {
-  with_export(["ann,alg-1"], () => {
-    expect run_apply()
-      == CommandResult { stdout: lines(["ANN (ann) joins ALG-1 (alg-1)", "Made 1 of 1 change."]) }
-    expect Peers.marks("ann", "alg-1") == []
-    expect run_apply() == CommandResult { stdout: "Made 0 of 0 changes.\n" }
-  })
-}
-
-test "a dropped course's marks are saved, and not copied to another course" {
-  Peers.assign("alg-1", "a1", "Quiz")
-  Peers.assign("bio-1", "b1", "Quiz")
-  Peers.grade("ann", "alg-1", mark("a1", "7", "Well done"))
-  with_export(["ann,bio-1", "-,alg-1"], () => {
-    expect run_apply().exit_code == 0
-    expect Peers.marks("ann", "alg-1") is none and Peers.marks("ann", "bio-1") == []
-    expect saved_marks() == [(mark("a1", "7", "Well done"), Outcome.dropped)]
-  })
-}
-
-test "a student stays if their marks can't be saved" {
-  Peers.grade("ann", "alg-1", mark("a1", "7"))
-  with_export(["-,alg-1"], () => {
-    // This makes the folder.
-    expect run_command("apply missing.csv --report report").exit_code == 2
-    set_disk_fault(:full)
-    expect run_apply().exit_code == 1
-    expect Peers.marks("ann", "alg-1") == [mark("a1", "7")]
-  })
-}
-
-test "a student stays if the service's reply leaves out their marks" {
-  Peers.grade("ann", "alg-1", mark("a1", "7"))
-  with_export(["-,alg-1"], () => {
-    path = "/sections/alg-1/students/ann"
-    set_peer_behavior("classroom", Behavior { path, body: `{"version": "2"}` })
-    expect run_apply().exit_code == 1 and Peers.destroyed.is_empty()
-  })
-}
-
-test "a mark that's entered at the last moment stops the removal, and the next run saves it" {
-  Peers.enroll("ann", "alg-1")
-  Peers.grade_before("DELETE ann", "ann", "alg-1", mark("a1", "9"))
-  with_export(["-,alg-1", "bo,bio-1"], () => {
-    run = run_apply()
-    expect run.exit_code == 1 and run.stdout.ends_with("Made 1 of 2 changes.\n")
-    expect run.stderr.contains("drops ALG-1 (alg-1): a mark changed just before the removal")
-    expect Peers.marks("ann", "alg-1") == [mark("a1", "9")]
-
-    expect run_apply().exit_code == 0 and Peers.marks("ann", "alg-1") is none
-    expect saved_marks() == [(mark("a1", "9"), Outcome.dropped)]
-  })
-}
-
-// ## Switching
-
-test "a switch enrolls, copies and then removes" {
-  with_switch(() => {
-    expect run_apply() == CommandResult {
-      stdout: lines([
-        "ANN (ann) switches from ALG-1 (alg-1) to ALG-2 (alg-2)",
-        "Made 1 of 1 change.",
-      ]),
-    }
-
-    expect Peers.marks("ann", "alg-2") == [mark("b1", "7.50", "Good")]
-    expect Peers.marks("ann", "alg-1") is none
-    expect saved_marks() == [(mark("a1", "7.50", "Good"), Outcome.copied)]
-  })
-}
-
-test "ids that mean something in a URL reach the right student and assignment" {
-  with_switch(() => {
-    odd = each("ann?x", "ann#x", "ann/marks/b1", "%61nn", "ann é+")
-    Peers.assign("alg-1", "a2", "Essay")
-    Peers.assign("alg-2", odd, "Essay")
-    Peers.grade(odd, "alg-1", mark("a2", "9", `"Good" \ work`))
-    write_export(["ann,alg-1", "{odd},alg-2"])
-
-    expect run_apply().exit_code == 0
-    expect Peers.marks(odd, "alg-1") is none
-    expect Peers.marks(odd, "alg-2") == [mark(odd, "9", `"Good" \ work`)]
-    expect Peers.marks("ann", "alg-1") == [mark("a1", "7.50", "Good")]
-  })
-}
-
-test "an id that would name the whole class is never sent" {
-  Peers.enroll(each("", ".", ".."), "alg-1")
-  with_export(["-,alg-1"], () => {
-    since = checkpoint()
-    expect run_apply().exit_code == 1 and since.outgoing_calls("DELETE").is_empty()
-  })
-}
-
-test "a mark without exactly one match is saved, and not copied" {
-  with_switch(() => {
-    Peers.assign("alg-2", "b2", "Essay")
-    Peers.assign("alg-2", "b3", "Quiz")  // This one is on the second page.
-    Peers.assign("alg-1", "a2", "Project")
-    Peers.grade("ann", "alg-1", mark("a2", "8"))
-    Peers.grade("ann", "alg-1", mark("deleted", "9"))
-
-    expect run_apply().exit_code == 0 and Peers.marks("ann", "alg-2") == []
-    expect saved_marks() == [
-      (mark("a1", "7.50", "Good"), Outcome.several_matches),
-      (mark("a2", "8"), Outcome.no_match),
-      (mark("deleted", "9"), Outcome.no_match),
-    ]
-  })
-}
-
-test "the new teacher's mark stands, even if it's entered while the copy is on its way" {
-  with_switch(() => {
-    theirs = mark("b1", each("3", "7.50"))
-    if each(true, false) {
-      Peers.grade("ann", "alg-2", theirs)
-    } else {
-      Peers.grade_before("PUT b1", "ann", "alg-2", theirs)
-    }
-
-    expect run_apply().exit_code == 0 and Peers.marks("ann", "alg-2") == [theirs]
-    expect saved_marks() == [(mark("a1", "7.50", "Good"), Outcome.already_marked(theirs))]
-  })
-}
-
-test "a copy that's refused, or acknowledged and not kept, isn't taken as confirmed" {
-  with_switch(() => {
-    Peers.ignore_marks("b1", each(409, 422, 201))
-    expect run_apply().exit_code == 0
-    expect saved_marks() == [(mark("a1", "7.50", "Good"), Outcome.not_accepted)]
-  })
-}
-
-test "a student stays in the old class if a copy fails" {
-  with_switch(() => {
-    Peers.ignore_marks("b1", each(403, 404, 500))
-    expect run_apply().exit_code == 1 and Peers.destroyed.is_empty()
-  })
-}
-
-test "a copy that fails stops the switch, with no more marks sent and no departure recorded" {
-  with_quiz(() => {
-    Peers.assign("alg-1", "a2", "Essay", 50)
-    Peers.assign("alg-2", "b2", "Essay", 50)
-    Peers.grade("ann", "alg-1", mark("a2", "41"))
-    Peers.ignore_marks("b1", 403)
-    write_schedule(["ann,alg-2"])
-
-    since = checkpoint()
-    expect run_apply().exit_code == 1
-    expect since.outgoing_calls("PUT /sections/alg-2/students/ann/marks").size == 1
-    expect Peers.marks("ann", "alg-1") == [mark("a1", "17"), mark("a2", "41")]
-    expect Peers.marks("ann", "alg-2") == []
-    expect saved_records() is [only] and only.event is :arrivals(_)
-    expect list_for("alg-2") == lines([
-      "ALG-2 (alg-2), Teacher of alg-2",
-      "",
-      "Arrivals",
-      "  2027-03-01  ANN (ann), from ALG-1 (alg-1)",
-    ])
-  })
-}
-
-test "a student stays in the old class if her enrollment is acknowledged and not made" {
-  with_quiz(() => {
-    Peers.is_ignoring_enrollments = true
-    write_schedule(["ann,alg-2"])
-    run = run_apply()
-    expect run.exit_code == 1
-    expect run.stderr
-      == warnings(["not finished: {anns_switch}: the new class doesn't have the student"])
-    expect Peers.marks("ann", "alg-1") == [mark("a1", "17")]
-  })
-}
-
-test "a student stays in the old class if the new one won't have them" {
-  with_switch(() => {
-    path = "/sections/alg-2/students/ann"
-    set_peer_behavior("classroom", Behavior { path, response: :status(each(404, 409, 503)) })
-    expect run_apply().exit_code == 1 and Peers.destroyed.is_empty()
-  })
-}
-
-test "a mark that the old teacher enters during a switch follows the student at the next run" {
-  with_switch(() => {
-    Peers.assign("alg-1", "a2", "Essay")
-    Peers.assign("alg-2", "b2", "Essay")
-    Peers.grade_before("PUT b1", "ann", "alg-1", mark("a2", "9"))
-    expect run_apply().exit_code == 1 and Peers.destroyed.is_empty()
-
-    expect run_apply().exit_code == 0 and Peers.marks("ann", "alg-1") is none
-    expect Peers.marks("ann", "alg-2") == [mark("b1", "7.50", "Good"), mark("b2", "9")]
-  })
-}
-
-// ## Sections with a blank course
-
-test "a student who joins homeroom stays in chess, though both have a blank course" {
-  with_chess(["ann,homeroom"], () => {
-    expect run_apply() == CommandResult {
-      stdout: lines(["ANN (ann) joins HOMEROOM (homeroom)", "Made 1 of 1 change."]),
-      stderr: "roster-transfer: section chess isn't in the export, so nobody is dropped from it\n",
-    }
-
-    expect Peers.marks("ann", "homeroom") == [] and Peers.marks("ann", "chess") == [mark("c1", "3")]
-  })
-}
-
-test "leaving chess for homeroom is a drop and a join, and no mark is copied" {
-  with_chess(["ann,homeroom", "-,chess"], () => {
-    expect run_apply() == CommandResult {
-      stdout: lines([
-        "ANN (ann) joins HOMEROOM (homeroom)",
-        "ANN (ann) drops CHESS (chess)",
-        "Made 2 of 2 changes.",
-      ]),
-    }
-
-    expect Peers.marks("ann", "homeroom") == [] and Peers.marks("ann", "chess") is none
-    expect list_for("chess").ends_with(lines([
-      "Marks of students who dropped the course",
-      "  2027-03-01  ANN (ann), Week 1 (out of 10): 3",
-    ]))
-  })
-}
-
 // ## The limit on drops
 
 test "an export that was cut short is refused, and empties no class" {

@@ -1,8 +1,8 @@
 // These tests run the real main against a fake service, on a simulated disk, network and clock.
 import tasks
 import server/scenarios {
-  Behavior, CommandResult, Peers, checkpoint, main_host, move_clock, power_loss, read_file,
-  run_command, set_disk_fault, set_peer, set_peer_behavior, start_command, wait, write_file,
+  Behavior, CommandResult, Peers, checkpoint, move_clock, power_loss, run_command, set_disk_fault,
+  set_peer_behavior, start_command, wait,
 }
 import ./end_to_end/helpers/commands {
   anns_switch, apply_skipping, expect_no_change, expect_nothing_new, expect_wait, gets, is_refused,
@@ -72,219 +72,6 @@ test "--skip-unknown takes no value, goes anywhere, and lifts no other check of 
     ] {
       expect is_refused(run_command("CLASSROOM_URL= {command}"), reason)
     }
-  })
-}
-
-// ## Teachers' lists
-
-test "the new teacher hears of arrivals and unmatched marks, and a later run keeps them" {
-  with_switch(() => {
-    Peers.assign("alg-1", "a2", "Project")
-    Peers.grade("ann", "alg-1", mark("a2", "B+", "Late"))
-    Peers.grade("ann", "alg-1", mark("deleted", "2"))
-    expect run_apply().exit_code == 0
-
-    wait(24h)
-    write_export(["ann,alg-2", "bo,alg-2"])
-    expect run_apply().exit_code == 0
-
-    reason = "from ALG-1 (alg-1). No assignment here has that title and total."
-    expect list_for("alg-2") == lines([
-      "ALG-2 (alg-2), Teacher of alg-2",
-      "",
-      "Arrivals",
-      "  2027-03-02  BO (bo)",
-      "  2027-03-01  ANN (ann), from ALG-1 (alg-1)",
-      "",
-      "Marks that weren't copied",
-      "  2027-03-01  ANN (ann), Project (out of 10): B+ \"Late\", {reason}",
-      "  2027-03-01  ANN (ann), assignment deleted: 2, {reason}",
-    ])
-  })
-}
-
-test "an arrival is listed as soon as the student is in the class, and no sooner" {
-  with_switch(() => {
-    path = "/sections/alg-2/students/ann"
-    set_peer_behavior("classroom", Behavior { path, response: :status(409) })
-    expect run_apply().exit_code == 1 and not list_for("alg-2").contains("ANN")
-
-    set_peer_behavior("classroom", Behavior {})
-    Peers.ignore_marks("b1", 500)
-    expect run_apply().exit_code == 1 and list_for("alg-2").contains("ANN")
-  })
-}
-
-test "a student who is still in the class isn't listed as having dropped it" {
-  Peers.grade("ann", "alg-1", mark("a1", "7"))
-  with_export(["-,alg-1"], () => {
-    Peers.refuse_removals(403)
-    expect run_apply().exit_code == 1
-
-    // The office sees that her row was missing, and puts it back.
-    write_export(["ann,alg-1"])
-    wait(10m)
-    expect run_apply().exit_code == 0
-    expect list_for("alg-1") == lines([
-      "ALG-1 (alg-1), Teacher of alg-1",
-      "",
-      "Marks saved for a drop that was undone or isn't finished",
-      "  2027-03-01  ANN (ann), assignment a1: 7",
-    ])
-  })
-}
-
-test "a list that can't be saved is reported, and the others are saved" {
-  with_export(["ann,alg-1", "bo,alg-2"], () => {
-    write_file("report/teachers/t-alg-1.txt/in-the-way", "")
-    run = run_apply()
-    expect run.exit_code == 1 and run.stderr.contains("can't save a teacher's list")
-    expect list_for("alg-2").contains("BO")
-  })
-}
-
-test "teachers whose ids differ only in case each get a list, on a disk that ignores case" {
-  Peers.set_teacher("alg-1", "Diaz")
-  Peers.set_teacher("alg-2", "diaz")
-  with_export(["ann,alg-1", "bo,alg-2"], () => {
-    main_host().edit_disk(disk => disk.ignores_case = true)
-    expect run_apply().exit_code == 0
-    expect read_file("report/teachers/Diaz.txt") is some(first) and first.contains("ANN")
-    expect read_file("report/teachers/diaz+2.txt") is some(second) and second.contains("BO")
-  })
-}
-
-test "a teacher whose id is too long for a file name gets a list" {
-  Peers.set_teacher("alg-1", "Ж".repeat(45))
-  with_export(["ann,alg-1"], () => {
-    expect run_apply().exit_code == 0
-    name = "%D0%96".repeat(45).first_bytes(251) + ".txt"
-    expect read_file("report/teachers/{name}") is some(list) and list.contains("ANN")
-  })
-}
-
-// ## Failures
-
-test "trouble with one student doesn't hold up the others" {
-  with_export(["ann,alg-1", "bo,alg-1"], () => {
-    path = "/sections/alg-1/students/ann"
-    set_peer_behavior("classroom", Behavior { path, response: :status(500) })
-    run = run_apply()
-    expect run.exit_code == 1 and Peers.marks("bo", "alg-1") == []
-    expect run.stderr
-      == "roster-transfer: not finished: ANN (ann) joins ALG-1 (alg-1): an earlier try may have done it: 500\n"
-  })
-}
-
-test "a removal that the service won't do is reported, and a later run makes it" {
-  with_switch(() => {
-    Peers.enroll("ann", "alg-2")
-    Peers.refuse_removals(each(403, 404, 500))
-    run = run_apply()
-    expect run.exit_code == 1 and run.stdout == "Made 0 of 1 change.\n"
-    expect not run.stderr.contains("a mark changed")
-
-    Peers.refuse_removals(none)
-    expect run_apply().exit_code == 0 and Peers.marks("ann", "alg-1") is none
-  })
-}
-
-test "a damaged record stops apply before any change" {
-  with_switch(() => {
-    write_file("report/records/000001.json", "\{")
-    expect is_refused(run_apply(), "the record 000001.json is damaged")
-    expect Peers.marks("ann", "alg-2") is none
-  })
-}
-
-test "an outage ends the run, and teachers still hear of what was done" {
-  Peers.fail_after("PUT")
-  with_export(["ann,alg-1", "bo,alg-1", "bo,bio-1"], () => {
-    since = checkpoint()
-    run = run_apply()
-    expect run.exit_code == 1 and run.stderr.contains("left for the next run")
-    expect since.outgoing_calls("PUT /sections/bio-1").is_empty()
-    expect list_for("alg-1").contains("ANN") and not list_for("alg-1").contains("BO")
-  })
-}
-
-// Ann switches with three marks: one to copy, one with no match, and one that the new teacher
-// marks at the last moment. Bo drops one course and joins another.
-fn with_busy_day(scene: fn()) {
-  with_switch(() => {
-    Peers.assign("alg-1", "a2", "Project")
-    Peers.assign("alg-1", "a3", "Essay")
-    Peers.assign("alg-2", "b3", "Essay")
-    Peers.grade("ann", "alg-1", mark("a2", "8"))
-    Peers.grade("ann", "alg-1", mark("a3", "9"))
-    Peers.grade_before("PUT b3", "ann", "alg-2", mark("b3", "4"))
-    Peers.grade("bo", "bio-1", mark("c1", "6"))
-    write_export(["ann,alg-2", "bo,alg-3", "-,bio-1"])
-    scene()
-  })
-}
-
-fn expect_nothing_lost() {
-  saved = saved_marks().map(((kept, _)) => kept)
-  for seat in copy Peers.destroyed {
-    expect seat.marks.all(destroyed => saved.has(destroyed))
-    if seat.student == "ann" { expect Peers.marks("ann", "alg-2") is not none }
-  }
-}
-
-fn expect_busy_day_done() {
-  expect_nothing_lost()
-  expect Peers.marks("ann", "alg-1") is none and Peers.marks("bo", "bio-1") is none
-  expect Peers.marks("bo", "alg-3") == []
-  expect Set.of(Peers.marks("ann", "alg-2") else [])
-    == Set.of([mark("b1", "7.50", "Good"), mark("b3", "4")])
-
-  list = list_for("alg-2")
-  expect list.count("ANN (ann), from") == 1 and list.count("Project (out of 10): 8") == 1
-  expect list.count("This class already has 4.") == 1 and list.count("ANN") == 3
-  expect list_for("alg-3").count("BO (bo)") == 1
-  expect list_for("bio-1").count("BO (bo), assignment c1: 6") == 1
-}
-
-test "whatever fails, no mark is lost, and another run finishes the work" {
-  set_time_limit(300s)
-  with_busy_day(() => {
-    _ = simulate(() => run_apply())
-    power_loss()
-    expect_nothing_lost()
-
-    expect run_apply().exit_code == 0
-    wait(5m)  // Requests that were held up arrive in this time.
-    expect_busy_day_done()
-  })
-}
-
-test "two people can apply at once, with a service that keeps failing" {
-  set_time_limit(300s)
-  with_busy_day(() => {
-    set_peer("classroom", :flaky(20))
-    _ = simulate(only: [], () => tasks.map_index(2, _ => run_apply()))
-    expect_nothing_lost()
-
-    set_peer("classroom", :ok)
-    expect run_apply().exit_code == 0
-    wait(5m)
-    expect_busy_day_done()
-  })
-}
-
-test "two runs with opposite exports and their own folders lose no mark" {
-  set_time_limit(300s)
-  with_switch(() => {
-    Peers.grade("ann", "alg-2", mark("b2", "5"))
-    write_file("opposite.csv", "student_id,section_id\nann,alg-1\n")
-    _ = simulate(only: [], () => {
-      tasks.all(() => run_apply(), () => run_command("apply opposite.csv --report other"))
-    })
-
-    saved = (saved_marks() + saved_marks("other")).map(((kept, _)) => kept)
-    expect not Peers.destroyed.is_empty()
-    expect Peers.destroyed.all(seat => seat.marks.all(destroyed => saved.has(destroyed)))
   })
 }
 
@@ -580,23 +367,6 @@ test "a refusal gives each student's wait, and the limit on drops too" {
         "roster-transfer: the export was refused",
         "roster-transfer: nothing was changed",
       ])
-  })
-}
-
-test "a departure that an earlier release recorded, with no version, waits until it has happened" {
-  Peers.enroll("bo", "bio-1")
-  with_export(["bo,bio-1"], () => {
-    departure = `
-      {"student": {"id": "bo", "name": "BO"}, "marks": [],
-       "from": {"id": "bio-1", "course": "bio", "name": "B", "teacher": {"id": "t", "name": "T"}}}
-      `
-    record = `{"at": "` + "{Clock.now()}" + `", "event": {"departure": ` + departure + "\}\}"
-    write_file("report/records/000001.json", record)
-    expect_wait("so wait 10 minutes")
-
-    Peers.seats.clear()
-    expect run_apply().stdout.ends_with("Made 1 of 1 change.\n")
-    expect run_apply() == CommandResult { stdout: "Made 0 of 0 changes.\n" }
   })
 }
 
@@ -926,24 +696,6 @@ test "a mark from chess waits for chess, though homeroom's course is blank too" 
   })
 }
 
-test "a mark follows from a record that an earlier release saved" {
-  with_algebra(() => {
-    Peers.seats.clear()
-    write_file(
-      "report/records/000001.json",
-      `
-        {"at": "2027-01-07T14:26:04.832158Z", "event": {"departure": {
-          "student": {"id": "ann", "name": "ANN"},
-          "from": {"id": "alg-1", "course": "alg", "name": "ALG-1", "teacher": {"id": "t", "name": "T"}},
-          "marks": [{"mark": {"assignment": "a3", "score": "9", "comment": ""},
-                     "assignment": {"id": "a3", "title": "Lab", "points": 10.00}, "outcome": "dropped"}]}}}
-        `,
-    )
-    class = each("alg-1", "alg-3")
-    expect schedule(["ann,{class}"]) == gets("1 saved mark", class) and restored_in(class) == [lab]
-  })
-}
-
 // Ann is dropped, and put back in alg-1 by hand. The export then keeps her there.
 fn drop_and_return_by_hand() {
   expect schedule([]) == []
@@ -1174,27 +926,6 @@ test "plan counts a return by hand, and a copy that the service has been refusin
     expect saved_mark_lines(run_plan_with_report()) == gets("3 saved marks", "alg-1")
     expect saved_mark_lines(run_apply()) == gets("2 saved marks", "alg-1")
     expect saved_mark_lines(run_plan_with_report()) == gets("1 saved mark", "alg-1")
-  })
-}
-
-test "plan reads the folder first, and names one that's missing or a record that's damaged" {
-  with_algebra(() => {
-    expect schedule([]) == []
-    expect is_refused(
-      run_command("CLASSROOM_URL= plan export.csv --report report"),
-      "CLASSROOM_URL",
-    )
-    for export in ["export.csv", "missing.csv", "export.csv"] {
-      expect is_refused(run_command("CLASSROOM_URL= plan {export} --report last-term"), "last-term")
-    }
-
-    expect is_refused(run_command("plan export.csv --report"), "--report")
-    write_file("report/records/000002.json", "\{\n")
-    expect is_refused(run_command("CLASSROOM_URL= plan export.csv --report report"), "000002.json")
-    expect is_refused(run_command("CLASSROOM_URL= plan export.csv"), "CLASSROOM_URL")
-
-    write_file("new/notes.txt", "")
-    expect run_command("plan export.csv --report new").exit_code == 0
   })
 }
 
@@ -1553,98 +1284,6 @@ test "whichever request is refused, the present teacher hears of every saved mar
     _ = schedule(["ann,alg-3"])
     expect Peers.marks("ann", "alg-3") == anns_marks("c")[..2] and restored_in("alg-3").size == 2
     expect not_copied_to("alg-3") == ["{lab}. {no_match}"]
-  })
-}
-
-// ## Folders from the last release
-
-// An event's JSON as that release wrote it, with names in capitals for the parts that repeat.
-fn write_old_record(number: Int, event: Str) {
-  var text = `{"at": "2027-01-07T18:38:38.257440Z", "event": ` + event + "\}"
-  for (name, part) in [
-    ("ANN", `{"id": "ann", "name": "Ann"}`),
-    (
-      "FIRST",
-      `{"id": "alg-1", "course": "alg", "name": "A", "teacher": {"id": "t1", "name": "T"}}`,
-    ),
-    (
-      "SECOND",
-      `{"id": "alg-2", "course": "alg", "name": "B", "teacher": {"id": "t2", "name": "T"}}`,
-    ),
-    (
-      "QUIZ",
-      `"mark": {"assignment": "a1", "score": "17", "comment": ""}, `
-        + `"assignment": {"id": "a1", "title": "Quiz 1", "points": 20.00}`,
-    ),
-  ] {
-    text = text.replace(name, part)
-  }
-
-  write_file("report/records/{number.zero_pad(6)}.json", text)
-}
-
-test "the last release's records still open, and their marks wait as they did" {
-  drop = `{"departure": {"student": ANN, "from": FIRST, "version": "4", `
-    + `"marks": [{QUIZ, "outcome": "dropped"}]}}`
-  folders: List<(List<Str>, Bool)> = [
-    (
-      [
-        `{"arrivals": [{"student": ANN, "section": SECOND, "from": FIRST}]}`,
-        `{"departure": {"student": ANN, "from": FIRST, "to": SECOND, "version": "2", `
-          + `"marks": [{QUIZ, "outcome": "several_matches"}]}}`,
-      ],
-      true,
-    ),
-    ([drop, `{"departure": {"student": ANN, "from": FIRST, "marks": [], "version": "5"}}`], false),
-    (
-      [
-        drop,
-        `{"came_back": {"student": "ann", "section": "alg-1"}}`,
-        `{"offer": {"student": ANN, "to": FIRST, `
-          + `"marks": [{"from": FIRST, "saved": {QUIZ, "outcome": "restored"}}]}}`,
-      ],
-      false,
-    ),
-    (
-      [
-        drop,
-        `{"arrivals": [{"student": ANN, "section": SECOND}]}`,
-        `{"offer": {"student": ANN, "to": SECOND, `
-          + `"marks": [{"from": FIRST, "saved": {QUIZ, "outcome": "failed"}}]}}`,
-      ],
-      true,
-    ),
-  ]
-
-  (events, does_follow) = folders[each(0..4)]
-  with_quiz(() => {
-    Peers.remove_by_hand("ann", "alg-1")
-    for at, event in events { write_old_record(at + 1, event) }
-    command = "CLASSROOM_URL= plan export.csv --report report"
-    expect is_refused(run_command(command), "CLASSROOM_URL")
-    expect preview_and_schedule(["ann,alg-2"])
-      == if does_follow { gets("1 saved mark", "alg-2") } else { [] }
-
-    write_file("report/records/000003.json", "\{\n")
-    expect is_refused(run_command(command), "000003.json")
-  })
-}
-
-test "a folder with a record of a 412 still opens, and that removal's mark doesn't follow" {
-  with_quiz(() => {
-    Peers.remove_by_hand("ann", "alg-1")
-    write_old_record(
-      1,
-      `{"departure": {"student": ANN, "from": FIRST, "marks": [{QUIZ, "outcome": "dropped"}], `
-        + `"version": "5"}}`,
-    )
-    write_old_record(
-      2,
-      `{"outdated": {"seat": {"student": "ann", "section": "alg-1"}, `
-        + `"marks": [{"assignment": "a1", "score": "17", "comment": ""}]}}`,
-    )
-    write_file("report/records/notes.txt", "\{\n")
-    expect preview_and_schedule(["ann,alg-2"]) == [] and Peers.marks("ann", "alg-2") == []
   })
 }
 

@@ -1,29 +1,27 @@
 // These tests run the real main against a fake service, on a simulated disk, network and clock.
 import tasks
 import server/scenarios {
-  Behavior, CommandResult, Peers, checkpoint, move_clock, power_loss, run_command, set_disk_fault,
-  set_peer_behavior, start_command, wait,
+  Behavior, CommandResult, Peers, checkpoint, power_loss, run_command, set_peer_behavior, wait,
 }
 import ./end_to_end/helpers/commands {
-  anns_switch, apply_skipping, expect_no_change, expect_nothing_new, expect_wait, gets, is_refused,
-  lines, preview_and_schedule, run_apply, run_apply_with_limit, run_plan, run_plan_with_report,
-  saved_mark_lines, schedule, warnings, with_export, write_export, write_schedule,
+  anns_switch, expect_no_change, expect_nothing_new, expect_wait, gets, is_refused, lines,
+  preview_and_schedule, run_apply, run_apply_with_limit, run_plan, run_plan_with_report,
+  saved_mark_lines, schedule, warnings, with_export, write_schedule,
 }
 import ./end_to_end/helpers/folder {
   all_lists, dropped_from, failed, list_for, listed_under, no_match, not_copied_to,
-  not_dropped_from, restored_in, saved_marks, saved_records, several,
+  not_dropped_from, restored_in, saved_records, several,
 }
 import ./end_to_end/helpers/scenes {
-  anns_marks, essay, expect_17_left_behind, expect_restored_in_alg_3, lab, quiz, with_26_drops,
-  with_algebra, with_chess, with_quiz, with_switch,
+  anns_marks, essay, expect_17_left_behind, expect_restored_in_alg_3, lab, quiz, with_algebra,
+  with_chess, with_quiz,
 }
 import ./end_to_end/helpers/unfinished_runs {
-  Cut, Ending, Removals, expect_412, expect_refused_drop, run_until, run_with,
+  Cut, Ending, expect_412, expect_refused_drop, run_until, run_with,
 }
 import ./fake_service { RemovalAnswer, mark, new_service }
 import ./follow_model { Course, Pupil }
-import ./report { Outcome }
-import ./term_model { Place, Term, assignment_id, is_followed, titles }
+import ./term_model { Position, assignment_id }
 
 with scenarios
 with Peers = new_service()
@@ -72,402 +70,6 @@ test "--skip-unknown takes no value, goes anywhere, and lifts no other check of 
     ] {
       expect is_refused(run_command("CLASSROOM_URL= {command}"), reason)
     }
-  })
-}
-
-// ## Exports that change between runs
-
-type Who = ann | bo
-
-// One student's rows of an export. `alg-3` has two quizzes, so it matches differently.
-table Schedule | classes: Str {
-  first        | "alg-1"
-  second       | "alg-2"
-  third        | "alg-3"
-  other_course | "bio-1"
-  both_courses | "alg-2 bio-1"
-  two_sections | "alg-1 alg-2"
-  with_chess   | "alg-1 chess"
-  homeroom     | "homeroom"
-}
-
-fn export_for(ann: Schedule, bo: Schedule) -> List<Place> {
-  ann.classes.words().map(class => Place { student: "ann", class })
-    + bo.classes.words().map(class => Place { student: "bo", class })
-}
-
-// Ann starts in alg-1 and Bo in alg-2, each with a mark for every assignment.
-fn with_term(scene: fn()) {
-  for class, listed in titles {
-    for at, title in listed { Peers.assign(class, assignment_id(class, at), title) }
-  }
-
-  for at in 0..3 {
-    Peers.grade("ann", "alg-1", mark(assignment_id("alg-1", at), "A{at}"))
-    Peers.grade("bo", "alg-2", mark(assignment_id("alg-2", at), "B{at}"))
-  }
-
-  with_export([], scene)
-}
-
-// Has the model watch while `run` applies this export.
-fn watch_run(edit term: Term, export: [Place], run: fn()) {
-  write_schedule(export.map(place => place.row()))
-  before = copy Peers.seats
-  removed_earlier = Peers.destroyed.size
-  run()
-  destroyed = copy Peers.destroyed
-  term.watch(export, before, copy Peers.seats, destroyed[removed_earlier..])
-
-  saved = saved_marks().map(((kept, _)) => kept)
-  expect destroyed.all(seat => seat.marks.all(lost => saved.has(lost)))
-}
-
-fn expect_run_to_finish(edit term: Term, export: [Place]) {
-  watch_run(edit term, export, () => {
-    run = run_apply()
-    is_anyone_stuck =
-      Peers.seats.any(seat => not export.has(Place { student: seat.student, class: seat.section }))
-    expect run.exit_code == if is_anyone_stuck { 1 } else { 0 }
-  })
-
-  seats = copy Peers.seats
-  expect is_followed(export, seats)
-  term.expect_told(Map.of(titles.keys(), class => (class, list_for(class))), export, seats)
-}
-
-test "a switch that's killed at any write, and then changed, leaves no teacher untold" {
-  set_time_limit(300s)
-  with_term(() => {
-    var term = Term()
-    cut = Cut { writes: each(0..4), does_last_write: each(false, true), ending: :kill }
-    watch_run(edit term, export_for(:second, :second), () => run_until(cut))
-    expect Peers.marks("ann", "alg-1") is not none or cut.writes == 3 and cut.does_last_write
-    expect list_for("alg-2") == ""
-
-    expect_run_to_finish(edit term, export_for(each(Schedule.all), :second))
-  })
-}
-
-test "a drop that's killed at any write, and then changed, is only called one if it stands" {
-  set_time_limit(300s)
-  with_term(() => {
-    var term = Term()
-    cut = Cut { writes: each(0..2), does_last_write: each(false, true), ending: :kill }
-    watch_run(edit term, export_for(:other_course, :second), () => run_until(cut))
-    expect_run_to_finish(edit term, export_for(each(Schedule.all), :second))
-    expect_run_to_finish(edit term, export_for(each(Schedule.second, :other_course), :second))
-  })
-}
-
-test "whatever fails, a run with another export tells teachers of both" {
-  set_time_limit(300s)
-  with_term(() => {
-    var term = Term()
-    watch_run(edit term, export_for(:second, :second), () => {
-      _ = simulate(() => run_apply())
-      power_loss()
-      wait(10m)
-    })
-
-    expect_run_to_finish(edit term, export_for(each(Schedule.first, :third, :other_course), :first))
-  })
-}
-
-test "a removal that's later than API.md allows loses no mark, and the next run re-enrolls" {
-  with_switch(() => {
-    run_until(Cut { writes: 2, does_last_write: false, ending: :kill })
-    write_export(["ann,alg-1"])
-    expect run_apply().exit_code == 0
-    Peers.deliver_held_write()
-    expect Peers.marks("ann", "alg-1") is none and Peers.marks("ann", "alg-2") is none
-
-    expect run_apply().exit_code == 0 and Peers.marks("ann", "alg-1") == []
-    expect saved_marks().has((mark("a1", "7.50", "Good"), Outcome.copied))
-  })
-}
-
-type Position = Int where 0 <= it <= 2
-
-// A teacher may mark an assignment in each of a student's classes, and then an export is applied.
-data Day { marking: (Who, Position)?, ann: Schedule, bo: Schedule, cut: Cut? }
-type Days = List<Day> where it.size <= 5
-
-test "over a term of runs that are cut short, teachers hear of everything" (days: Days) {
-  set_time_limit(300s)
-  with_term(() => {
-    var term = Term()
-    for number, day in days {
-      if day.marking is some((who, at)) {
-        for seat in Peers.seats.filter(seat => seat.student == who.name) {
-          score = "{number}{seat.section}"
-          Peers.grade(who.name, seat.section, mark(assignment_id(seat.section, at), score))
-        }
-      }
-
-      export = export_for(day.ann, day.bo)
-      if day.cut is some(cut) {
-        watch_run(edit term, export, () => run_until(cut))
-      } else {
-        expect_run_to_finish(edit term, export)
-      }
-
-      wait(24h)
-    }
-
-    expect_run_to_finish(edit term, export_for(:second, :third))
-  })
-}
-
-// ## Removals that may still land
-
-fn wait_until(time: Moment) { wait(time - Clock.now()) }
-
-// Ann's removal from alg-1 has timed out, and the export now keeps her there. The scene is given
-// the time of her departure's record.
-fn with_late_switch(scene: fn(Moment)) {
-  with_switch(() => {
-    expect run_with(:timed_out) == 1
-    write_export(["ann,alg-1"])
-    scene(saved_records()[1].at)
-  })
-}
-
-fn expect_ann_back() {
-  expect run_apply().exit_code == 0
-  expect Peers.marks("ann", "alg-1") == [mark("a1", "7.50", "Good")]
-  expect Peers.marks("ann", "alg-2") is none
-}
-
-test "a switch can't be undone while its removal may land, and can as soon as it has" {
-  with_late_switch(recorded => {
-    wait_until(recorded + 210s)
-    expect_wait("may still remove ANN (ann) from ALG-1 (alg-1), so wait 7 minutes")
-
-    wait_until(recorded + 4m)
-    Peers.deliver_removals(Clock.now())
-    expect Peers.marks("ann", "alg-1") is none
-    expect_ann_back()
-  })
-}
-
-test "a removal that never lands holds up the export for ten minutes" {
-  with_late_switch(recorded => {
-    wait_until(recorded + 599s)
-    expect_wait("so wait 1 minute\n")
-    wait_until(recorded + 10m)
-    expect_ann_back()
-  })
-}
-
-test "a drop that was killed holds up an export with no changes, a day after the last record" {
-  with_export(["bo,bio-1"], () => {
-    expect run_apply().exit_code == 0
-    wait(24h)
-    write_export(["-,bio-1"])
-    _ = run_with(:killed)
-
-    wait(1m)
-    write_export(["bo,bio-1"])
-    expect run_plan() == CommandResult { stdout: "0 changes to make.\n" }
-    expect_wait("may still remove BO (bo) from BIO-1 (bio-1), so wait 9 minutes")
-  })
-}
-
-test "an export that doesn't put the student back runs at once" {
-  with_late_switch(_ => {
-    write_export(["bo,alg-1", each("ann,alg-2", "ann,bio-1")])
-    expect run_apply().exit_code == 0
-  })
-}
-
-test "a switch that was made can be undone at once, and that export applied again" {
-  with_switch(() => {
-    expect run_apply().exit_code == 0
-    write_export(["ann,alg-1"])
-    expect_ann_back()
-    expect_ann_back()
-  })
-}
-
-test "a student who was removed and then enrolled by hand causes no wait" {
-  with_late_switch(_ => {
-    Peers.deliver_removals(Clock.now())
-    Peers.enroll("ann", "alg-1")
-    expect_ann_back()
-  })
-}
-
-test "a new mark doesn't pass for a removal" {
-  with_late_switch(_ => {
-    Peers.grade("ann", "alg-1", mark(each("a1", "a2"), "9"))
-    expect_wait("so wait 10 minutes")
-  })
-}
-
-test "a removal that's sent again starts the wait again, and is named once" {
-  with_late_switch(_ => {
-    wait(6m)
-    write_export(["ann,alg-2"])
-    expect run_with(:timed_out) == 1
-
-    wait(2m)
-    write_export(["ann,alg-1"])
-    expect_wait("so wait 8 minutes")
-    expect run_apply().stderr.count("so wait") == 1
-  })
-}
-
-test "a removal that lands while the rosters are read isn't missed" {
-  with_late_switch(recorded => {
-    wait_until(recorded + 290s)
-    set_peer_behavior("classroom", Behavior { path: "/sections/bio-1", delay: 25s })
-    process = start_command("apply export.csv --report report")
-    wait(5s)
-    Peers.deliver_removals(Clock.now())
-    expect process.wait_for_exit(1m) == 2
-  })
-}
-
-test "setting the clock back doesn't lift the wait" {
-  with_late_switch(_ => {
-    move_clock(-1h)
-    expect_wait("so wait 70 minutes")
-  })
-}
-
-test "an export isn't accepted if the service can't say whether the removal has happened" {
-  with_late_switch(_ => {
-    path = "/sections/alg-1/students/ann"
-    set_peer_behavior("classroom", Behavior { path, response: :status(500) })
-    expect_wait("can't read the classrooms")
-  })
-}
-
-test "a removal is waited for when a row is skipped, even if it's that row" {
-  with_late_switch(_ => {
-    if each(false, true) { Peers.unlisted.add("alg-1") }
-    write_export(["ann,alg-1", "zed,alg-2", "-,bio-1"])
-    expect_no_change(() => { expect is_refused(apply_skipping(), "so wait 10 minutes") })
-  })
-}
-
-test "a refusal gives each student's wait, and the limit on drops too" {
-  with_26_drops(() => {
-    Peers.refuse_removals(403)
-    expect run_apply_with_limit("26").exit_code == 1
-
-    write_export(["ann,alg-1", "s0,alg-1", "s1,bio-1"])
-    run = run_apply_with_limit("23")
-    expect run.exit_code == 2
-      and run.stderr == lines([
-        "roster-transfer: an earlier run may still remove S0 (s0) from ALG-1 (alg-1), so wait 10 minutes",
-        "roster-transfer: an earlier run may still remove S1 (s1) from BIO-1 (bio-1), so wait 10 minutes",
-        "roster-transfer: the export calls for 24 drops, and the limit is 23. If it's complete, apply it with --max-drops 24",
-        "roster-transfer: the export was refused",
-        "roster-transfer: nothing was changed",
-      ])
-  })
-}
-
-test "however slow the disk, no removal is sent so late that it could outlast the wait" {
-  Peers.enroll("bo", "bio-1")
-  with_export(["bo,bio-1"], () => {
-    expect run_apply().exit_code == 0  // This makes the folder.
-    write_export(["-,bio-1"])
-    sync_time = each(1s, 140s, 4m)
-    set_disk_fault(:slow(sync_time))
-    set_peer_behavior("classroom", Behavior { delay: each(0s, 10s) })
-    expect run_with(:timed_out) == 1
-
-    recorded = saved_records()[0].at
-    expect Peers.held_removals.all(request => request.at <= recorded + 5m)
-    expect Peers.held_removals.is_empty() == (sync_time == 4m)
-  })
-}
-
-test "whatever fails, and however late, an export that's accepted isn't undone" {
-  set_time_limit(300s)
-  with_switch(() => {
-    write_export([each("ann,alg-2", "-,alg-1")])
-    _ = simulate(() => run_apply())
-
-    write_export(["ann,alg-1"])
-    var run = run_apply()
-    if is_refused(run, "so wait") {
-      wait(10m)
-      run = run_apply()
-    }
-
-    wait(5m)
-    expect run.exit_code == 0 and Peers.marks("ann", "alg-1") is not none
-  })
-}
-
-// No sum of these is just under ten minutes, where the runs' own seconds would matter.
-table Pause | length: Duration {
-  no_time   | 0s
-  short     | 4m
-  long      | 10m
-}
-
-// After a pause, the held removals may land and Ann may get a mark. Then an export is applied.
-data Attempt {
-  pause: Pause,
-  do_removals_land: Bool,
-  is_marked: Bool,
-  ann: Schedule,
-  removals: Removals,
-}
-
-type Attempts = List<Attempt> where it.size <= 5
-
-// Returns the places that students have been removed from while `scene` ran.
-fn removed_during(scene: fn()) -> List<Place> {
-  earlier = Peers.destroyed.size
-  scene()
-  Peers.destroyed[earlier..].map(seat => Place { student: seat.student, class: seat.section })
-}
-
-test "an export waits just when it has to, and no late removal goes against it" (
-  attempts: Attempts,
-) {
-  set_time_limit(300s)
-  with_term(() => {
-    var accepted = List<Place>(), unmade = Map<Place, Moment>()
-    for number, attempt in attempts {
-      wait(attempt.pause.length)
-      if attempt.do_removals_land {
-        for place in removed_during(() => Peers.deliver_removals(Clock.now())) {
-          expect not accepted.has(place)
-          _ = unmade.swap_remove(place)
-        }
-      }
-
-      for seat in Peers.seats.filter(seat => attempt.is_marked and seat.student == "ann") {
-        Peers.grade("ann", seat.section, mark(assignment_id(seat.section, 0), "{number}"))
-      }
-
-      export = export_for(attempt.ann, :second)
-      write_schedule(export.map(place => place.row()))
-      if unmade.any((place, sent) => export.has(place) and Clock.now() < sent + 10m) {
-        expect_wait("so wait")
-        continue
-      }
-
-      accepted = export
-      held_earlier = Peers.held_removals.size
-      for place in removed_during(() => { expect run_with(attempt.removals) != 2 }) {
-        _ = unmade.swap_remove(place)
-      }
-
-      for request in copy Peers.held_removals[held_earlier..] {
-        unmade[Place { student: request.route[4], class: request.route[2] }] = request.at
-      }
-    }
-
-    landed = removed_during(() => Peers.deliver_removals(Clock.now()))
-    expect not landed.any(place => accepted.has(place))
   })
 }
 

@@ -13,6 +13,8 @@ pub const titles: Map<Text, List<Text>> = Map.of_pairs([
   ("homeroom", ["Quiz", "Essay", "Trip"]),
 ])
 
+pub type Position = Int where 0 <= it <= 2
+
 pub fn assignment_id(class: Str, at: Int) -> Text { "{class}/{at}" }
 
 // A row of the export.

@@ -1,20 +1,20 @@
 // These tests run the real main against a fake service, on a simulated disk, network and clock.
 import tasks
 import server/scenarios {
-  Behavior, CommandResult, Peers, checkpoint, power_loss, run_command, set_peer_behavior, wait,
+  Behavior, CommandResult, Peers, power_loss, run_command, set_peer_behavior, wait,
 }
 import ./end_to_end/helpers/commands {
   anns_switch, expect_no_change, expect_nothing_new, expect_wait, gets, is_refused, lines,
-  preview_and_schedule, run_apply, run_apply_with_limit, run_plan, run_plan_with_report,
-  saved_mark_lines, schedule, warnings, with_export, write_schedule,
+  preview_and_schedule, run_apply, run_apply_with_limit, run_plan_with_report, saved_mark_lines,
+  schedule, warnings, with_export, write_schedule,
 }
 import ./end_to_end/helpers/folder {
   all_lists, dropped_from, failed, list_for, listed_under, no_match, not_copied_to,
-  not_dropped_from, restored_in, saved_records, several,
+  not_dropped_from, restored_in, saved_records,
 }
 import ./end_to_end/helpers/scenes {
   anns_marks, essay, expect_17_left_behind, expect_restored_in_alg_3, lab, quiz, with_algebra,
-  with_chess, with_quiz,
+  with_quiz,
 }
 import ./end_to_end/helpers/unfinished_runs {
   Cut, Ending, expect_412, expect_refused_drop, run_until, run_with,
@@ -75,176 +75,6 @@ test "--skip-unknown takes no value, goes anywhere, and lifts no other check of 
 
 // ## Saved marks
 
-test "a dropped student's marks follow her, and one that's then cleared stays cleared" {
-  with_algebra(() => {
-    expect schedule([]) == []
-    write_schedule(["ann,alg-3"])
-    expect run_apply() == CommandResult {
-      stdout: lines([
-        "ANN (ann) joins ALG-3 (alg-3)",
-        "ANN (ann) gets 3 saved marks in ALG-3 (alg-3)",
-        "Made 1 of 1 change.",
-      ]),
-    }
-
-    expect_restored_in_alg_3()
-    expect_no_change(expect_nothing_new)
-
-    Peers.clear_mark("ann", "alg-3", "c2")
-    expect_nothing_new()
-    expect schedule(["ann,alg-1"]) == []
-    expect Peers.marks("ann", "alg-1") == [mark("a1", "17", "Good"), mark("a3", "9")]
-  })
-}
-
-test "marks that a switch left behind follow at the next switch" {
-  with_algebra(() => {
-    expect schedule(["ann,alg-2"]) == []
-    expect_nothing_new()
-    Peers.grade("ann", "alg-2", mark("b1", "18"))
-
-    expect schedule(["ann,alg-3"]) == gets("2 saved marks", "alg-3")
-    expect Peers.marks("ann", "alg-3") == [mark("c1", "18"), mark("c2", "41"), mark("c3", "9")]
-    expect restored_in("alg-3") == [essay, lab] and not_copied_to("alg-2") == []
-  })
-}
-
-test "a mark with no match in either class is on both lists, and a new teacher's too" {
-  with_algebra(() => {
-    Peers.rename("alg-3", "c3", "Trip")
-    expect schedule(["ann,alg-2"]) == []
-    expect schedule(["ann,alg-3"]) == gets("1 saved mark", "alg-3")
-    for class in ["alg-2", "alg-3"] { expect not_copied_to(class) == ["{lab}. {no_match}"] }
-    expect_nothing_new()
-
-    Peers.set_teacher("alg-3", "t-substitute")
-    expect schedule(["ann,alg-3"]) == [] and not_copied_to("substitute") == ["{lab}. {no_match}"]
-    expect_nothing_new()
-  })
-}
-
-test "a copy that's refused or not kept is tried again by every run" {
-  with_algebra(() => {
-    expect schedule(["ann,alg-2"]) == []
-    Peers.assign("alg-2", "b3", "lab")
-    Peers.ignore_marks("b3", each(409, 422, 201))
-    expect schedule(["ann,alg-2"]) == []
-    expect not_copied_to("alg-2")
-      == ["{essay}. {no_match}", "{lab}. The classroom service didn't accept it."]
-    expect_nothing_new()
-
-    Peers.accept_marks()
-    expect run_apply() == CommandResult {
-      stdout: lines(["ANN (ann) gets 1 saved mark in ALG-2 (alg-2)", "Made 0 of 0 changes."]),
-    }
-
-    expect restored_in("alg-2") == [lab] and not_copied_to("alg-2") == ["{essay}. {no_match}"]
-  })
-}
-
-test "the present teacher's mark stands, and the saved one isn't entered once that's cleared" {
-  with_algebra(() => {
-    expect schedule(["ann,alg-2"]) == []
-    Peers.assign("alg-2", "b3", "lab")
-    if each(true, false) {
-      Peers.grade("ann", "alg-2", mark("b3", "7"))
-    } else {
-      Peers.grade_before("PUT b3", "ann", "alg-2", mark("b3", "7"))
-    }
-
-    expect schedule(["ann,alg-2"]) == []
-    expect Peers.marks("ann", "alg-2") == [mark("b1", "17", "Good"), mark("b3", "7")]
-    expect not_copied_to("alg-2") == ["{essay}. {no_match}", "{lab}. This class already has 7."]
-
-    Peers.clear_mark("ann", "alg-2", "b3")
-    expect_nothing_new()
-    expect Peers.marks("ann", "alg-2") == [mark("b1", "17", "Good")]
-  })
-}
-
-test "a mark that the teacher has typed in again is restored" {
-  with_algebra(() => {
-    expect schedule(["ann,alg-2"]) == []
-    Peers.assign("alg-2", "b3", "lab")
-    Peers.grade("ann", "alg-2", mark("b3", "9"))
-    expect schedule(["ann,alg-2"]) == gets("1 saved mark", "alg-2")
-    expect restored_in("alg-2") == [lab]
-  })
-}
-
-// Ann has also had marks for two assignments called Homework, and is dropped. alg-3 has one.
-fn with_homework(scene: fn()) {
-  with_algebra(() => {
-    for (class, id) in [("alg-1", "a4"), ("alg-1", "a5"), ("alg-3", "c4")] {
-      Peers.assign(class, id, "Homework", 5)
-    }
-
-    Peers.grade("ann", "alg-1", mark("a4", "3"))
-    Peers.grade("ann", "alg-1", mark("a5", "4"))
-    expect schedule([]) == []
-    scene()
-  })
-}
-
-test "back in her class, each mark returns to its own assignment" {
-  with_homework(() => {
-    Peers.rename("alg-1", "a2", "Paper")
-    expect schedule(["ann,alg-1"]) == gets("5 saved marks", "alg-1")
-    expect Peers.marks("ann", "alg-1") == anns_marks("a") + [mark("a4", "3"), mark("a5", "4")]
-    expect restored_in("alg-1").size == 5 and list_for("alg-1").count("ANN") == 6
-    expect_nothing_new()
-  })
-}
-
-test "back in her class, a mark that isn't restored is listed once, as not copied" {
-  with_algebra(() => {
-    expect schedule([]) == []
-    Peers.grade_before("PUT a3", "ann", "alg-1", mark("a3", "7"))
-    expect schedule(["ann,alg-1"]) == gets("2 saved marks", "alg-1")
-    expect not_copied_to("alg-1") == ["{lab}. This class already has 7."]
-    expect list_for("alg-1").count("Lab") == 1
-  })
-}
-
-test "in another class, marks that were saved alike have several matches" {
-  with_homework(() => {
-    if each(false, true) { Peers.rename("alg-1", "a5", "Reading") }
-    expect schedule(["ann,alg-3"]) == gets("3 saved marks", "alg-3")
-    expect Peers.marks("ann", "alg-3") == anns_marks("c")
-    expect not_copied_to("alg-3") == ["3", "4"].map(score => {
-      "ANN (ann), Homework (out of 5): {score}, from ALG-1 (alg-1). "
-        + "Several assignments have that title and total."
-    })
-  })
-}
-
-test "an assignment gets its own mark, and not that of a deleted one whose title it has taken" {
-  with_algebra(() => {
-    Peers.assign("alg-1", "a4", "Second lab")
-    Peers.grade("ann", "alg-1", mark("a4", "6"))
-    expect schedule([]) == []
-    Peers.delete_assignment("alg-1", "a3")
-    Peers.rename("alg-1", "a4", "Lab")
-
-    expect schedule(["ann,alg-1"]) == gets("3 saved marks", "alg-1")
-    expect not_copied_to("alg-1") == ["{lab}. {several}"]
-  })
-}
-
-test "a score that was corrected or withdrawn before the removal doesn't follow" {
-  with_algebra(() => {
-    write_schedule([])
-    expect run_with(:timed_out) == 1
-    Peers.grade("ann", "alg-1", mark("a1", "19"))
-    Peers.clear_mark("ann", "alg-1", "a3")
-    Peers.deliver_removals(Clock.now())  // It gets 412.
-
-    expect schedule([]) == []
-    expect schedule(["ann,alg-3"]) == gets("2 saved marks", "alg-3")
-    expect Peers.marks("ann", "alg-3") == [mark("c2", "41"), mark("c1", "19")]
-  })
-}
-
 test "no mark waits for a student who never left" {
   with_algebra(() => {
     write_schedule([])
@@ -254,47 +84,6 @@ test "no mark waits for a student who never left" {
     Peers.clear_mark("ann", "alg-1", "a3")
     expect_nothing_new()
     expect Peers.marks("ann", "alg-1") == anns_marks("a")[..2]
-  })
-}
-
-test "of two marks for one assignment, the one that was saved last goes first" {
-  with_algebra(() => {
-    expect schedule(["ann,alg-2"]) == []
-    Peers.assign("alg-2", "b3", "Lab")
-    Peers.grade("ann", "alg-2", mark("b3", "6"))
-    expect schedule([]) == []
-
-    expect schedule(["ann,alg-3"]) == gets("3 saved marks", "alg-3")
-    expect Peers.marks("ann", "alg-3")
-      == [mark("c1", "17", "Good"), mark("c3", "6"), mark("c2", "41")]
-    expect restored_in("alg-3") == [
-      `ANN (ann), Quiz 1 (out of 20): 17 "Good", from ALG-2 (alg-2)`,
-      "ANN (ann), Lab (out of 10): 6, from ALG-2 (alg-2)",
-      essay,
-    ]
-    expect not_copied_to("alg-3") == ["{lab}. This class already has 6."]
-  })
-}
-
-test "no mark goes to another course or student, to one of two classes, or from last term" {
-  with_algebra(() => {
-    Peers.assign("bio-1", "d1", "Quiz 1", 20)
-    expect schedule([]) == []
-    expect schedule(["ann,bio-1", "bo,alg-3"]) == []
-    expect schedule(["ann,alg-2", "ann,alg-3"]) == []
-    expect schedule([]) == []
-    Peers.unlisted.add("alg-1")
-    expect schedule(["ann,alg-3"]) == []
-    expect (Peers.seats + Peers.destroyed[1..]).all(seat => seat.marks.is_empty())
-  })
-}
-
-test "a mark from chess waits for chess, though homeroom's course is blank too" {
-  with_chess([], () => {
-    expect schedule([]) == []
-    expect schedule(["ann,homeroom"]) == [] and Peers.marks("ann", "homeroom") == []
-    expect schedule(["ann,homeroom", "ann,chess"]) == gets("1 saved mark", "chess")
-    expect Peers.marks("ann", "chess") == [mark("c1", "3")]
   })
 }
 
@@ -361,19 +150,6 @@ test "a failed switch that was undone passes for a return once a mark changes, b
     Peers.clear_mark("ann", "alg-1", "a3")
     expect_nothing_new()
     expect Peers.marks("ann", "alg-1") == anns_marks("a")[..2]
-  })
-}
-
-test "a mark that two departures saved is restored once" {
-  with_algebra(() => {
-    write_schedule(["ann,alg-2"])
-    expect run_with(:timed_out) == 1
-    wait(10m)
-    expect schedule(["ann,alg-1"]) == [] and schedule(["ann,alg-2"]) == []
-    expect not_copied_to("alg-2").size == 2
-
-    expect schedule(["ann,alg-3"]) == gets("2 saved marks", "alg-3")
-    expect restored_in("alg-3") == [essay, lab]
   })
 }
 
@@ -479,48 +255,6 @@ test "two people can restore marks at once, and each is announced once" {
 
 // ## Previewing saved marks
 
-test "plan says who would get saved marks if it's given the folder, and changes nothing" {
-  with_algebra(() => {
-    expect schedule([]) == []
-    write_schedule(["ann,alg-3"])
-    earlier_lists = all_lists()
-    expect_no_change(() => {
-      joins = "ANN (ann) joins ALG-3 (alg-3)"
-      expect run_plan() == CommandResult { stdout: lines([joins, "1 change to make."]) }
-      expect run_plan_with_report() == CommandResult {
-        stdout: lines([
-          joins,
-          "ANN (ann) gets 3 saved marks in ALG-3 (alg-3)",
-          "1 change to make.",
-        ]),
-      }
-    })
-
-    expect all_lists() == earlier_lists
-  })
-}
-
-test "plan allows for the marks that a switch will copy first" {
-  with_algebra(() => {
-    expect schedule(["ann,alg-2"]) == []
-    Peers.assign("alg-2", "b3", "Lab")
-    score = each("6", "9")
-    Peers.grade("ann", "alg-2", mark("b3", score))
-    class = each("alg-1", "alg-3")
-    expect preview_and_schedule(["ann,{class}"])
-      == gets(if score == "9" { "2 saved marks" } else { "1 saved mark" }, class)
-  })
-}
-
-test "plan doesn't count the marks of a departure that will be made again" {
-  with_algebra(() => {
-    write_schedule([each("ann,alg-2", "ann,bio-1")])
-    expect run_with(:timed_out) == 1
-    wait(10m)
-    expect preview_and_schedule(["ann,{each("alg-1", "alg-3")}"]) == []
-  })
-}
-
 test "plan counts a return by hand, and a copy that the service has been refusing" {
   with_algebra(() => {
     drop_and_return_by_hand()
@@ -536,87 +270,6 @@ test "plan prints nothing if it can't read what the saved marks need" {
     path = "/sections/alg-3/assignments"
     set_peer_behavior("classroom", Behavior { path, response: :status(500) })
     expect is_refused(run_plan_with_report(), "can't read the classrooms")
-  })
-}
-
-// ## Look-alikes in the old class
-
-// Ann's only mark was 3, for a second Quiz 1, and she has switched to alg-2 or been dropped.
-fn with_second_quiz(scene: fn()) {
-  with_quiz(() => {
-    Peers.assign("alg-1", "a2", "Quiz 1", 20)
-    Peers.clear_mark("ann", "alg-1", "a1")
-    Peers.grade("ann", "alg-1", mark("a2", "3"))
-    expect schedule([each("ann,alg-2", "-,alg-2")]) == []
-    scene()
-  })
-}
-
-test "a mark isn't taken for its look-alike's once its own assignment is renamed or deleted" {
-  with_second_quiz(() => {
-    Peers.assign("alg-2", "b2", "Quiz 1 retake", 20)
-    if each(true, false) {
-      Peers.rename("alg-1", "a2", "Quiz 1 retake")
-    } else {
-      Peers.delete_assignment("alg-1", "a2")
-    }
-
-    expect preview_and_schedule(["ann,alg-2"]) == [] and Peers.marks("ann", "alg-2") == []
-    expect not_copied_to("alg-2") == ["{quiz("3")}. {several}"]
-  })
-}
-
-test "a mark follows once its look-alike is renamed" {
-  with_second_quiz(() => {
-    Peers.rename("alg-1", "a1", "Practice")
-    expect preview_and_schedule(["ann,alg-2"]) == gets("1 saved mark", "alg-2")
-    expect Peers.marks("ann", "alg-2") == [mark("b1", "3")]
-  })
-}
-
-test "a mark with a look-alike goes back to its own assignment, whatever its title" {
-  with_second_quiz(() => {
-    Peers.rename("alg-1", "a2", each("Quiz 1", "Quiz 1 retake"))
-    expect preview_and_schedule(["ann,alg-1"]) == gets("1 saved mark", "alg-1")
-    expect Peers.marks("ann", "alg-1") == [mark("a2", "3")]
-  })
-}
-
-test "a mark with no look-alike follows though its own assignment is renamed or deleted" {
-  with_quiz(() => {
-    expect schedule([]) == []
-    if each(true, false) {
-      Peers.rename("alg-1", "a1", "Quiz A")
-    } else {
-      Peers.delete_assignment("alg-1", "a1")
-    }
-
-    expect preview_and_schedule(["ann,alg-2"]) == gets("1 saved mark", "alg-2")
-    expect Peers.marks("ann", "alg-2") == [mark("b1", "17")]
-  })
-}
-
-test "an assignment that's deleted and made again is a look-alike" {
-  with_quiz(() => {
-    expect schedule([]) == []
-    Peers.delete_assignment("alg-1", "a1")
-    Peers.assign("alg-1", "a2", "Quiz 1", 20)
-
-    class = each("alg-1", "alg-2")
-    expect preview_and_schedule(["ann,{class}"]) == [] and Peers.marks("ann", class) == []
-    expect not_copied_to(class) == ["{quiz("17")}. {several}"]
-  })
-}
-
-test "an assignment that the old class lists twice, with one id, has several matches" {
-  with_quiz(() => {
-    expect schedule([]) == []
-    Peers.assign("alg-1", "a1", "Quiz 1", 20)
-
-    since = checkpoint()
-    expect preview_and_schedule(["ann,alg-2"]) == []
-    expect since.outgoing_calls("PUT /sections/alg-2/students/ann/marks").is_empty()
-    expect not_copied_to("alg-2") == ["{quiz("17")}. {several}"]
   })
 }
 

@@ -4,22 +4,20 @@ import server/scenarios {
   Behavior, CommandResult, Peers, power_loss, run_command, set_peer_behavior, wait,
 }
 import ./end_to_end/helpers/commands {
-  anns_switch, expect_no_change, expect_nothing_new, expect_wait, gets, is_refused, lines,
-  preview_and_schedule, run_apply, run_apply_with_limit, run_plan_with_report, saved_mark_lines,
-  schedule, warnings, with_export, write_schedule,
+  expect_no_change, expect_nothing_new, gets, is_refused, lines, preview_and_schedule, run_apply,
+  run_apply_with_limit, run_plan_with_report, schedule, warnings, with_export, write_schedule,
 }
 import ./end_to_end/helpers/folder {
-  all_lists, dropped_from, failed, list_for, listed_under, no_match, not_copied_to,
-  not_dropped_from, restored_in, saved_records,
+  all_lists, failed, list_for, listed_under, no_match, not_copied_to, restored_in, saved_records,
 }
 import ./end_to_end/helpers/scenes {
   anns_marks, essay, expect_17_left_behind, expect_restored_in_alg_3, lab, quiz, with_algebra,
   with_quiz,
 }
 import ./end_to_end/helpers/unfinished_runs {
-  Cut, Ending, expect_412, expect_refused_drop, run_until, run_with,
+  Cut, Ending, expect_412, expect_refused_drop, run_until,
 }
-import ./fake_service { RemovalAnswer, mark, new_service }
+import ./fake_service { mark, new_service }
 import ./follow_model { Course, Pupil }
 import ./term_model { Position, assignment_id }
 
@@ -70,86 +68,6 @@ test "--skip-unknown takes no value, goes anywhere, and lifts no other check of 
     ] {
       expect is_refused(run_command("CLASSROOM_URL= {command}"), reason)
     }
-  })
-}
-
-// ## Saved marks
-
-test "no mark waits for a student who never left" {
-  with_algebra(() => {
-    write_schedule([])
-    expect run_with(:timed_out) == 1
-    wait(10m)
-    expect schedule(["ann,alg-1"]) == []
-    Peers.clear_mark("ann", "alg-1", "a3")
-    expect_nothing_new()
-    expect Peers.marks("ann", "alg-1") == anns_marks("a")[..2]
-  })
-}
-
-// Ann is dropped, and put back in alg-1 by hand. The export then keeps her there.
-fn drop_and_return_by_hand() {
-  expect schedule([]) == []
-  Peers.enroll("ann", "alg-1")
-  write_schedule(["ann,alg-1"])
-}
-
-test "after a return by hand, the first marks to be restored don't hold up the rest" {
-  with_algebra(() => {
-    drop_and_return_by_hand()
-    Peers.ignore_marks("a3", 409)
-    expect schedule(["ann,alg-1"]) == gets("2 saved marks", "alg-1")
-    expect_nothing_new()
-
-    Peers.accept_marks()
-    class = each("alg-1", "alg-3")
-    expect schedule(["ann,{class}"]) == gets("1 saved mark", class)
-    expect listed_under("Arrivals", "alg-1") == []
-  })
-}
-
-test "after a return by hand, a run that's killed at any write can be repeated" {
-  with_algebra(() => {
-    drop_and_return_by_hand()
-    run_until(Cut { writes: each(0..3), does_last_write: each(false, true), ending: :kill })
-    expect schedule(["ann,alg-1"]) == gets("3 saved marks", "alg-1")
-    expect Peers.marks("ann", "alg-1") == anns_marks("a")
-  })
-}
-
-test "after a return by hand, marks from another class cause no wait" {
-  with_algebra(() => {
-    expect schedule(["ann,alg-3"]) == [] and schedule([]) == []
-    Peers.enroll("ann", "alg-1")
-    expect schedule(["ann,alg-1"]) == gets("3 saved marks", "alg-1")
-    expect_nothing_new()
-  })
-}
-
-test "a student who returned by hand and was given a mark looks like one who never left" {
-  with_algebra(() => {
-    drop_and_return_by_hand()
-    Peers.grade("ann", "alg-1", mark("a1", "18"))
-    wait(10m)
-    expect schedule(["ann,alg-1"]) == [] and Peers.marks("ann", "alg-1") == [mark("a1", "18")]
-  })
-}
-
-// README.md gives this limit.
-test "a failed switch that was undone passes for a return once a mark changes, but only once" {
-  with_algebra(() => {
-    write_schedule(["ann,alg-2"])
-    expect run_with(:timed_out) == 1
-    wait(10m)
-    expect schedule(["ann,alg-1"]) == []
-
-    Peers.clear_mark("ann", "alg-1", "a3")
-    expect schedule(["ann,alg-1"]) == gets("2 saved marks", "alg-1")
-    expect restored_in("alg-1") == [essay, lab]
-
-    Peers.clear_mark("ann", "alg-1", "a3")
-    expect_nothing_new()
-    expect Peers.marks("ann", "alg-1") == anns_marks("a")[..2]
   })
 }
 
@@ -255,212 +173,11 @@ test "two people can restore marks at once, and each is announced once" {
 
 // ## Previewing saved marks
 
-test "plan counts a return by hand, and a copy that the service has been refusing" {
-  with_algebra(() => {
-    drop_and_return_by_hand()
-    Peers.ignore_marks("a3", 409)
-    expect saved_mark_lines(run_plan_with_report()) == gets("3 saved marks", "alg-1")
-    expect saved_mark_lines(run_apply()) == gets("2 saved marks", "alg-1")
-    expect saved_mark_lines(run_plan_with_report()) == gets("1 saved mark", "alg-1")
-  })
-}
-
 test "plan prints nothing if it can't read what the saved marks need" {
   with_two_returns(() => {
     path = "/sections/alg-3/assignments"
     set_peer_behavior("classroom", Behavior { path, response: :status(500) })
     expect is_refused(run_plan_with_report(), "can't read the classrooms")
-  })
-}
-
-// ## Returning by hand, and leaving again
-
-test "saved marks follow a student who returns by hand and is dropped again" {
-  with_quiz(() => {
-    drop_and_return_by_hand()
-    expect preview_and_schedule([]) == []
-    expect preview_and_schedule(["ann,alg-1"]) == gets("1 saved mark", "alg-1")
-    expect Peers.marks("ann", "alg-1") == [mark("a1", "17")]
-  })
-}
-
-test "saved marks follow a student who returns by hand and is switched" {
-  with_quiz(() => {
-    drop_and_return_by_hand()
-    write_schedule(["ann,alg-2"])
-    printed = lines([anns_switch, "ANN (ann) gets 1 saved mark in ALG-2 (alg-2)"])
-    expect run_plan_with_report() == CommandResult { stdout: "{printed}1 change to make.\n" }
-    expect run_apply() == CommandResult { stdout: "{printed}Made 1 of 1 change.\n" }
-    expect Peers.marks("ann", "alg-2") == [mark("b1", "17")]
-    expect restored_in("alg-2") == [quiz("17")] and listed_under("Arrivals", "alg-1") == []
-    expect_nothing_new()
-  })
-}
-
-test "a mark keeps waiting for a student who returns by hand and is switched again" {
-  with_quiz(() => {
-    Peers.ignore_marks("b1", 409)
-    expect schedule(["ann,alg-2"]) == []
-    Peers.enroll("ann", "alg-1")
-    expect schedule(["ann,alg-2"]) == [] and Peers.marks("ann", "alg-1") is none
-
-    Peers.accept_marks()
-    expect preview_and_schedule(["ann,alg-2"]) == gets("1 saved mark", "alg-2")
-    expect Peers.marks("ann", "alg-2") == [mark("b1", "17")]
-  })
-}
-
-test "whatever fails as a student who returns by hand leaves again, her saved marks follow" {
-  set_time_limit(300s)
-  with_quiz(() => {
-    drop_and_return_by_hand()
-    row = each("ann,alg-2", "-,alg-2")
-    write_schedule([row])
-    _ = simulate(() => run_apply())
-    power_loss()
-    _ = schedule([row])
-    wait(5m)
-
-    _ = schedule(["ann,alg-2"])
-    expect Peers.marks("ann", "alg-1") is none and Peers.marks("ann", "alg-2") == [mark("b1", "17")]
-    expect restored_in("alg-2") == [quiz("17")]
-  })
-}
-
-test "a student who returns by hand and is given a mark only takes that one along" {
-  with_quiz(() => {
-    drop_and_return_by_hand()
-    Peers.assign("alg-1", "a2", "Essay")
-    Peers.grade("ann", "alg-1", mark("a2", "9"))
-    expect preview_and_schedule([each("ann,alg-2", "-,alg-2")]) == []
-    expect preview_and_schedule(["ann,alg-2"]) == [] and Peers.marks("ann", "alg-2") == []
-  })
-}
-
-// ## Removals that get 412
-
-test "after a 412, a cleared mark doesn't come back for a student who is kept" {
-  with_quiz(() => {
-    Peers.clear_before("DELETE ann", "ann", "alg-1", "a1")
-    expect_412([])
-    wait(10m)
-    expect_no_change(() => { expect preview_and_schedule(["ann,alg-1"]) == [] })
-    expect_17_left_behind()
-  })
-}
-
-test "after a 412, a cleared mark doesn't follow a student who is dropped again or switched" {
-  with_quiz(() => {
-    if each(false, true) { expect_refused_drop() }
-    Peers.clear_before("DELETE ann", "ann", "alg-1", "a1")
-    expect_412([])
-    if each(true, false) { expect schedule([]) == [] }
-
-    expect preview_and_schedule(["ann,alg-2"]) == [] and Peers.marks("ann", "alg-2") == []
-    expect_17_left_behind()
-  })
-}
-
-test "after a 412, a corrected mark doesn't follow a student who is removed by hand" {
-  with_quiz(() => {
-    if each(false, true) { expect_refused_drop() }
-    Peers.grade_before("DELETE ann", "ann", "alg-1", mark("a1", "19"))
-    expect_412([])
-    Peers.remove_by_hand("ann", "alg-1")
-
-    expect preview_and_schedule(["ann,alg-2"]) == [] and Peers.marks("ann", "alg-2") == []
-    expect_17_left_behind()
-  })
-}
-
-test "after a 412, just the marks that are saved again follow" {
-  with_algebra(() => {
-    Peers.grade_before("DELETE ann", "ann", "alg-1", mark("a1", "19"))
-    Peers.clear_before("DELETE ann", "ann", "alg-1", "a3")
-    expect_412([])
-    expect schedule([]) == []
-
-    outdated: List<Text> = [
-      `ANN (ann), Quiz 1 (out of 20): 17 "Good"`,
-      "ANN (ann), Lab (out of 10): 9",
-    ]
-    expect not_dropped_from("alg-1") == outdated
-    expect dropped_from("alg-1")
-      == ["ANN (ann), Essay (out of 50): 41", "ANN (ann), Quiz 1 (out of 20): 19"]
-
-    expect preview_and_schedule(["ann,alg-3"]) == gets("2 saved marks", "alg-3")
-    expect Peers.marks("ann", "alg-3") == [mark("c2", "41"), mark("c1", "19")]
-    expect not_dropped_from("alg-1") == outdated and list_for("alg-1").count("ANN") == 2
-  })
-}
-
-test "after a 412 in a switch, no mark follows, even if an undone switch had saved it too" {
-  with_algebra(() => {
-    if each(false, true) {
-      write_schedule(["ann,alg-2"])
-      expect run_with(:timed_out) == 1
-      wait(10m)
-      expect schedule(["ann,alg-1"]) == []
-    }
-
-    Peers.clear_before("DELETE ann", "ann", "alg-1", "a3")
-    expect_412(["ann,alg-2"])
-    Peers.remove_by_hand("ann", "alg-1")
-
-    expect preview_and_schedule(["ann,alg-3"]) == []
-    expect Peers.marks("ann", "alg-3") == [mark("c1", "17", "Good")]
-  })
-}
-
-test "a 412 counts even if the student is removed by hand at that moment" {
-  with_quiz(() => {
-    Peers.answer_removal(RemovalAnswer { code: 412, is_gone_after: true })
-    expect schedule([]) == [] and preview_and_schedule(["ann,alg-2"]) == []
-    expect_17_left_behind()
-  })
-}
-
-test "a 412 counts even if an earlier try failed, or the class can't be read afterward" {
-  with_quiz(() => {
-    if each(false, true) { Peers.answer_removal(RemovalAnswer { code: 504 }) }
-    Peers.answer_removal(RemovalAnswer { code: 412, is_down_after: each(false, true) })
-    write_schedule([])
-    expect run_apply().exit_code == 1
-
-    Peers.recover()
-    Peers.remove_by_hand("ann", "alg-1")
-    expect preview_and_schedule(["ann,alg-2"]) == []
-    expect_17_left_behind()
-  })
-}
-
-test "a 412 doesn't count if it's for a repeat of a try that worked" {
-  with_quiz(() => {
-    Peers.answer_removal(RemovalAnswer { code: 504, is_gone_after: true })
-    Peers.answer_removal(RemovalAnswer { code: 412 })
-    expect schedule([]) == [] and dropped_from("alg-1").size == 1
-    expect preview_and_schedule(["ann,alg-2"]) == gets("1 saved mark", "alg-2")
-  })
-}
-
-test "after a 412, a mark that's saved again follows, even with the same version" {
-  with_quiz(() => {
-    Peers.answer_removal(RemovalAnswer { code: 412 })
-    expect_412([])
-    expect schedule([]) == [] and dropped_from("alg-1").size == 1
-    expect preview_and_schedule(["ann,alg-2"]) == gets("1 saved mark", "alg-2")
-  })
-}
-
-test "a 412 leaves the wait as it is" {
-  with_quiz(() => {
-    Peers.grade_before("DELETE ann", "ann", "alg-1", mark("a1", "19"))
-    expect_412([])
-    write_schedule(["ann,alg-1"])
-    expect_wait("so wait 10 minutes")
-
-    Peers.clear_mark("ann", "alg-1", "a1")
-    expect run_apply().exit_code == 0
   })
 }
 

@@ -1,5 +1,6 @@
-// Works out, from the ticket's words, which marks one student has as she moves among the sections
-// of one course. It shares no code with the program. Every assignment is out of 10.
+// Works out which marks one student has as she moves among the sections of one course, by the rules
+// under "Saved marks" in README.md and NOTES.md. It shares no code with the program. Every
+// assignment is out of 10.
 import ./samples { section }
 
 // An assignment's id is its class and its position among that class's titles.

@@ -1,29 +1,12 @@
 import io
 import system { FakeDisk }
 import ./report { Event }
-import ./samples { assignment, section, student }
-import ./school { AssignmentId, Teacher }
+import ./sample_events { arrives, leaves, offered_in, quiz }
+import ./samples { section }
+import ./school { Teacher }
 
 fn on_day(day: Int, event: Event) -> Record {
   Record { at: Moment.epoch() + 24h * (day - 1), event }
-}
-
-fn arrives(who: Str, to: Section) -> Event {
-  :arrivals([Arrival { student: student(who), section: to, from: none }])
-}
-
-fn quiz(score: Str, comment: Str = "") -> Mark {
-  Mark { assignment: AssignmentId("a1"), score, comment }
-}
-
-// Ann leaves alg-1 with one mark.
-fn leaves(mark: Mark, outcome: Outcome) -> Event {
-  :departure(Departure {
-    student: student("ann"),
-    from: section("alg-1"),
-    to: if outcome is :dropped { none } else { section("alg-2") },
-    marks: [SavedMark { mark, assignment: assignment("a1", "Quiz"), outcome }],
-  })
 }
 
 fn in_alg_2(names: [Str]) -> Set<Seat> {
@@ -50,42 +33,37 @@ test "an arrival is listed once, newest first, and only if the student is in the
 }
 
 test "each mark that wasn't copied is listed for the right teacher" (outcome: Outcome) {
-  records = [on_day(1, leaves(quiz("7"), outcome))]
+  records = [on_day(1, leaves("alg-1", [quiz("7")], outcome))]
   expect entries(records).size == if outcome is :copied { 0 } else { 1 }
   expect make(records, Set()).map(list => list.file_name)
     == [if outcome is :dropped { "t-alg-1.txt" } else { "t-alg-2.txt" }]
 }
 
 test "a repeated run doesn't list a mark twice, or one that it went on to copy" {
-  first = on_day(1, leaves(quiz("7"), :no_match))
-  expect entries([first, on_day(2, leaves(quiz("7"), :no_match))]).size == 1
-  expect entries([first, on_day(2, leaves(quiz("7"), :copied))]).is_empty()
+  first = on_day(1, leaves("alg-1", [quiz("7")], :no_match))
+  expect entries([first, on_day(2, leaves("alg-1", [quiz("7")], :no_match))]).size == 1
+  expect entries([first, on_day(2, leaves("alg-1", [quiz("7")], :copied))]).is_empty()
 }
 
 test "a later score doesn't hide an earlier one" {
-  expect entries([on_day(1, leaves(quiz("7"), :dropped)), on_day(2, leaves(quiz("9"), :dropped))])
-    == ["1970-01-02  ANN (ann), Quiz (out of 10): 9", "1970-01-01  ANN (ann), Quiz (out of 10): 7"]
+  expect entries([
+    on_day(1, leaves("alg-1", [quiz("7")], :dropped)),
+    on_day(2, leaves("alg-1", [quiz("9")], :dropped)),
+  ]) == ["1970-01-02  ANN (ann), Quiz (out of 10): 9", "1970-01-01  ANN (ann), Quiz (out of 10): 7"]
 }
 
 test "a day's lines are in the order that they happened" {
-  later = Record { at: Moment.epoch() + 1h, event: leaves(quiz("9"), :dropped) }
-  expect entries([on_day(1, leaves(quiz("7"), :dropped)), later])
+  later = Record { at: Moment.epoch() + 1h, event: leaves("alg-1", [quiz("9")], :dropped) }
+  expect entries([on_day(1, leaves("alg-1", [quiz("7")], :dropped)), later])
     == ["1970-01-01  ANN (ann), Quiz (out of 10): 7", "1970-01-01  ANN (ann), Quiz (out of 10): 9"]
-}
-
-// A mark of Ann's from alg-1 is offered to this class.
-fn offered_in(class: Str, mark: Mark, outcome: Outcome) -> Event {
-  saved = SavedMark { mark, assignment: assignment("a1", "Quiz"), outcome }
-  marks: List<OfferedMark> = [OfferedMark { from: section("alg-1"), saved }]
-  :offer(Offer { student: student("ann"), to: section(class), marks })
 }
 
 fn on_one_day(events: [Event]) -> List<Record> { events.map(event => on_day(1, event)) }
 
 test "restored marks come after arrivals, and before those that weren't copied" {
   records = on_one_day([
-    offered_in("alg-2", quiz("6"), :no_match),
-    offered_in("alg-2", quiz("7", "Good"), :restored),
+    offered_in("alg-2", [quiz("6")], :no_match),
+    offered_in("alg-2", [quiz("7", "Good")], :restored),
     arrives("ann", section("alg-2")),
   ])
   expect make(records, in_alg_2(["ann"]))[0].text == """
@@ -105,33 +83,33 @@ test "restored marks come after arrivals, and before those that weren't copied" 
 
 test "a restored mark leaves every other heading, on every list" {
   records = on_one_day([
-    leaves(quiz("7"), each(Outcome.dropped, :no_match)),
-    offered_in(each("alg-1", "alg-2", "alg-3"), quiz("7"), :not_accepted),
-    offered_in("alg-3", quiz("7"), :restored),
+    leaves("alg-1", [quiz("7")], each(Outcome.dropped, :no_match)),
+    offered_in(each("alg-1", "alg-2", "alg-3"), [quiz("7")], :not_accepted),
+    offered_in("alg-3", [quiz("7")], :restored),
   ])
   expect entries(records) == ["1970-01-01  ANN (ann), Quiz (out of 10): 7, from ALG-1 (alg-1)"]
 }
 
 test "a mark that's offered again is listed once, with the latest reason" {
   records = [
-    on_day(1, leaves(quiz("7"), :no_match)),
-    on_day(2, offered_in("alg-2", quiz("7"), :not_accepted)),
-    on_day(3, offered_in("alg-2", quiz("7"), :already_marked(quiz("5")))),
+    on_day(1, leaves("alg-1", [quiz("7")], :no_match)),
+    on_day(2, offered_in("alg-2", [quiz("7")], :not_accepted)),
+    on_day(3, offered_in("alg-2", [quiz("7")], :already_marked(quiz("5")))),
   ]
   expect entries(records)
     == ["1970-01-03  ANN (ann), Quiz (out of 10): 7, from ALG-1 (alg-1). This class already has 5."]
 }
 
 test "a mark that was restored and then saved again is listed for both" {
-  drop = leaves(quiz("7"), :dropped)
-  expect entries(on_one_day([drop, offered_in("alg-1", quiz("7"), :restored), drop])) == [
+  drop = leaves("alg-1", [quiz("7")], :dropped)
+  expect entries(on_one_day([drop, offered_in("alg-1", [quiz("7")], :restored), drop])) == [
     "1970-01-01  ANN (ann), Quiz (out of 10): 7, from ALG-1 (alg-1)",
     "1970-01-01  ANN (ann), Quiz (out of 10): 7",
   ]
 }
 
 test "a comment stays on its line" {
-  expect entries([on_day(1, leaves(quiz("7", "Good\r\n  work\u{1b}"), :dropped))])
+  expect entries([on_day(1, leaves("alg-1", [quiz("7", "Good\r\n  work\u{1b}")], :dropped))])
     == ["1970-01-01  ANN (ann), Quiz (out of 10): 7 \"Good work\u{fffd}\""]
 }
 
@@ -187,15 +165,11 @@ fn Fate.event(self, who: Str, marks: [Mark]) -> Event {
     :restored => :restored
   }
 
-  (from, to) = (section("alg-1"), section("alg-2"))
-  saved = marks.map(mark => SavedMark { mark, assignment: none, outcome })
   if self is :still_waiting | :restored {
-    offered = saved.map(kept => OfferedMark { from, saved: kept })
-    return :offer(Offer { student: student(who), to, marks: offered })
+    offered_in("alg-2", marks, outcome, who)
+  } else {
+    leaves("alg-1", marks, outcome, who)
   }
-
-  new_class = if self is :dropped { none } else { some(to) }
-  :departure(Departure { student: student(who), from, to: new_class, marks: saved })
 }
 
 // The time limit is the check. Work that grows with the square of a page takes minutes.
@@ -223,7 +197,7 @@ test "a line keeps its place until its mark is copied, and goes last if it's lis
   }
 
   events = tries.map(((score, is_copied)) => {
-    leaves(quiz("{score}"), if is_copied { :copied } else { :no_match })
+    leaves("alg-1", [quiz("{score}")], if is_copied { :copied } else { :no_match })
   })
 
   reason = "from ALG-1 (alg-1). No assignment here has that title and total."

@@ -1,4 +1,4 @@
-import ./samples { are_one_course, section, section_ids, student, student_ids }
+import ./samples { are_one_course, sample_district, section, section_ids, student, student_ids }
 
 // Each pair is written "ann alg-1".
 fn seat(pair: Str) -> Seat {
@@ -8,12 +8,7 @@ fn seat(pair: Str) -> Seat {
 
 // `blank` is what the service gives for a section with no course.
 fn plan_for(listed: [Text], enrolled: [Text], blank: Str = "", may_skip: Bool = false) -> Plan {
-  var district = District {
-    students: Map.of(student_ids, id => (StudentId(id), student(id))),
-    sections: Map.of(section_ids, id => (SectionId(id), section(id))),
-    seats: Set.of(enrolled.map(pair => seat(pair))),
-  }
-
+  var district = District { ..sample_district(), seats: Set.of(enrolled.map(pair => seat(pair))) }
   for _, edit known in district.sections {
     if known.course.is_empty() { known.course = blank }
   }

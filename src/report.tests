@@ -1,11 +1,10 @@
 import system { FakeDisk }
-import ./samples { assignment, section, student }
+import ./sample_events { arrives, leaves }
+import ./samples { section }
 
 with Fs, Disk, FileInfo, FileControl = FakeDisk.new()
 
-fn arrival(who: Str) -> Event {
-  :arrivals([Arrival { student: student(who), section: section("alg-1"), from: none }])
-}
+fn arrival(who: Str) -> Event { arrives(who, section("alg-1")) }
 
 fn save_in_new_run(event: Event) {
   var report = open("report")
@@ -21,9 +20,7 @@ test "later runs add to what earlier ones saved" {
 }
 
 test "any mark reads back as it was saved" (mark: Mark, outcome: Outcome) {
-  marks: List<SavedMark> = [SavedMark { mark, assignment: assignment("q", "Quiz"), outcome }]
-  event =
-    Event.departure(Departure { student: student("ann"), from: section("alg-1"), to: none, marks })
+  event = leaves("alg-1", [mark], outcome)
   save_in_new_run(event)
   expect saved_events() == [event]
 }

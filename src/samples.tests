@@ -1,6 +1,6 @@
 // A small district for the tests.
 import ./school {
-  Assignment, AssignmentId, Points, Section, SectionId, Student, StudentId, Teacher,
+  Assignment, AssignmentId, District, Points, Section, SectionId, Student, StudentId, Teacher,
 }
 
 pub fn student(id: Str) -> Student { Student { id: StudentId(id), name: id.upper_ascii() } }
@@ -29,4 +29,13 @@ pub const section_ids: List<Text> = [
 
 pub fn assignment(id: Str, title: Str, points: Points = 10) -> Assignment {
   Assignment { id: AssignmentId(id), title, points }
+}
+
+// Nobody is in any class yet.
+pub fn sample_district() -> District {
+  District {
+    students: Map.of(student_ids, id => (StudentId(id), student(id))),
+    sections: Map.of(section_ids, id => (SectionId(id), section(id))),
+    seats: Set(),
+  }
 }

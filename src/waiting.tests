@@ -1,33 +1,6 @@
-import ./report { Arrival, Event, Offer, OfferedMark }
-import ./samples { assignment, section, section_ids, student, student_ids }
-import ./school { AssignmentId, Mark, SectionId }
-
-fn quiz(score: Str, outcome: Outcome) -> SavedMark {
-  mark = Mark { assignment: AssignmentId("q"), score }
-  SavedMark { mark, assignment: assignment("q", "Quiz"), outcome }
-}
-
-fn leaves(class: Str, score: Str, outcome: Outcome = :dropped) -> Event {
-  marks: List<SavedMark> = [quiz(score, outcome)]
-  :departure(Departure { student: student("ann"), from: section(class), to: none, marks })
-}
-
-fn arrives(who: Str, class: Str) -> Event {
-  :arrivals([Arrival { student: student(who), section: section(class), from: none }])
-}
-
-fn is_offered(score: Str, outcome: Outcome) -> Event {
-  marks: List<OfferedMark> = [OfferedMark { from: section("alg-1"), saved: quiz(score, outcome) }]
-  :offer(Offer { student: student("ann"), to: section("alg-2"), marks })
-}
-
-fn sample_district() -> District {
-  District {
-    students: Map.of(student_ids, id => (StudentId(id), student(id))),
-    sections: Map.of(section_ids, id => (SectionId(id), section(id))),
-    seats: Set(),
-  }
-}
+import ./report { Event }
+import ./sample_events { arrives, leaves, offered_in, quiz }
+import ./samples { sample_district, section }
 
 // What waits for Ann, as "SCORE for CLASS", when she's in some classes and listed in some.
 fn waiting_for(
@@ -51,28 +24,38 @@ test "a mark waits until it's in a class, or is passed over for the class's own"
 ) {
   has_stopped = outcome is :copied | :restored | :already_marked(_)
   expected: List<Text> = if has_stopped { [] } else { ["7 for alg-3"] }
-  expect waiting_for([leaves("alg-1", "7", outcome)]) == expected
-  expect waiting_for([leaves("alg-1", "7"), is_offered("7", outcome)]) == expected
+  expect waiting_for([leaves("alg-1", [quiz("7")], outcome)]) == expected
+  expect waiting_for([leaves("alg-1", [quiz("7")]), offered_in("alg-2", [quiz("7")], outcome)])
+    == expected
 }
 
 test "a restored mark waits again if it's saved again" {
-  drop = leaves("alg-1", "7")
-  expect waiting_for([drop, arrives("ann", "alg-1"), is_offered("7", :restored), drop])
-    == ["7 for alg-3"]
+  drop = leaves("alg-1", [quiz("7")])
+  expect waiting_for([
+    drop,
+    arrives("ann", section("alg-1")),
+    offered_in("alg-2", [quiz("7")], :restored),
+    drop,
+  ]) == ["7 for alg-3"]
 }
 
 test "only the last departure counts, unless the student arrived there in between" {
-  first = leaves("alg-1", "7")
-  last = leaves("alg-1", "9")
-  expect waiting_for([first, arrives("bo", "alg-1"), arrives("ann", "alg-2"), last])
-    == ["9 for alg-3"]
-  expect waiting_for([first, leaves("alg-1", "9", :copied)]) == []
-  expect waiting_for([first, arrives("ann", "alg-1"), last]) == ["9 for alg-3", "7 for alg-3"]
-  expect waiting_for([first, leaves("alg-2", "9")]) == ["9 for alg-3", "7 for alg-3"]
+  first = leaves("alg-1", [quiz("7")])
+  last = leaves("alg-1", [quiz("9")])
+  expect waiting_for([
+    first,
+    arrives("bo", section("alg-1")),
+    arrives("ann", section("alg-2")),
+    last,
+  ]) == ["9 for alg-3"]
+  expect waiting_for([first, leaves("alg-1", [quiz("9")], :copied)]) == []
+  expect waiting_for([first, arrives("ann", section("alg-1")), last])
+    == ["9 for alg-3", "7 for alg-3"]
+  expect waiting_for([first, leaves("alg-2", [quiz("9")])]) == ["9 for alg-3", "7 for alg-3"]
 }
 
 test "the present class is the student's only one in the course, and is in the export" {
-  events = [leaves("alg-1", "7")]
+  events = [leaves("alg-1", [quiz("7")])]
   expect waiting_for(events, "alg-2 bio-1", "alg-2 alg-2 alg-3") == ["7 for alg-2"]
   expect waiting_for(events, "bio-1", "bio-1") == []
   expect waiting_for(events, "alg-2 alg-3", each("alg-2", "alg-2 alg-3")) == []
@@ -80,7 +63,7 @@ test "the present class is the student's only one in the course, and is in the e
 }
 
 test "a mark from a section with a blank course only goes back there" {
-  events = [leaves("chess", "3")]
+  events = [leaves("chess", [quiz("3")])]
   expect waiting_for(events, "homeroom", "homeroom") == []
   expect waiting_for(events, "homeroom chess", "homeroom chess") == ["3 for chess"]
 }
@@ -92,5 +75,5 @@ test "nothing follows from a section that's no longer listed in its course" {
     district.sections[SectionId("alg-1")] = Section { ..section("alg-1"), course: "bio" }
   }
 
-  expect waiting_for([leaves("alg-1", "7")], "alg-3 bio-1", "alg-3 bio-1", district) == []
+  expect waiting_for([leaves("alg-1", [quiz("7")])], "alg-3 bio-1", "alg-3 bio-1", district) == []
 }

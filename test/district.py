@@ -3,18 +3,17 @@
 # section and another swaps a course. The first run is killed partway, and a second finishes.
 # Then it's all undone, and the saved marks come back. Last, unknown rows are skipped.
 # Set STUDENTS to try a larger district.
-import http.server
 import itertools
-import json
 import os
 import pathlib
 import subprocess
 import threading
 import time
-import urllib.parse
+
+import stand_in
 
 student_count = int(os.environ.get("STUDENTS", 3000))
-courses, class_size, mark_count, page_size = 7, 25, 30, 100
+courses, class_size, mark_count = 7, 25, 30
 classes_per_course = student_count // class_size
 
 students = [{"id": f"s{n}", "name": f"Student {n}"} for n in range(student_count)]
@@ -35,14 +34,12 @@ def marks(student, section):
     return [{"assignment": f"{section}.{n}", "score": f"{student}.{n}", "comment": "Good"} for n in range(mark_count)]
 
 
-# A seat's marks are None until they're first needed.
-versions = itertools.count()
-rosters = {section["id"]: {} for section in sections}
+service = stand_in.Service(students, sections, assignments)
 wanted, switches, drops = set(), [], []
 for n, student in enumerate(s["id"] for s in students):
     for c in range(courses):
         old = new = f"c{c}-{n % classes_per_course}"
-        rosters[old][student] = {"version": str(next(versions)), "marks": None}
+        service.enroll(student, old, marks)
         if c == 0 and n % 11 == 0:
             new = f"c0-{(n + 1) % classes_per_course}"
             switches.append((student, old, new))
@@ -51,84 +48,18 @@ for n, student in enumerate(s["id"] for s in students):
             drops.append((student, old))
         wanted.add((student, new))
 
-at_first = {(student, section) for section, roster in rosters.items() for student in roster}
-lock = threading.Lock()
+at_first = service.seats()
 removals = itertools.count(1)
 halfway = threading.Event()
 
 
-def page(items, query):
-    start = int(query.get("page", ["0"])[0])
-    end = start + page_size
-    return 200, {"items": items[start:end], "next": str(end) if end < len(items) else None}
+def count_removal():
+    if next(removals) == len(switches):
+        halfway.set()
 
 
-def respond(method, path, query, headers, body):
-    if headers["Authorization"] != "Bearer test-token":
-        return 401, {}
-    match [method, *path]:
-        case ["GET", "students"]:
-            return page(students, query)
-        case ["GET", "sections"]:
-            return page(sections, query)
-        case ["GET", "sections", section, "students"]:
-            return page([students[int(id[1:])] for id in rosters[section]], query)
-        case ["GET", "sections", section, "assignments"]:
-            return page(assignments(section), query)
-        case ["PUT", "sections", section, "students", student]:
-            rosters[section].setdefault(student, {"version": str(next(versions)), "marks": []})
-            return 200, {}
-        case [_, "sections", section, "students", student, *rest] if student in rosters[section]:
-            seat = rosters[section][student]
-            if seat["marks"] is None:
-                seat["marks"] = marks(student, section)
-            if method == "GET":
-                return 200, seat
-            if method == "DELETE":
-                if headers["If-Match"] != f'"{seat["version"]}"':
-                    return 412, {}
-                del rosters[section][student]
-                if next(removals) == len(switches):
-                    halfway.set()
-                return 200, {}
-            assert headers["If-None-Match"] == "*"
-            if any(mark["assignment"] == rest[1] for mark in seat["marks"]):
-                return 412, {}
-            seat["marks"].append(json.loads(body))
-            seat["version"] = str(next(versions))
-            return 201, {}
-    return 404, {}
-
-
-class Handler(http.server.BaseHTTPRequestHandler):
-    protocol_version = "HTTP/1.1"
-    disable_nagle_algorithm = True
-
-    def handle_any(self):
-        url = urllib.parse.urlsplit(self.path)
-        body = self.rfile.read(int(self.headers["Content-Length"] or 0))
-        with lock:
-            status, value = respond(
-                self.command, url.path.split("/")[2:], urllib.parse.parse_qs(url.query), self.headers, body)
-            reply = json.dumps(value).encode()
-        self.send_response(status)
-        self.send_header("Content-Length", str(len(reply)))
-        self.end_headers()
-        self.wfile.write(reply)
-
-    do_GET = do_PUT = do_DELETE = handle_any
-
-    def log_message(self, *args):
-        pass
-
-
-class Server(http.server.ThreadingHTTPServer):
-    request_queue_size = 64
-
-
-server = Server(("127.0.0.1", int(os.environ["PORT"])), Handler)
-threading.Thread(target=server.serve_forever, daemon=True).start()
-env = {**os.environ, "CLASSROOM_URL": f"http://127.0.0.1:{server.server_port}/api", "CLASSROOM_TOKEN": "test-token"}
+service.after_removal = count_removal
+env = os.environ | service.start(int(os.environ["PORT"]))
 
 
 def write_export(rows):
@@ -167,12 +98,12 @@ assert first.wait() == -9, "the first run ended by itself"
 
 last_line_of(apply)
 assert last_line_of(plan) == "0 changes to make."
-assert {(student, section) for section, roster in rosters.items() for student in roster} == wanted
+assert service.seats() == wanted
 
 teachers = {section["id"]: section["teacher"]["id"] for section in sections}
 lists = {file.stem: file.read_text() for file in pathlib.Path("report/teachers").iterdir()}
 for student, old, new in switches:
-    assert rosters[new][student]["marks"] == marks(student, new)[:-1]
+    assert service.marks(student, new) == marks(student, new)[:-1]
     text = lists[teachers[new]]
     assert text.count(f"({student}), from ") == 1 and text.count(f"({student})") == 2
     assert f"({student}), Project of {old} (out of 20): {student}.{mark_count - 1} " in text
@@ -181,14 +112,14 @@ for student, old in drops:
 assert pathlib.Path("report").stat().st_mode & 0o077 == 0
 
 # Everyone goes back. A switch gets its project back, and a drop every mark.
-write_export(at_first | {("-", section) for section in rosters})
+write_export(at_first | {("-", section) for section in service.rosters})
 foreseen = lines_of(plan + ["--report", "report"])
 printed = lines_of(apply)
 assert printed[:-1] == foreseen[:-1]
 assert sum(" gets 1 saved mark in " in line for line in printed) == len(switches)
 assert sum(f" gets {mark_count} saved marks in " in line for line in printed) == len(drops)
 for student, old, *_ in switches + drops:
-    assert rosters[old][student]["marks"] == marks(student, old)
+    assert service.marks(student, old) == marks(student, old)
 
 lists = {file.stem: file.read_text() for file in pathlib.Path("report/teachers").iterdir()}
 assert not any("weren't copied" in text or "drop" in text for text in lists.values())
@@ -204,7 +135,7 @@ assert sorted(pathlib.Path("report/records").iterdir()) == records
 kept = {(student, section) for student, section in at_first if not section.startswith("c0-")}
 unknown = {(s["id"], "new") for s in students} | {(f"new{n}", "c0-0") for n in range(student_count)}
 join = ("s0", f"c{courses}-0")
-write_export(kept | unknown | {join} | {("-", section) for section in rosters})
+write_export(kept | unknown | {join} | {("-", section) for section in service.rosters})
 skipped = [line for line, row in enumerate(pathlib.Path("export.csv").read_text().splitlines(), 1) if "new" in row]
 for command, total in [(plan, "1 change to make."), (apply, "Made 1 of 1 change.")]:
     start = time.monotonic()
@@ -213,7 +144,7 @@ for command, total in [(plan, "1 change to make."), (apply, "Made 1 of 1 change.
     assert run.returncode == 1 and run.stdout.splitlines()[-1] == total
     assert [int(line.split()[2]) for line in run.stderr.splitlines() if " is skipped: " in line] == skipped
     assert run.stderr.count(" stays in ") == student_count
-assert {(student, section) for section, roster in rosters.items() for student in roster} == at_first | {join}
+assert service.seats() == at_first | {join}
 
 # A preview doesn't make a folder that's missing.
 missing = subprocess.run(plan + ["--report", "last-term"], env=env, capture_output=True, text=True)

@@ -7,7 +7,7 @@ import ./report { Arrival, Record }
 import ./restore
 import ./school { District, Gradebook, Seat, Section, Student }
 import ./transfer
-import ./waiting { Absences }
+import ./waiting_marks { Absences }
 
 // How things would stand after the changes so far. `changed` has the seats that they would make or
 // copy marks to.
@@ -28,13 +28,13 @@ pub fn saved_marks(
     if record.event is :departure(departure) { departure.student.id } else { none }
   }))
 
-  absences = waiting.absences(records)
+  absences = waiting_marks.absences(records)
   var future = Future { records, district }
   for change in changes {
     if students.has(change.student.id) { future.make(change, absences, service) }
   }
 
-  waiting.find(future.records, rows, future.district).filter_map(delivery => {
+  waiting_marks.find(future.records, rows, future.district).filter_map(delivery => {
     restored = restore.foresee(delivery, future.gradebook(delivery.seat(), service), service)
     if restored > 0 { restore.description(delivery, restored) } else { none }
   })

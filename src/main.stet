@@ -16,8 +16,8 @@ import ./report { Record, Report }
 import ./restore
 import ./school { District, Seat }
 import ./transfer
-import ./waiting { Delivery, Notices }
-import ./waits
+import ./waiting_marks { Delivery, Notices }
+import ./late_removals
 
 // Applies a district's schedule changes to its online classrooms.
 data Options { command: Command }
@@ -67,9 +67,10 @@ claim before transfer.make(change, _, _, _) {
   }
 }
 
-// Saved marks are only offered as waiting.find says, from all the folder's records and this export.
+// Saved marks are only offered as waiting_marks.find says, from all the folder's records and this
+// export.
 claim before restore.deliver(delivery, _, _, _, _) {
-  any waiting.find(records, rows, _) returned deliveries {
+  any waiting_marks.find(records, rows, _) returned deliveries {
     deliveries.has(delivery)
       and is_the_export(rows)
       and any report.open returned opened { opened.records.is_prefix_of(records) }
@@ -253,7 +254,7 @@ fn accept(
   may_skip: Bool,
 ) -> (Service, List<Row>, District, Plan) {
   (service, rows) = start(export_file)
-  pending = waits.find(records, rows, service, Clock.now()) catch e { fail unreadable(e) }
+  pending = late_removals.find(records, rows, service, Clock.now()) catch e { fail unreadable(e) }
   (district, planned) = compare(service, rows, may_skip)
 
   var reasons = pending.map(wait => wait.description())
@@ -285,7 +286,7 @@ fn apply(export_file: Path, folder: Path, max_drops: DropLimit, may_skip: Bool) 
   // It only accepts an export that no earlier removal can go against. It makes sure of that before
   // it reads the rosters, and before it changes or saves anything.
   claim if succeeds { has_nothing_to_wait_for() }
-  claim before Service.district(_) { waits.find returned _ }
+  claim before Service.district(_) { late_removals.find returned _ }
   claim before transfer.make(_, _, _, _) { has_nothing_to_wait_for() }
   claim before restore.deliver(_, _, _, _, _) { has_nothing_to_wait_for() }
   claim before Report.save(_, _) { has_nothing_to_wait_for() }
@@ -300,7 +301,7 @@ fn apply(export_file: Path, folder: Path, max_drops: DropLimit, may_skip: Bool) 
     fail CannotStart { message: "can't write to the report folder: {e}" }
   }
 
-  absences = waiting.absences(saved.records)
+  absences = waiting_marks.absences(saved.records)
   spec first_seats = first_read.seats
   var district = first_read, made = 0, is_service_up = true
   for at, change in planned.changes {
@@ -332,7 +333,7 @@ fn apply(export_file: Path, folder: Path, max_drops: DropLimit, may_skip: Bool) 
   }
 
   are_marks_offered = is_service_up
-    and offer_saved_marks(waiting.find(saved.records, rows, district), service, edit saved)
+    and offer_saved_marks(waiting_marks.find(saved.records, rows, district), service, edit saved)
 
   say("Made {made} of {planned.changes.size.with_noun("change", "changes")}.")
   are_lists_saved = save_lists(saved, district.seats)
@@ -458,7 +459,7 @@ spec fn was_reported(row: Row) -> Bool {
 }
 
 spec fn has_nothing_to_wait_for() -> Bool {
-  any waits.find(records, rows, _, now) returned found {
+  any late_removals.find(records, rows, _, now) returned found {
     found.is_empty()
       and is_the_export(rows)
       and Clock.now returned now
@@ -471,7 +472,7 @@ spec fn were_all_made(changes: [Change]) -> Bool {
 }
 
 spec fn has_made_every_delivery() -> Bool {
-  any waiting.find returned deliveries { were_all_delivered(deliveries) }
+  any waiting_marks.find returned deliveries { were_all_delivered(deliveries) }
 }
 
 spec fn were_all_delivered(deliveries: [Delivery]) -> Bool {

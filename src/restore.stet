@@ -9,8 +9,8 @@ import ./school {
   Assignment, AssignmentId, Gradebook, Mark, Seat, Section, enter_if_unmarked, mark_for,
 }
 import ./transfer
-import ./waiting { Absences, Batch, Delivery, Notices }
-import ./waits
+import ./waiting_marks { Absences, Batch, Delivery, Notices }
+import ./late_removals
 
 // A waiting mark, and the assignment that it has in the present class.
 data Candidate { from: Section, saved: SavedMark, target: Match }
@@ -36,7 +36,7 @@ pub fn find_return(change: Change, absences: Absences, service: Service) -> Seat
   seat = Seat { student: change.student.id, section: from.id }
   version = try absences.get(seat)
   present = try service.enrollment(seat)
-  if waits.has_come_back(version, present.gradebook(), has_later_arrival: false) {
+  if late_removals.has_come_back(version, present.gradebook(), has_later_arrival: false) {
     seat
   } else {
     none
@@ -76,7 +76,7 @@ pub fn deliver(
     first_read = present
 
     // Once they have a mark, nothing else would tell them from a student who never left.
-    if waits.has_come_back(delivery.left_at_version, present, has_later_arrival: false) {
+    if late_removals.has_come_back(delivery.left_at_version, present, has_later_arrival: false) {
       saved.save(:came_back(seat))
     }
 
@@ -153,7 +153,7 @@ fn due_batches(delivery: Delivery, present: Gradebook?) -> List<Batch> {
   delivery.batches.filter(batch => {
     batch.departure.from.id != delivery.section.id
       or present is some(gradebook)
-        and waits.has_come_back(batch.departure.version, gradebook, batch.has_later_arrival)
+        and late_removals.has_come_back(batch.departure.version, gradebook, batch.has_later_arrival)
   })
 }
 

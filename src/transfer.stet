@@ -8,7 +8,7 @@ import ./report { Arrival, Departure, Event, Outcome, Outdated, Record, Report, 
 import ./school {
   Assignment, AssignmentId, Mark, Seat, Section, Student, enter_if_unmarked, mark_for,
 }
-import ./waits
+import ./late_removals
 
 // Saves who is about to arrive. Once a student has joined a class, no later plan mentions them, so
 // saving this afterward could leave their teacher untold.
@@ -166,7 +166,7 @@ fn save_and_remove(
   service: Service,
   edit saved: Report,
 ) {
-  deadline = Clock.now() + waits.time_to_send
+  deadline = Clock.now() + late_removals.time_to_send
   saved.save(:departure(departure))
   time_left = deadline - Clock.now()
   if time_left <= 0s { fail error.other("saving the marks took too long") }

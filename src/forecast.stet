@@ -55,7 +55,7 @@ fn Future.make(edit self, change: Change, absences: Absences, service: Service) 
 
       @arrive(Arrival { student, section: to, from })
       @leave_for(student, from, to, service)
-      _ = @district.seats.swap_remove(Seat { student: student.id, section: from.id })
+      _ = @district.seats.swap_remove(student.seat_in(from))
     }
     // The export has them nowhere in that course, so they'll have no present class.
     :drop(_) => {}
@@ -63,13 +63,13 @@ fn Future.make(edit self, change: Change, absences: Absences, service: Service) 
 }
 
 fn Future.arrive(edit self, arrival: Arrival) {
-  seat = Seat { student: arrival.student.id, section: arrival.section.id }
+  seat = arrival.student.seat_in(arrival.section)
   if @district.seats.add(seat) { @changed[seat] = Gradebook { marks: [], version: none } }
   @records.push(Record { at: Clock.now(), event: :arrivals([arrival]) })
 }
 
 fn Future.leave_for(edit self, student: Student, from: Section, to: Section, service: Service) {
-  seat = Seat { student: student.id, section: to.id }
+  seat = student.seat_in(to)
   earlier = @gradebook(seat, service)
   var marks = copy earlier.marks
   departure = transfer.foresee_switch(student, from, to, service, edit marks) else return

@@ -206,7 +206,7 @@ fn Pages.add_arrival(edit self, arrival: Arrival, at: Moment, seats: Set<Seat>) 
 
   // The page is made regardless, so that a list that once had this arrival is rewritten without it.
   edit page = @page(arrival.section)
-  if not seats.has(Seat { student: arrival.student.id, section: arrival.section.id }) { return }
+  if not seats.has(arrival.student.seat_in(arrival.section)) { return }
 
   text = arrival_text(arrival)
   page.put(:arrival(arrival.student.id), :arrivals, at, text)

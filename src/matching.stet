@@ -73,6 +73,8 @@ pub fn find_for_saved(
   if candidates.is_empty() { return :nothing }
 
   // The match may be that of a look-alike, even if `source` has since been renamed or deleted.
+  // Comparing ids doesn't find an old class that lists `source` twice under one id. That has
+  // several matches too, as it does in a switch.
   is_ambiguous = candidates.size > 1
     or old_class.any(other => other.id != source.id and are_equivalent(source, other))
     or has_two_like(source, old_class)

@@ -321,7 +321,8 @@ spec fn is_row_handled(row: Row, plan: Plan, district: District) -> Bool {
   if is_known(row, district) and row.student is some(student) {
     district.seats.has(Seat { student, section: row.section })
       or plan.adds(student, row.section)
-      or district.sections.get(row.section) is some(section) and plan.skips(student, section.course)
+      or district.sections.get(row.section) is some(section)
+        and plan.is_unclear(student, section.course)
   }
 }
 
@@ -330,7 +331,7 @@ spec fn is_seat_handled(seat: Seat, plan: Plan, rows: [Row], district: District)
     or plan.removes(seat.student, seat.section)
     or plan.keeps(seat.student, seat.section)
     or district.sections.get(seat.section) is some(section)
-      and plan.skips(seat.student, section.course)
+      and plan.is_unclear(seat.student, section.course)
 }
 
 spec fn has_true_exceptions(plan: Plan, rows: [Row], district: District) -> Bool {
@@ -370,7 +371,7 @@ spec fn Plan.keeps(self, student: StudentId, section: SectionId) -> Bool {
   @unmentioned.has(section) or @put_off.has(Seat { student, section })
 }
 
-spec fn Plan.skips(self, student: StudentId, course: Str) -> Bool {
+spec fn Plan.is_unclear(self, student: StudentId, course: Str) -> Bool {
   any unclear in @unclear { unclear.student.id == student and unclear.course == course }
 }
 
@@ -421,7 +422,7 @@ spec fn is_seat_placed(seat: Seat, groups: Placements, district: District) -> Bo
 }
 
 spec fn Plan.settles(self, student: StudentId, course: Course, placement: Placement) -> Bool {
-  course is :named(name) and @skips(student, name)
+  course is :named(name) and @is_unclear(student, name)
     or every to in placement.listed { placement.enrolled.has(to) or @adds(student, to.id) }
       and every from in placement.enrolled {
         placement.listed.has(from) or @keeps(student, from.id) or @removes(student, from.id)

@@ -30,7 +30,7 @@ pub data Departure {
   version: Text? = none,  // what the removal is on condition of, which older records lack
 }
 
-pub fn Departure.seat(self) -> Seat { Seat { student: @student.id, section: @from.id } }
+pub fn Departure.seat(self) -> Seat { @student.seat_in(@from) }
 
 // It's saved straight after a departure whose removal got 412, and has that departure's marks.
 pub data Outdated { seat: Seat, marks: List<Mark> }
@@ -65,8 +65,7 @@ pub type Event =
 // The seats that a student arrives in, whether by a run or by hand.
 pub fn Event.seats_entered(self) -> List<Seat> {
   match self {
-    :arrivals(arrivals) =>
-      arrivals.map(arrival => Seat { student: arrival.student.id, section: arrival.section.id })
+    :arrivals(arrivals) => arrivals.map(arrival => arrival.student.seat_in(arrival.section))
     :came_back(seat) => [seat]
     :departure(_) | :offer(_) | :outdated(_) => []
   }

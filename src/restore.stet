@@ -33,7 +33,7 @@ pub fn record_return(change: Change, absences: Absences, service: Service, edit 
 // Returns the seat that the change takes the student out of, if they were put back in it by hand.
 pub fn find_return(change: Change, absences: Absences, service: Service) -> Seat? {
   :switch(from, _) | :drop(from) = change.action else return none
-  seat = Seat { student: change.student.id, section: from.id }
+  seat = change.student.seat_in(from)
   version = try absences.get(seat)
   present = try service.enrollment(seat)
   if late_removals.has_come_back(version, present.gradebook(), has_later_arrival: false) {

@@ -16,6 +16,11 @@ pub fn Section.label(self) -> Text { "{@name} ({@id})" }
 // A student's place in a section.
 pub data Seat { student: StudentId, section: SectionId }
 
+// Claims spell a seat out instead, so that a slip here couldn't change them too.
+pub fn Student.seat_in(self, section: Section) -> Seat {
+  Seat { student: @id, section: section.id }
+}
+
 // Who is where. Every seat's student and section are in the maps.
 pub data District {
   students: Map<StudentId, Student>,

@@ -92,15 +92,15 @@ pub fn make(change: Change, service: Service, edit saved: Report, edit seats: Se
 
   student = change.student
   match change.action {
-    :join(to) => enroll(Seat { student: student.id, section: to.id }, service, edit seats)
+    :join(to) => enroll(student.seat_in(to), service, edit seats)
     :switch(from, to) => {
-      enroll(Seat { student: student.id, section: to.id }, service, edit seats)
+      enroll(student.seat_in(to), service, edit seats)
       leave_for(student, from, to, service, edit saved)
-      _ = seats.swap_remove(Seat { student: student.id, section: from.id })
+      _ = seats.swap_remove(student.seat_in(from))
     }
     :drop(from) => {
       drop_course(student, from, service, edit saved)
-      _ = seats.swap_remove(Seat { student: student.id, section: from.id })
+      _ = seats.swap_remove(student.seat_in(from))
     }
   }
 }
@@ -111,7 +111,7 @@ fn enroll(seat: Seat, service: Service, edit seats: Set<Seat>) {
 }
 
 fn drop_course(student: Student, from: Section, service: Service, edit saved: Report) {
-  leaving = service.enrollment(Seat { student: student.id, section: from.id }) else return
+  leaving = service.enrollment(student.seat_in(from)) else return
   assignments = service.assignments(from.id)
   marks = leaving.marks.map(mark => {
     SavedMark { mark, assignment: assignment_of(mark, assignments), outcome: :dropped }
@@ -122,8 +122,8 @@ fn drop_course(student: Student, from: Section, service: Service, edit saved: Re
 }
 
 fn leave_for(student: Student, from: Section, to: Section, service: Service, edit saved: Report) {
-  new_seat = Seat { student: student.id, section: to.id }
-  leaving = service.enrollment(Seat { student: student.id, section: from.id }) else return
+  new_seat = student.seat_in(to)
+  leaving = service.enrollment(student.seat_in(from)) else return
   classes = Classes { from: service.assignments(from.id), to: service.assignments(to.id) }
   copy_marks(leaving.marks, classes, new_seat, service)
 
@@ -148,7 +148,7 @@ pub fn foresee_switch(
   service: Service,
   edit new_marks: List<Mark>,
 ) -> Departure? {
-  leaving = try service.enrollment(Seat { student: student.id, section: from.id })
+  leaving = try service.enrollment(student.seat_in(from))
   classes = Classes { from: service.assignments(from.id), to: service.assignments(to.id) }
   for mark in leaving.marks {
     :one(target) = classes.match_for(mark) else continue

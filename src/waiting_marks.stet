@@ -16,7 +16,7 @@ pub data Delivery {
   batches: List<Batch> = [],
 }
 
-pub fn Delivery.seat(self) -> Seat { Seat { student: @student.id, section: @section.id } }
+pub fn Delivery.seat(self) -> Seat { @student.seat_in(@section) }
 
 // `district` says who is in each class after the run's changes.
 pub fn find(records: [Record], rows: [Row], district: District) -> List<Delivery> {
@@ -43,7 +43,7 @@ pub fn find(records: [Record], rows: [Row], district: District) -> List<Delivery
 
     student = district.students.get(batch.departure.student.id) else continue
     section = classes.get((student.id, course)) else continue
-    seat = Seat { student: student.id, section: section.id }
+    seat = student.seat_in(section)
     empty = Delivery { student, section, left_at_version: versions.get(seat) }
     deliveries.get_or_insert(seat, empty).batches.push(batch)
   }

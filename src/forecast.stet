@@ -5,9 +5,10 @@ import ./export { Row }
 import ./plan { Change }
 import ./report { Arrival, Record }
 import ./restore
+import ./returns { OpenAbsences }
 import ./school { District, Gradebook, Seat, Section, Student }
 import ./transfer
-import ./waiting_marks { Absences }
+import ./waiting_marks
 
 // How things would stand after the changes so far. `changed` has the seats that they would make or
 // copy marks to.
@@ -28,7 +29,7 @@ pub fn saved_marks(
     if record.event is :departure(departure) { departure.student.id } else { none }
   }))
 
-  absences = waiting_marks.absences(records)
+  absences = waiting_marks.open_absences(records)
   var future = Future { records, district }
   for change in changes {
     if students.has(change.student.id) { future.make(change, absences, service) }
@@ -44,13 +45,14 @@ fn Future.gradebook(self, seat: Seat, service: Service) -> Gradebook {
   @changed.get(seat) else restore.read_gradebook(seat, service)
 }
 
-fn Future.make(edit self, change: Change, absences: Absences, service: Service) {
+fn Future.make(edit self, change: Change, absences: OpenAbsences, service: Service) {
   student = change.student
   match change.action {
     :join(to) => @arrive(Arrival { student, section: to, from: none })
     :switch(from, to) => {
-      if restore.find_return(change, absences, service) is some(seat) {
-        @records.push(Record { at: Clock.now(), event: :came_back(seat) })
+      if absences.look_before(change, service) is some((absence, present))
+          and absence.has_come_back(present) {
+        @records.push(Record { at: Clock.now(), event: :came_back(absence.seat()) })
       }
 
       @arrive(Arrival { student, section: to, from })

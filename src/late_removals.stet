@@ -4,7 +4,8 @@ import ./classroom { Service }
 import ./export { Row }
 import ./plan
 import ./report { Record }
-import ./school { Gradebook, Seat, Section, Student }
+import ./returns
+import ./school { Seat, Section, Student }
 
 // A removal is sent this soon after its record, or not at all.
 pub const time_to_send = 5m
@@ -21,42 +22,21 @@ pub fn find(records: [Record], rows: [Row], service: Service, now: Moment) -> Li
   }
 
   listed = Set.of(rows.filter_map(row => Seat { student: try row.student, section: row.section }))
-  var waits = Map<Seat, Wait>(), later_arrivals = Set<Seat>()
-  for at, record in reverse records {
-    // Until a wait is found, every record that has been looked at is harmless.
-    invariant if waits.is_empty() {
-      every done in records[at..] { is_harmless(done, rows, now) }
-    }
 
-    time_left = record.at + length - now
-    if time_left <= 0s { continue }
+  // Older records are of no use here, and a term's arrivals are many.
+  recent = returns.absences(records, after: now - length)
+  var waits = Map<Seat, Wait>()
+  for _, absence in recent {
+    seat = absence.seat()
+    if not listed.has(seat) or waits.has(seat) { continue }
+    present = service.enrollment(seat) else continue
+    if absence.has_come_back(present.gradebook()) { continue }
 
-    match record.event {
-      :arrivals(_) | :came_back(_) => later_arrivals.extend(record.event.seats_entered())
-      :departure(departure) => {
-        seat = departure.seat()
-        if not listed.has(seat) or waits.has(seat) { continue }
-        current = service.enrollment(seat) else continue
-        if has_come_back(departure.version, current.gradebook(), later_arrivals.has(seat)) {
-          continue
-        }
-
-        waits[seat] = Wait { student: departure.student, section: departure.from, time_left }
-      }
-      :offer(_) | :outdated(_) => {}
-    }
+    time_left = absence.at + length - now
+    waits[seat] = Wait { student: absence.student, section: absence.section, time_left }
   }
 
   waits.values().reversed()
-}
-
-// Tells a student who was removed, and is in the class again, from one who never left. `version`
-// is the one in the record of their departure.
-pub fn has_come_back(version: Text?, current: Gradebook, has_later_arrival: Bool) -> Bool {
-  if version is not none and version == current.version { return false }
-
-  // A new version may only mean a new mark. But someone who is enrolled by hand starts with none.
-  has_later_arrival or version is not none and current.marks.is_empty()
 }
 
 pub fn Wait.description(self) -> Text {

@@ -14,6 +14,7 @@ import ./lists
 import ./plan { Change, Plan }
 import ./report { Record, Report }
 import ./restore
+import ./returns
 import ./school { District, Seat }
 import ./transfer
 import ./waiting_marks { Delivery, Notices }
@@ -301,7 +302,7 @@ fn apply(export_file: Path, folder: Path, max_drops: DropLimit, may_skip: Bool) 
     fail CannotStart { message: "can't write to the report folder: {e}" }
   }
 
-  absences = waiting_marks.absences(saved.records)
+  absences = waiting_marks.open_absences(saved.records)
   spec first_seats = first_read.seats
   var district = first_read, made = 0, is_service_up = true
   for at, change in planned.changes {
@@ -313,7 +314,7 @@ fn apply(export_file: Path, folder: Path, max_drops: DropLimit, may_skip: Bool) 
     }
 
     {
-      restore.record_return(change, absences, service, edit saved)
+      returns.record_before(change, absences, service, edit saved)
       transfer.make(change, service, edit saved, edit district.seats)
     } catch e {
       reason = match e {

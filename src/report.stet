@@ -62,15 +62,6 @@ pub type Event =
   | came_back(Seat)  // the student was removed, and has been enrolled again by hand
   | outdated(Outdated)
 
-// The seats that a student arrives in, whether by a run or by hand.
-pub fn Event.seats_entered(self) -> List<Seat> {
-  match self {
-    :arrivals(arrivals) => arrivals.map(arrival => arrival.student.seat_in(arrival.section))
-    :came_back(seat) => [seat]
-    :departure(_) | :offer(_) | :outdated(_) => []
-  }
-}
-
 pub data Record { at: Moment, event: Event }
 pub Record is Json { is_saved = true }
 

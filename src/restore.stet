@@ -3,45 +3,16 @@
 import error
 import ./classroom { Service }
 import ./matching { Match }
-import ./plan { Change }
 import ./report { Departure, MarkId, Offer, OfferedMark, Outcome, Report, SavedMark }
+import ./returns
 import ./school {
   Assignment, AssignmentId, Gradebook, Mark, Seat, Section, enter_if_unmarked, mark_for,
 }
 import ./transfer
-import ./waiting_marks { Absences, Batch, Delivery, Notices }
-import ./late_removals
+import ./waiting_marks { Batch, Delivery, Notices }
 
 // A waiting mark, and the assignment that it has in the present class.
 data Candidate { from: Section, saved: SavedMark, target: Match }
-
-// Call this before making a change. Unless a return by hand is recorded first, the change's
-// departure would pass for another try at the last one, whose marks would then no longer wait.
-pub fn record_return(change: Change, absences: Absences, service: Service, edit saved: Report) {
-  // It records nothing about any mark, and only a seat that the service has shown the student in.
-  claim before Report.save(_, event) {
-    event is :came_back(seat)
-      and change.leaves(seat)
-      and Service.enrollment(seat: seat) returned some(_)
-  }
-
-  claim transfer.keeps_records(old saved.records, saved.records)
-
-  if find_return(change, absences, service) is some(seat) { saved.save(:came_back(seat)) }
-}
-
-// Returns the seat that the change takes the student out of, if they were put back in it by hand.
-pub fn find_return(change: Change, absences: Absences, service: Service) -> Seat? {
-  :switch(from, _) | :drop(from) = change.action else return none
-  seat = change.student.seat_in(from)
-  version = try absences.get(seat)
-  present = try service.enrollment(seat)
-  if late_removals.has_come_back(version, present.gradebook(), has_later_arrival: false) {
-    seat
-  } else {
-    none
-  }
-}
 
 // Sets `restored` to the number of marks that it has recorded as restored, even if it then fails.
 pub fn deliver(
@@ -74,10 +45,8 @@ pub fn deliver(
   (marks, failure) = {
     present = read_gradebook(seat, service)
     first_read = present
-
-    // Once they have a mark, nothing else would tell them from a student who never left.
-    if late_removals.has_come_back(delivery.left_at_version, present, has_later_arrival: false) {
-      saved.save(:came_back(seat))
+    if delivery.open_absence is some(absence) {
+      returns.record_if_back(absence, present, edit saved)
     }
 
     enter_marks(delivery, present, service)
@@ -152,8 +121,7 @@ pub fn read_gradebook(seat: Seat, service: Service) -> Gradebook {
 fn due_batches(delivery: Delivery, present: Gradebook?) -> List<Batch> {
   delivery.batches.filter(batch => {
     batch.departure.from.id != delivery.section.id
-      or present is some(gradebook)
-        and late_removals.has_come_back(batch.departure.version, gradebook, batch.has_later_arrival)
+      or present is some(gradebook) and batch.absence.has_come_back(gradebook)
   })
 }
 

@@ -2,17 +2,18 @@
 import ./export { Row }
 import ./plan { Course, course_of }
 import ./report { Departure, MarkId, Offer, Outcome, Record, SavedMark }
+import ./returns { Absence, OpenAbsences }
 import ./school { District, Mark, Seat, Section, SectionId, Student, StudentId }
 
 // A departure that counts, and those of its marks that haven't stopped waiting.
-pub data Batch { departure: Departure, marks: List<SavedMark>, has_later_arrival: Bool }
+pub data Batch { departure: Departure, absence: Absence, marks: List<SavedMark> }
 
 // What to offer to a student's present class, with the batch that was saved last first. If one is
 // from this very section, only the service can say whether its removal has happened.
 pub data Delivery {
   student: Student,
   section: Section,
-  left_at_version: Text?,  // if the records have them leaving this section, and not arriving since
+  open_absence: Absence?,  // from this section, whether or not any of its marks are waiting
   batches: List<Batch> = [],
 }
 
@@ -26,10 +27,11 @@ pub fn find(records: [Record], rows: [Row], district: District) -> List<Delivery
   // is listed in. None comes from a section that's no longer listed, or has stopped waiting.
   claim every delivery in result { is_in_order(delivery, records, rows, district) }
 
-  found = batches(records)
+  absences = returns.absences(records)
+  found = batches(records, absences)
   students = Set.of(found.map(batch => batch.departure.student.id))
   classes = present_classes(students, rows, district)
-  versions = versions_left_at(records)
+  open = OpenAbsences(absences.values())
 
   var deliveries = Map<Seat, Delivery>()
   for batch in take found {
@@ -44,22 +46,16 @@ pub fn find(records: [Record], rows: [Row], district: District) -> List<Delivery
     student = district.students.get(batch.departure.student.id) else continue
     section = classes.get((student.id, course)) else continue
     seat = student.seat_in(section)
-    empty = Delivery { student, section, left_at_version: versions.get(seat) }
+    empty = Delivery { student, section, open_absence: open.get(seat) }
     deliveries.get_or_insert(seat, empty).batches.push(batch)
   }
 
   deliveries.values().reversed()
 }
 
-// The seats that students have left marks waiting from, and haven't arrived in since, each with the
-// version in that departure.
-pub type Absences = Map<Seat, Text>
-
-pub fn absences(records: [Record]) -> Absences {
-  Map.of_pairs(batches(records).filter_map(batch => {
-    if batch.has_later_arrival { return none }
-    (batch.departure.seat(), try batch.departure.version)
-  }))
+// Only those that have left marks waiting.
+pub fn open_absences(records: [Record]) -> OpenAbsences {
+  OpenAbsences(batches(records, returns.absences(records)).map(batch => batch.absence))
 }
 
 table is_waiting(outcome: Outcome) -> Bool {
@@ -68,20 +64,16 @@ table is_waiting(outcome: Outcome) -> Bool {
 }
 
 // The one that was saved last comes first.
-fn batches(records: [Record]) -> List<Batch> {
+fn batches(records: [Record], absences: Map<Int, Absence>) -> List<Batch> {
   claim every batch in result { is_still_waiting(batch, records) }
 
   var found = List<Batch>(), stopped = Set<MarkId>()
-  var later_arrivals = Set<Seat>(), superseded = Set<Seat>()
   for at, record in reverse records {
     // Going backward, every mark that a later record has stopped is known by now.
     invariant every done in records[at..] { are_stops_in(done, stopped) }
 
     match record.event {
-      :arrivals(_) | :came_back(_) => for seat in record.event.seats_entered() {
-        _ = superseded.swap_remove(seat)
-        later_arrivals.add(seat)
-      }
+      :arrivals(_) | :came_back(_) => {}
       :offer(offer) => for next, offered in offer.marks {
         invariant every done in records[at + 1..] { are_stops_in(done, stopped) }
         invariant every done in offer.marks[..next] {
@@ -92,32 +84,19 @@ fn batches(records: [Record]) -> List<Batch> {
       }
       :outdated(outdated) => stopped.extend(outdated.marks.map(mark => outdated.id_of(mark)))
       :departure(departure) => {
-        seat = departure.seat()
-        if not superseded.add(seat) { continue }
+        absence = absences.get(at) else panic("every departure has an absence")
+        if absence.is_superseded { continue }
         marks = departure.marks.filter(saved => {
           is_waiting(saved.outcome) and not stopped.has(departure.id_of(saved))
         })
 
         if marks.is_empty() { continue }
-        found.push(Batch { departure, marks, has_later_arrival: later_arrivals.has(seat) })
+        found.push(Batch { departure, absence, marks })
       }
     }
   }
 
   found
-}
-
-// The version in each departure that has no arrival after it.
-fn versions_left_at(records: [Record]) -> Map<Seat, Text> {
-  var versions = Map<Seat, Text>()
-  for record in records {
-    for seat in record.event.seats_entered() { _ = versions.swap_remove(seat) }
-    if record.event is :departure(departure) and departure.version is some(version) {
-      versions[departure.seat()] = version
-    }
-  }
-
-  versions
 }
 
 // For each of these students, the only section of a course that they're in, if the export lists

@@ -132,46 +132,32 @@ pub fn Service.enrollment(self, seat: Seat) -> Enrollment? {
   Enrollment { seat, marks: body.marks, version: body.version }
 }
 
-// `outdated` is a 412.
-pub type Removal = done | outdated
+// What the service said to a removal.
+pub type Removal =
+  | done
+  // a 412, which may be for a repeat of a try that lost its reply
+  | outdated(may_have_worked: Bool)
+  | failed(error.Error)
 
 // Removes the student and destroys their marks, unless the marks have changed since `seen` was
 // read. The service checks that, so it holds even for a request that's delayed or repeated.
 pub fn Service.remove(self, seen: Enrollment) -> Removal {
-  claim never uses network except [web.Client.request, web.Client.get_json]
+  claim never uses network except [web.Client.request]
   claim before web.Client.request(_, path, call) {
-    if call.method != "GET" {
-      call.method == "DELETE"
-        and path == api_seat_path(seen.seat)
-        and call.headers == [("if-match", "\"{seen.version}\"")]
-    }
+    call.method == "DELETE"
+      and path == api_seat_path(seen.seat)
+      and call.headers == [("if-match", "\"{seen.version}\"")]
   }
 
-  claim if succeeds and result is :done {
-    any web.Client.request(_, _, call) returned _ { call.method == "DELETE" }
-      or Service.enrollment(seat: seen.seat) returned none
-  }
+  claim if result is :done { web.Client.request returned _ }
 
   call = web.Request { method: "DELETE", headers: [("if-match", "\"{seen.version}\"")] }
   _ = @api.request(seat_path(seen.seat), call) catch e {
-    // An earlier attempt may have worked, and lost its reply.
-    if e.code == "412" {
-      return if e.had_no_effect() or not @shows_gone(seen.seat) { :outdated } else { :done }
-    }
-
-    current = @enrollment(seen.seat) else return :done
-    if current.version == seen.version { fail e }
-    fail marks_changed()
+    return if e.code == "412" { :outdated(not e.had_no_effect()) } else { :failed(e) }
   }
 
   :done
 }
-
-fn Service.shows_gone(self, seat: Seat) -> Bool {
-  (@enrollment(seat) catch _ { return false }) is none
-}
-
-pub fn marks_changed() -> error.Error { error.other("a mark changed just before the removal") }
 
 // Enters a mark unless there's one already. The service checks that, so it holds even if a teacher
 // enters one at the same moment. Success doesn't mean that it was kept: read it back to find out.

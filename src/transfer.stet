@@ -1,14 +1,13 @@
 // Makes the planned changes. Each can stop at any point, and be finished by a later run.
 import error
-import tasks
 import ./classroom { Enrollment, Service }
 import ./matching
 import ./plan { Change }
+import ./removal
 import ./report { Arrival, Departure, Event, Outcome, Outdated, Record, Report, SavedMark }
 import ./school {
   Assignment, AssignmentId, Mark, Seat, Section, Student, enter_if_unmarked, mark_for,
 }
-import ./late_removals
 
 // Saves who is about to arrive. Once a student has joined a class, no later plan mentions them, so
 // saving this afterward could leave their teacher untold.
@@ -69,9 +68,11 @@ pub fn make(change: Change, service: Service, edit saved: Report, edit seats: Se
         }
   }
 
-  // A removal that got 412 is recorded with all its marks, unless the disk fails.
-  claim after Service.remove(_, seen) returned :outdated {
+  // A removal that got 412 is recorded with all its marks, unless the disk fails, or an earlier try
+  // may have worked and the student is then out.
+  claim after Service.remove(_, seen) returned :outdated(may_have_worked) {
     Report.save(event: :outdated(Outdated { seat: seen.seat, marks: seen.marks })) called
+      or may_have_worked and Service.enrollment(seat: seen.seat) returned none
   }
 
   // It only succeeds if the service has said that each part is done.
@@ -118,7 +119,7 @@ fn drop_course(student: Student, from: Section, service: Service, edit saved: Re
   })
 
   departure = Departure { student, from, to: none, marks, version: leaving.version }
-  save_and_remove(departure, leaving, service, edit saved)
+  removal.save_and_remove(departure, leaving, service, edit saved)
 }
 
 fn leave_for(student: Student, from: Section, to: Section, service: Service, edit saved: Report) {
@@ -137,7 +138,7 @@ fn leave_for(student: Student, from: Section, to: Section, service: Service, edi
   }
 
   departure = Departure { student, from, to, marks, version: leaving.version }
-  save_and_remove(departure, leaving, service, edit saved)
+  removal.save_and_remove(departure, leaving, service, edit saved)
 }
 
 // Returns what a switch would record if the service took every copy, and adds those to `new_marks`.
@@ -157,24 +158,6 @@ pub fn foresee_switch(
 
   marks = leaving.marks.map(mark => classes.to_save(mark, new_marks))
   Departure { student, from, to, marks, version: leaving.version }
-}
-
-// A later run only waits so long after the record's time, so no try is sent after the deadline.
-fn save_and_remove(
-  departure: Departure,
-  leaving: Enrollment,
-  service: Service,
-  edit saved: Report,
-) {
-  deadline = Clock.now() + late_removals.time_to_send
-  saved.save(:departure(departure))
-  time_left = deadline - Clock.now()
-  if time_left <= 0s { fail error.other("saving the marks took too long") }
-  if tasks.limit_waits(time_left, () => service.remove(leaving)) is :done { return }
-
-  // Nothing that the class shows later can tell this from a removal that happened.
-  saved.save(:outdated(Outdated { seat: leaving.seat, marks: leaving.marks }))
-  if service.enrollment(leaving.seat) is not none { fail classroom.marks_changed() }
 }
 
 // The assignments of a student's old class and new class.
@@ -234,7 +217,7 @@ spec fn has_been_saved(seen: Enrollment) -> Bool {
 }
 
 spec fn is_of_a_412(event: Event) -> Bool {
-  any Service.remove(_, seen) returned :outdated {
+  any Service.remove(_, seen) returned :outdated(_) {
     event == :outdated(Outdated { seat: seen.seat, marks: seen.marks })
   }
 }

@@ -76,7 +76,7 @@ fn gather(records: [Record], seats: Set<Seat>, restorations: Restorations) -> Pa
         pages.add_arrival(arrival, record.at, seats)
       }
       :departure(departure) => {
-        heading = heading_for(departure, records[done + 1..], drops)
+        heading = heading_for(departure, is_standing_drop: drops.has(done))
         pages.add_departure(departure, record.at, heading, done, restorations)
       }
       :offer(offer) => pages.add_offer(offer, record.at, done, restorations)
@@ -108,25 +108,34 @@ fn is_restored_after(position: Int, id: MarkId, restorations: Restorations) -> B
   restorations.get(id) is some(last) and last > position
 }
 
-// A drop is recorded before the removal, which may then fail, and the student may come back. So it
-// only stands if they're out of the class, and haven't since left it by a switch.
-fn standing_drops(records: [Record], seats: Set<Seat>) -> Set<Seat> {
-  var drops = Set<Seat>()
-  for record in records {
-    :departure(departure) = record.event else continue
-    seat = departure.seat()
-    if departure.to is none { drops.add(seat) } else { _ = drops.swap_remove(seat) }
+// Returns the positions of their records. A drop is recorded before the removal, which may then
+// fail, and the student may come back. So it only stands if it didn't get 412, and they're out of
+// the class, and haven't since left it by a switch.
+fn standing_drops(records: [Record], seats: Set<Seat>) -> Set<Int> {
+  var drops = Map<Int, Seat>(), last_left_by_drop = Set<Seat>()
+  for position, record in records {
+    match record.event {
+      :departure(departure) => if departure.to is none {
+        drops[position] = departure.seat()
+        last_left_by_drop.add(departure.seat())
+      } else {
+        _ = last_left_by_drop.swap_remove(departure.seat())
+      }
+      // Its departure is the record before, unless that has been moved out of the folder.
+      :outdated(outdated) => if drops.get(position - 1) == outdated.seat {
+        _ = drops.swap_remove(position - 1)
+      }
+      :arrivals(_) | :came_back(_) | :offer(_) => {}
+    }
   }
 
-  drops.difference(seats)
+  drops.retain((_, seat) => last_left_by_drop.has(seat) and not seats.has(seat))
+  Set.of(drops.keys())
 }
 
-fn heading_for(departure: Departure, later: [Record], drops: Set<Seat>) -> Heading {
+fn heading_for(departure: Departure, is_standing_drop: Bool) -> Heading {
   if departure.to is not none { return :not_copied }
-  seat = departure.seat()
-  got_412 =
-    later.first() is some(next) and next.event is :outdated(outdated) and outdated.seat == seat
-  if drops.has(seat) and not got_412 { :dropped } else { :not_dropped }
+  if is_standing_drop { :dropped } else { :not_dropped }
 }
 
 fn Pages.lists(self) -> List<TeacherList> {

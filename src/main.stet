@@ -70,7 +70,7 @@ claim before transfer.make(change, _, _, _) {
 
 // Saved marks are only offered as waiting_marks.find says, from all the folder's records and this
 // export.
-claim before restore.deliver(delivery, _, _, _, _) {
+claim before restore.deliver(delivery, _, _, _) {
   any waiting_marks.find(records, rows, _) returned deliveries {
     deliveries.has(delivery)
       and is_the_export(rows)
@@ -87,12 +87,12 @@ claim before Service.remove(_, seen) {
 
 // A run never drops more than its limit. Above that, it changes no class and saves no record.
 claim before transfer.make(_, _, _, _) { is_within_drop_limit() }
-claim before restore.deliver(_, _, _, _, _) { is_within_drop_limit() }
+claim before restore.deliver(_, _, _, _) { is_within_drop_limit() }
 claim before Report.save(_, _) { is_within_drop_limit() }
 
 // Unless the command line says to skip them, unknown ids change no class and save no record.
 claim before transfer.make(_, _, _, _) { has_only_skipped_on_request() }
-claim before restore.deliver(_, _, _, _, _) { has_only_skipped_on_request() }
+claim before restore.deliver(_, _, _, _) { has_only_skipped_on_request() }
 claim before Report.save(_, _) { has_only_skipped_on_request() }
 
 // No change is sent for a student or a section that the service doesn't list. Marks only go to
@@ -101,7 +101,7 @@ claim before transfer.make(change, _, _, _) {
   any Service.district returned district { plan.is_among_known(change, district) }
 }
 
-claim before restore.deliver(delivery, _, _, _, _) { is_known_to_service(delivery.seat()) }
+claim before restore.deliver(delivery, _, _, _) { is_known_to_service(delivery.seat()) }
 claim before Service.enroll(_, seat) { is_known_to_service(seat) }
 claim before Service.remove(_, seen) { is_known_to_service(seen.seat) }
 
@@ -275,7 +275,7 @@ fn apply(export_file: Path, folder: Path, max_drops: DropLimit, may_skip: Bool) 
   }
 
   claim before transfer.make(_, _, _, _) { not lists.make called }
-  claim before restore.deliver(_, _, _, _, _) { not lists.make called }
+  claim before restore.deliver(_, _, _, _) { not lists.make called }
 
   // It only exits with 0 if it has made every change, offered the saved marks and saved every list.
   claim if succeeds and result == 0 {
@@ -289,7 +289,7 @@ fn apply(export_file: Path, folder: Path, max_drops: DropLimit, may_skip: Bool) 
   claim if succeeds { has_nothing_to_wait_for() }
   claim before Service.district(_) { late_removals.find returned _ }
   claim before transfer.make(_, _, _, _) { has_nothing_to_wait_for() }
-  claim before restore.deliver(_, _, _, _, _) { has_nothing_to_wait_for() }
+  claim before restore.deliver(_, _, _, _) { has_nothing_to_wait_for() }
   claim before Report.save(_, _) { has_nothing_to_wait_for() }
 
   // This comes first, so that no other run on this folder can make the plan stale.
@@ -350,15 +350,18 @@ fn offer_saved_marks(deliveries: [Delivery], service: Service, edit saved: Repor
   notices = Notices(saved.records)
   var are_all_offered = true
   for delivery in deliveries {
-    var restored = 0, reason: Text? = none
-    restore.deliver(delivery, notices, service, edit saved, edit restored) catch e {
+    var reason: Text? = none
+    {
+      delivered = restore.deliver(delivery, notices, service, edit saved)
+      if delivered.restored > 0 { say(restore.description(delivery, delivered.restored)) }
+      if delivered.failure is some(e) { fail e }
+    } catch e {
       reason = match e {
         error.Error(from_service) => from_service.operator_message()
         io.Error(from_disk) => "can't write to the report folder: {from_disk}"
       }
     }
 
-    if restored > 0 { say(restore.description(delivery, restored)) }
     why = reason else continue
     who = "{delivery.student.label()} in {delivery.section.label()}"
     warn("not finished: the saved marks of {who}: {why}")
@@ -477,7 +480,11 @@ spec fn has_made_every_delivery() -> Bool {
 }
 
 spec fn were_all_delivered(deliveries: [Delivery]) -> Bool {
-  every delivery in deliveries { restore.deliver(delivery) returned _ }
+  every delivery in deliveries {
+    any restore.deliver(made, _, _, _) returned delivered {
+      made == delivery and delivered.failure is none
+    }
+  }
 }
 
 spec fn has_every_record(records: [Record]) -> Bool {

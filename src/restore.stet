@@ -14,14 +14,19 @@ import ./waiting_marks { Batch, Delivery, Notices }
 // A waiting mark, and the assignment that it has in the present class.
 data Candidate { from: Section, saved: SavedMark, target: Match }
 
-// Sets `restored` to the number of marks that it has recorded as restored, even if it then fails.
+// How many marks were recorded as restored, and the failure of the service that cut that short.
+pub data Delivered { restored: Int, failure: error.Error? }
+
+// What became of each mark, and the failure of the service that cut that short.
+data Attempt { marks: List<OfferedMark>, failure: error.Error? }
+
+// It only fails if the report folder does.
 pub fn deliver(
   delivery: Delivery,
   notices: Notices,
   service: Service,
   edit saved: Report,
-  edit restored: Int,
-) {
+) -> Delivered {
   // A mark is only entered for this student in this class, as a true copy of one of the delivery's,
   // and for the one assignment that it has there.
   claim before Service.offer_mark(_, seat, offered) {
@@ -40,46 +45,41 @@ pub fn deliver(
 
   claim transfer.keeps_records(old saved.records, saved.records)
 
-  seat = delivery.seat()
-  var first_read: Gradebook? = none
-  (marks, failure) = {
-    present = read_gradebook(seat, service)
-    first_read = present
-    if delivery.open_absence is some(absence) {
-      returns.record_if_back(absence, present, edit saved)
-    }
-
-    enter_marks(delivery, present, service)
-  } catch error.Error(e) {
-    (all_failed(due_batches(delivery, first_read)), some(e))
-  }
+  Attempt { marks, failure } = attempt(delivery, service, edit saved)
 
   // This is recorded even after a failure, or one that kept happening would leave the teacher
   // untold.
   news = notices.news_in(Offer { student: delivery.student, to: delivery.section, marks })
   if not news.marks.is_empty() { saved.save(:offer(news)) }
-  restored = news.marks.count(offered => offered.saved.outcome is :restored)
-  if failure is some(e) { fail e }
+  Delivered { restored: news.marks.count(offered => offered.saved.outcome is :restored), failure }
 }
 
-// Returns what became of each mark, and the failure of a copy if there was one. It fails if a read
-// does.
-fn enter_marks(
-  delivery: Delivery,
-  present: Gradebook,
-  service: Service,
-) -> (List<OfferedMark>, error.Error?) {
-  candidates = match_marks(delivery, present, service)
+fn attempt(delivery: Delivery, service: Service, edit saved: Report) -> Attempt {
+  seat = delivery.seat()
+  present = read_gradebook(seat, service) catch e {
+    return all_failed(due_batches(delivery, none), e)
+  }
+
+  if delivery.open_absence is some(absence) { returns.record_if_back(absence, present, edit saved) }
+
+  batches = due_batches(delivery, present)
+  candidates = match_marks(batches, delivery.section, service) catch e {
+    return all_failed(batches, e)
+  }
+
   copies = missing_copies(candidates, present.marks)
-  failure = send(copies, delivery.seat(), service)
+  if copies.is_empty() {
+    return Attempt { marks: judge(candidates, present.marks, has_failed: false), failure: none }
+  }
 
   // Only what's read back counts, whatever the service said about each copy.
-  seen = if copies.is_empty() { present } else { read_gradebook(delivery.seat(), service) }
-  (judge(candidates, seen.marks, has_failed: failure is not none), failure)
+  failure = send(copies, seat, service)
+  seen = read_gradebook(seat, service) catch e { return all_failed(batches, e) }
+  Attempt { marks: judge(candidates, seen.marks, has_failed: failure is not none), failure }
 }
 
-fn all_failed(batches: [Batch]) -> List<OfferedMark> {
-  claim are_all_failed(result)
+fn all_failed(batches: [Batch], take failure: error.Error) -> Attempt {
+  claim are_all_failed(result.marks)
 
   var marks = List<OfferedMark>(), taken = Set<MarkId>()
   for batch in batches {
@@ -92,7 +92,7 @@ fn all_failed(batches: [Batch]) -> List<OfferedMark> {
     }
   }
 
-  marks
+  Attempt { marks, failure }
 }
 
 // Stops at the first failure and returns it, so that no mark goes ahead of its turn.
@@ -106,7 +106,7 @@ fn send(copies: [Mark], seat: Seat, service: Service) -> error.Error? {
 
 // Returns how many marks `deliver` would restore, if the service took every copy.
 pub fn foresee(delivery: Delivery, present: Gradebook, service: Service) -> Int {
-  candidates = match_marks(delivery, present, service)
+  candidates = match_marks(due_batches(delivery, present), delivery.section, service)
   var marks = copy present.marks
   for mark in missing_copies(candidates, present.marks) { enter_if_unmarked(edit marks, mark) }
   candidates.count(candidate => candidate.outcome(marks, has_failed: false) is :restored)
@@ -126,26 +126,23 @@ fn due_batches(delivery: Delivery, present: Gradebook?) -> List<Batch> {
 }
 
 // They're in the order in which to offer them.
-fn match_marks(delivery: Delivery, present: Gradebook, service: Service) -> List<Candidate> {
+fn match_marks(batches: [Batch], to: Section, service: Service) -> List<Candidate> {
   claim if succeeds {
-    every candidate in result { is_from(candidate, delivery) }
+    every candidate in result { is_from(candidate, batches, to) }
   }
 
-  batches = due_batches(delivery, present)
   if batches.is_empty() { return [] }
 
-  new_class = service.assignments(delivery.section.id)
+  new_class = service.assignments(to.id)
   var candidates = List<Candidate>(), taken = Set<MarkId>()
   for batch in batches {
-    invariant every candidate in candidates { is_from(candidate, delivery) }
+    invariant every candidate in candidates { is_from(candidate, batches, to) }
 
     from = batch.departure.from.id
-    is_same_class = from == delivery.section.id
+    is_same_class = from == to.id
     old_class = if is_same_class { copy new_class } else { service.assignments(from) }
     for candidate in match_batch(batch, old_class, new_class, is_same_class) {
-      prove if candidate.target is :one(id) {
-        is_target(id, candidate.saved, batch.departure, delivery.section)
-      }
+      prove if candidate.target is :one(id) { is_target(id, candidate.saved, batch.departure, to) }
 
       if taken.add(batch.departure.id_of(candidate.saved)) { candidates.push(candidate) }
     }
@@ -265,9 +262,20 @@ spec fn are_all_failed(marks: [OfferedMark]) -> Bool {
 spec fn were_read_back(marks: [OfferedMark], delivery: Delivery) -> Bool {
   last Service.enrollment(_, seat) returned some(seen)
     and seat == Seat { student: delivery.student.id, section: delivery.section.id }
-    and any match_marks(matched, _, _) returned candidates {
-      matched == delivery and every offered in marks { is_true_to(offered, seen.marks, candidates) }
+    and any match_marks(batches, to, _) returned candidates {
+      are_parts_of(batches, delivery)
+        and to == delivery.section
+        and every offered in marks { is_true_to(offered, seen.marks, candidates) }
     }
+}
+
+// Each has a departure of the delivery's, and only marks that the delivery has for it.
+spec fn are_parts_of(batches: [Batch], delivery: Delivery) -> Bool {
+  every batch in batches {
+    any whole in delivery.batches {
+      whole.departure == batch.departure and every kept in batch.marks { whole.marks.has(kept) }
+    }
+  }
 }
 
 spec fn is_true_to(offered: OfferedMark, marks: [Mark], candidates: [Candidate]) -> Bool {
@@ -288,13 +296,13 @@ spec fn is_true_to(offered: OfferedMark, marks: [Mark], candidates: [Candidate])
   }
 }
 
-// If it has a target, the delivery has this mark, and that's its assignment in the present class.
-spec fn is_from(candidate: Candidate, delivery: Delivery) -> Bool {
+// If it has a target, a batch has this mark, and that's its assignment in the present class.
+spec fn is_from(candidate: Candidate, batches: [Batch], to: Section) -> Bool {
   if candidate.target is :one(id) {
-    any batch in delivery.batches {
+    any batch in batches {
       batch.departure.from == candidate.from
         and batch.marks.has(candidate.saved)
-        and is_target(id, candidate.saved, batch.departure, delivery.section)
+        and is_target(id, candidate.saved, batch.departure, to)
     }
   }
 }

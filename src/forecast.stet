@@ -1,6 +1,7 @@
 // Works out, only by reading, who would get saved marks if a plan were applied and the service took
 // every copy.
 import ./classroom { Service }
+import ./copying
 import ./export { Row }
 import ./plan { Change }
 import ./report { Arrival, Record }
@@ -42,7 +43,7 @@ pub fn saved_marks(
 }
 
 fn Future.gradebook(self, seat: Seat, service: Service) -> Gradebook {
-  @changed.get(seat) else restore.read_gradebook(seat, service)
+  @changed.get(seat) else copying.read_class(seat, service).gradebook()
 }
 
 fn Future.make(edit self, change: Change, absences: OpenAbsences, service: Service) {

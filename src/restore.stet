@@ -2,17 +2,13 @@
 // at any point, and be finished by a later run.
 import error
 import ./classroom { Service }
-import ./matching { Match }
+import ./copying { Candidate }
+import ./matching
 import ./report { Departure, MarkId, Offer, OfferedMark, Outcome, Report, SavedMark }
 import ./returns
-import ./school {
-  Assignment, AssignmentId, Gradebook, Mark, Seat, Section, enter_if_unmarked, mark_for,
-}
+import ./school { Assignment, AssignmentId, Gradebook, Mark, Seat, Section }
 import ./transfer
 import ./waiting_marks { Batch, Delivery, Notices }
-
-// A waiting mark, and the assignment that it has in the present class.
-data Candidate { from: Section, saved: SavedMark, target: Match }
 
 // How many marks were recorded as restored, and the failure of the service that cut that short.
 pub data Delivered { restored: Int, failure: error.Error? }
@@ -56,7 +52,7 @@ pub fn deliver(
 
 fn attempt(delivery: Delivery, service: Service, edit saved: Report) -> Attempt {
   seat = delivery.seat()
-  present = read_gradebook(seat, service) catch e {
+  present = copying.read_class(seat, service).gradebook() catch e {
     return all_failed(due_batches(delivery, none), e)
   }
 
@@ -67,14 +63,15 @@ fn attempt(delivery: Delivery, service: Service, edit saved: Report) -> Attempt 
     return all_failed(batches, e)
   }
 
-  copies = missing_copies(candidates, present.marks)
+  var failure: error.Error? = none
+  copies = copying.missing_copies(candidates, present.marks)
   if copies.is_empty() {
-    return Attempt { marks: judge(candidates, present.marks, has_failed: false), failure: none }
+    return Attempt { marks: judge(candidates, present.marks), failure }
   }
 
-  // Only what's read back counts, whatever the service said about each copy.
-  failure = send(copies, seat, service)
-  seen = read_gradebook(seat, service) catch e { return all_failed(batches, e) }
+  // The class is read back even after a failure, since a mark that arrived has to stop waiting.
+  copying.send(copies, seat, service) catch e { failure = e }
+  seen = copying.read_class(seat, service) catch e { return all_failed(batches, e) }
   Attempt { marks: judge(candidates, seen.marks, has_failed: failure is not none), failure }
 }
 
@@ -95,26 +92,12 @@ fn all_failed(batches: [Batch], take failure: error.Error) -> Attempt {
   Attempt { marks, failure }
 }
 
-// Stops at the first failure and returns it, so that no mark goes ahead of its turn.
-fn send(copies: [Mark], seat: Seat, service: Service) -> error.Error? {
-  for mark in copies {
-    service.offer_mark(seat, mark) catch e { return e }
-  }
-
-  none
-}
-
 // Returns how many marks `deliver` would restore, if the service took every copy.
 pub fn foresee(delivery: Delivery, present: Gradebook, service: Service) -> Int {
   candidates = match_marks(due_batches(delivery, present), delivery.section, service)
   var marks = copy present.marks
-  for mark in missing_copies(candidates, present.marks) { enter_if_unmarked(edit marks, mark) }
-  candidates.count(candidate => candidate.outcome(marks, has_failed: false) is :restored)
-}
-
-pub fn read_gradebook(seat: Seat, service: Service) -> Gradebook {
-  found = service.enrollment(seat) else fail error.other("the class doesn't have the student")
-  found.gradebook()
+  copying.foresee(candidates, edit marks)
+  judge(candidates, marks).count(offered => offered.saved.outcome is :restored)
 }
 
 // Those whose removal is known to have happened. `present` is none if the class couldn't be read.
@@ -142,9 +125,9 @@ fn match_marks(batches: [Batch], to: Section, service: Service) -> List<Candidat
     is_same_class = from == to.id
     old_class = if is_same_class { copy new_class } else { service.assignments(from) }
     for candidate in match_batch(batch, old_class, new_class, is_same_class) {
-      prove if candidate.target is :one(id) { is_target(id, candidate.saved, batch.departure, to) }
-
-      if taken.add(batch.departure.id_of(candidate.saved)) { candidates.push(candidate) }
+      if taken.add(MarkId { student: batch.departure.student.id, from, mark: candidate.mark }) {
+        candidates.push(candidate)
+      }
     }
   }
 
@@ -158,58 +141,32 @@ fn match_batch(
   is_same_class: Bool,
 ) -> List<Candidate> {
   claim every candidate in result {
-    candidate.from == batch.departure.from
-      and batch.marks.has(candidate.saved)
-      and if candidate.target is :one(id) {
-        fits(id, candidate.saved, batch.departure, old_class, new_class, is_same_class)
-      }
+    candidate.from == batch.departure.from and any kept in batch.marks {
+      kept.mark == candidate.mark
+        and if candidate.target is :one(id) {
+          fits(id, kept, batch.departure, old_class, new_class, is_same_class)
+        }
+    }
   }
 
   from = batch.departure.from
   saved_with = batch.departure.marks.filter_map(saved => saved.assignment)
   batch.marks.map(saved => {
-    source = saved.assignment else return Candidate { from, saved, target: :nothing }
+    SavedMark { mark, assignment, .. } = saved
+    source = assignment else return Candidate { from, mark, assignment, target: :nothing }
     target = matching.find_for_saved(source, saved_with, old_class, new_class, is_same_class)
-    Candidate { from, saved, target }
+    Candidate { from, mark, assignment, target }
   })
 }
 
-// If two are for one assignment, the service refuses the second unless it has refused the first.
-fn missing_copies(candidates: [Candidate], marks: [Mark]) -> List<Mark> {
-  claim every mark in result {
-    any candidate in candidates {
-      candidate.target == :one(mark.assignment)
-        and mark.score == candidate.saved.mark.score
-        and mark.comment == candidate.saved.mark.comment
-    }
-  }
-
-  candidates.filter_map(candidate => {
-    :one(target) = candidate.target else return none
-    if mark_for(target, marks) is not none { return none }
-    Mark { ..candidate.saved.mark, assignment: target }
-  })
-}
-
-fn judge(candidates: [Candidate], marks: [Mark], has_failed: Bool) -> List<OfferedMark> {
+fn judge(candidates: [Candidate], marks: [Mark], has_failed: Bool = false) -> List<OfferedMark> {
   claim every offered in result { is_true_to(offered, marks, candidates) }
 
+  if_missing: Outcome = if has_failed { :failed } else { :not_accepted }
   candidates.map(candidate => OfferedMark {
     from: candidate.from,
-    saved: SavedMark { ..candidate.saved, outcome: candidate.outcome(marks, has_failed) },
+    saved: candidate.judge(marks, if_there: :restored, if_missing: if_missing),
   })
-}
-
-fn Candidate.outcome(self, marks: [Mark], has_failed: Bool) -> Outcome {
-  match @target {
-    :nothing => :no_match
-    :several => :several_matches
-    :one(target) => {
-      found = mark_for(target, marks) else return if has_failed { :failed } else { :not_accepted }
-      is_the_same = found == Mark { ..@saved.mark, assignment: target }
-      if is_the_same { :restored } else { :already_marked(found) }
-    }
-  }
 }
 
 pub fn description(delivery: Delivery, restored: Int) -> Text {
@@ -281,7 +238,7 @@ spec fn are_parts_of(batches: [Batch], delivery: Delivery) -> Bool {
 spec fn is_true_to(offered: OfferedMark, marks: [Mark], candidates: [Candidate]) -> Bool {
   own = offered.saved.mark
   any candidate in candidates {
-    candidate.from == offered.from and candidate.saved.mark == own and match offered.saved.outcome {
+    candidate.from == offered.from and candidate.mark == own and match offered.saved.outcome {
       :restored => any found in marks {
         candidate.target == :one(found.assignment)
           and found.score == own.score
@@ -300,9 +257,9 @@ spec fn is_true_to(offered: OfferedMark, marks: [Mark], candidates: [Candidate])
 spec fn is_from(candidate: Candidate, batches: [Batch], to: Section) -> Bool {
   if candidate.target is :one(id) {
     any batch in batches {
-      batch.departure.from == candidate.from
-        and batch.marks.has(candidate.saved)
-        and is_target(id, candidate.saved, batch.departure, to)
+      batch.departure.from == candidate.from and any kept in batch.marks {
+        kept.mark == candidate.mark and is_target(id, kept, batch.departure, to)
+      }
     }
   }
 }

@@ -1,13 +1,11 @@
 // Makes the planned changes. Each can stop at any point, and be finished by a later run.
-import error
 import ./classroom { Enrollment, Service }
+import ./copying { Candidate }
 import ./matching
 import ./plan { Change }
 import ./removal
 import ./report { Arrival, Departure, Event, Outcome, Outdated, Record, Report, SavedMark }
-import ./school {
-  Assignment, AssignmentId, Mark, Seat, Section, Student, enter_if_unmarked, mark_for,
-}
+import ./school { Assignment, AssignmentId, Mark, Seat, Section, Student }
 
 // Saves who is about to arrive. Once a student has joined a class, no later plan mentions them, so
 // saving this afterward could leave their teacher untold.
@@ -123,20 +121,16 @@ fn drop_course(student: Student, from: Section, service: Service, edit saved: Re
 }
 
 fn leave_for(student: Student, from: Section, to: Section, service: Service, edit saved: Report) {
-  new_seat = student.seat_in(to)
   leaving = service.enrollment(student.seat_in(from)) else return
-  classes = Classes { from: service.assignments(from.id), to: service.assignments(to.id) }
-  copy_marks(leaving.marks, classes, new_seat, service)
+  candidates = match_marks(leaving.marks, from, to, service)
 
-  // Only what's read back counts, whatever the service said about each copy.
-  arrived = read_new_class(new_seat, service)
-  marks = leaving.marks.map(mark => classes.to_save(mark, arrived.marks))
+  // Any failure ends the switch here, and the student stays in both classes.
+  seat = student.seat_in(to)
+  present = copying.read_class(seat, service, "the new class")
+  copying.send(copying.missing_copies(candidates, present.marks), seat, service)
+  arrived = copying.read_class(seat, service, "the new class")
 
-  // This step keeps the proof of `make`'s claim about the record quick.
-  prove every kept in marks {
-    is_true_outcome(kept.outcome, kept.mark, classes.from, classes.to, arrived.marks)
-  }
-
+  marks = judge(candidates, arrived.marks)
   departure = Departure { student, from, to, marks, version: leaving.version }
   removal.save_and_remove(departure, leaving, service, edit saved)
 }
@@ -150,54 +144,30 @@ pub fn foresee_switch(
   edit new_marks: List<Mark>,
 ) -> Departure? {
   leaving = try service.enrollment(student.seat_in(from))
-  classes = Classes { from: service.assignments(from.id), to: service.assignments(to.id) }
-  for mark in leaving.marks {
-    :one(target) = classes.match_for(mark) else continue
-    enter_if_unmarked(edit new_marks, Mark { ..mark, assignment: target })
-  }
-
-  marks = leaving.marks.map(mark => classes.to_save(mark, new_marks))
-  Departure { student, from, to, marks, version: leaving.version }
+  candidates = match_marks(leaving.marks, from, to, service)
+  copying.foresee(candidates, edit new_marks)
+  Departure { student, from, to, marks: judge(candidates, new_marks), version: leaving.version }
 }
 
-// The assignments of a student's old class and new class.
-data Classes { from: List<Assignment>, to: List<Assignment> }
-
-fn Classes.match_for(self, mark: Mark) -> matching.Match {
-  source = assignment_of(mark, @from) else return :nothing
-  matching.find(source, @from, @to)
+fn match_marks(marks: [Mark], from: Section, to: Section, service: Service) -> List<Candidate> {
+  old_class = service.assignments(from.id)
+  new_class = service.assignments(to.id)
+  marks.map(mark => match_mark(mark, from, old_class, new_class))
 }
 
-fn Classes.to_save(self, mark: Mark, new_marks: [Mark]) -> SavedMark {
-  outcome = outcome_of(mark, self, new_marks)
-  SavedMark { mark, assignment: assignment_of(mark, @from), outcome }
+fn match_mark(
+  mark: Mark,
+  from: Section,
+  old_class: [Assignment],
+  new_class: [Assignment],
+) -> Candidate {
+  assignment = assignment_of(mark, old_class)
+  source = assignment else return Candidate { from, mark, assignment, target: :nothing }
+  Candidate { from, mark, assignment, target: matching.find(source, old_class, new_class) }
 }
 
-fn copy_marks(marks: [Mark], classes: Classes, seat: Seat, service: Service) {
-  present = read_new_class(seat, service)
-  for mark in marks {
-    :one(target) = classes.match_for(mark) else continue
-    if mark_for(target, present.marks) is none {
-      service.offer_mark(seat, Mark { ..mark, assignment: target })
-    }
-  }
-}
-
-fn read_new_class(seat: Seat, service: Service) -> Enrollment {
-  service.enrollment(seat) else fail error.other("the new class doesn't have the student")
-}
-
-fn outcome_of(mark: Mark, classes: Classes, new_marks: [Mark]) -> Outcome {
-  claim is_true_outcome(result, mark, classes.from, classes.to, new_marks)
-
-  match classes.match_for(mark) {
-    :nothing => :no_match
-    :several => :several_matches
-    :one(target) => {
-      found = mark_for(target, new_marks) else return :not_accepted
-      if found == Mark { ..mark, assignment: target } { :copied } else { :already_marked(found) }
-    }
-  }
+fn judge(candidates: [Candidate], marks: [Mark]) -> List<SavedMark> {
+  candidates.map(candidate => candidate.judge(marks, if_there: :copied, if_missing: :not_accepted))
 }
 
 fn assignment_of(mark: Mark, assignments: [Assignment]) -> Assignment? {

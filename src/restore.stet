@@ -78,16 +78,9 @@ fn attempt(delivery: Delivery, service: Service, edit saved: Report) -> Attempt 
 fn all_failed(batches: [Batch], take failure: error.Error) -> Attempt {
   claim are_all_failed(result.marks)
 
-  var marks = List<OfferedMark>(), taken = Set<MarkId>()
-  for batch in batches {
-    for saved in batch.marks {
-      if not taken.add(batch.departure.id_of(saved)) { continue }
-      marks.push(OfferedMark {
-        from: batch.departure.from,
-        saved: SavedMark { ..saved, outcome: :failed },
-      })
-    }
-  }
+  marks = batches.flat_map(batch => batch.marks.map(saved => {
+    OfferedMark { from: batch.departure.from, saved: SavedMark { ..saved, outcome: :failed } }
+  }))
 
   Attempt { marks, failure }
 }
@@ -100,12 +93,22 @@ pub fn foresee(delivery: Delivery, present: Gradebook, service: Service) -> Int 
   judge(candidates, marks).count(offered => offered.saved.outcome is :restored)
 }
 
-// Those whose removal is known to have happened. `present` is none if the class couldn't be read.
+// Those whose removal is known to have happened, each without the marks that an earlier one has.
+// `present` is none if the class couldn't be read.
 fn due_batches(delivery: Delivery, present: Gradebook?) -> List<Batch> {
-  delivery.batches.filter(batch => {
-    batch.departure.from.id != delivery.section.id
+  claim are_parts_of(result, delivery)
+
+  var due = List<Batch>(), taken = Set<MarkId>()
+  for batch in delivery.batches {
+    is_due = batch.departure.from.id != delivery.section.id
       or present is some(gradebook) and batch.absence.has_come_back(gradebook)
-  })
+    if not is_due { continue }
+
+    marks = batch.marks.filter(saved => taken.add(batch.departure.id_of(saved)))
+    due.push(Batch { ..batch, marks })
+  }
+
+  due
 }
 
 // They're in the order in which to offer them.
@@ -117,18 +120,14 @@ fn match_marks(batches: [Batch], to: Section, service: Service) -> List<Candidat
   if batches.is_empty() { return [] }
 
   new_class = service.assignments(to.id)
-  var candidates = List<Candidate>(), taken = Set<MarkId>()
+  var candidates = List<Candidate>()
   for batch in batches {
     invariant every candidate in candidates { is_from(candidate, batches, to) }
 
     from = batch.departure.from.id
     is_same_class = from == to.id
     old_class = if is_same_class { copy new_class } else { service.assignments(from) }
-    for candidate in match_batch(batch, old_class, new_class, is_same_class) {
-      if taken.add(MarkId { student: batch.departure.student.id, from, mark: candidate.mark }) {
-        candidates.push(candidate)
-      }
-    }
+    candidates.append(match_batch(batch, old_class, new_class, is_same_class))
   }
 
   candidates

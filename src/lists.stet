@@ -2,7 +2,7 @@
 import printf
 import time
 import ./report { Arrival, Departure, MarkId, Offer, OfferedMark, Outcome, Record, SavedMark }
-import ./school { Mark, Seat, Section, SectionId, StudentId }
+import ./school { Mark, Seat, Section, SectionId, Student, StudentId }
 
 pub data TeacherList { file_name: Text, text: Text }
 
@@ -21,6 +21,14 @@ table Heading | title: Str {
 type Topic = arrival(StudentId) | mark(MarkId) | restored(MarkId)
 
 data Line { heading: Heading, at: Moment, text: Text, place: Int }
+
+// What one record says of one mark. With no heading, the mark has been copied and needs no line.
+data Mention { student: read Student, from: read Section, saved: read SavedMark, heading: Heading? }
+
+fn Mention.topic(self) -> Topic {
+  id = MarkId { student: @student.id, from: @from.id, mark: @saved.mark }
+  if @heading is some(:restored) { :restored(id) } else { :mark(id) }
+}
 
 // What a teacher is told about one section. The lines' order is in their places and not in the map,
 // so that one can be removed without moving all the others.
@@ -76,10 +84,11 @@ fn gather(records: [Record], seats: Set<Seat>, restorations: Restorations) -> Pa
         pages.add_arrival(arrival, record.at, seats)
       }
       :departure(departure) => {
-        heading = heading_for(departure, is_standing_drop: drops.has(done))
-        pages.add_departure(departure, record.at, heading, done, restorations)
+        mentions = departure_mentions(departure, heading_for(departure, drops.has(done)))
+        pages.add_marks(departure.to else departure.from, mentions, record.at, done, restorations)
       }
-      :offer(offer) => pages.add_offer(offer, record.at, done, restorations)
+      :offer(offer) =>
+        pages.add_marks(offer.to, offer_mentions(offer), record.at, done, restorations)
       :came_back(_) | :outdated(_) => {}
     }
   }
@@ -136,6 +145,24 @@ fn standing_drops(records: [Record], seats: Set<Seat>) -> Set<Int> {
 fn heading_for(departure: Departure, is_standing_drop: Bool) -> Heading {
   if departure.to is not none { return :not_copied }
   if is_standing_drop { :dropped } else { :not_dropped }
+}
+
+fn departure_mentions(departure: Departure, heading: Heading) -> List<Mention> {
+  departure.marks.map(saved => Mention {
+    student: departure.student,
+    from: departure.from,
+    saved,
+    heading: if saved.outcome is :copied { none } else { heading },
+  })
+}
+
+fn offer_mentions(offer: Offer) -> List<Mention> {
+  offer.marks.map(offered => Mention {
+    student: offer.student,
+    from: offered.from,
+    saved: offered.saved,
+    heading: if offered.saved.outcome is :restored { :restored } else { :not_copied },
+  })
 }
 
 fn Pages.lists(self) -> List<TeacherList> {
@@ -221,70 +248,37 @@ fn Pages.add_arrival(edit self, arrival: Arrival, at: Moment, seats: Set<Seat>) 
   page.put(:arrival(arrival.student.id), :arrivals, at, text)
 }
 
-fn Pages.add_departure(
+// `position` is that of the record that has the mentions.
+fn Pages.add_marks(
   edit self,
-  departure: Departure,
+  class: Section,
+  mentions: [Mention],
   at: Moment,
-  heading: Heading,
   position: Int,
   restorations: Restorations,
 ) {
-  claim @has_added(old self, departure, departure.marks, position, restorations)
+  claim @has_added(old self, class, mentions, position, restorations)
 
-  _ = @page(departure.to else departure.from)  // It's made even if there are no marks.
-  for done, saved in departure.marks {
-    invariant @has_added(old self, departure, departure.marks[..done], position, restorations)
+  _ = @page(class)  // It's made even if it gets no line, so that its list is rewritten.
+  for done, mention in mentions {
+    invariant @has_added(old self, class, mentions[..done], position, restorations)
 
-    if is_restored_after(position, departure.id_of(saved), restorations) { continue }
-    @add_mark(departure, saved, at, heading)
+    topic = mention.topic()
+    if topic is :mark(id) and is_restored_after(position, id, restorations) { continue }
+    @add_mark(class, topic, mention, at)
   }
 }
 
-fn Pages.add_mark(edit self, departure: Departure, saved: SavedMark, at: Moment, heading: Heading) {
-  spec own = mark_spot(departure, saved)
-  claim if saved.outcome is :copied {
-    @line_at(own) is none
-  } else {
-    @line_at(own) is some(line) and line.text == mark_text(departure, saved)
-  }
-
+fn Pages.add_mark(edit self, class: Section, topic: Topic, mention: Mention, at: Moment) {
+  spec own = Spot { teacher: class.teacher.id, section: class.id, topic }
+  claim is_line_for(@line_at(own), mention)
   claim every spot: Spot { spot == own or @line_at(spot) == (old self).line_at(spot) }
 
-  edit page = @page(departure.to else departure.from)
-  topic = Topic.mark(departure.id_of(saved))
-  if saved.outcome is not :copied {
-    page.put(topic, heading, at, mark_text(departure, saved))
+  edit page = @page(class)
+  if mention.heading is some(heading) {
+    page.put(topic, heading, at, mark_text(mention.student, mention.from, mention.saved))
   } else {
     page.lines.swap_remove(topic)  // It may have been listed before it was copied.
-  }
-}
-
-fn Pages.add_offer(edit self, offer: Offer, at: Moment, position: Int, restorations: Restorations) {
-  claim @has_added_offer(old self, offer, offer.marks, position, restorations)
-
-  _ = @page(offer.to)  // It's made even if every mark has been restored since.
-  for done, offered in offer.marks {
-    invariant @has_added_offer(old self, offer, offer.marks[..done], position, restorations)
-
-    if offered.saved.outcome is :restored
-        or not is_restored_after(position, offer.id_of(offered), restorations) {
-      @add_offered_mark(offer, offered, at)
-    }
-  }
-}
-
-fn Pages.add_offered_mark(edit self, offer: Offer, offered: OfferedMark, at: Moment) {
-  spec own = offer_spot(offer, offered)
-  claim @line_at(own) is some(line) and line.text == offer_text(offer, offered)
-  claim every spot: Spot { spot == own or @line_at(spot) == (old self).line_at(spot) }
-
-  edit page = @page(offer.to)
-  id = offer.id_of(offered)
-  text = offer_text(offer, offered)
-  if offered.saved.outcome is :restored {
-    page.put(:restored(id), :restored, at, text)
-  } else {
-    page.put(:mark(id), :not_copied, at, text)
   }
 }
 
@@ -293,15 +287,11 @@ fn arrival_text(arrival: Arrival) -> Text {
   arrival.student.label() + origin
 }
 
-fn mark_text(departure: Departure, saved: SavedMark) -> Text {
-  about = "{departure.student.label()}, {describe(saved)}"
+fn mark_text(student: Student, from: Section, saved: SavedMark) -> Text {
+  // A dropped mark is on the page of the class that it's from.
+  origin = if saved.outcome is :dropped { "" } else { ", from {from.label()}" }
+  about = "{student.label()}, {describe(saved)}{origin}"
   reason = why_not_copied(saved.outcome) else return about
-  "{about}, from {departure.from.label()}. {reason}"
-}
-
-fn offer_text(offer: Offer, offered: OfferedMark) -> Text {
-  about = "{offer.student.label()}, {describe(offered.saved)}, from {offered.from.label()}"
-  reason = why_not_copied(offered.saved.outcome) else return about
   "{about}. {reason}"
 }
 
@@ -445,13 +435,14 @@ spec fn says_not_copied(departure: Departure, marks: [SavedMark], spot: Spot, te
   any saved in marks {
     saved.outcome is not :copied
       and mark_spot(departure, saved) == spot
-      and text == mark_text(departure, saved)
+      and text == mark_text(departure.student, departure.from, saved)
   }
 }
 
 spec fn says_offered(offer: Offer, marks: [OfferedMark], spot: Spot, text: Str) -> Bool {
   any offered in marks {
-    offer_spot(offer, offered) == spot and text == offer_text(offer, offered)
+    offer_spot(offer, offered) == spot
+      and text == mark_text(offer.student, offered.from, offered.saved)
   }
 }
 
@@ -536,43 +527,37 @@ spec fn Pages.comes_from(self, records: [Record]) -> Bool {
   }
 }
 
+spec fn mention_spot(class: Section, mention: Mention) -> Spot {
+  Spot { teacher: class.teacher.id, section: class.id, topic: mention.topic() }
+}
+
+spec fn is_line_for(found: Line?, mention: Mention) -> Bool {
+  if mention.heading is none {
+    found is none
+  } else {
+    found is some(line) and line.text == mark_text(mention.student, mention.from, mention.saved)
+  }
+}
+
 spec fn Pages.has_added(
   self,
   earlier: Pages,
-  departure: Departure,
-  marks: [SavedMark],
+  class: Section,
+  mentions: [Mention],
   position: Int,
   restorations: Restorations,
 ) -> Bool {
-  every saved in marks {
-    @line_at(mark_spot(departure, saved)) is not none
-      or says_copied(departure, marks, mark_spot(departure, saved))
-      or is_left_out(mark_spot(departure, saved), position, restorations)
+  every mention in mentions {
+    is_left_out(mention_spot(class, mention), position, restorations)
+      or @shows_one_of(mentions, class, mention_spot(class, mention))
   }
     and every spot: Spot {
-      @line_at(spot) == earlier.line_at(spot)
-        or if @line_at(spot) is some(line) {
-          says_not_copied(departure, marks, spot, line.text)
-        } else {
-          says_copied(departure, marks, spot)
-        }
+      @line_at(spot) == earlier.line_at(spot) or @shows_one_of(mentions, class, spot)
     }
 }
 
-spec fn Pages.has_added_offer(
-  self,
-  earlier: Pages,
-  offer: Offer,
-  marks: [OfferedMark],
-  position: Int,
-  restorations: Restorations,
-) -> Bool {
-  every offered in marks {
-    @line_at(offer_spot(offer, offered)) is not none
-      or is_left_out(offer_spot(offer, offered), position, restorations)
+spec fn Pages.shows_one_of(self, mentions: [Mention], class: Section, spot: Spot) -> Bool {
+  any mention in mentions {
+    mention_spot(class, mention) == spot and is_line_for(@line_at(spot), mention)
   }
-    and every spot: Spot {
-      @line_at(spot) == earlier.line_at(spot)
-        or @line_at(spot) is some(line) and says_offered(offer, marks, spot, line.text)
-    }
 }

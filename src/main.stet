@@ -5,12 +5,15 @@
 import cli
 import error
 import io
-import printf
 import web
 import ./classroom { Service }
 import ./export { Row }
 import ./forecast
 import ./lists
+import ./messages {
+  exit_cannot_start, exit_unfinished, say, too_many_drops, warn, warn_of_exceptions, was_reported,
+}
+import ./options { Command, DropLimit, Options, usual_max_drops }
 import ./plan { Change, Plan }
 import ./report { Record, Report }
 import ./restore
@@ -20,38 +23,8 @@ import ./transfer
 import ./waiting_marks { Delivery, Notices }
 import ./late_removals
 
-// Applies a district's schedule changes to its online classrooms.
-data Options { command: Command }
-
-type Command =
-  | plan(export: cli.File, Preview)  // show what would change, and change nothing
-  | apply(export: cli.File, Apply)   // make the changes
-
-data Preview {
-  report: cli.File?,   // also show who would get the marks that are saved there
-  skip_unknown: Bool,  // skip rows whose student or section the service doesn't know
-}
-
-data Apply {
-  report: cli.File,  // for saved marks and teachers' lists; use the same folder all term
-  max_drops: DropLimit = usual_max_drops,  // refuse a plan with more drops than this
-  skip_unknown: Bool,  // skip rows whose student or section the service doesn't know
-}
-
-type DropLimit = Int where it >= 0, "must be a whole number from 0 up"
-
-// An export that was cut short looks like a great many drops.
-const usual_max_drops = 25
-
-Options is cli.Cli { command as "COMMAND" }
-Preview is cli.Cli { report as "--report FOLDER" }
-Apply is cli.Cli { report as "--report FOLDER", max_drops as "--max-drops N" }
-
 // The run ended before it changed anything.
 type CannotStart { message: Text }
-
-const exit_unfinished: u8 = 1
-const exit_cannot_start: u8 = 2
 
 // Only transfer.make and restore.deliver change the classrooms, so their claims cover the whole
 // program.
@@ -149,15 +122,6 @@ claim never uses files except [
   Report.save_list,
 ]
 
-// Names and ids are other people's text, so they mustn't control the terminal.
-fn say(line: Str) { Console.print(printf.replace_control_chars(line)) }
-
-fn warn(line: Str) {
-  claim io.print_error called
-
-  io.print_error("roster-transfer: {printf.replace_control_chars(line)}")
-}
-
 fn start(export_file: Path) -> (Service, List<Row>) {
   claim before export.parse(contents) {
     any io.read(path, _) returned bytes {
@@ -187,39 +151,6 @@ fn compare(service: Service, rows: [Row], may_skip: Bool) -> (District, Plan) {
 
   warn_of_exceptions(planned, district)
   (district, planned)
-}
-
-fn warn_of_exceptions(planned: Plan, district: District) {
-  claim every row in planned.skipped { was_reported(row) }
-
-  for row in planned.skipped { warn(plan.skip_warning(row, district)) }
-
-  for seat in planned.put_off {
-    warn(
-      "{district.students[seat.student].label()} stays in {district.sections[seat.section].label()} "
-        + "for now: they may be switching to a section that the service doesn't know"
-    )
-  }
-
-  for section in planned.unmentioned {
-    warn("section {section} isn't in the export, so nobody is dropped from it")
-  }
-
-  for unclear in planned.unclear {
-    warn(
-      "{unclear.student.label()} can't be moved: the export has them in more than one section of "
-        + unclear.course
-    )
-  }
-}
-
-// Returns none if the plan is within the limit, and otherwise what to tell the user.
-fn too_many_drops(planned: Plan, limit: DropLimit) -> Text? {
-  drops = planned.changes.count(change => change.action is :drop(_))
-  if drops <= limit { return none }
-  noun = if drops == 1 { "drop" } else { "drops" }
-  "the export calls for {drops} {noun}, and the limit is {limit}. "
-    + "If it's complete, apply it with --max-drops {drops}"
 }
 
 fn preview(export_file: Path, folder: Path?, may_skip: Bool) -> u8 {
@@ -456,10 +387,6 @@ spec fn is_known_to_service(seat: Seat) -> Bool {
   any Service.district returned district {
     district.students.has(seat.student) and district.sections.has(seat.section)
   }
-}
-
-spec fn was_reported(row: Row) -> Bool {
-  any plan.skip_warning(skipped, _) returned warning { skipped == row and warn(warning) called }
 }
 
 spec fn has_nothing_to_wait_for() -> Bool {

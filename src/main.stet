@@ -233,37 +233,9 @@ fn apply(export_file: Path, folder: Path, max_drops: DropLimit, may_skip: Bool) 
     fail CannotStart { message: "can't write to the report folder: {e}" }
   }
 
-  absences = waiting_marks.open_absences(saved.records)
-  spec first_seats = first_read.seats
-  var district = first_read, made = 0, is_service_up = true
-  for at, change in planned.changes {
-    invariant made <= at and if made == at { were_all_made(planned.changes[..at]) }
-    invariant has_every_record(saved.records)
-    invariant every seat in first_seats { district.seats.has(seat) or was_taken_out(seat) }
-    invariant every Service.enroll(_, seat) returned _ {
-      district.seats.has(seat) and any other in planned.changes { other.enters(seat) }
-    }
-
-    {
-      returns.record_before(change, absences, service, edit saved)
-      transfer.make(change, service, edit saved, edit district.seats)
-    } catch e {
-      reason = match e {
-        error.Error(from_service) => from_service.operator_message()
-        io.Error(from_disk) => "can't save the marks: {from_disk}"
-      }
-
-      warn("not finished: {change.description()}: {reason}")
-      if service.is_available() { continue }
-      warn("the service isn't available, so the other changes are left for the next run")
-      is_service_up = false
-      break
-    }
-
-    say(change.description())
-    made += 1
-  }
-
+  var district = first_read
+  Progress { made, is_service_up } =
+    make_changes(planned.changes, service, edit saved, edit district.seats)
   are_marks_offered = is_service_up
     and offer_saved_marks(waiting_marks.find(saved.records, rows, district), service, edit saved)
 
@@ -271,6 +243,49 @@ fn apply(export_file: Path, folder: Path, max_drops: DropLimit, may_skip: Bool) 
   are_lists_saved = save_lists(saved, district.seats)
   are_changes_made = made == planned.changes.size and planned.is_complete()
   if are_changes_made and are_marks_offered and are_lists_saved { 0 } else { exit_unfinished }
+}
+
+data Progress { made: Int, is_service_up: Bool }
+
+// Keeps `seats` up to date.
+fn make_changes(
+  changes: [Change],
+  service: Service,
+  edit saved: Report,
+  edit seats: Set<Seat>,
+) -> Progress {
+  claim if result.made == changes.size { were_all_made(changes) }
+  claim transfer.keeps_records(old saved.records, saved.records)
+  claim every seat in old seats { seats.has(seat) or was_taken_out(seat) }
+  claim every Service.enroll(_, seat) returned _ { seats.has(seat) }
+
+  absences = waiting_marks.open_absences(saved.records)
+  var made = 0
+  for at, change in changes {
+    invariant made <= at and if made == at { were_all_made(changes[..at]) }
+    invariant transfer.keeps_records(old saved.records, saved.records)
+    invariant every seat in old seats { seats.has(seat) or was_taken_out(seat) }
+    invariant every Service.enroll(_, seat) returned _ {
+      seats.has(seat) and any other in changes { other.enters(seat) }
+    }
+
+    description = change.description()
+    ending = attempt(:changes, description, service, () => {
+      returns.record_before(change, absences, service, edit saved)
+      transfer.make(change, service, edit saved, edit seats)
+    })
+
+    match ending {
+      :done => {
+        say(description)
+        made += 1
+      }
+      :failed => {}
+      :service_down => return Progress { made, is_service_up: false }
+    }
+  }
+
+  Progress { made, is_service_up: true }
 }
 
 // Returns whether every one was offered, and what became of it was saved.
@@ -281,28 +296,51 @@ fn offer_saved_marks(deliveries: [Delivery], service: Service, edit saved: Repor
   notices = Notices(saved.records)
   var are_all_offered = true
   for delivery in deliveries {
-    var reason: Text? = none
-    {
+    whose = "{delivery.student.label()} in {delivery.section.label()}"
+    ending = attempt(:saved_marks, "the saved marks of {whose}", service, () => {
       delivered = restore.deliver(delivery, notices, service, edit saved)
       if delivered.restored > 0 { say(restore.description(delivery, delivered.restored)) }
       if delivered.failure is some(e) { fail e }
-    } catch e {
-      reason = match e {
-        error.Error(from_service) => from_service.operator_message()
-        io.Error(from_disk) => "can't write to the report folder: {from_disk}"
-      }
-    }
+    })
 
-    why = reason else continue
-    who = "{delivery.student.label()} in {delivery.section.label()}"
-    warn("not finished: the saved marks of {who}: {why}")
-    are_all_offered = false
-    if service.is_available() { continue }
-    warn("the service isn't available, so the other saved marks are left for the next run")
-    break
+    match ending {
+      :done => {}
+      :failed => are_all_offered = false
+      :service_down => return false
+    }
   }
 
   are_all_offered
+}
+
+table Stage   | noun: Str     | disk_trouble: Str {
+  changes     | "changes"     | "can't save the marks"
+  saved_marks | "saved marks" | "can't write to the report folder"
+}
+
+type Ending = done | failed | service_down
+
+// Does one student's part of a stage. If that fails, it says why, and finds out whether the others
+// are worth trying.
+fn attempt(
+  stage: Stage,
+  what: Str,
+  service: Service,
+  work: fn() fails error.Error | io.Error,
+) -> Ending {
+  work() catch e {
+    reason = match e {
+      error.Error(from_service) => from_service.operator_message()
+      io.Error(from_disk) => "{stage.disk_trouble}: {from_disk}"
+    }
+
+    warn("not finished: {what}: {reason}")
+    if service.is_available() { return :failed }
+    warn("the service isn't available, so the other {stage.noun} are left for the next run")
+    return :service_down
+  }
+
+  :done
 }
 
 // Returns whether every teacher's list was saved.

@@ -214,3 +214,11 @@ spec fn has_been_read(folder: Path, name: Str, records: [Record]) -> Bool {
       and records.has(record)
   }
 }
+
+// `records` has the earlier ones, and every one that has been saved since.
+pub spec fn keeps_records(earlier: [Record], records: [Record]) -> Bool {
+  earlier.is_prefix_of(records)
+    and every Report.save(_, event) returned _ {
+      any record in records { record.event == event }
+    }
+}

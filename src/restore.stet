@@ -7,7 +7,6 @@ import ./matching
 import ./report { Departure, MarkId, Offer, OfferedMark, Outcome, Report, SavedMark }
 import ./returns
 import ./school { Assignment, AssignmentId, Gradebook, Mark, Seat, Section }
-import ./transfer
 import ./waiting_marks { Batch, Delivery, Notices }
 
 // How many marks were recorded as restored, and the failure of the service that cut that short.
@@ -39,7 +38,7 @@ pub fn deliver(
         and (are_all_failed(offer.marks) or were_read_back(offer.marks, delivery))
   }
 
-  claim transfer.keeps_records(old saved.records, saved.records)
+  claim report.keeps_records(old saved.records, saved.records)
 
   Attempt { marks, failure } = attempt(delivery, service, edit saved)
 

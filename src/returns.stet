@@ -7,7 +7,6 @@ import ./classroom { Service }
 import ./plan { Change }
 import ./report { Event, Record, Report }
 import ./school { Gradebook, Seat, Section, Student }
-import ./transfer
 
 // A departure, and what the later records say of that student and section.
 pub data Absence {
@@ -111,7 +110,7 @@ pub fn record_before(change: Change, open: OpenAbsences, service: Service, edit 
       and Service.enrollment(seat: seat) returned some(_)
   }
 
-  claim transfer.keeps_records(old saved.records, saved.records)
+  claim report.keeps_records(old saved.records, saved.records)
 
   (absence, present) = open.look_before(change, service) else return
   record_if_back(absence, present, edit saved)

@@ -14,7 +14,7 @@ pub fn announce(changes: [Change], edit saved: Report) {
     every change in changes { was_announced(change) }
   }
 
-  claim keeps_records(old saved.records, saved.records)
+  claim report.keeps_records(old saved.records, saved.records)
 
   arrivals = changes.filter_map(change => match change.action {
     :join(section) => some(Arrival { student: change.student, section, from: none })
@@ -83,7 +83,7 @@ pub fn make(change: Change, service: Service, edit saved: Report, edit seats: Se
   }
 
   // What the teachers' lists are made from stays complete, even if it only gets partway.
-  claim keeps_records(old saved.records, saved.records)
+  claim report.keeps_records(old saved.records, saved.records)
   claim every seat in old seats { seats.has(seat) or succeeds and change.leaves(seat) }
   claim every Service.enroll(_, seat) returned _ {
     change.enters(seat) and (seats.has(seat) or change.leaves(seat))
@@ -201,14 +201,6 @@ spec fn was_announced(change: Change) -> Bool {
     }
     :drop(_) => true
   }
-}
-
-// `records` has the earlier ones, and every one that has been saved since.
-pub spec fn keeps_records(earlier: [Record], records: [Record]) -> Bool {
-  earlier.is_prefix_of(records)
-    and every Report.save(_, event) returned _ {
-      any record in records { record.event == event }
-    }
 }
 
 spec fn was_enrolled(student: Student, section: Section) -> Bool {

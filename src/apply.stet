@@ -71,6 +71,10 @@ fn accept(
   max_drops: DropLimit,
   may_skip: Bool,
 ) -> (Service, List<Row>, District, Plan) {
+  claim if succeeds {
+    result.2.is_filed_by_id() and never_undo_each_other(result.3.changes)
+  }
+
   (service, rows) = start(export_file)
   pending = late_removals.find(records, rows, service, Clock.now()) catch e { fail unreadable(e) }
   (district, planned) = compare(service, rows, may_skip)
@@ -92,6 +96,7 @@ fn make_changes(
   edit saved: Report,
   edit seats: Set<Seat>,
 ) -> Progress {
+  proved require never_undo_each_other(changes)
   claim if result.made == changes.size { were_all_made(changes) }
   claim report.keeps_records(old saved.records, saved.records)
   claim every seat in old seats { seats.has(seat) or was_taken_out(seat) }
@@ -209,6 +214,14 @@ spec fn has_nothing_to_wait_for() -> Bool {
       and is_the_export(rows)
       and Clock.now returned now
       and any report.open returned opened { opened.records == records }
+  }
+}
+
+spec fn never_undo_each_other(changes: [Change]) -> Bool {
+  every first in changes {
+    every second in changes {
+      every seat: Seat { not (first.enters(seat) and second.leaves(seat)) }
+    }
   }
 }
 

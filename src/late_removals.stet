@@ -24,9 +24,16 @@ pub fn find(records: [Record], rows: [Row], service: Service, now: Moment) -> Li
   listed = Set.of(rows.filter_map(row => Seat { student: try row.student, section: row.section }))
 
   // Older records are of no use here, and a term's arrivals are many.
-  recent = returns.absences(records, after: now - length)
+  recent = returns.absences_among(records, at => at + length > now)
   var waits = Map<Seat, Wait>()
   for _, absence in recent {
+    // Until a wait is found, every departure that has been looked at is harmless.
+    invariant if waits.is_empty() {
+      every position, record in records {
+        if recent.has(position) and not _rest.has(position) { is_harmless(record, rows, now) }
+      }
+    }
+
     seat = absence.seat()
     if not listed.has(seat) or waits.has(seat) { continue }
     present = service.enrollment(seat) else continue

@@ -99,15 +99,27 @@ fn due_batches(delivery: Delivery, present: Gradebook?) -> List<Batch> {
 
   var due = List<Batch>(), taken = Set<MarkId>()
   for batch in delivery.batches {
+    invariant are_parts_of(due, delivery)
+
     is_due = batch.departure.from.id != delivery.section.id
       or present is some(gradebook) and batch.absence.has_come_back(gradebook)
     if not is_due { continue }
 
-    marks = batch.marks.filter(saved => taken.add(batch.departure.id_of(saved)))
-    due.push(Batch { ..batch, marks })
+    due.push(Batch { ..batch, marks: marks_not_taken(batch, edit taken) })
   }
 
   due
+}
+
+fn marks_not_taken(batch: Batch, edit taken: Set<MarkId>) -> List<SavedMark> {
+  claim every kept in result { batch.marks.has(kept) }
+
+  var marks = List<SavedMark>()
+  for saved in batch.marks {
+    if taken.add(batch.departure.id_of(saved)) { marks.push(saved) }
+  }
+
+  marks
 }
 
 // They're in the order in which to offer them.

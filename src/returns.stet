@@ -28,16 +28,18 @@ pub fn Absence.has_come_back(self, present: Gradebook) -> Bool {
   @has_later_arrival or @version is not none and present.marks.is_empty()
 }
 
-// Returns one for each departure, latest first, by the position of its record. With `after`, only
-// the records that are dated after that time count.
-pub fn absences(records: [Record], after: Moment? = none) -> Map<Int, Absence> {
+// Returns one for each departure, latest first, by the position of its record.
+pub fn absences(records: [Record]) -> Map<Int, Absence> { absences_among(records, _ => true) }
+
+// The same, as if there were only the records whose time `counts`.
+pub fn absences_among(records: [Record], counts: pure fn(Moment) -> Bool) -> Map<Int, Absence> {
   claim every position, record in records {
-    if after is not some(start) or record.at > start { stands_for(result.get(position), record) }
+    if counts(record.at) { stands_for(result.get(position), record) }
   }
 
   var found = Map<Int, Absence>(), later_arrivals = Set<Seat>(), later_departures = Set<Seat>()
   for position, record in reverse records {
-    if after is some(start) and record.at <= start { continue }
+    if not counts(record.at) { continue }
 
     for seat in seats_entered(record.event) {
       _ = later_departures.swap_remove(seat)

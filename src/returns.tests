@@ -32,7 +32,7 @@ test "an arrival that's dated too early doesn't count, even if it was saved late
     Record { at: Moment.epoch(), event: arrives("ann", section("alg-1")) },
   ]
   expect absences(records)[0].has_later_arrival
-  expect not absences(records, after: Moment.epoch())[0].has_later_arrival
+  expect not absences_among(records, at => at > Moment.epoch())[0].has_later_arrival
 }
 
 test "the open absence is the latest with a version, until the student is known to be back" {

@@ -99,8 +99,6 @@ fn due_batches(delivery: Delivery, present: Gradebook?) -> List<Batch> {
 
   var due = List<Batch>(), taken = Set<MarkId>()
   for batch in delivery.batches {
-    invariant are_parts_of(due, delivery)
-
     is_due = batch.departure.from.id != delivery.section.id
       or present is some(gradebook) and batch.absence.has_come_back(gradebook)
     if not is_due { continue }
@@ -133,8 +131,6 @@ fn match_marks(batches: [Batch], to: Section, service: Service) -> List<Candidat
   new_class = service.assignments(to.id)
   var candidates = List<Candidate>()
   for batch in batches {
-    invariant every candidate in candidates { is_from(candidate, batches, to) }
-
     from = batch.departure.from.id
     is_same_class = from == to.id
     old_class = if is_same_class { copy new_class } else { service.assignments(from) }

@@ -143,6 +143,8 @@ pub fn foresee_switch(
   service: Service,
   edit new_marks: List<Mark>,
 ) -> Departure? {
+  claim if succeeds and result is some(departure) { has_true_outcomes(departure, to, new_marks) }
+
   leaving = try service.enrollment(student.seat_in(from))
   candidates = match_marks(leaving.marks, from, to, service)
   copying.foresee(candidates, edit new_marks)
@@ -236,13 +238,17 @@ spec fn copies_a_mark_of(student: Student, from: Section, to: Section, offered: 
 spec fn was_read_back(departure: Departure, to: Section) -> Bool {
   last Service.enrollment(_, seat) returned some(arrived)
     and seat == Seat { student: departure.student.id, section: to.id }
-    and any Service.assignments(_, old_id) returned old_class {
-      any Service.assignments(_, new_id) returned new_class {
-        old_id == departure.from.id and new_id == to.id and every kept in departure.marks {
-          is_true_outcome(kept.outcome, kept.mark, old_class, new_class, arrived.marks)
-        }
+    and has_true_outcomes(departure, to, arrived.marks)
+}
+
+spec fn has_true_outcomes(departure: Departure, to: Section, new_marks: [Mark]) -> Bool {
+  any Service.assignments(_, old_id) returned old_class {
+    any Service.assignments(_, new_id) returned new_class {
+      old_id == departure.from.id and new_id == to.id and every kept in departure.marks {
+        is_true_outcome(kept.outcome, kept.mark, old_class, new_class, new_marks)
       }
     }
+  }
 }
 
 spec fn is_true_outcome(

@@ -70,13 +70,13 @@ fn seats_entered(event: Event) -> List<Seat> {
 }
 
 // ## Returns by hand
-// Only an empty gradebook shows a return by hand, so a run has to record it before hiding it. It
-// can do that in two ways:
-// - By removing the student again. The new departure would pass for another try at the last one,
-//   whose marks would then no longer wait. Looking costs a request, so a run only looks if marks
-//   are waiting from that class.
-// - By entering saved marks, from any class. The student would then pass for one who never left,
-//   and cause a wait. The class has just been read, so a run always looks.
+// Only an empty gradebook shows a return by hand, so a run has to record one before it does either
+// of the two things that would hide it:
+// - Removing the student again. The new departure would pass for another try at the last one, whose
+//   marks would then no longer wait. Looking costs a request, so a run only looks if marks are
+//   waiting from that class.
+// - Entering saved marks, from any class. The student would then pass for one who never left, and
+//   cause a wait. The class has just been read, so a run always looks.
 
 // For each seat, the latest absence that a return by hand could have ended.
 pub type OpenAbsences { by_seat: Map<Seat, Absence> }
@@ -96,7 +96,7 @@ pub fn OpenAbsences.new(take latest_first: List<Absence>) -> OpenAbsences {
 
 pub fn OpenAbsences.get(self, seat: Seat) -> Absence? { @by_seat.get(seat) }
 
-// If the change ends a stay that may have begun with a return by hand, this reads that class.
+// Reads the class that the change takes the student out of, if they have an open absence from it.
 pub fn OpenAbsences.look_before(self, change: Change, service: Service) -> (Absence, Gradebook)? {
   :switch(from, _) | :drop(from) = change.action else return none
   absence = try @get(change.student.seat_in(from))

@@ -53,7 +53,7 @@ pub fn find(records: [Record], rows: [Row], district: District) -> List<Delivery
   deliveries.values().reversed()
 }
 
-// Only those that have left marks waiting.
+// Those to look into before a change, which are only the ones that have left marks waiting.
 pub fn open_absences(records: [Record]) -> OpenAbsences {
   OpenAbsences(batches(records, returns.absences(records)).map(batch => batch.absence))
 }

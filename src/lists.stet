@@ -288,11 +288,12 @@ fn arrival_text(arrival: Arrival) -> Text {
 }
 
 fn mark_text(student: Student, from: Section, saved: SavedMark) -> Text {
+  var text = "{student.label()}, {describe(saved)}"
+
   // A dropped mark is on the page of the class that it's from.
-  origin = if saved.outcome is :dropped { "" } else { ", from {from.label()}" }
-  about = "{student.label()}, {describe(saved)}{origin}"
-  reason = why_not_copied(saved.outcome) else return about
-  "{about}. {reason}"
+  if saved.outcome is not :dropped { text.add(", from {from.label()}") }
+  if why_not_copied(saved.outcome) is some(reason) { text.add(". {reason}") }
+  text
 }
 
 fn describe(saved: SavedMark) -> Text {

@@ -47,13 +47,14 @@ pub fn absences_among(records: [Record], counts: pure fn(Moment) -> Bool) -> Map
     }
 
     :departure(departure) = record.event else continue
+    seat = departure.seat()
     found[position] = Absence {
       student: departure.student,
       section: departure.from,
       at: record.at,
       version: departure.version,
-      has_later_arrival: later_arrivals.has(departure.seat()),
-      is_superseded: not later_departures.add(departure.seat()),
+      has_later_arrival: later_arrivals.has(seat),
+      is_superseded: not later_departures.add(seat),
     }
   }
 
